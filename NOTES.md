@@ -1,0 +1,20 @@
+# Notes
+
+## Open questions about the spec
+- **Do lent tails and broken huge pages compete on equal terms?** The spec gives one preference, the
+  shortest longest free run that fits, so they do, and they only lose ties. Using them last would
+  leave more tails free to drain with their owners, but would go against the spec's words.
+- **Is a released page part of a "free run"?** Here it is, and it's backed again when it's used.
+  Otherwise an empty huge page would be opened while a partly used one had room.
+- **What is the release "policy"?** Here the caller may limit how many huge pages one call breaks
+  up. Within that limit, a call breaks up the fewest that give the pages asked for.
+
+## Rules that must always hold
+1. My pages are mine alone: no other run overlaps them, and nothing but me changes their bytes.
+2. A small run goes to the partly used huge page whose longest free run is the shortest that fits.
+   An oversized run's unused tail is one of those.
+3. An empty huge page is opened only when no partly used one fits.
+4. Wholly empty huge pages are released before any is broken up.
+5. A release breaks up as few huge pages as it can, and never more than I allowed.
+6. Used, free and released pages always total the region, including lent tails.
+7. Choosing a huge page, to fill or to release, never scans them all.

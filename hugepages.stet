@@ -1,0 +1,4 @@
+// A span allocator that packs small runs into huge pages that are already busy, so that others
+// drain completely and can be returned intact.
+
+pub module
