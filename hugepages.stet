@@ -2,3 +2,192 @@
 // drain completely and can be returned intact.
 
 pub module
+
+import ./bitmap { Bitmap }
+import ./buckets { Buckets }
+import ./layout as layouts
+import ./policy
+import ./stretches { Stretches }
+
+pub type Layout = layouts.Layout
+pub type Positive = layouts.Positive
+pub type TooLarge = layouts.TooLarge
+pub type Counts = layouts.Counts
+pub type PageState = layouts.PageState
+pub type HugePage = policy.HugePage
+
+// A run of consecutive pages. It can't be copied, so it can't be freed twice or used afterward.
+// Nothing ties it to one allocator, so use it only with the one that it came from.
+pub unique type Span { pub readonly first_page: Size, pub readonly pages: Size }
+
+// No place in the region fits a run of this many pages.
+pub data NoRoom { pages: Int }
+
+NoRoom is Shown {
+  fn text(self) -> Text {
+    "the region has no room for a run of {@pages.with_noun("page", "pages")}"
+  }
+}
+
+pub unique type Allocator {
+  pub readonly layout: Layout,
+  pub readonly counts: Counts,
+  huge_pages: List<HugePage>,
+
+  // These have an entry for each page.
+  used: Bitmap,
+  released: Bitmap,
+  run_sizes: List<u32>,  // The size of the run that starts at the page, or 0.
+
+  // These are indexes of huge pages, which save every choice from a scan.
+  partly_used: Buckets,  // By placement key.
+  empty: Stretches,
+  cached: Stretches,  // Those of the empty ones that haven't been released.
+}
+
+// Every page starts out released, as in address space that's been reserved but never touched.
+pub fn Allocator.new(layout: Layout) -> Allocator fails TooLarge {
+  total = layout.total_pages()
+  size = layout.pages_per_huge_page
+  untouched = HugePage { counts: Counts.all_released(size), longest_run: size }
+
+  var released = Bitmap(total), empty = Stretches(layout.huge_pages)
+  released.set_range(0, total)
+  for index in 0..layout.huge_pages { empty.add(index) }
+
+  Allocator {
+    layout,
+    counts: Counts.all_released(total),
+    huge_pages: List.filled(layout.huge_pages, untouched),
+    used: Bitmap(total),
+    released,
+    run_sizes: List.filled(total, u32(0)),
+    partly_used: Buckets(layout.huge_pages, policy.lowest_placement_key(size)),
+    empty,
+    cached: Stretches(layout.huge_pages),
+  }
+}
+
+// Places a run in the partly used huge page whose longest free run is the shortest that fits, or
+// else in an empty one. A failure changes nothing.
+pub fn Allocator.allocate(edit self, pages: Positive) -> Span fails NoRoom {
+  first_page = if @best_partly_used(pages) is some(index) {
+    @fill(index, pages)
+  } else {
+    @open(pages)
+  }
+
+  @run_sizes[first_page] = u32(pages)
+  Span { first_page, pages }
+}
+
+// Makes a run's pages free. They keep their memory until they're released.
+pub fn Allocator.free(edit self, take span: Span) {
+  require @holds(span)
+
+  @run_sizes[span.first_page] = 0
+  @vacate(span.first_page / @layout.pages_per_huge_page, span.first_page, span.pages)
+}
+
+// Whether this allocator has a run exactly where the span is.
+pub fn Allocator.holds(self, span: Span) -> Bool {
+  @run_sizes.get(span.first_page) is some(pages) and pages == span.pages
+}
+
+pub fn Allocator.huge_page(self, index: Int) -> HugePage {
+  require 0 <= index < @layout.huge_pages
+
+  @huge_pages[index]
+}
+
+pub fn Allocator.page_state(self, page: Int) -> PageState {
+  require 0 <= page < @counts.total
+
+  if @used.has(page) { :used } else if @released.has(page) { :released } else { :free }
+}
+
+fn Allocator.best_partly_used(self, pages: Positive) -> Size? {
+  if pages >= @layout.pages_per_huge_page { return none }
+  @partly_used.first_from(policy.lowest_placement_key(pages))
+}
+
+// Puts a run in the tightest gap of a partly used huge page, and returns its first page.
+fn Allocator.fill(edit self, index: Size, pages: Size) -> Size {
+  (from, to) = @bounds(index)
+  gap = @used.tightest_gap(from, to, pages) else panic("a huge page is chosen only if the run fits")
+
+  @unfile(index)
+  @occupy(index, gap.start, pages)
+  edit huge_page = @huge_pages[index]
+  if gap.size == huge_page.longest_run { huge_page.longest_run = @used.longest_gap(from, to) }
+  @file(index)
+  gap.start
+}
+
+// Puts a run at the start of an empty huge page, and returns its first page. One that still has its
+// memory is tried first, so that the region doesn't take more while some is idle.
+fn Allocator.open(edit self, pages: Positive) -> Size fails NoRoom {
+  size = @layout.pages_per_huge_page
+  if pages > size { fail NoRoom { pages } }
+  index = @cached.first(1) else @empty.first(1) else fail NoRoom { pages }
+
+  @empty.remove(index)
+  @cached.remove(index)
+  @back(index, index * size, size)  // All of it is backed at once, or it wouldn't be a huge page.
+  @occupy(index, index * size, pages)
+  @huge_pages[index].longest_run = size - pages
+  @file(index)
+  index * size
+}
+
+// Gives memory to any released pages in a range within one huge page.
+fn Allocator.back(edit self, index: Size, first_page: Size, pages: Size) {
+  edit huge_page = @huge_pages[index]
+  if huge_page.counts.released == 0 { return }
+  backed = @released.clear_range(first_page, first_page + pages)
+  huge_page.counts.back(backed)
+  @counts.back(backed)
+}
+
+// Marks free pages within one huge page as used.
+fn Allocator.occupy(edit self, index: Size, first_page: Size, pages: Size) {
+  @used.set_range(first_page, first_page + pages)
+  @huge_pages[index].counts.occupy(pages)
+  @counts.occupy(pages)
+}
+
+// Marks used pages within one huge page as free.
+fn Allocator.vacate(edit self, index: Size, first_page: Size, pages: Size) {
+  (from, to) = @bounds(index)
+  @unfile(index)
+  _ = @used.clear_range(first_page, first_page + pages)
+  @counts.vacate(pages)
+
+  edit huge_page = @huge_pages[index]
+  huge_page.counts.vacate(pages)
+  merged = @used.next_set(first_page + pages, to) - @used.after_last_set(from, first_page)
+  huge_page.longest_run = max(huge_page.longest_run, merged)
+
+  if huge_page.is_empty() {
+    @empty.add(index)
+    @cached.add(index)
+  } else {
+    @file(index)
+  }
+}
+
+// A huge page's keys depend on its state, so it's unfiled before each change and filed after it.
+fn Allocator.file(edit self, index: Size) {
+  huge_page = @huge_pages[index]
+  if huge_page.is_partly_used() { @partly_used.insert(index, huge_page.placement_key()) }
+}
+
+fn Allocator.unfile(edit self, index: Size) {
+  if @huge_pages[index].is_partly_used() { @partly_used.remove(index) }
+}
+
+// Returns a huge page's first page, and the page after its last.
+fn Allocator.bounds(self, index: Size) -> (Size, Size) {
+  size = @layout.pages_per_huge_page
+  (index * size, (index + 1) * size)
+}

@@ -1,0 +1,63 @@
+// The shape of a region, and the counts of its pages.
+
+// Pages are numbered, and runs measured, in 32 bits. That's 16 TiB of pages of 4 KiB.
+pub const max_pages = 0xffff_ffff
+
+pub type Positive = Int where it >= 1
+
+// The defaults are x86-64's 512 pages to a huge page, with each page scaled down from 4 KiB.
+pub data Layout {
+  huge_pages: Positive,
+  pages_per_huge_page: Positive = 512,
+  bytes_per_page: Positive = 64,
+}
+
+// The layout has more pages than can be numbered, or more bytes than a list can hold.
+pub data TooLarge {}
+
+TooLarge is Shown {
+  fn text(self) -> Text {
+    "a region has at most {max_pages} pages and {Size.max_items()} bytes"
+  }
+}
+
+internal fn Layout.total_pages(self) -> Size fails TooLarge {
+  pages = @huge_pages.checked_mul(@pages_per_huge_page) else fail TooLarge {}
+  bytes = pages.checked_mul(@bytes_per_page) else fail TooLarge {}
+  if pages > max_pages or bytes > Size.max_items() { fail TooLarge {} }
+  pages
+}
+
+// Each page is in one of three states. A used page is in a run. A free page isn't, but still has
+// memory behind it. A released page's memory has been given back.
+pub type PageState = used | free | released
+
+pub type Counts {
+  pub readonly total: Size,
+  pub readonly used: Size,
+  pub readonly free: Size,
+  pub readonly released: Size,
+}
+  claim @used + @free + @released == @total
+
+internal fn Counts.all_released(total: Size) -> Counts {
+  claim result.total == total and result.released == total
+
+  Counts { total, used: 0, free: 0, released: total }
+}
+
+// Gives released pages memory again, which makes them free.
+internal fn Counts.back(edit self, pages: Size) {
+  @released -= pages
+  @free += pages
+}
+
+internal fn Counts.occupy(edit self, pages: Size) {
+  @free -= pages
+  @used += pages
+}
+
+internal fn Counts.vacate(edit self, pages: Size) {
+  @used -= pages
+  @free += pages
+}

@@ -1,0 +1,86 @@
+import hugepages { Allocator, Layout, NoRoom, TooLarge }
+import sim
+import tasks
+import ./helpers { drawn, picture, tiny }
+
+// Returns what a region looks like after one more run.
+fn after_allocating(before: Str, pages: Int) -> Text {
+  var allocator = drawn(before)
+  _ = allocator.allocate(pages)
+  picture(allocator)
+}
+
+test after_allocating {
+  // The shortest longest run that fits wins, and not the first or the fullest huge page.
+  "###..... ..#...#. ######..", 3 => "###..... ..#####. ######.."
+  // It's the longest run that counts, even if another huge page has a gap of just the right size.
+  "..#..... #####...", 2          => "..#..... #######."
+  // A tie goes to the fuller huge page.
+  "######.. ..#..#..", 2          => "######## ..#..#.."
+  "..#..#.. ######..", 2          => "..#..#.. ########"
+  // Within a huge page, the tightest gap is used.
+  "...#..#.", 2                   => "...####."
+  // An empty huge page is opened only when no partly used one fits.
+  "........ #.......", 7          => "........ ########"
+  "........ ...#....", 5          => "#####... ...#...."
+  "#....... ........", 8          => "#....... ########"
+}
+
+test "a region starts out released, and is backed a whole huge page at a time" {
+  var allocator = tiny(2)
+  expect picture(allocator) == "________ ________"
+  span = allocator.allocate(3)
+  expect span.first_page == 0 and span.pages == 3
+  expect picture(allocator) == "###..... ________"
+  counts = allocator.counts
+  expect (counts.used, counts.free, counts.released, counts.total) == (3, 5, 8, 16)
+}
+
+test "a freed run joins the gaps on both sides" {
+  var allocator = tiny(1)
+  a = allocator.allocate(2)
+  b = allocator.allocate(2)
+  c = allocator.allocate(2)
+  _ = allocator.allocate(2)
+  allocator.free(a)
+  allocator.free(c)
+  expect allocator.huge_page(0).longest_run == 2
+  allocator.free(b)
+  expect allocator.huge_page(0).longest_run == 6
+}
+
+test "a run that fits nowhere is refused, and nothing changes" {
+  var allocator = drawn("#...#... ...#...#")
+  pages = each(4, 8, 17, Int.max_value())
+  expect allocator.allocate(pages) fails NoRoom { pages }
+  expect picture(allocator) == "#...#... ...#...#"
+}
+
+test "a span from another allocator isn't held" {
+  var mine = tiny(1), other = tiny(2)
+  _ = mine.allocate(3)
+  for pages in [2, 1, 8] {
+    stray = other.allocate(pages)
+    expect other.holds(stray) and not mine.holds(stray)
+  }
+}
+
+test "freeing a span that isn't held is a panic" {
+  sim.allow_panics(1)
+  expect tasks.isolated(() => {
+    var mine = tiny(1), other = tiny(1)
+    _ = mine.allocate(3)
+    mine.free(other.allocate(2))
+  }) fails tasks.StopReport { reason: :panic, .. }
+}
+
+test "a layout that's too large is refused before any memory is taken" {
+  layout = each(
+    Layout { huge_pages: 1 << 23 },
+    Layout { huge_pages: Int.max_value() },
+    Layout { huge_pages: 1, bytes_per_page: 1 << 50 },
+    Layout { huge_pages: 1, bytes_per_page: Int.max_value() },
+  )
+
+  expect Allocator(layout) fails TooLarge {}
+}
