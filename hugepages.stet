@@ -69,7 +69,8 @@ pub fn Allocator.new(layout: Layout) -> Allocator fails TooLarge {
 }
 
 // Places a run in the partly used huge page whose longest free run is the shortest that fits, or
-// else in an empty one. A failure changes nothing.
+// else in an empty one. An oversized run takes adjacent empty ones, and lends what's left of the
+// last to small runs. A failure changes nothing.
 pub fn Allocator.allocate(edit self, pages: Positive) -> Span fails NoRoom {
   first_page = if @best_partly_used(pages) is some(index) {
     @fill(index, pages)
@@ -81,12 +82,22 @@ pub fn Allocator.allocate(edit self, pages: Positive) -> Span fails NoRoom {
   Span { first_page, pages }
 }
 
-// Makes a run's pages free. They keep their memory until they're released.
+// Makes a run's pages free. They keep their memory until they're released. Any small runs in an
+// oversized run's tail stay where they are.
 pub fn Allocator.free(edit self, take span: Span) {
   require @holds(span)
 
   @run_sizes[span.first_page] = 0
-  @vacate(span.first_page / @layout.pages_per_huge_page, span.first_page, span.pages)
+  size = @layout.pages_per_huge_page
+  var index = span.first_page / size, done = 0
+  while done < span.pages {
+    // Only an oversized run has a second part, and it starts at the start of a huge page.
+    part = min(size, span.pages - done)
+    if done > 0 { @huge_pages[index].is_lent = false }
+    @vacate(index, span.first_page + done, part)
+    index += 1
+    done += part
+  }
 }
 
 // Whether this allocator has a run exactly where the span is.
@@ -124,20 +135,29 @@ fn Allocator.fill(edit self, index: Size, pages: Size) -> Size {
   gap.start
 }
 
-// Puts a run at the start of an empty huge page, and returns its first page. One that still has its
-// memory is tried first, so that the region doesn't take more while some is idle.
+// Puts a run at the start of as many adjacent empty huge pages as it needs, and returns its first
+// page. Those that still have their memory are tried first, so that they don't sit idle while the
+// region takes more.
 fn Allocator.open(edit self, pages: Positive) -> Size fails NoRoom {
   size = @layout.pages_per_huge_page
-  if pages > size { fail NoRoom { pages } }
-  index = @cached.first(1) else @empty.first(1) else fail NoRoom { pages }
+  needed = pages.ceil_div(size)
+  first = @cached.first(needed) else @empty.first(needed) else fail NoRoom { pages }
 
-  @empty.remove(index)
-  @cached.remove(index)
-  @back(index, index * size, size)  // All of it is backed at once, or it wouldn't be a huge page.
-  @occupy(index, index * size, pages)
-  @huge_pages[index].longest_run = size - pages
-  @file(index)
-  index * size
+  for position in 0..needed {
+    index = first + position
+    taken = min(size, pages - position * size)
+    @empty.remove(index)
+    @cached.remove(index)
+    @back(index, index * size, size)  // All of it is backed at once, or it wouldn't be a huge page.
+    @occupy(index, index * size, taken)
+
+    edit huge_page = @huge_pages[index]
+    huge_page.longest_run = size - taken
+    huge_page.is_lent = position > 0 and taken < size
+    @file(index)
+  }
+
+  first * size
 }
 
 // Gives memory to any released pages in a range within one huge page.

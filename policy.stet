@@ -7,6 +7,8 @@ pub data HugePage {
   counts: Counts,
   // The most consecutive pages that aren't used, whether they're free or released.
   longest_run: Size,
+  // An oversized run ends partway through this huge page, and has lent out the rest.
+  is_lent: Bool = false,
 }
 
 pub fn HugePage.is_empty(self) -> Bool { @counts.used == 0 }
@@ -14,14 +16,15 @@ pub fn HugePage.is_empty(self) -> Bool { @counts.used == 0 }
 pub fn HugePage.is_partly_used(self) -> Bool { 0 < @counts.used < @counts.total }
 
 // How many ranks break a tie between huge pages whose longest runs are equal.
-const tie_ranks = 8
+const tie_ranks = 16
 
-// The shortest longest run comes first, and then the fullest huge page, to the nearest eighth.
+// The shortest longest run comes first. A lent tail loses a tie, since a run there could keep it
+// from draining when its owner is freed. After that the fullest huge page wins, by eighths.
 internal fn HugePage.placement_key(self) -> Size {
   require @is_partly_used(), @counts.total <= max_pages, @longest_run <= max_pages
 
   emptiness = (@counts.total - @counts.used) * 8 / @counts.total
-  lowest_placement_key(@longest_run) + emptiness
+  lowest_placement_key(@longest_run) + 8 * Int(@is_lent) + emptiness
 }
 
 // The huge pages where a run of this many pages fits are those with at least this key.
