@@ -32,6 +32,7 @@ NoRoom is Shown {
 pub unique type Allocator {
   pub readonly layout: Layout,
   pub readonly counts: Counts,
+  region: List<u8>,
   huge_pages: List<HugePage>,
 
   // These have an entry for each page.
@@ -58,6 +59,7 @@ pub fn Allocator.new(layout: Layout) -> Allocator fails TooLarge {
   Allocator {
     layout,
     counts: Counts.all_released(total),
+    region: List.filled(total * layout.bytes_per_page, u8(0)),
     huge_pages: List.filled(layout.huge_pages, untouched),
     used: Bitmap(total),
     released,
@@ -98,6 +100,15 @@ pub fn Allocator.free(edit self, take span: Span) {
     index += 1
     done += part
   }
+}
+
+// Returns a run's bytes, to read or to change in place. Pages that were free when the run took them
+// hold whatever was last written there, and pages that were released hold zeros.
+pub fn Allocator.bytes(self, span: Span) -> edit [u8] {
+  require @holds(span)
+
+  start = span.first_page * @layout.bytes_per_page
+  @region[start..start + span.pages * @layout.bytes_per_page]
 }
 
 // Whether this allocator has a run exactly where the span is.
