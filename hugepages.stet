@@ -29,6 +29,12 @@ NoRoom is Shown {
   }
 }
 
+// What one call of `release` gave back.
+pub data Released {
+  pages: Size = 0,
+  whole: Size = 0,  // Empty huge pages that were returned intact.
+}
+
 pub unique type Allocator {
   pub readonly layout: Layout,
   pub readonly counts: Counts,
@@ -100,6 +106,21 @@ pub fn Allocator.free(edit self, take span: Span) {
     index += 1
     done += part
   }
+}
+
+// Gives back the memory of at least this many free pages, or as many as it can. Empty huge pages go
+// whole, so the result may be up to a huge page more than was asked for.
+pub fn Allocator.release(edit self, pages: Size) -> Released {
+  var released = Released {}
+
+  // The highest goes first, since the lowest is the next to be opened.
+  while released.pages < pages and @cached.last() is some(index) {
+    released.pages += @release_free_pages(index)
+    released.whole += 1
+    @cached.remove(index)
+  }
+
+  released
 }
 
 // Returns a run's bytes, to read or to change in place. Pages that were free when the run took them
@@ -205,6 +226,19 @@ fn Allocator.vacate(edit self, index: Size, first_page: Size, pages: Size) {
   } else {
     @file(index)
   }
+}
+
+// Gives back all of one huge page's free pages, and returns how many there were. Their bytes are
+// lost, as they would be to an operating system.
+fn Allocator.release_free_pages(edit self, index: Size) -> Size {
+  (from, to) = @bounds(index)
+  @released.set_range(from, to)
+  @region[from * @layout.bytes_per_page..to * @layout.bytes_per_page].fill(0)
+
+  pages = @huge_pages[index].counts.free
+  @huge_pages[index].counts.release(pages)
+  @counts.release(pages)
+  pages
 }
 
 // A huge page's keys depend on its state, so it's unfiled before each change and filed after it.

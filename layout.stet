@@ -61,3 +61,8 @@ internal fn Counts.vacate(edit self, pages: Size) {
   @used -= pages
   @free += pages
 }
+
+internal fn Counts.release(edit self, pages: Size) {
+  @free -= pages
+  @released += pages
+}
