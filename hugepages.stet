@@ -32,7 +32,8 @@ NoRoom is Shown {
 // What one call of `release` gave back.
 pub data Released {
   pages: Size = 0,
-  whole: Size = 0,  // Empty huge pages that were returned intact.
+  whole: Size = 0,   // Empty huge pages that were returned intact.
+  broken: Size = 0,  // Intact huge pages that were broken up.
 }
 
 pub unique type Allocator {
@@ -48,6 +49,7 @@ pub unique type Allocator {
 
   // These are indexes of huge pages, which save every choice from a scan.
   partly_used: Buckets,  // By placement key.
+  releasable: Buckets,   // The partly used ones that have free pages, by release key.
   empty: Stretches,
   cached: Stretches,  // Those of the empty ones that haven't been released.
 }
@@ -71,6 +73,7 @@ pub fn Allocator.new(layout: Layout) -> Allocator fails TooLarge {
     released,
     run_sizes: List.filled(total, u32(0)),
     partly_used: Buckets(layout.huge_pages, policy.lowest_placement_key(size)),
+    releasable: Buckets(layout.huge_pages, policy.release_keys(size)),
     empty,
     cached: Stretches(layout.huge_pages),
   }
@@ -90,8 +93,9 @@ pub fn Allocator.allocate(edit self, pages: Positive) -> Span fails NoRoom {
   Span { first_page, pages }
 }
 
-// Makes a run's pages free. They keep their memory until they're released. Any small runs in an
-// oversized run's tail stay where they are.
+// Makes a run's pages free. They keep their memory until they're released, unless this drains a
+// broken huge page, which is then released at once. Any small runs in an oversized run's tail stay
+// where they are.
 pub fn Allocator.free(edit self, take span: Span) {
   require @holds(span)
 
@@ -108,9 +112,13 @@ pub fn Allocator.free(edit self, take span: Span) {
   }
 }
 
-// Gives back the memory of at least this many free pages, or as many as it can. Empty huge pages go
-// whole, so the result may be up to a huge page more than was asked for.
-pub fn Allocator.release(edit self, pages: Size) -> Released {
+// Gives back the memory of at least this many free pages, or as many as it can without breaking up
+// more than `max_broken` huge pages. Empty huge pages go first, then the free pages of those that
+// are broken already, and last those of the intact ones that have the most.
+//
+// Each huge page that's chosen gives all of its free pages, so the result may be over what was
+// asked for, by less than one huge page.
+pub fn Allocator.release(edit self, pages: Size, max_broken: Size = Size.largest()) -> Released {
   var released = Released {}
 
   // The highest goes first, since the lowest is the next to be opened.
@@ -118,6 +126,15 @@ pub fn Allocator.release(edit self, pages: Size) -> Released {
     released.pages += @release_free_pages(index)
     released.whole += 1
     @cached.remove(index)
+  }
+
+  while released.pages < pages and @releasable.first_from(0) is some(index) {
+    if not @huge_pages[index].is_broken() {
+      if released.broken == max_broken { break }
+      released.broken += 1
+    }
+
+    released.pages += @release_around_runs(index)
   }
 
   released
@@ -160,6 +177,7 @@ fn Allocator.fill(edit self, index: Size, pages: Size) -> Size {
   gap = @used.tightest_gap(from, to, pages) else panic("a huge page is chosen only if the run fits")
 
   @unfile(index)
+  @back(index, gap.start, pages)
   @occupy(index, gap.start, pages)
   edit huge_page = @huge_pages[index]
   if gap.size == huge_page.longest_run { huge_page.longest_run = @used.longest_gap(from, to) }
@@ -220,20 +238,39 @@ fn Allocator.vacate(edit self, index: Size, first_page: Size, pages: Size) {
   merged = @used.next_set(first_page + pages, to) - @used.after_last_set(from, first_page)
   huge_page.longest_run = max(huge_page.longest_run, merged)
 
-  if huge_page.is_empty() {
-    @empty.add(index)
-    @cached.add(index)
+  if huge_page.is_empty() { @retire(index) } else { @file(index) }
+}
+
+// Puts a huge page that has just drained among the empty ones. If it was broken, the rest of it is
+// released too, so that it's whole when it's next opened.
+fn Allocator.retire(edit self, index: Size) {
+  @empty.add(index)
+  if @huge_pages[index].counts.released > 0 {
+    _ = @release_free_pages(index)
   } else {
-    @file(index)
+    @cached.add(index)
   }
+}
+
+// Gives back the free pages of a partly used huge page, and returns how many there were.
+fn Allocator.release_around_runs(edit self, index: Size) -> Size {
+  @unfile(index)
+  pages = @release_free_pages(index)
+  @file(index)
+  pages
 }
 
 // Gives back all of one huge page's free pages, and returns how many there were. Their bytes are
 // lost, as they would be to an operating system.
 fn Allocator.release_free_pages(edit self, index: Size) -> Size {
   (from, to) = @bounds(index)
-  @released.set_range(from, to)
-  @region[from * @layout.bytes_per_page..to * @layout.bytes_per_page].fill(0)
+  scale = @layout.bytes_per_page
+  var at = from
+  while @used.next_gap(at, to) is some(gap) {
+    at = gap.start + gap.size
+    @released.set_range(gap.start, at)
+    @region[gap.start * scale..at * scale].fill(0)
+  }
 
   pages = @huge_pages[index].counts.free
   @huge_pages[index].counts.release(pages)
@@ -245,10 +282,13 @@ fn Allocator.release_free_pages(edit self, index: Size) -> Size {
 fn Allocator.file(edit self, index: Size) {
   huge_page = @huge_pages[index]
   if huge_page.is_partly_used() { @partly_used.insert(index, huge_page.placement_key()) }
+  if huge_page.is_releasable() { @releasable.insert(index, huge_page.release_key()) }
 }
 
 fn Allocator.unfile(edit self, index: Size) {
-  if @huge_pages[index].is_partly_used() { @partly_used.remove(index) }
+  huge_page = @huge_pages[index]
+  if huge_page.is_partly_used() { @partly_used.remove(index) }
+  if huge_page.is_releasable() { @releasable.remove(index) }
 }
 
 // Returns a huge page's first page, and the page after its last.

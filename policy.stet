@@ -15,16 +15,22 @@ pub fn HugePage.is_empty(self) -> Bool { @counts.used == 0 }
 
 pub fn HugePage.is_partly_used(self) -> Bool { 0 < @counts.used < @counts.total }
 
-// How many ranks break a tie between huge pages whose longest runs are equal.
-const tie_ranks = 16
+// Some of its pages are released and some aren't, so it can't be mapped as one huge page.
+pub fn HugePage.is_broken(self) -> Bool { 0 < @counts.released < @counts.total }
 
-// The shortest longest run comes first. A lent tail loses a tie, since a run there could keep it
-// from draining when its owner is freed. After that the fullest huge page wins, by eighths.
+internal fn HugePage.is_releasable(self) -> Bool { @counts.used > 0 and @counts.free > 0 }
+
+// How many ranks break a tie between huge pages whose longest runs are equal.
+const tie_ranks = 32
+
+// The shortest longest run comes first. A broken huge page loses a tie, since it's slower to use.
+// Next a lent tail does, since a run there could keep it from draining when its owner is freed.
+// After that the fullest huge page wins, by eighths.
 internal fn HugePage.placement_key(self) -> Size {
   require @is_partly_used(), @counts.total <= max_pages, @longest_run <= max_pages
 
   emptiness = (@counts.total - @counts.used) * 8 / @counts.total
-  lowest_placement_key(@longest_run) + 8 * Int(@is_lent) + emptiness
+  lowest_placement_key(@longest_run) + 16 * Int(@is_broken()) + 8 * Int(@is_lent) + emptiness
 }
 
 // The huge pages where a run of this many pages fits are those with at least this key.
@@ -33,3 +39,14 @@ internal fn lowest_placement_key(pages: Size) -> Size {
 
   pages * tie_ranks
 }
+
+// Huge pages that are broken already come first, since they have nothing to lose. Then the one with
+// the most free pages does, so that the fewest are broken.
+internal fn HugePage.release_key(self) -> Size {
+  require @is_releasable(), @counts.total <= max_pages
+
+  (if @is_broken() { 0 } else { @counts.total }) + @counts.total - @counts.free
+}
+
+// How many release keys there are, for huge pages of this size.
+internal fn release_keys(pages_per_huge_page: Size) -> Size { 2 * pages_per_huge_page }

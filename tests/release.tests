@@ -47,3 +47,80 @@ test "an oversized run can join released huge pages with ones that aren't" {
   _ = allocator.allocate(10)
   expect picture(allocator) == "######## ##...... ________"
 }
+
+test "nothing is broken up while an empty huge page is left" {
+  var allocator = drawn("#....... ........ ........")
+  expect allocator.release(16) == Released { pages: 16, whole: 2 }
+  expect picture(allocator) == "#....... ________ ________"
+
+  allocator = drawn("#....... ........ ........")
+  expect allocator.release(17) == Released { pages: 23, whole: 2, broken: 1 }
+  expect picture(allocator) == "#_______ ________ ________"
+}
+
+test "the huge pages with the most free pages are broken, wherever those pages lie" {
+  var allocator = drawn("####.... .#..#.#. ######## ..#..#..")
+  expect allocator.release(11) == Released { pages: 11, broken: 2 }
+  expect picture(allocator) == "####.... _#__#_#_ ######## __#__#__"
+}
+
+test "a limit on breaking is kept, even if the release then falls short" {
+  var allocator = drawn("##...... #....... ........")
+  expect allocator.release(99, max_broken: 0) == Released { pages: 8, whole: 1 }
+  expect allocator.release(99, max_broken: 1) == Released { pages: 7, broken: 1 }
+  expect picture(allocator) == "##...... #_______ ________"
+}
+
+test "a huge page that's broken already gives its free pages before another is broken" {
+  var allocator = tiny(2)
+  _ = allocator.allocate(5)
+  brief = allocator.allocate(2)
+  _ = allocator.release(1)
+  _ = allocator.allocate(2)
+  allocator.free(brief)
+  expect picture(allocator) == "#####.._ ##......"
+  expect allocator.release(2, max_broken: each(0, 1)) == Released { pages: 2 }
+  expect picture(allocator) == "#####___ ##......"
+}
+
+test "a broken huge page is filled before an empty one is opened, and can become whole again" {
+  var allocator = tiny(2)
+  _ = allocator.allocate(3)
+  _ = allocator.release(1)
+  _ = allocator.allocate(2)
+  expect picture(allocator) == "#####___ ________" and allocator.huge_page(0).is_broken()
+  _ = allocator.allocate(3)
+  expect not allocator.huge_page(0).is_broken()
+}
+
+test "a broken huge page loses a tie" {
+  var allocator = drawn("..#..#.. ######..")
+  _ = allocator.release(1)
+  _ = allocator.allocate(2)
+  expect picture(allocator) == "__#__#__ ########"
+}
+
+test "a broken huge page that drains is released, and is whole when it's next opened" {
+  var allocator = tiny(1)
+  span = allocator.allocate(3)
+  _ = allocator.release(1)
+  allocator.free(span)
+  expect picture(allocator) == "________"
+  _ = allocator.allocate(1)
+  expect picture(allocator) == "#......."
+}
+
+test "breaking up a lent tail counts its pages once, and spares its owner and its tenant" {
+  var allocator = tiny(2)
+  owner = allocator.allocate(11)
+  tenant = allocator.allocate(2)
+  allocator.bytes(owner).fill(1)
+  allocator.bytes(tenant).fill(2)
+  expect allocator.release(99) == Released { pages: 3, broken: 1 }
+  expect allocator.bytes(owner).all(byte => byte == 1) and allocator.bytes(tenant) == [2, 2, 2, 2]
+
+  allocator.free(owner)
+  expect picture(allocator) == "........ ...##___"
+  counts = allocator.counts
+  expect (counts.used, counts.free, counts.released) == (2, 11, 3)
+}
