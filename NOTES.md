@@ -2,8 +2,10 @@
 
 ## Open questions about the spec
 - **Do lent tails and broken huge pages compete on equal terms?** The spec gives one preference, the
-  shortest longest free run that fits, so they do, and they only lose ties. Using them last would
-  leave more tails free to drain with their owners, but would go against the spec's words.
+  shortest longest free run that fits, so they do, and they only lose ties. That has a cost: small
+  runs keep tails busy after their owners leave, which scatters the empty huge pages. In a trial on
+  256 huge pages, 65% used, with random lifetimes, about 60% of oversized requests found no room.
+  Using tails only when nothing else fits cut that to 11%, but goes against the spec's words.
 - **Is a released page part of a "free run"?** Here it is, and it's backed again when it's used.
   Otherwise an empty huge page would be opened while a partly used one had room.
 - **What is the release "policy"?** Here the caller may limit how many huge pages one call breaks

@@ -121,8 +121,8 @@ pub fn Allocator.free(edit self, take span: Span) {
 pub fn Allocator.release(edit self, pages: Size, max_broken: Size = Size.largest()) -> Released {
   var released = Released {}
 
-  // The highest goes first, since the lowest is the next to be opened.
-  while released.pages < pages and @cached.last() is some(index) {
+  // The highest goes first, since a small run opens the lowest.
+  while released.pages < pages and @cached.last(1) is some(index) {
     released.pages += @release_free_pages(index)
     released.whole += 1
     @cached.remove(index)
@@ -171,6 +171,16 @@ fn Allocator.best_partly_used(self, pages: Positive) -> Size? {
   @partly_used.first_from(policy.lowest_placement_key(pages))
 }
 
+// Returns the first of this many adjacent empty huge pages. Those that still have their memory are
+// tried first, so that they don't sit idle while the region takes more.
+//
+// Several are taken from the top of a stretch. A tail can stay busy long after its owner has gone,
+// and in the middle of a stretch it would split the room that the next oversized run needs.
+fn Allocator.best_empty(self, needed: Int) -> Size? {
+  if needed == 1 { return @cached.first() else @empty.first() }
+  @cached.last(needed) else @empty.last(needed)
+}
+
 // Puts a run in the tightest gap of a partly used huge page, and returns its first page.
 fn Allocator.fill(edit self, index: Size, pages: Size) -> Size {
   (from, to) = @bounds(index)
@@ -186,12 +196,11 @@ fn Allocator.fill(edit self, index: Size, pages: Size) -> Size {
 }
 
 // Puts a run at the start of as many adjacent empty huge pages as it needs, and returns its first
-// page. Those that still have their memory are tried first, so that they don't sit idle while the
-// region takes more.
+// page.
 fn Allocator.open(edit self, pages: Positive) -> Size fails NoRoom {
   size = @layout.pages_per_huge_page
   needed = pages.ceil_div(size)
-  first = @cached.first(needed) else @empty.first(needed) else fail NoRoom { pages }
+  first = @best_empty(needed) else fail NoRoom { pages }
 
   for position in 0..needed {
     index = first + position

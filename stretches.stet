@@ -26,21 +26,30 @@ pub fn Stretches.remove(edit self, number: Size) {
 
 pub fn Stretches.is_empty(self) -> Bool { @nodes[1].longest == 0 }
 
-// Returns the lowest number that begins `length` consecutive members.
-pub fn Stretches.first(self, length: Int) -> Size? {
+// Returns the lowest member.
+pub fn Stretches.first(self) -> Size? {
+  if @is_empty() { return none }
+  var node: Size = 1
+  while node < @words.size { node = 2 * node + Int(@nodes[2 * node].longest == 0) }
+  word = node - @words.size
+  word * 64 + @words[word].trailing_zeros()
+}
+
+// Returns the highest number that begins `length` consecutive members.
+pub fn Stretches.last(self, length: Int) -> Size? {
   require length >= 1
 
   if @nodes[1].longest < length { return none }
   var node: Size = 1, start: Size = 0, half: Size = @words.size * 32
   while node < @words.size {
-    left = @nodes[2 * node]
-    if left.longest >= length {
-      node = 2 * node
-    } else if left.high + @nodes[2 * node + 1].low >= length {
-      return start + half - left.high
-    } else {
+    right = @nodes[2 * node + 1]
+    if right.longest >= length {
       node = 2 * node + 1
       start += half
+    } else if @nodes[2 * node].high + right.low >= length {
+      return start + half + right.low - length
+    } else {
+      node = 2 * node
     }
 
     half /= 2
@@ -48,16 +57,7 @@ pub fn Stretches.first(self, length: Int) -> Size? {
 
   var starts = @words[node - @words.size]
   for _ in 1..length { starts &= starts >> 1 }
-  start + starts.trailing_zeros()
-}
-
-// Returns the highest member.
-pub fn Stretches.last(self) -> Size? {
-  if @is_empty() { return none }
-  var node: Size = 1
-  while node < @words.size { node = 2 * node + Int(@nodes[2 * node + 1].longest > 0) }
-  word = node - @words.size
-  word * 64 + @words[word].bit_width() - 1
+  start + starts.bit_width() - 1
 }
 
 fn Stretches.set_word(edit self, word: Size, bits: u64) {

@@ -31,21 +31,21 @@ test "a free page keeps its bytes, and a released one loses them" {
 }
 
 test "an empty huge page that still has its memory is opened before a released one" {
-  var allocator = tiny(4)
-  low = allocator.allocate(16)
+  var allocator = tiny(6)
   high = allocator.allocate(16)
-  allocator.free(low)
-  _ = allocator.release(16)
+  middle = allocator.allocate(16)
   allocator.free(high)
-  expect picture(allocator) == "________ ________ ........ ........"
+  _ = allocator.release(16)
+  allocator.free(middle)
+  expect picture(allocator) == "________ ________ ........ ........ ________ ________"
   expect allocator.allocate(each(1, 16)).first_page == 16
 }
 
 test "an oversized run can join released huge pages with ones that aren't" {
   var allocator = drawn("........ ........ ........")
-  _ = allocator.release(16)
-  _ = allocator.allocate(10)
-  expect picture(allocator) == "######## ##...... ________"
+  _ = allocator.release(8)
+  _ = allocator.allocate(17)
+  expect picture(allocator) == "######## ######## #......."
 }
 
 test "nothing is broken up while an empty huge page is left" {
