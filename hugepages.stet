@@ -42,10 +42,10 @@ pub unique type Allocator {
   region: List<u8>,
   huge_pages: List<HugePage>,
 
-  // These have an entry for each page.
+  // These have a bit for each page.
   used: Bitmap,
   released: Bitmap,
-  run_sizes: List<u32>,  // The size of the run that starts at the page, or 0.
+  run_ends: Bitmap,  // The last page of each run.
 
   // These are indexes of huge pages, which save every choice from a scan.
   partly_used: Buckets,  // By placement key.
@@ -71,7 +71,7 @@ pub fn Allocator.new(layout: Layout) -> Allocator fails TooLarge {
     huge_pages: List.filled(layout.huge_pages, untouched),
     used: Bitmap(total),
     released,
-    run_sizes: List.filled(total, u32(0)),
+    run_ends: Bitmap(total),
     partly_used: Buckets(layout.huge_pages, policy.lowest_placement_key(size)),
     releasable: Buckets(layout.huge_pages, policy.release_keys(size)),
     empty,
@@ -89,7 +89,7 @@ pub fn Allocator.allocate(edit self, pages: Positive) -> Span fails NoRoom {
     @open(pages)
   }
 
-  @run_sizes[first_page] = u32(pages)
+  @run_ends.set(first_page + pages - 1)
   Span { first_page, pages }
 }
 
@@ -99,7 +99,7 @@ pub fn Allocator.allocate(edit self, pages: Positive) -> Span fails NoRoom {
 pub fn Allocator.free(edit self, take span: Span) {
   require @holds(span)
 
-  @run_sizes[span.first_page] = 0
+  @run_ends.clear(span.first_page + span.pages - 1)
   size = @layout.pages_per_huge_page
   var index = span.first_page / size, done = 0
   while done < span.pages {
@@ -151,7 +151,10 @@ pub fn Allocator.bytes(self, span: Span) -> edit [u8] {
 
 // Whether this allocator has a run exactly where the span is.
 pub fn Allocator.holds(self, span: Span) -> Bool {
-  @run_sizes.get(span.first_page) is some(pages) and pages == span.pages
+  (first, end) = (span.first_page, span.first_page + span.pages)
+  if end > @counts.total or not @used.has(first) { return false }
+  is_start = first == 0 or @run_ends.has(first - 1) or not @used.has(first - 1)
+  is_start and @run_ends.next_set(first, end) == end - 1
 }
 
 pub fn Allocator.huge_page(self, index: Int) -> HugePage {

@@ -1,7 +1,10 @@
 // The shape of a region, and the counts of its pages.
 
-// Pages are numbered, and runs measured, in 32 bits. That's 16 TiB of pages of 4 KiB.
-pub const max_pages = 0xffff_ffff
+// The indexes number huge pages in 32 bits.
+const max_huge_pages = 0xffff_ffff
+
+// A list can hold no more than this, so there can't be more pages either.
+pub const max_bytes = 1 << 48
 
 pub type Positive = Int where it >= 1
 
@@ -12,19 +15,19 @@ pub data Layout {
   bytes_per_page: Positive = 64,
 }
 
-// The layout has more pages than can be numbered, or more bytes than a list can hold.
+// The layout has more huge pages than can be numbered, or more bytes than a list can hold.
 pub data TooLarge {}
 
 TooLarge is Shown {
   fn text(self) -> Text {
-    "a region has at most {max_pages} pages and {Size.max_items()} bytes"
+    "a region has at most {max_huge_pages} huge pages and {max_bytes} bytes"
   }
 }
 
 internal fn Layout.total_pages(self) -> Size fails TooLarge {
   pages = @huge_pages.checked_mul(@pages_per_huge_page) else fail TooLarge {}
   bytes = pages.checked_mul(@bytes_per_page) else fail TooLarge {}
-  if pages > max_pages or bytes > Size.max_items() { fail TooLarge {} }
+  if @huge_pages > max_huge_pages or bytes > max_bytes { fail TooLarge {} }
   pages
 }
 

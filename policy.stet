@@ -1,7 +1,7 @@
 // What's known about one huge page, and the order in which huge pages are chosen. The order is
 // given as a key for Buckets, and the lowest key wins.
 
-import ./layout { Counts, max_pages }
+import ./layout { Counts, max_bytes }
 
 pub data HugePage {
   counts: Counts,
@@ -27,7 +27,7 @@ const tie_ranks = 32
 // Next a lent tail does, since a run there could keep it from draining when its owner is freed.
 // After that the fullest huge page wins, by eighths.
 internal fn HugePage.placement_key(self) -> Size {
-  require @is_partly_used(), @counts.total <= max_pages, @longest_run <= max_pages
+  require @is_partly_used(), @counts.total <= max_bytes, @longest_run <= max_bytes
 
   emptiness = (@counts.total - @counts.used) * 8 / @counts.total
   lowest_placement_key(@longest_run) + 16 * Int(@is_broken()) + 8 * Int(@is_lent) + emptiness
@@ -35,7 +35,7 @@ internal fn HugePage.placement_key(self) -> Size {
 
 // The huge pages where a run of this many pages fits are those with at least this key.
 internal fn lowest_placement_key(pages: Size) -> Size {
-  require pages <= max_pages
+  require pages <= max_bytes
 
   pages * tie_ranks
 }
@@ -43,7 +43,7 @@ internal fn lowest_placement_key(pages: Size) -> Size {
 // Huge pages that are broken already come first, since they have nothing to lose. Then the one with
 // the most free pages does, so that the fewest are broken.
 internal fn HugePage.release_key(self) -> Size {
-  require @is_releasable(), @counts.total <= max_pages
+  require @is_releasable(), @counts.total <= max_bytes
 
   (if @is_broken() { 0 } else { @counts.total }) + @counts.total - @counts.free
 }

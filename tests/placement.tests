@@ -56,13 +56,20 @@ test "a run that fits nowhere is refused, and nothing changes" {
   expect picture(allocator) == "#...#... ...#...#"
 }
 
-test "a span from another allocator isn't held" {
+test "a span from another allocator isn't held, unless a run lies exactly there" {
   var mine = tiny(1), other = tiny(2)
   _ = mine.allocate(3)
-  for pages in [2, 1, 8] {
-    stray = other.allocate(pages)
-    expect other.holds(stray) and not mine.holds(stray)
-  }
+  gap = mine.allocate(1)
+  _ = mine.allocate(1)
+  _ = mine.allocate(2)
+  mine.free(gap)
+
+  first = each(0..9)
+  pages = each(1..9)
+  if first > 0 { _ = other.allocate(first) }
+  stray = other.allocate(pages)
+  expect other.holds(stray)
+  expect mine.holds(stray) == [(0, 3), (4, 1), (5, 2)].has((stray.first_page, pages))
 }
 
 test "freeing a span that isn't held is a panic" {
@@ -76,7 +83,7 @@ test "freeing a span that isn't held is a panic" {
 
 test "a layout that's too large is refused before any memory is taken" {
   layout = each(
-    Layout { huge_pages: 1 << 23 },
+    Layout { huge_pages: 1 << 32, pages_per_huge_page: 1, bytes_per_page: 1 },
     Layout { huge_pages: Int.max_value() },
     Layout { huge_pages: 1, bytes_per_page: 1 << 50 },
     Layout { huge_pages: 1, bytes_per_page: Int.max_value() },
