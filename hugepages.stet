@@ -53,6 +53,7 @@ pub unique type Allocator {
   empty: Stretches,
   cached: Stretches,  // Those of the empty ones that haven't been released.
 }
+  claim @counts.total == @layout.huge_pages * @layout.pages_per_huge_page
 
 // Every page starts out released, as in address space that's been reserved but never touched.
 pub fn Allocator.new(layout: Layout) -> Allocator fails TooLarge {
@@ -83,6 +84,14 @@ pub fn Allocator.new(layout: Layout) -> Allocator fails TooLarge {
 // else in an empty one. An oversized run takes adjacent empty ones, and lends what's left of the
 // last to small runs. A failure changes nothing.
 pub fn Allocator.allocate(edit self, pages: Positive) -> Span fails NoRoom {
+  claim if succeeds {
+    result.pages == pages and @counts.used == old @counts.used + pages
+  }
+
+  claim if fails { identical(self, old self) }
+  claim before Allocator.open(_, _) { last Allocator.best_partly_used(_, _) returned none }
+  claim never allocates
+
   first_page = if @best_partly_used(pages) is some(index) {
     @fill(index, pages)
   } else {
@@ -98,6 +107,8 @@ pub fn Allocator.allocate(edit self, pages: Positive) -> Span fails NoRoom {
 // where they are.
 pub fn Allocator.free(edit self, take span: Span) {
   require @holds(span)
+  claim @counts.used == old @counts.used - old span.pages
+  claim never allocates
 
   @run_ends.clear(span.first_page + span.pages - 1)
   size = @layout.pages_per_huge_page
@@ -119,6 +130,13 @@ pub fn Allocator.free(edit self, take span: Span) {
 // Each huge page that's chosen gives all of its free pages, so the result may be over what was
 // asked for, by less than one huge page.
 pub fn Allocator.release(edit self, pages: Size, max_broken: Size = Size.largest()) -> Released {
+  claim @counts.used == old @counts.used
+  claim @counts.released == old @counts.released + result.pages
+  claim result.broken <= max_broken
+  claim result.pages >= pages or @cached.is_empty()
+  claim before Allocator.release_around_runs(allocator, _) { allocator.cached.is_empty() }
+  claim never allocates
+
   var released = Released {}
 
   // The highest goes first, since a small run opens the lowest.
@@ -129,6 +147,8 @@ pub fn Allocator.release(edit self, pages: Size, max_broken: Size = Size.largest
   }
 
   while released.pages < pages and @releasable.first_from(0) is some(index) {
+    invariant released.pages >= pages or @cached.is_empty()
+
     if not @huge_pages[index].is_broken() {
       if released.broken == max_broken { break }
       released.broken += 1
@@ -142,6 +162,7 @@ pub fn Allocator.release(edit self, pages: Size, max_broken: Size = Size.largest
 
 // Returns a run's bytes, to read or to change in place. Pages that were free when the run took them
 // hold whatever was last written there, and pages that were released hold zeros.
+// allow(slow-guard): Checking the span reads only one word for each 64 of its pages.
 pub fn Allocator.bytes(self, span: Span) -> edit [u8] {
   require @holds(span)
 
@@ -206,6 +227,8 @@ fn Allocator.open(edit self, pages: Positive) -> Size fails NoRoom {
   first = @best_empty(needed) else fail NoRoom { pages }
 
   for position in 0..needed {
+    invariant @counts.used == old @counts.used + min(pages, position * size)
+
     index = first + position
     taken = min(size, pages - position * size)
     @empty.remove(index)

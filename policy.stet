@@ -50,3 +50,26 @@ internal fn HugePage.release_key(self) -> Size {
 
 // How many release keys there are, for huge pages of this size.
 internal fn release_keys(pages_per_huge_page: Size) -> Size { 2 * pages_per_huge_page }
+
+// These laws say what the keys mean. That Buckets then finds the lowest key is only tested.
+
+pub proof fn a_search_sees_exactly_those_that_fit(huge_page: HugePage, pages: Size) {
+  require huge_page.is_partly_used(), huge_page.counts.total <= max_bytes
+  require huge_page.longest_run <= max_bytes, pages <= max_bytes
+  claim (huge_page.placement_key() >= lowest_placement_key(pages))
+    == (huge_page.longest_run >= pages)
+}
+
+pub proof fn a_shorter_run_is_filled_first(a: HugePage, b: HugePage) {
+  require a.is_partly_used(), a.counts.total <= max_bytes, a.longest_run <= max_bytes
+  require b.is_partly_used(), b.counts.total <= max_bytes, b.longest_run <= max_bytes
+  claim if a.longest_run < b.longest_run { a.placement_key() < b.placement_key() }
+}
+
+pub proof fn the_cheapest_break_comes_first(a: HugePage, b: HugePage) {
+  require a.is_releasable(), b.is_releasable(), a.counts.total == b.counts.total <= max_bytes
+  claim if a.is_broken() and not b.is_broken() { a.release_key() < b.release_key() }
+  claim if a.is_broken() == b.is_broken() and a.counts.free > b.counts.free {
+    a.release_key() < b.release_key()
+  }
+}
