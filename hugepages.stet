@@ -106,10 +106,10 @@ pub fn Allocator.allocate(edit self, pages: Positive) -> Span fails NoRoom {
 // broken huge page, which is then released at once. Any small runs in an oversized run's tail stay
 // where they are.
 pub fn Allocator.free(edit self, take span: Span) {
-  require @holds(span)
   claim @counts.used == old @counts.used - old span.pages
   claim never allocates
 
+  @check_holds(span)
   @run_ends.clear(span.first_page + span.pages - 1)
   size = @layout.pages_per_huge_page
   var index = span.first_page / size, done = 0
@@ -162,10 +162,8 @@ pub fn Allocator.release(edit self, pages: Size, max_broken: Size = Size.largest
 
 // Returns a run's bytes, to read or to change in place. Pages that were free when the run took them
 // hold whatever was last written there, and pages that were released hold zeros.
-// allow(slow-guard): Checking the span reads only one word for each 64 of its pages.
 pub fn Allocator.bytes(self, span: Span) -> edit [u8] {
-  require @holds(span)
-
+  @check_holds(span)
   start = span.first_page * @layout.bytes_per_page
   @region[start..start + span.pages * @layout.bytes_per_page]
 }
@@ -188,6 +186,12 @@ pub fn Allocator.page_state(self, page: Int) -> PageState {
   require 0 <= page < @counts.total
 
   if @used.has(page) { :used } else if @released.has(page) { :released } else { :free }
+}
+
+// As a `require`, this would make every caller's build warn of a slow guard, though it reads only
+// one word for each 64 pages.
+fn Allocator.check_holds(self, span: Span) {
+  if not @holds(span) { panic("the span is from another allocator") }
 }
 
 fn Allocator.best_partly_used(self, pages: Positive) -> Size? {
