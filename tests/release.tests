@@ -124,3 +124,14 @@ test "breaking up a lent tail counts its pages once, and spares its owner and it
   counts = allocator.counts
   expect (counts.used, counts.free, counts.released) == (2, 11, 3)
 }
+
+test "a broken huge page loses a tie even if it's as full, and was the last to change" {
+  var allocator = tiny(2)
+  _ = allocator.allocate(5)
+  brief = allocator.allocate(2)
+  _ = allocator.release(1)
+  _ = allocator.allocate(5)
+  allocator.free(brief)
+  expect picture(allocator) == "#####.._ #####..."
+  expect allocator.allocate(3).first_page == 13
+}
