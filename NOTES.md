@@ -20,3 +20,16 @@
 5. A release breaks up as few huge pages as it can, and never more than I allowed.
 6. Used, free and released pages always total the region, including lent tails.
 7. Choosing a huge page, to fill or to release, never scans them all.
+
+## Other rules
+- Between partly used huge pages whose longest runs are equal, an intact one beats a broken one,
+  then an ordinary one beats a lent tail, and then the fuller one wins, measured in eighths.
+- Opening a huge page backs all of its pages. Empty ones that still have their memory are opened
+  before released ones.
+- A run of up to one huge page opens the lowest empty one, and never crosses into another. An
+  oversized run takes the highest that fit, and starts at the start of a huge page.
+- Empty huge pages are released from the highest down.
+- A tail stops being lent when its owner is freed. The small runs in it stay where they are.
+- A huge page is broken while some of its pages are released and some aren't. It's intact again once
+  runs have taken all of the released ones.
+- When a broken huge page drains, the rest of it is released at once, with no call of `release`.

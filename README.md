@@ -2,3 +2,92 @@
 
 A span allocator that packs small runs into huge pages that are already busy, so that others drain
 completely and can be returned intact.
+
+It manages a scaled-down region of bytes, which is divided into huge pages and those into pages.
+Each page is *used* (in a run), *free* (idle, but with memory behind it) or *released*. Releasing is
+simulated: the pages are counted as given back and their bytes become zeros, but the process keeps
+the memory.
+
+## Using it
+Add the package with `stet add PATH_TO_THIS_FOLDER local/hugepages`.
+
+```stet
+import local/hugepages { Allocator, Layout }
+
+fn main() {
+  var allocator = Allocator(Layout { huge_pages: 64 })  // Each is 512 pages of 64 bytes.
+
+  large = allocator.allocate(1100)  // This takes two huge pages and 76 pages of a third.
+  small = allocator.allocate(8)  // This goes in the third one's tail.
+  allocator.bytes(small)[..5].copy_from("hello")
+
+  allocator.free(large)
+  released = allocator.release(1000)
+  Console.print("{released.whole} whole, {released.broken} broken")  // 2 whole, 0 broken
+  allocator.free(small)
+}
+```
+
+| Call | What it does |
+|-|-|
+| `Allocator(layout)` | Makes a region with every page released. `Layout` has `huge_pages`, `pages_per_huge_page` and `bytes_per_page`. It fails with `TooLarge` at 2^32 huge pages, or over 2^48 bytes. |
+| `allocate(pages)` | Returns a `Span`, with `first_page` and `pages`, or fails with `NoRoom`. |
+| `bytes(span)` | The run's bytes, to read or change in place. Reused free pages aren't cleared. |
+| `free(span)` | Makes the run's pages free. |
+| `release(pages, max_broken)` | Gives back at least that many free pages if it can, and returns how many, and how many huge pages went `whole` or were `broken`. `max_broken` has no limit if it's left out. |
+| `counts` | The region's `used`, `free`, `released` and `total` pages. |
+| `huge_page(index)`, `page_state(page)` | The state of one huge page, or of one page. |
+| `holds(span)` | Whether the allocator has a run exactly where the span is. |
+
+A `Span` can't be copied or forged, so freeing one twice, or using it afterward, doesn't compile.
+Use it only with its own allocator. Another one panics, unless it happens to have a run in exactly
+the same place, which it then takes the span to mean.
+
+demo/main.stet draws a region through a burst of work. To build and run it:
+
+    stet build demo/main.stet -o tmp/demo && tmp/demo
+
+## How it chooses
+**A small run** goes to the partly used huge page whose longest free run is the shortest that fits,
+and there into the tightest gap. Only if none fits is an empty huge page opened.
+
+**An oversized run** takes adjacent empty huge pages, and the rest of the last one is lent to small
+runs. Runs never move, so it can be refused although enough pages are free. NOTES.md has an open
+question about how often that happens.
+
+**A release** takes empty huge pages first, whole. Next it takes the free pages of huge pages that
+are broken already. Last it breaks up intact ones, starting with the one that has the most free
+pages. Each huge page gives all of its free pages, so a release can overshoot by less than one.
+
+None of these scans the huge pages. Partly used ones are kept in buckets, where a choice takes the
+same work however many there are, and empty ones in a tree, where it takes logarithmic work.
+bench/main.stet, which is built like the demo, gave these times with half of the region in use:
+
+| Huge pages of 512 pages | To allocate or free | To release one huge page |
+|-:|-:|-:|
+| 256 | 110 ns | 200 ns |
+| 4,096 | 85 ns | 400 ns |
+| 524,288 | 245 ns | 700 ns |
+
+## What's proved
+- The used, free and released counts always total the region.
+- `allocate` adds just the pages asked for to the used count, and `free` takes just those off. A
+  refused request changes nothing.
+- `release` leaves the used count alone, adds what it reports to the released count, and never
+  reports more broken huge pages than were allowed.
+- An empty huge page is opened only after the search of partly used ones has found nothing.
+- A release doesn't turn to partly used huge pages, or stop short, while its index lists an empty
+  one that still has its memory.
+- The keys that huge pages are filed under put them in the order above: those that fit, shortest
+  run first, and for a release, broken ones and then the most free pages first.
+- The compiler checks that `allocate`, `free` and `release` never use the heap.
+
+## What's only tested
+The bitmaps and indexes aren't proved, so neither is anything that rests on them: that runs never
+overlap or lose their bytes, that the counts match the pages, that the searches find the right huge
+page, that a request is refused only if nothing fits, and that a release breaks up as few as it can,
+and as many as it reports. tests/model.tests judges each choice in generated runs against a plain
+list of pages, and each index has a plain version of its own. That nothing scans is tested by
+test/scale.stet, on a million huge pages under a deadline.
+
+A span, a size, a page number or an index that's passed in is checked at run time, and a bad one is a panic.
