@@ -1,0 +1,209 @@
+// A plain allocator, which makes each choice by a scan. The real one has to give exactly its
+// answers, down to ties and the bytes that are left in free pages. model.tests checks the spec's
+// rules, and this checks that tuning changes nothing else.
+
+import hugepages { Allocator, Layout, PageState, Released, Span }
+import random
+
+type Gap { start: Int, size: Int }
+
+// One huge page. Each page holds a single byte.
+type Row { pages: List<PageState>, bytes: List<u8>, is_lent: Bool = false, changed_at: Int = 0 }
+
+fn Row.count(self, state: PageState) -> Int { @pages.count(page => page == state) }
+fn Row.is_empty(self) -> Bool { not @pages.has(:used) }
+fn Row.is_broken(self) -> Bool { 0 < @count(:released) < @pages.size }
+fn Row.is_cached(self) -> Bool { @pages.all(page => page == :free) }
+fn Row.longest_run(self) -> Int { @gaps().map(gap => gap.size).max() else 0 }
+
+fn Row.gaps(self) -> List<Gap> {
+  var gaps = List<Gap>()
+  for at, page in @pages {
+    if page == :used { continue }
+    if at == 0 or @pages[at - 1] == :used { gaps.push(Gap { start: at, size: 0 }) }
+    gaps[gaps.size - 1].size += 1
+  }
+
+  gaps
+}
+
+fn Row.release(edit self) {
+  for at in 0..@pages.size {
+    if @pages[at] == :free { (@pages[at], @bytes[at]) = (:released, 0) }
+  }
+}
+
+type Plain { rows: List<Row>, size: Int, now: Int = 0 }
+
+fn Plain.touch(edit self, index: Int) {
+  @now += 1
+  @rows[index].changed_at = @now
+}
+
+fn Plain.indexes_where(self, is_wanted: fn(Row) -> Bool) -> List<Int> {
+  List.filled_by(@rows.size, index => index).filter(index => is_wanted(@rows[index]))
+}
+
+fn Plain.best_empty(self, needed: Int, is_usable: fn(Row) -> Bool) -> Int? {
+  firsts = @indexes_where(is_usable).filter(first => {
+    first + needed <= @rows.size and @rows[first..first + needed].all(is_usable)
+  })
+
+  if needed == 1 { firsts.first() } else { firsts.last() }
+}
+
+fn Plain.place(edit self, pages: Int) -> Int? {
+  fitting = @indexes_where(row => not row.is_empty() and row.longest_run() >= pages)
+  best = fitting.min_by(index => {
+    row = @rows[index]
+    emptiness = (@size - row.count(:used)) * 8 / @size
+    (row.longest_run(), row.is_broken(), row.is_lent, emptiness, -row.changed_at)
+  })
+
+  if best is some(index) {
+    gap = try @rows[index].gaps().filter(gap => gap.size >= pages).min_by(gap => gap.size)
+    return index * @size + gap.start
+  }
+
+  needed = pages.ceil_div(@size)
+  cached = @best_empty(needed, row => row.is_cached())
+  first = try (cached else @best_empty(needed, row => row.is_empty()))
+  for edit row in @rows[first..first + needed] { row.pages.fill(:free) }
+  @rows[first + needed - 1].is_lent = needed > 1 and pages % @size != 0
+  first * @size
+}
+
+fn Plain.allocate(edit self, pages: Int) -> Int? {
+  first = try @place(pages)
+  for page in first..first + pages { @rows[page / @size].pages[page % @size] = :used }
+  @touch((first + pages - 1) / @size)
+  first
+}
+
+fn Plain.free(edit self, first: Int, pages: Int) {
+  for page in first..first + pages { @rows[page / @size].pages[page % @size] = :free }
+  for index in first / @size..=(first + pages - 1) / @size {
+    @touch(index)
+    edit row = @rows[index]
+    if index > first / @size { row.is_lent = false }
+    if row.is_empty() and row.is_broken() { row.release() }
+  }
+}
+
+fn Plain.release(edit self, pages: Int, max_broken: Int) -> Released {
+  var released = Released {}
+  while released.pages < pages {
+    partly_used = @indexes_where(row => not row.is_empty() and row.pages.has(:free))
+    index = @indexes_where(row => row.is_cached()).last()
+      else partly_used.min_by(index => {
+        row = @rows[index]
+        (not row.is_broken(), -row.count(:free), -row.changed_at)
+      })
+      else break
+
+    if @rows[index].is_empty() {
+      released.whole += 1
+    } else if not @rows[index].is_broken() {
+      if released.broken == max_broken { break }
+      released.broken += 1
+    }
+
+    released.pages += @rows[index].count(:free)
+    @rows[index].release()
+    @touch(index)
+  }
+
+  released
+}
+
+type Pair { real: Allocator, plain: Plain, spans: List<Span> = [] }
+
+fn Pair.new(huge_pages: Int, size: Int) -> Pair {
+  row = Row { pages: List.filled(size, PageState.released), bytes: List.filled(size, u8(0)) }
+  Pair {
+    real: Allocator(Layout { huge_pages, pages_per_huge_page: size, bytes_per_page: 1 }),
+    plain: Plain { rows: List.filled(huge_pages, row), size },
+  }
+}
+
+fn Pair.allocate(edit self, pages: Int) {
+  expected = @plain.allocate(pages)
+  span = @real.allocate(pages) catch _ {
+    expect expected is none
+    return
+  }
+
+  expect span.first_page == expected
+  mark = u8(1 + @plain.now % 255)
+  for at, byte in @real.bytes(span) {
+    page = span.first_page + at
+    expect byte == replace(edit @plain.rows[page / @plain.size].bytes[page % @plain.size], mark)
+  }
+
+  @real.bytes(span).fill(mark)
+  @spans.push(span)
+}
+
+fn Pair.free(edit self, pick: Int) {
+  if @spans.is_empty() { return }
+  span = @spans.swap_remove(pick % @spans.size)
+  @plain.free(span.first_page, span.pages)
+  @real.free(span)
+}
+
+fn Pair.release(edit self, pages: Int, max_broken: Int) {
+  expect @real.release(pages, max_broken) == @plain.release(pages, max_broken)
+}
+
+fn Pair.compare(self) {
+  for index, row in @plain.rows {
+    huge_page = @real.huge_page(index)
+    expect (huge_page.longest_run, huge_page.is_lent) == (row.longest_run(), row.is_lent)
+    expect (huge_page.counts.used, huge_page.counts.free) == (row.count(:used), row.count(:free))
+    for at, state in row.pages { expect @real.page_state(index * @plain.size + at) == state }
+  }
+
+  expect @real.counts.used == @plain.rows.sum(row => row.count(:used))
+  expect @real.counts.free == @plain.rows.sum(row => row.count(:free))
+}
+
+// Fills the region and then thins it out, twice. Runs are mostly up to `usual` pages.
+fn churn(huge_pages: Int, size: Int, usual: Int, steps: Int, seed: Int) {
+  var pair = Pair(huge_pages, size), rng = random.new(seed)
+  for step in 0..steps {
+    is_growing = step * 4 / steps % 2 == 0
+    roll = rng.below(100)
+    if roll < 3 {
+      pair.release(rng.below(2 * size), [0, 1, huge_pages][rng.below(3)])
+    } else if roll < (if is_growing { 20 } else { 75 }) {
+      pair.free(rng.below(1 << 20))
+    } else if rng.below(16) > 0 {
+      pair.allocate(1 + rng.below(usual))
+    } else {
+      pair.allocate(1 + rng.below([size, 3 * size][rng.below(2)]))
+    }
+
+    if step % 32 == 0 { pair.compare() }
+  }
+
+  while not pair.spans.is_empty() { pair.free(0) }
+  pair.compare()
+}
+
+type Few = Int where 1 <= it <= 8
+type Width = Int where 1 <= it <= 70
+
+test "any small region gives the plain answers" (huge_pages: Few, size: Width, seed: u32) {
+  churn(huge_pages, size, usual: 1 + seed % 4, steps: 300, seed)
+}
+
+test "larger regions give the plain answers, with few gaps in a huge page and with many" {
+  set_time_limit(120s)
+  (huge_pages, size) = each((5, 512), (8, 100), (12, 64), (140, 7))
+  churn(huge_pages, size, usual: each(2, 16, 40), steps: 1500, seed: 1)
+}
+
+test "huge pages of about 2^16 pages give the plain answers" {
+  set_time_limit(120s)
+  churn(3, each(65_535, 65_536, 70_001), usual: 9000, steps: 100, seed: 1)
+}
