@@ -5,6 +5,7 @@ pub module
 
 import ./bitmap { Bitmap }
 import ./buckets { Buckets }
+import ./gaps { Gaps }
 import ./layout as layouts
 import ./policy
 import ./stretches { Stretches }
@@ -41,6 +42,7 @@ pub unique type Allocator {
   pub readonly counts: Counts,
   region: List<u8>,
   huge_pages: List<HugePage>,
+  gaps: List<Gaps?>,  // Each huge page's gaps, if they're listed.
 
   // These have a bit for each page.
   used: Bitmap,
@@ -70,6 +72,7 @@ pub fn Allocator.new(layout: Layout) -> Allocator fails TooLarge {
     counts: Counts.all_released(total),
     region: List.filled(total * layout.bytes_per_page, u8(0)),
     huge_pages: List.filled(layout.huge_pages, untouched),
+    gaps: List.filled(layout.huge_pages, none),
     used: Bitmap(total),
     released,
     run_ends: Bitmap(total),
@@ -83,7 +86,7 @@ pub fn Allocator.new(layout: Layout) -> Allocator fails TooLarge {
 // Places a run in the partly used huge page whose longest free run is the shortest that fits, or
 // else in an empty one. An oversized run takes adjacent empty ones, and lends what's left of the
 // last to small runs. A failure changes nothing.
-pub fn Allocator.allocate(edit self, pages: Positive) -> Span fails NoRoom {
+pub simd fn Allocator.allocate(edit self, pages: Positive) -> Span fails NoRoom {
   claim if succeeds {
     result.pages == pages and @counts.used == old @counts.used + pages
   }
@@ -105,7 +108,7 @@ pub fn Allocator.allocate(edit self, pages: Positive) -> Span fails NoRoom {
 // Makes a run's pages free. They keep their memory until they're released, unless this drains a
 // broken huge page, which is then released at once. Any small runs in an oversized run's tail stay
 // where they are.
-pub fn Allocator.free(edit self, take span: Span) {
+pub simd fn Allocator.free(edit self, take span: Span) {
   claim @counts.used == old @counts.used - old span.pages
   claim never allocates
 
@@ -210,17 +213,38 @@ fn Allocator.best_empty(self, needed: Int) -> Size? {
 }
 
 // Puts a run in the tightest gap of a partly used huge page, and returns its first page.
-fn Allocator.fill(edit self, index: Size, pages: Size) -> Size {
+inline fn Allocator.fill(edit self, index: Size, pages: Size) -> Size {
   (from, to) = @bounds(index)
-  gap = @used.tightest_gap(from, to, pages) else panic("a huge page is chosen only if the run fits")
-
   @unfile(index)
-  @back(index, gap.start, pages)
-  @occupy(index, gap.start, pages)
-  edit huge_page = @huge_pages[index]
-  if gap.size == huge_page.longest_run { huge_page.longest_run = @used.longest_gap(from, to) }
+  first_page = if edit @gaps[index] is some(listed) {
+    start = listed.take_tightest(pages)
+    @huge_pages[index].longest_run = listed.longest()
+    from + start
+  } else {
+    gap = @used.tightest_gap(from, to, pages) else panic("a huge page is chosen only if it fits")
+    gap.start
+  }
+
+  @back(index, first_page, pages)
+  @occupy(index, first_page, pages)
+  if @gaps[index] is none { @survey(index) }
   @file(index)
-  gap.start
+  first_page
+}
+
+// Finds a huge page's longest run from the bitmap, and lists its gaps if it can.
+simd fn Allocator.survey(edit self, index: Size) {
+  (from, to) = @bounds(index)
+  var listed = Gaps(), is_listed = to - from <= gaps.max_pages, longest: Size = 0, at = from
+  while @used.next_gap(at, to) is some(gap) {
+    is_listed = is_listed and not listed.is_full()
+    if is_listed { listed.add(gap.start - from, gap.size) }
+    longest = max(longest, gap.size)
+    at = gap.start + gap.size
+  }
+
+  @gaps[index] = if is_listed { listed } else { none }
+  @huge_pages[index].longest_run = longest
 }
 
 // Puts a run at the start of as many adjacent empty huge pages as it needs, and returns its first
@@ -240,9 +264,8 @@ fn Allocator.open(edit self, pages: Positive) -> Size fails NoRoom {
     @back(index, index * size, size)  // All of it is backed at once, or it wouldn't be a huge page.
     @occupy(index, index * size, taken)
 
-    edit huge_page = @huge_pages[index]
-    huge_page.longest_run = size - taken
-    huge_page.is_lent = position > 0 and taken < size
+    @survey(index)
+    @huge_pages[index].is_lent = position > 0 and taken < size
     @file(index)
   }
 
@@ -266,7 +289,7 @@ fn Allocator.occupy(edit self, index: Size, first_page: Size, pages: Size) {
 }
 
 // Marks used pages within one huge page as free.
-fn Allocator.vacate(edit self, index: Size, first_page: Size, pages: Size) {
+inline fn Allocator.vacate(edit self, index: Size, first_page: Size, pages: Size) {
   (from, to) = @bounds(index)
   @unfile(index)
   _ = @used.clear_range(first_page, first_page + pages)
@@ -274,8 +297,14 @@ fn Allocator.vacate(edit self, index: Size, first_page: Size, pages: Size) {
 
   edit huge_page = @huge_pages[index]
   huge_page.counts.vacate(pages)
-  merged = @used.next_set(first_page + pages, to) - @used.after_last_set(from, first_page)
-  huge_page.longest_run = max(huge_page.longest_run, merged)
+  if edit @gaps[index] is some(listed) and not listed.is_full() {
+    listed.add(first_page - from, pages)
+    huge_page.longest_run = listed.longest()
+  } else {
+    @gaps[index] = none
+    merged = @used.next_set(first_page + pages, to) - @used.after_last_set(from, first_page)
+    huge_page.longest_run = max(huge_page.longest_run, merged)
+  }
 
   if huge_page.is_empty() { @retire(index) } else { @file(index) }
 }
