@@ -19,6 +19,13 @@ fn start_of(entry: u32) -> Int { Int(entry & 0xffff) - 1 }
 
 pub fn Gaps.new() -> Gaps { Gaps {} }
 
+// Returns a list of one gap, or of none if it has no pages.
+pub fn Gaps.only(start: Pages, size: Pages) -> Gaps {
+  var gaps = Gaps()
+  if size > 0 { gaps.entries[0] = entry_for(start, size) }
+  gaps
+}
+
 pub fn Gaps.longest(self) -> Pages { size_of(@entries[0]) }
 
 pub fn Gaps.is_full(self) -> Bool { @entries[capacity - 1] != 0 }

@@ -1,30 +1,38 @@
-import ./bitmap { Bitmap }
-
 type Few = Int where 1 <= it <= 6
 type Place = Int where 0 <= it < 60
 type Step = add(Place, Few) | take_tightest(Few)
 
-test "it agrees with a bitmap, at both ends of the largest huge page" (steps: List<Step>) {
+// Each gap's size and start, which sort in the order that they're chosen in.
+fn plain_gaps(is_used: [Bool]) -> List<(Int, Int)> {
+  var gaps = List<(Int, Int)>()
+  for at in 0..is_used.size {
+    if is_used[at] { continue }
+    if at == 0 or is_used[at - 1] { gaps.push((0, at)) }
+    gaps[gaps.size - 1].0 += 1
+  }
+
+  gaps.sorted()
+}
+
+test "it agrees with a list of Bools, at both ends of the largest huge page" (steps: List<Step>) {
   from = each(0, max_pages - 60)
-  to = from + 60
-  var gaps = Gaps(), used = Bitmap(to)
-  used.set_range(from, to)
+  var gaps = Gaps(), is_used = List.filled(60, true)
   for step in steps {
     match step {
-      :add(place, size) => {
-        (start, end) = (from + place, min(from + place + size, to))
-        if gaps.is_full() or used.next_gap(start, end) is not none { continue }
-        gaps.add(start, end - start)
-        _ = used.clear_range(start, end)
+      :add(start, size) => {
+        end = min(start + size, 60)
+        if gaps.is_full() or is_used[start..end].has(false) { continue }
+        gaps.add(from + start, end - start)
+        is_used[start..end].fill(false)
       }
       :take_tightest(pages) => {
-        gap = used.tightest_gap(from, to, pages) else continue
-        expect gaps.take_tightest(pages) == gap.start
-        used.set_range(gap.start, gap.start + pages)
+        (_, start) = plain_gaps(is_used).first_where(gap => gap.0 >= pages) else continue
+        expect gaps.take_tightest(pages) == from + start
+        is_used[start..start + pages].fill(true)
       }
     }
 
-    expect gaps.longest() == used.longest_gap(from, to)
+    expect gaps.longest() == (plain_gaps(is_used).last()?.0 else 0)
   }
 }
 

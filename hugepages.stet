@@ -8,6 +8,7 @@ import ./buckets { Buckets }
 import ./gaps { Gaps }
 import ./layout as layouts
 import ./policy
+import ./runs { Gap, Runs }
 import ./stretches { Stretches }
 
 pub type Layout = layouts.Layout
@@ -44,10 +45,8 @@ pub unique type Allocator {
   huge_pages: List<HugePage>,
   gaps: List<Gaps?>,  // Each huge page's gaps, if they're listed.
 
-  // These have a bit for each page.
-  used: Bitmap,
-  released: Bitmap,
-  run_ends: Bitmap,  // The last page of each run.
+  runs: Runs,
+  released: Bitmap,  // A bit for each page.
 
   // These are indexes of huge pages, which save every choice from a scan.
   partly_used: Buckets,  // By placement key.
@@ -73,9 +72,8 @@ pub fn Allocator.new(layout: Layout) -> Allocator fails TooLarge {
     region: List.filled(total * layout.bytes_per_page, u8(0)),
     huge_pages: List.filled(layout.huge_pages, untouched),
     gaps: List.filled(layout.huge_pages, none),
-    used: Bitmap(total),
+    runs: Runs(total),
     released,
-    run_ends: Bitmap(total),
     partly_used: Buckets(layout.huge_pages, policy.lowest_placement_key(size)),
     releasable: Buckets(layout.huge_pages, policy.release_keys(size)),
     empty,
@@ -101,7 +99,6 @@ pub simd fn Allocator.allocate(edit self, pages: Positive) -> Span fails NoRoom 
     @open(pages)
   }
 
-  @run_ends.set(first_page + pages - 1)
   Span { first_page, pages }
 }
 
@@ -113,7 +110,7 @@ pub simd fn Allocator.free(edit self, take span: Span) {
   claim never allocates
 
   @check_holds(span)
-  @run_ends.clear(span.first_page + span.pages - 1)
+  @runs.remove(span.first_page, span.pages)
   size = @layout.pages_per_huge_page
   var index = span.first_page / size, done = 0
   while done < span.pages {
@@ -172,11 +169,8 @@ pub fn Allocator.bytes(self, span: Span) -> edit [u8] {
 }
 
 // Whether this allocator has a run exactly where the span is.
-pub fn Allocator.holds(self, span: Span) -> Bool {
-  (first, end) = (span.first_page, span.first_page + span.pages)
-  if end > @counts.total or not @used.has(first) { return false }
-  is_start = first == 0 or @run_ends.has(first - 1) or not @used.has(first - 1)
-  is_start and @run_ends.next_set(first, end) == end - 1
+pub inline fn Allocator.holds(self, span: Span) -> Bool {
+  span.first_page + span.pages <= @counts.total and @runs.has(span.first_page, span.pages)
 }
 
 pub fn Allocator.huge_page(self, index: Int) -> HugePage {
@@ -188,12 +182,16 @@ pub fn Allocator.huge_page(self, index: Int) -> HugePage {
 pub fn Allocator.page_state(self, page: Int) -> PageState {
   require 0 <= page < @counts.total
 
-  if @used.has(page) { :used } else if @released.has(page) { :released } else { :free }
+  if @released.has(page) { return :released }
+  size = @layout.pages_per_huge_page
+  index = page / size
+  is_full = @huge_pages[index].counts.used == size
+  if is_full or @runs.covers(page, (index + 1) * size) { :used } else { :free }
 }
 
 // As a `require`, this would make every caller's build warn of a slow guard, though it reads only
-// one word for each 64 pages.
-fn Allocator.check_holds(self, span: Span) {
+// one word for each 32 pages.
+inline fn Allocator.check_holds(self, span: Span) {
   if not @holds(span) { panic("the span is from another allocator") }
 }
 
@@ -214,37 +212,47 @@ fn Allocator.best_empty(self, needed: Int) -> Size? {
 
 // Puts a run in the tightest gap of a partly used huge page, and returns its first page.
 inline fn Allocator.fill(edit self, index: Size, pages: Size) -> Size {
-  (from, to) = @bounds(index)
+  (from, _) = @bounds(index)
   @unfile(index)
   first_page = if edit @gaps[index] is some(listed) {
     start = listed.take_tightest(pages)
     @huge_pages[index].longest_run = listed.longest()
     from + start
   } else {
-    gap = @used.tightest_gap(from, to, pages) else panic("a huge page is chosen only if it fits")
-    gap.start
+    @take_unlisted(index, pages)
   }
 
+  @runs.add(first_page, pages)
   @back(index, first_page, pages)
-  @occupy(index, first_page, pages)
-  if @gaps[index] is none { @survey(index) }
+  @occupy(index, pages)
   @file(index)
   first_page
 }
 
-// Finds a huge page's longest run from the bitmap, and lists its gaps if it can.
-simd fn Allocator.survey(edit self, index: Size) {
+// Does what `Gaps.take_tightest` does for a huge page whose gaps aren't listed, and lists them if
+// there are now few enough.
+simd fn Allocator.take_unlisted(edit self, index: Size, pages: Size) -> Size {
   (from, to) = @bounds(index)
-  var listed = Gaps(), is_listed = to - from <= gaps.max_pages, longest: Size = 0, at = from
-  while @used.next_gap(at, to) is some(gap) {
-    is_listed = is_listed and not listed.is_full()
-    if is_listed { listed.add(gap.start - from, gap.size) }
-    longest = max(longest, gap.size)
-    at = gap.start + gap.size
+  var best = Gap { start: 0, size: Size.largest() }, longest: Size = 0, second: Size = 0, count = 0
+  @runs.each_gap(from, to, gap => {
+    if pages <= gap.size < best.size { best = gap }
+    (longest, second) = (max(longest, gap.size), max(second, min(longest, gap.size)))
+    count += 1
+  })
+
+  if longest < pages { panic("a huge page is chosen only if the run fits") }
+  if best.size == longest {
+    @huge_pages[index].longest_run = max(second, longest - pages)
   }
 
-  @gaps[index] = if is_listed { listed } else { none }
-  @huge_pages[index].longest_run = longest
+  if count <= gaps.capacity and to - from <= gaps.max_pages {
+    var listed = Gaps()
+    @runs.each_gap(from, to, gap => listed.add(gap.start - from, gap.size))
+    _ = listed.take_tightest(pages)
+    @gaps[index] = listed
+  }
+
+  best.start
 }
 
 // Puts a run at the start of as many adjacent empty huge pages as it needs, and returns its first
@@ -262,13 +270,15 @@ fn Allocator.open(edit self, pages: Positive) -> Size fails NoRoom {
     @empty.remove(index)
     @cached.remove(index)
     @back(index, index * size, size)  // All of it is backed at once, or it wouldn't be a huge page.
-    @occupy(index, index * size, taken)
+    @occupy(index, taken)
 
-    @survey(index)
+    @gaps[index] = if size <= gaps.max_pages { Gaps.only(taken, size - taken) } else { none }
+    @huge_pages[index].longest_run = size - taken
     @huge_pages[index].is_lent = position > 0 and taken < size
     @file(index)
   }
 
+  @runs.add(first * size, pages)
   first * size
 }
 
@@ -281,9 +291,8 @@ fn Allocator.back(edit self, index: Size, first_page: Size, pages: Size) {
   @counts.back(backed)
 }
 
-// Marks free pages within one huge page as used.
-fn Allocator.occupy(edit self, index: Size, first_page: Size, pages: Size) {
-  @used.set_range(first_page, first_page + pages)
+// Counts free pages within one huge page as used.
+fn Allocator.occupy(edit self, index: Size, pages: Size) {
   @huge_pages[index].counts.occupy(pages)
   @counts.occupy(pages)
 }
@@ -292,7 +301,6 @@ fn Allocator.occupy(edit self, index: Size, first_page: Size, pages: Size) {
 inline fn Allocator.vacate(edit self, index: Size, first_page: Size, pages: Size) {
   (from, to) = @bounds(index)
   @unfile(index)
-  _ = @used.clear_range(first_page, first_page + pages)
   @counts.vacate(pages)
 
   edit huge_page = @huge_pages[index]
@@ -302,7 +310,7 @@ inline fn Allocator.vacate(edit self, index: Size, first_page: Size, pages: Size
     huge_page.longest_run = listed.longest()
   } else {
     @gaps[index] = none
-    merged = @used.next_set(first_page + pages, to) - @used.after_last_set(from, first_page)
+    merged = @runs.gap_around(first_page, from, to).size
     huge_page.longest_run = max(huge_page.longest_run, merged)
   }
 
@@ -333,12 +341,11 @@ fn Allocator.release_around_runs(edit self, index: Size) -> Size {
 fn Allocator.release_free_pages(edit self, index: Size) -> Size {
   (from, to) = @bounds(index)
   scale = @layout.bytes_per_page
-  var at = from
-  while @used.next_gap(at, to) is some(gap) {
-    at = gap.start + gap.size
-    @released.set_range(gap.start, at)
-    @region[gap.start * scale..at * scale].fill(0)
-  }
+  @runs.each_gap(from, to, gap => {
+    end = gap.start + gap.size
+    @released.set_range(gap.start, end)
+    @region[gap.start * scale..end * scale].fill(0)
+  })
 
   pages = @huge_pages[index].counts.free
   @huge_pages[index].counts.release(pages)
