@@ -7,7 +7,7 @@ import ./bitmap { Bitmap }
 import ./buckets { Buckets }
 import ./gaps { Gaps }
 import ./layout as layouts
-import ./policy
+import ./policy { Pages, State, divide }
 import ./runs { Gap, Runs }
 import ./stretches { Stretches }
 
@@ -42,8 +42,8 @@ pub unique type Allocator {
   pub readonly layout: Layout,
   pub readonly counts: Counts,
   region: List<u8>,
-  huge_pages: List<HugePage>,
-  gaps: List<Gaps?>,  // Each huge page's gaps, if they're listed.
+  size: Pages,  // Of a huge page.
+  states: List<State>,
 
   runs: Runs,
   released: Bitmap,  // A bit for each page.
@@ -60,7 +60,6 @@ pub unique type Allocator {
 pub fn Allocator.new(layout: Layout) -> Allocator fails TooLarge {
   total = layout.total_pages()
   size = layout.pages_per_huge_page
-  untouched = HugePage { counts: Counts.all_released(size), longest_run: size }
 
   var released = Bitmap(total), empty = Stretches(layout.huge_pages)
   released.set_range(0, total)
@@ -70,8 +69,8 @@ pub fn Allocator.new(layout: Layout) -> Allocator fails TooLarge {
     layout,
     counts: Counts.all_released(total),
     region: List.filled(total * layout.bytes_per_page, u8(0)),
-    huge_pages: List.filled(layout.huge_pages, untouched),
-    gaps: List.filled(layout.huge_pages, none),
+    size,
+    states: List.filled(layout.huge_pages, State { released: size, longest_run: size }),
     runs: Runs(total),
     released,
     partly_used: Buckets(layout.huge_pages, policy.lowest_placement_key(size)),
@@ -111,15 +110,12 @@ pub simd fn Allocator.free(edit self, take span: Span) {
 
   @check_holds(span)
   @runs.remove(span.first_page, span.pages)
-  size = @layout.pages_per_huge_page
-  var index = span.first_page / size, done = 0
-  while done < span.pages {
-    // Only an oversized run has a second part, and it starts at the start of a huge page.
-    part = min(size, span.pages - done)
-    if done > 0 { @huge_pages[index].is_lent = false }
-    @vacate(index, span.first_page + done, part)
-    index += 1
-    done += part
+  @counts.vacate(span.pages)
+  index = divide(span.first_page, @size)
+  if span.pages <= @size {
+    @vacate(index, span.first_page, span.pages)
+  } else {
+    @vacate_oversized(index, span.pages)
   }
 }
 
@@ -149,7 +145,7 @@ pub fn Allocator.release(edit self, pages: Size, max_broken: Size = Size.largest
   while released.pages < pages and @releasable.first_from(0) is some(index) {
     invariant released.pages >= pages or @cached.is_empty()
 
-    if not @huge_pages[index].is_broken() {
+    if @states[index].released == 0 {
       if released.broken == max_broken { break }
       released.broken += 1
     }
@@ -176,17 +172,16 @@ pub inline fn Allocator.holds(self, span: Span) -> Bool {
 pub fn Allocator.huge_page(self, index: Int) -> HugePage {
   require 0 <= index < @layout.huge_pages
 
-  @huge_pages[index]
+  @states[index].to_huge_page(@size)
 }
 
 pub fn Allocator.page_state(self, page: Int) -> PageState {
   require 0 <= page < @counts.total
 
   if @released.has(page) { return :released }
-  size = @layout.pages_per_huge_page
-  index = page / size
-  is_full = @huge_pages[index].counts.used == size
-  if is_full or @runs.covers(page, (index + 1) * size) { :used } else { :free }
+  index = divide(page, @size)
+  is_full = @states[index].unused() == 0
+  if is_full or @runs.covers(page, (index + 1) * @size) { :used } else { :free }
 }
 
 // As a `require`, this would make every caller's build warn of a slow guard, though it reads only
@@ -195,8 +190,8 @@ inline fn Allocator.check_holds(self, span: Span) {
   if not @holds(span) { panic("the span is from another allocator") }
 }
 
-fn Allocator.best_partly_used(self, pages: Positive) -> Size? {
-  if pages >= @layout.pages_per_huge_page { return none }
+inline fn Allocator.best_partly_used(self, pages: Positive) -> Size? {
+  if pages >= @size { return none }
   @partly_used.first_from(policy.lowest_placement_key(pages))
 }
 
@@ -212,19 +207,20 @@ fn Allocator.best_empty(self, needed: Int) -> Size? {
 
 // Puts a run in the tightest gap of a partly used huge page, and returns its first page.
 inline fn Allocator.fill(edit self, index: Size, pages: Size) -> Size {
-  (from, _) = @bounds(index)
   @unfile(index)
-  first_page = if edit @gaps[index] is some(listed) {
-    start = listed.take_tightest(pages)
-    @huge_pages[index].longest_run = listed.longest()
-    from + start
+  edit state = @states[index]
+  first_page = if state.is_listed {
+    start = state.gaps.take_tightest(pages)
+    state.longest_run = state.gaps.longest()
+    index * @size + start
   } else {
     @take_unlisted(index, pages)
   }
 
+  if @states[index].released > 0 { @back(index, first_page, pages) }
   @runs.add(first_page, pages)
-  @back(index, first_page, pages)
-  @occupy(index, pages)
+  @states[index].free -= pages
+  @counts.occupy(pages)
   @file(index)
   first_page
 }
@@ -241,15 +237,14 @@ simd fn Allocator.take_unlisted(edit self, index: Size, pages: Size) -> Size {
   })
 
   if longest < pages { panic("a huge page is chosen only if the run fits") }
-  if best.size == longest {
-    @huge_pages[index].longest_run = max(second, longest - pages)
-  }
+  edit state = @states[index]
+  if best.size == longest { state.longest_run = max(second, longest - pages) }
 
-  if count <= gaps.capacity and to - from <= gaps.max_pages {
+  if count <= gaps.capacity and @size <= gaps.max_pages {
     var listed = Gaps()
     @runs.each_gap(from, to, gap => listed.add(gap.start - from, gap.size))
     _ = listed.take_tightest(pages)
-    @gaps[index] = listed
+    (state.gaps, state.is_listed) = (listed, true)
   }
 
   best.start
@@ -257,75 +252,81 @@ simd fn Allocator.take_unlisted(edit self, index: Size, pages: Size) -> Size {
 
 // Puts a run at the start of as many adjacent empty huge pages as it needs, and returns its first
 // page.
-fn Allocator.open(edit self, pages: Positive) -> Size fails NoRoom {
-  size = @layout.pages_per_huge_page
-  needed = pages.ceil_div(size)
+simd fn Allocator.open(edit self, pages: Positive) -> Size fails NoRoom {
+  needed = pages.ceil_div(@size)
   first = @best_empty(needed) else fail NoRoom { pages }
 
   for position in 0..needed {
-    invariant @counts.used == old @counts.used + min(pages, position * size)
-
     index = first + position
-    taken = min(size, pages - position * size)
     @empty.remove(index)
     @cached.remove(index)
-    @back(index, index * size, size)  // All of it is backed at once, or it wouldn't be a huge page.
-    @occupy(index, taken)
 
-    @gaps[index] = if size <= gaps.max_pages { Gaps.only(taken, size - taken) } else { none }
-    @huge_pages[index].longest_run = size - taken
-    @huge_pages[index].is_lent = position > 0 and taken < size
+    // All of it is backed at once, or it wouldn't be a huge page.
+    if @states[index].released > 0 { @back(index, index * @size, @size) }
+
+    taken = min(@size, pages - position * @size)
+    rest = @size - taken
+    is_listed = @size <= gaps.max_pages
+    @states[index] = State {
+      gaps: if is_listed { Gaps.only(taken, rest) } else { Gaps() },
+      is_listed,
+      is_lent: position > 0 and rest > 0,
+      free: rest,
+      released: 0,
+      longest_run: rest,
+    }
+
     @file(index)
   }
 
-  @runs.add(first * size, pages)
-  first * size
+  @runs.add(first * @size, pages)
+  @counts.occupy(pages)
+  first * @size
 }
 
 // Gives memory to any released pages in a range within one huge page.
 fn Allocator.back(edit self, index: Size, first_page: Size, pages: Size) {
-  edit huge_page = @huge_pages[index]
-  if huge_page.counts.released == 0 { return }
   backed = @released.clear_range(first_page, first_page + pages)
-  huge_page.counts.back(backed)
+  @states[index].released -= backed
+  @states[index].free += backed
   @counts.back(backed)
-}
-
-// Counts free pages within one huge page as used.
-fn Allocator.occupy(edit self, index: Size, pages: Size) {
-  @huge_pages[index].counts.occupy(pages)
-  @counts.occupy(pages)
 }
 
 // Marks used pages within one huge page as free.
 inline fn Allocator.vacate(edit self, index: Size, first_page: Size, pages: Size) {
-  (from, to) = @bounds(index)
   @unfile(index)
-  @counts.vacate(pages)
-
-  edit huge_page = @huge_pages[index]
-  huge_page.counts.vacate(pages)
-  if edit @gaps[index] is some(listed) and not listed.is_full() {
-    listed.add(first_page - from, pages)
-    huge_page.longest_run = listed.longest()
+  edit state = @states[index]
+  state.free += pages
+  if state.is_listed and not state.gaps.is_full() {
+    state.gaps.add(first_page - index * @size, pages)
+    state.longest_run = state.gaps.longest()
   } else {
-    @gaps[index] = none
-    merged = @runs.gap_around(first_page, from, to).size
-    huge_page.longest_run = max(huge_page.longest_run, merged)
+    @vacate_unlisted(index, first_page)
   }
 
-  if huge_page.is_empty() { @retire(index) } else { @file(index) }
+  if @states[index].unused() == @size { @retire(index) } else { @file(index) }
+}
+
+simd fn Allocator.vacate_unlisted(edit self, index: Size, first_page: Size) {
+  (from, to) = @bounds(index)
+  edit state = @states[index]
+  state.is_listed = false
+  state.longest_run = max(state.longest_run, @runs.gap_around(first_page, from, to).size)
+}
+
+simd fn Allocator.vacate_oversized(edit self, first: Size, pages: Size) {
+  for position in 0..pages.ceil_div(@size) {
+    index = first + position
+    @states[index].is_lent = false
+    @vacate(index, index * @size, min(@size, pages - position * @size))
+  }
 }
 
 // Puts a huge page that has just drained among the empty ones. If it was broken, the rest of it is
 // released too, so that it's whole when it's next opened.
 fn Allocator.retire(edit self, index: Size) {
   @empty.add(index)
-  if @huge_pages[index].counts.released > 0 {
-    _ = @release_free_pages(index)
-  } else {
-    @cached.add(index)
-  }
+  if @states[index].released > 0 { _ = @release_free_pages(index) } else { @cached.add(index) }
 }
 
 // Gives back the free pages of a partly used huge page, and returns how many there were.
@@ -347,27 +348,24 @@ fn Allocator.release_free_pages(edit self, index: Size) -> Size {
     @region[gap.start * scale..end * scale].fill(0)
   })
 
-  pages = @huge_pages[index].counts.free
-  @huge_pages[index].counts.release(pages)
+  pages = replace(edit @states[index].free, 0)
+  @states[index].released += pages
   @counts.release(pages)
   pages
 }
 
 // A huge page's keys depend on its state, so it's unfiled before each change and filed after it.
-fn Allocator.file(edit self, index: Size) {
-  huge_page = @huge_pages[index]
-  if huge_page.is_partly_used() { @partly_used.insert(index, huge_page.placement_key()) }
-  if huge_page.is_releasable() { @releasable.insert(index, huge_page.release_key()) }
+inline fn Allocator.file(edit self, index: Size) {
+  state = @states[index]
+  if state.unused() > 0 { @partly_used.insert(index, state.placement_key(@size)) }
+  if state.free > 0 { @releasable.insert(index, state.release_key(@size)) }
 }
 
-fn Allocator.unfile(edit self, index: Size) {
-  huge_page = @huge_pages[index]
-  if huge_page.is_partly_used() { @partly_used.remove(index) }
-  if huge_page.is_releasable() { @releasable.remove(index) }
+inline fn Allocator.unfile(edit self, index: Size) {
+  state = @states[index]
+  if state.unused() > 0 { @partly_used.remove(index) }
+  if state.free > 0 { @releasable.remove(index) }
 }
 
 // Returns a huge page's first page, and the page after its last.
-fn Allocator.bounds(self, index: Size) -> (Size, Size) {
-  size = @layout.pages_per_huge_page
-  (index * size, (index + 1) * size)
-}
+fn Allocator.bounds(self, index: Size) -> (Size, Size) { (index * @size, (index + 1) * @size) }

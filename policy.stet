@@ -1,6 +1,7 @@
 // What's known about one huge page, and the order in which huge pages are chosen. The order is
 // given as a key for Buckets, and the lowest key wins.
 
+import ./gaps { Gaps }
 import ./layout { Counts, max_bytes }
 
 pub data HugePage {
@@ -18,7 +19,26 @@ pub fn HugePage.is_partly_used(self) -> Bool { 0 < @counts.used < @counts.total 
 // Some of its pages are released and some aren't, so it can't be mapped as one huge page.
 pub fn HugePage.is_broken(self) -> Bool { 0 < @counts.released < @counts.total }
 
-internal fn HugePage.is_releasable(self) -> Bool { @counts.used > 0 and @counts.free > 0 }
+// What the allocator keeps for a huge page, in 64 bytes, which is one cache line.
+internal data State {
+  gaps: Gaps = Gaps(),
+  is_listed: Bool = false,  // If not, `gaps` means nothing.
+  is_lent: Bool = false,
+  free: Pages = 0,
+  released: Pages,
+  longest_run: Pages,
+}
+
+internal type Pages = Int where 0 <= it <= max_bytes
+
+internal fn State.unused(self) -> Int { @free + @released }
+
+internal fn State.to_huge_page(self, size: Pages) -> HugePage {
+  var counts = Counts.all_released(size)
+  counts.back(size - @released)
+  counts.occupy(size - @unused())
+  HugePage { counts, longest_run: @longest_run, is_lent: @is_lent }
+}
 
 // How many ranks break a tie between huge pages whose longest runs are equal.
 const tie_ranks = 32
@@ -26,50 +46,51 @@ const tie_ranks = 32
 // The shortest longest run comes first. A broken huge page loses a tie, since it's slower to use.
 // Next a lent tail does, since a run there could keep it from draining when its owner is freed.
 // After that the fullest huge page wins, by eighths.
-internal fn HugePage.placement_key(self) -> Size {
-  require @is_partly_used(), @counts.total <= max_bytes, @longest_run <= max_bytes
+//
+// Both keys are for a huge page that isn't empty, so it's broken if any of it is released.
+internal inline fn State.placement_key(self, size: Pages) -> Int {
+  require @unused() < size
 
-  emptiness = (@counts.total - @counts.used) * 8 / @counts.total
-  lowest_placement_key(@longest_run) + 16 * Int(@is_broken()) + 8 * Int(@is_lent) + emptiness
+  emptiness = divide(@unused() * 8, size)
+  lowest_placement_key(@longest_run) + 16 * Int(@released > 0) + 8 * Int(@is_lent) + emptiness
 }
 
 // The huge pages where a run of this many pages fits are those with at least this key.
-internal fn lowest_placement_key(pages: Size) -> Size {
-  require pages <= max_bytes
-
-  pages * tie_ranks
-}
+internal fn lowest_placement_key(pages: Pages) -> Int { pages * tie_ranks }
 
 // Huge pages that are broken already come first, since they have nothing to lose. Then the one with
 // the most free pages does, so that the fewest are broken.
-internal fn HugePage.release_key(self) -> Size {
-  require @is_releasable(), @counts.total <= max_bytes
-
-  (if @is_broken() { 0 } else { @counts.total }) + @counts.total - @counts.free
+internal inline fn State.release_key(self, size: Pages) -> Int {
+  (if @released > 0 { 0 } else { size }) + size - @free
 }
 
 // How many release keys there are, for huge pages of this size.
 internal fn release_keys(pages_per_huge_page: Size) -> Size { 2 * pages_per_huge_page }
 
+// A huge page's size is nearly always a power of two, and a shift is much quicker than a division.
+internal inline fn divide(number: Size, size: Size) -> Size {
+  if size.is_power_of_two() { number >> size.trailing_zeros() } else { number / size }
+}
+
 // These laws say what the keys mean. That Buckets then finds the lowest key is only tested.
 
-pub proof fn a_search_sees_exactly_those_that_fit(huge_page: HugePage, pages: Size) {
-  require huge_page.is_partly_used(), huge_page.counts.total <= max_bytes
-  require huge_page.longest_run <= max_bytes, pages <= max_bytes
-  claim (huge_page.placement_key() >= lowest_placement_key(pages))
-    == (huge_page.longest_run >= pages)
+pub proof fn a_search_sees_exactly_those_that_fit(state: State, size: Pages, pages: Pages) {
+  require state.unused() < size
+  claim (state.placement_key(size) >= lowest_placement_key(pages)) == (state.longest_run >= pages)
 }
 
-pub proof fn a_shorter_run_is_filled_first(a: HugePage, b: HugePage) {
-  require a.is_partly_used(), a.counts.total <= max_bytes, a.longest_run <= max_bytes
-  require b.is_partly_used(), b.counts.total <= max_bytes, b.longest_run <= max_bytes
-  claim if a.longest_run < b.longest_run { a.placement_key() < b.placement_key() }
+pub proof fn a_shorter_run_is_filled_first(a: State, b: State, size: Pages) {
+  require a.unused() < size, b.unused() < size
+  claim if a.longest_run < b.longest_run { a.placement_key(size) < b.placement_key(size) }
 }
 
-pub proof fn the_cheapest_break_comes_first(a: HugePage, b: HugePage) {
-  require a.is_releasable(), b.is_releasable(), a.counts.total == b.counts.total <= max_bytes
-  claim if a.is_broken() and not b.is_broken() { a.release_key() < b.release_key() }
-  claim if a.is_broken() == b.is_broken() and a.counts.free > b.counts.free {
-    a.release_key() < b.release_key()
+pub proof fn the_cheapest_break_comes_first(a: State, b: State, size: Pages) {
+  require a.unused() < size, b.unused() < size, a.free > 0, b.free > 0
+
+  spec is_a_broken = a.to_huge_page(size).is_broken()
+  spec is_b_broken = b.to_huge_page(size).is_broken()
+  claim if is_a_broken and not is_b_broken { a.release_key(size) < b.release_key(size) }
+  claim if is_a_broken == is_b_broken and a.free > b.free {
+    a.release_key(size) < b.release_key(size)
   }
 }
