@@ -5,6 +5,7 @@ pub module
 
 import ./bitmap { Bitmap }
 import ./buckets { Buckets }
+import ./changes { Changes }
 import ./gaps { Gaps }
 import ./layout as layouts
 import ./policy { Pages, State, divide }
@@ -50,7 +51,8 @@ pub unique type Allocator {
 
   // These are indexes of huge pages, which save every choice from a scan.
   partly_used: Buckets,  // By placement key.
-  releasable: Buckets,   // The partly used ones that have free pages, by release key.
+  releasable: Buckets,  // The partly used ones that have free pages, by release key.
+  changed: Changes,  // Those that `releasable` is out of date for. Most releases never consult it.
   empty: Stretches,
   cached: Stretches,  // Those of the empty ones that haven't been released.
 }
@@ -75,6 +77,7 @@ pub fn Allocator.new(layout: Layout) -> Allocator fails TooLarge {
     released,
     partly_used: Buckets(layout.huge_pages, policy.lowest_placement_key(size)),
     releasable: Buckets(layout.huge_pages, policy.release_keys(size)),
+    changed: Changes(layout.huge_pages),
     empty,
     cached: Stretches(layout.huge_pages),
   }
@@ -142,7 +145,7 @@ pub fn Allocator.release(edit self, pages: Size, max_broken: Size = Size.largest
     @cached.remove(index)
   }
 
-  while released.pages < pages and @releasable.first_from(0) is some(index) {
+  while released.pages < pages and @best_releasable() is some(index) {
     invariant released.pages >= pages or @cached.is_empty()
 
     if @states[index].released == 0 {
@@ -271,6 +274,7 @@ simd fn Allocator.open(edit self, pages: Positive) -> Size fails NoRoom {
       gaps: if is_listed { Gaps.only(taken, rest) } else { Gaps() },
       is_listed,
       is_lent: position > 0 and rest > 0,
+      is_releasable: @states[index].is_releasable,
       free: rest,
       released: 0,
       longest_run: rest,
@@ -325,6 +329,7 @@ simd fn Allocator.vacate_oversized(edit self, first: Size, pages: Size) {
 // Puts a huge page that has just drained among the empty ones. If it was broken, the rest of it is
 // released too, so that it's whole when it's next opened.
 fn Allocator.retire(edit self, index: Size) {
+  @note_change(index)
   @empty.add(index)
   if @states[index].released > 0 { _ = @release_free_pages(index) } else { @cached.add(index) }
 }
@@ -358,13 +363,31 @@ fn Allocator.release_free_pages(edit self, index: Size) -> Size {
 inline fn Allocator.file(edit self, index: Size) {
   state = @states[index]
   if state.unused() > 0 { @partly_used.insert(index, state.placement_key(@size)) }
-  if state.free > 0 { @releasable.insert(index, state.release_key(@size)) }
+  @note_change(index)
+}
+
+inline fn Allocator.note_change(edit self, index: Size) {
+  @changed.note(u32(index))
+  if @changed.is_full() { @update_releasable() }
+}
+
+fn Allocator.update_releasable(edit self) {
+  @changed.drain(index => {
+    edit state = @states[index]
+    if state.is_releasable { @releasable.remove(index) }
+    state.is_releasable = state.free > 0 and state.unused() < @size
+    if state.is_releasable { @releasable.insert(index, state.release_key(@size)) }
+  })
+}
+
+fn Allocator.best_releasable(edit self) -> Size? {
+  @update_releasable()
+  @releasable.first_from(0)
 }
 
 inline fn Allocator.unfile(edit self, index: Size) {
   state = @states[index]
   if state.unused() > 0 { @partly_used.remove(index) }
-  if state.free > 0 { @releasable.remove(index) }
 }
 
 // Returns a huge page's first page, and the page after its last.
