@@ -24,6 +24,11 @@ pub fn Bitmap.set(edit self, at: Size) { @words[at >> 6] |= bit(at) }
 
 pub fn Bitmap.clear(edit self, at: Size) { @words[at >> 6] &= ~bit(at) }
 
+// Clears a bit or leaves it, without a branch.
+pub fn Bitmap.clear_if(edit self, is_cleared: Bool, at: Size) {
+  @words[at >> 6] &= ~(u64(Int(is_cleared)) << (at & 63))
+}
+
 pub fn Bitmap.set_range(edit self, from: Size, to: Size) {
   require from < to
 

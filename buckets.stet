@@ -2,73 +2,82 @@
 // call's time depends on the number of items.
 //
 // Each key has a doubly linked list of its items, and two levels of bits say which lists have any.
+// Whether an item is first or last in its list can't be predicted, so nothing here branches on it.
 
 import ./bitmap { Bitmap }
 
-// Marks the end of a list. No item has this number.
-const nothing: u32 = 0xffff_ffff
+// Ends a list. It's the place of a spare node, which absorbs the writes that have no item to go to.
+const nothing = 0
 
-type Link { key: Size, previous: u32, next: u32 }
+// The spare node takes a whole group's slots, so that a group of keys is one word of `in_use`.
+const first_head = 64
+
+type Slot = Int where 0 <= it < 1 << 55
+pub type Item = Int where 0 <= it < 1 << 32
+pub type Key = Int where 0 <= it < 1 << 54
 
 pub type Buckets {
-  links: List<Link>,
-  heads: List<u32>,
-  keys_in_use: Bitmap,
-  groups_in_use: Bitmap,  // A group is 64 keys, which are one word of keys_in_use.
+  // After the spare node comes a slot for each key, with its first node, and then each item's node.
+  // A node is two slots, which hold the next node and the slot that points to this one.
+  slots: List<Slot>,
+  first_node: Key,
+  in_use: Bitmap,         // A bit for each slot, which is set for the keys that have items.
+  groups_in_use: Bitmap,  // A bit for each word of in_use.
 }
 
 // Items and keys are both numbered from 0.
 pub fn Buckets.new(items: Size, keys: Size) -> Buckets {
-  require items <= nothing
-
-  groups = keys.ceil_div(64)
+  first_node = first_head + keys.round_up(64)
+  slots = first_node + 2 * items
   Buckets {
-    links: List.filled(items, Link { key: 0, previous: nothing, next: nothing }),
-    heads: List.filled(groups * 64, nothing),
-    keys_in_use: Bitmap(groups * 64),
-    groups_in_use: Bitmap(groups),
+    slots: List.filled(slots, nothing),
+    first_node,
+    in_use: Bitmap(slots),
+    groups_in_use: Bitmap(slots.ceil_div(64)),
   }
 }
 
-// Files an item, which mustn't be filed already.
-pub fn Buckets.insert(edit self, item: Size, key: Size) {
-  next = replace(edit @heads[key], u32(item))
-  @links[item] = Link { key, previous: nothing, next }
-  if next != nothing {
-    @links[next].previous = u32(item)
-  } else {
-    @keys_in_use.set(key)
-    @groups_in_use.set(key >> 6)
-  }
+// Files an item under a key, in place of any that it had.
+pub inline fn Buckets.file(edit self, item: Item, key: Key) {
+  node = @first_node + 2 * item
+  head = first_head + key
+  @unlink(node)
+  next = replace(edit @slots[head], node)
+  @slots[node] = next
+  @slots[node + 1] = head
+  @slots[next + 1] = node
+  @in_use.set(head)
+  @groups_in_use.set(head >> 6)
 }
 
-// Removes an item, which has to be filed.
-pub fn Buckets.remove(edit self, item: Size) {
-  Link { key, previous, next } = @links[item]
-  if next != nothing { @links[next].previous = previous }
-  if previous != nothing {
-    @links[previous].next = next
-    return
-  }
-
-  if @heads[key] != item { panic("only a filed item is removed") }
-  @heads[key] = next
-  if next == nothing {
-    @keys_in_use.clear(key)
-    if @keys_in_use.is_word_clear(key >> 6) { @groups_in_use.clear(key >> 6) }
-  }
+// Removes an item, if it's filed.
+pub fn Buckets.remove(edit self, item: Item) {
+  node = @first_node + 2 * item
+  @unlink(node)
+  @slots[node] = nothing
+  @slots[node + 1] = nothing
 }
 
 // Returns an item with the lowest key that's at least `key`. Of several, it's the last one filed.
-pub fn Buckets.first_from(self, key: Size) -> Size? {
-  groups = @heads.size >> 6
-  if key >= @heads.size { return none }
+pub inline fn Buckets.first_from(self, key: Key) -> Size? {
+  from = first_head + key
+  if from >= @first_node { return none }
 
-  next_group = (key >> 6) + 1
-  nearby = @keys_in_use.next_set(key, next_group * 64)
-  if nearby < next_group * 64 { return @heads[nearby] }
+  next_group = (from >> 6) + 1
+  var head = @in_use.next_set(from, next_group * 64)
+  if head == next_group * 64 {
+    group = @groups_in_use.next_set(next_group, @first_node >> 6)
+    if group == @first_node >> 6 { return none }
+    head = @in_use.next_set(group * 64, @first_node)
+  }
 
-  group = @groups_in_use.next_set(next_group, groups)
-  if group == groups { return none }
-  @heads[@keys_in_use.next_set(group * 64, @heads.size)]
+  (@slots[head] - @first_node) >> 1
+}
+
+inline fn Buckets.unlink(edit self, node: Slot) {
+  (next, previous) = (@slots[node], @slots[node + 1])
+  @slots[previous] = next
+  @slots[next + 1] = previous
+  @in_use.clear_if(next == nothing, previous)
+  @groups_in_use.clear_if(@in_use.is_word_clear(previous >> 6), previous >> 6)
 }

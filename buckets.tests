@@ -12,14 +12,13 @@ test "it agrees with a list that's searched from end to end" (steps: List<Step>)
       :file(item, _) | :remove(item) => item
     }
 
-    if newest_first.find_where(filed => filed.item == item) is some(at) {
-      newest_first.remove(at)
-      buckets.remove(item)
-    }
+    if newest_first.find_where(filed => filed.item == item) is some(at) { newest_first.remove(at) }
 
     if step is :file(_, pick) {
       newest_first.insert(0, Filed { item, key: some_keys[pick] })
-      buckets.insert(item, some_keys[pick])
+      buckets.file(item, some_keys[pick])
+    } else {
+      buckets.remove(item)
     }
 
     for key in some_keys.flat_map(key => [key, key + 1]) {
@@ -31,7 +30,7 @@ test "it agrees with a list that's searched from end to end" (steps: List<Step>)
 
 test "items can leave the middle and both ends of one key's list" {
   var buckets = Buckets(5, 64)
-  for item in 0..5 { buckets.insert(item, 63) }
+  for item in 0..5 { buckets.file(item, 63) }
   for (item, newest) in [(2, 4), (0, 4), (4, 3), (3, 1)] {
     buckets.remove(item)
     expect buckets.first_from(0) == newest

@@ -210,7 +210,6 @@ fn Allocator.best_empty(self, needed: Int) -> Size? {
 
 // Puts a run in the tightest gap of a partly used huge page, and returns its first page.
 inline fn Allocator.fill(edit self, index: Size, pages: Size) -> Size {
-  @unfile(index)
   edit state = @states[index]
   first_page = if state.is_listed {
     start = state.gaps.take_tightest(pages)
@@ -274,7 +273,6 @@ simd fn Allocator.open(edit self, pages: Positive) -> Size fails NoRoom {
       gaps: if is_listed { Gaps.only(taken, rest) } else { Gaps() },
       is_listed,
       is_lent: position > 0 and rest > 0,
-      is_releasable: @states[index].is_releasable,
       free: rest,
       released: 0,
       longest_run: rest,
@@ -298,7 +296,6 @@ fn Allocator.back(edit self, index: Size, first_page: Size, pages: Size) {
 
 // Marks used pages within one huge page as free.
 inline fn Allocator.vacate(edit self, index: Size, first_page: Size, pages: Size) {
-  @unfile(index)
   edit state = @states[index]
   state.free += pages
   if state.is_listed and not state.gaps.is_full() {
@@ -329,6 +326,7 @@ simd fn Allocator.vacate_oversized(edit self, first: Size, pages: Size) {
 // Puts a huge page that has just drained among the empty ones. If it was broken, the rest of it is
 // released too, so that it's whole when it's next opened.
 fn Allocator.retire(edit self, index: Size) {
+  @partly_used.remove(index)
   @note_change(index)
   @empty.add(index)
   if @states[index].released > 0 { _ = @release_free_pages(index) } else { @cached.add(index) }
@@ -336,7 +334,6 @@ fn Allocator.retire(edit self, index: Size) {
 
 // Gives back the free pages of a partly used huge page, and returns how many there were.
 fn Allocator.release_around_runs(edit self, index: Size) -> Size {
-  @unfile(index)
   pages = @release_free_pages(index)
   @file(index)
   pages
@@ -359,10 +356,10 @@ fn Allocator.release_free_pages(edit self, index: Size) -> Size {
   pages
 }
 
-// A huge page's keys depend on its state, so it's unfiled before each change and filed after it.
+// Files a huge page that isn't empty, which has to follow each change to it. A full one is filed
+// too, under a key that no search reaches, since that's cheaper than a branch.
 inline fn Allocator.file(edit self, index: Size) {
-  state = @states[index]
-  if state.unused() > 0 { @partly_used.insert(index, state.placement_key(@size)) }
+  @partly_used.file(index, @states[index].placement_key(@size))
   @note_change(index)
 }
 
@@ -373,21 +370,18 @@ inline fn Allocator.note_change(edit self, index: Size) {
 
 fn Allocator.update_releasable(edit self) {
   @changed.drain(index => {
-    edit state = @states[index]
-    if state.is_releasable { @releasable.remove(index) }
-    state.is_releasable = state.free > 0 and state.unused() < @size
-    if state.is_releasable { @releasable.insert(index, state.release_key(@size)) }
+    state = @states[index]
+    if state.free > 0 and state.unused() < @size {
+      @releasable.file(index, state.release_key(@size))
+    } else {
+      @releasable.remove(index)
+    }
   })
 }
 
 fn Allocator.best_releasable(edit self) -> Size? {
   @update_releasable()
   @releasable.first_from(0)
-}
-
-inline fn Allocator.unfile(edit self, index: Size) {
-  state = @states[index]
-  if state.unused() > 0 { @partly_used.remove(index) }
 }
 
 // Returns a huge page's first page, and the page after its last.

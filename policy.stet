@@ -24,7 +24,6 @@ internal data State {
   gaps: Gaps = Gaps(),
   is_listed: Bool = false,  // If not, `gaps` means nothing.
   is_lent: Bool = false,
-  is_releasable: Bool = false,
   free: Pages = 0,
   released: Pages,
   longest_run: Pages,
