@@ -14,6 +14,8 @@ fn plain_gaps(is_used: [Bool]) -> List<(Int, Int)> {
   gaps.sorted()
 }
 
+fn plain_longest(is_used: [Bool]) -> Int { plain_gaps(is_used).last()?.0 else 0 }
+
 test "it agrees with a list of Bools, at both ends of the largest huge page" (steps: List<Step>) {
   from = each(0, max_pages - 60)
   var gaps = Gaps(), is_used = List.filled(60, true)
@@ -22,34 +24,35 @@ test "it agrees with a list of Bools, at both ends of the largest huge page" (st
       :add(start, size) => {
         end = min(start + size, 60)
         if gaps.is_full() or is_used[start..end].has(false) { continue }
-        gaps.add(from + start, end - start)
         is_used[start..end].fill(false)
+        joined = plain_gaps(is_used).first_where(gap => 0 <= start - gap.1 < gap.0)
+        expect gaps.add(from + start, end - start) == joined?.0
       }
       :take_tightest(pages) => {
         (_, start) = plain_gaps(is_used).first_where(gap => gap.0 >= pages) else continue
-        expect gaps.take_tightest(pages) == from + start
         is_used[start..start + pages].fill(true)
+        expect gaps.take_tightest(pages) == (from + start, plain_longest(is_used))
       }
     }
 
-    expect gaps.longest() == (plain_gaps(is_used).last()?.0 else 0)
+    expect gaps.longest() == plain_longest(is_used)
   }
 }
 
 test "a full row gives up its gaps tightest first, and the lowest of a tie first" {
   var gaps = Gaps()
-  for position in reverse 0..capacity { gaps.add(4 * position, 2 - position % 2) }
+  for position in reverse 0..capacity { _ = gaps.add(4 * position, 2 - position % 2) }
   expect gaps.is_full()
-  for position in 1..capacity by 2 { expect gaps.take_tightest(1) == 4 * position }
-  for position in 0..capacity by 2 { expect gaps.take_tightest(2) == 4 * position }
+  for position in 1..capacity by 2 { expect gaps.take_tightest(1).0 == 4 * position }
+  for position in 0..capacity by 2 { expect gaps.take_tightest(2).0 == 4 * position }
   expect gaps.longest() == 0
 }
 
 test "one gap can be all of the largest huge page" {
   var gaps = Gaps()
-  gaps.add(0, 1)
-  gaps.add(max_pages - 1, 1)
-  gaps.add(1, max_pages - 2)
+  _ = gaps.add(0, 1)
+  _ = gaps.add(max_pages - 1, 1)
+  _ = gaps.add(1, max_pages - 2)
   expect gaps.longest() == max_pages
-  expect gaps.take_tightest(max_pages - 1) == 0 and gaps.take_tightest(1) == max_pages - 1
+  expect gaps.take_tightest(max_pages - 1).0 == 0 and gaps.take_tightest(1).0 == max_pages - 1
 }

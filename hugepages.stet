@@ -212,8 +212,8 @@ fn Allocator.best_empty(self, needed: Int) -> Size? {
 inline fn Allocator.fill(edit self, index: Size, pages: Size) -> Size {
   edit state = @states[index]
   first_page = if state.is_listed {
-    start = state.gaps.take_tightest(pages)
-    state.longest_run = state.gaps.longest()
+    (start, longest) = state.gaps.take_tightest(pages)
+    state.longest_run = longest
     index * @size + start
   } else {
     @take_unlisted(index, pages)
@@ -244,7 +244,7 @@ simd fn Allocator.take_unlisted(edit self, index: Size, pages: Size) -> Size {
 
   if count <= gaps.capacity and @size <= gaps.max_pages {
     var listed = Gaps()
-    @runs.each_gap(from, to, gap => listed.add(gap.start - from, gap.size))
+    @runs.each_gap(from, to, gap => { _ = listed.add(gap.start - from, gap.size) })
     _ = listed.take_tightest(pages)
     (state.gaps, state.is_listed) = (listed, true)
   }
@@ -299,8 +299,8 @@ inline fn Allocator.vacate(edit self, index: Size, first_page: Size, pages: Size
   edit state = @states[index]
   state.free += pages
   if state.is_listed and not state.gaps.is_full() {
-    state.gaps.add(first_page - index * @size, pages)
-    state.longest_run = state.gaps.longest()
+    joined = state.gaps.add(first_page - index * @size, pages)
+    state.longest_run = max(state.longest_run, joined)
   } else {
     @vacate_unlisted(index, first_page)
   }
