@@ -32,6 +32,18 @@ pub fn Gaps.longest(self) -> Pages { size_of(@entries[0]) }
 
 pub fn Gaps.is_full(self) -> Bool { @entries[capacity - 1] != 0 }
 
+// Visits each gap's start and size, from the longest down.
+pub inline fn Gaps.each(self, visit: fn(Pages, Pages)) {
+  for entry in @entries {
+    if entry == 0 { return }
+    visit(start_of(entry), size_of(entry))
+  }
+}
+
+pub fn Gaps.covers(self, page: Int) -> Bool {
+  @entries.any(entry => 0 <= page - start_of(entry) < size_of(entry))
+}
+
 // Takes pages from the start of the tightest gap that fits, which has to exist, and the first if
 // several do. Returns where they start, and the size of the longest gap that's left.
 pub inline fn Gaps.take_tightest(edit self, pages: Pages) -> (Pages, Pages) {

@@ -36,6 +36,11 @@ test "it agrees with a list of Bools, at both ends of the largest huge page" (st
     }
 
     expect gaps.longest() == plain_longest(is_used)
+    for at in 0..60 { expect gaps.covers(from + at) != is_used[at] }
+
+    var visited = List<(Int, Int)>()
+    gaps.each((start, size) => visited.push((size, start - from)))
+    expect visited.sorted() == plain_gaps(is_used)
   }
 }
 

@@ -9,7 +9,7 @@ import ./changes { Changes }
 import ./gaps { Gaps }
 import ./layout as layouts
 import ./policy { Pages, State, divide }
-import ./runs { Gap, Runs }
+import ./runs { Runs }
 import ./stretches { Stretches }
 
 pub type Layout = layouts.Layout
@@ -47,7 +47,10 @@ pub unique type Allocator {
   states: List<State>,
 
   runs: Runs,
-  released: Bitmap,  // A bit for each page.
+
+  // These have a bit for each page.
+  used: Bitmap,  // It's only kept up for huge pages whose gaps aren't listed.
+  released: Bitmap,
 
   // These are indexes of huge pages, which save every choice from a scan.
   partly_used: Buckets,  // By placement key.
@@ -74,6 +77,7 @@ pub fn Allocator.new(layout: Layout) -> Allocator fails TooLarge {
     size,
     states: List.filled(layout.huge_pages, State { released: size, longest_run: size }),
     runs: Runs(total),
+    used: Bitmap(total),
     released,
     partly_used: Buckets(layout.huge_pages, policy.lowest_placement_key(size)),
     releasable: Buckets(layout.huge_pages, policy.release_keys(size)),
@@ -101,6 +105,7 @@ pub simd fn Allocator.allocate(edit self, pages: Positive) -> Span fails NoRoom 
     @open(pages)
   }
 
+  @runs.add(first_page, pages)
   Span { first_page, pages }
 }
 
@@ -112,7 +117,7 @@ pub simd fn Allocator.free(edit self, take span: Span) {
   claim never allocates
 
   @check_holds(span)
-  @runs.remove(span.first_page, span.pages)
+  @runs.remove(span.first_page)
   @counts.vacate(span.pages)
   index = divide(span.first_page, @size)
   if span.pages <= @size {
@@ -168,9 +173,7 @@ pub fn Allocator.bytes(self, span: Span) -> edit [u8] {
 }
 
 // Whether this allocator has a run exactly where the span is.
-pub inline fn Allocator.holds(self, span: Span) -> Bool {
-  span.first_page + span.pages <= @counts.total and @runs.has(span.first_page, span.pages)
-}
+pub inline fn Allocator.holds(self, span: Span) -> Bool { @runs.has(span.first_page, span.pages) }
 
 pub fn Allocator.huge_page(self, index: Int) -> HugePage {
   require 0 <= index < @layout.huge_pages
@@ -183,12 +186,16 @@ pub fn Allocator.page_state(self, page: Int) -> PageState {
 
   if @released.has(page) { return :released }
   index = divide(page, @size)
-  is_full = @states[index].unused() == 0
-  if is_full or @runs.covers(page, (index + 1) * @size) { :used } else { :free }
+  state = @states[index]
+  is_used = if state.is_listed {
+    not state.gaps.covers(page - index * @size)
+  } else {
+    @used.has(page)
+  }
+
+  if is_used { :used } else { :free }
 }
 
-// As a `require`, this would make every caller's build warn of a slow guard, though it reads only
-// one word for each 32 pages.
 inline fn Allocator.check_holds(self, span: Span) {
   if not @holds(span) { panic("the span is from another allocator") }
 }
@@ -220,7 +227,6 @@ inline fn Allocator.fill(edit self, index: Size, pages: Size) -> Size {
   }
 
   if @states[index].released > 0 { @back(index, first_page, pages) }
-  @runs.add(first_page, pages)
   @states[index].free -= pages
   @counts.occupy(pages)
   @file(index)
@@ -231,25 +237,24 @@ inline fn Allocator.fill(edit self, index: Size, pages: Size) -> Size {
 // there are now few enough.
 simd fn Allocator.take_unlisted(edit self, index: Size, pages: Size) -> Size {
   (from, to) = @bounds(index)
-  var best = Gap { start: 0, size: Size.largest() }, longest: Size = 0, second: Size = 0, count = 0
-  @runs.each_gap(from, to, gap => {
-    if pages <= gap.size < best.size { best = gap }
-    (longest, second) = (max(longest, gap.size), max(second, min(longest, gap.size)))
+  gap = @used.tightest_gap(from, to, pages) else panic("a huge page is chosen only if the run fits")
+  @used.set_range(gap.start, gap.start + pages)
+  edit state = @states[index]
+  if gap.size < state.longest_run { return gap.start }
+
+  var longest: Size = 0, count = 0
+  @used.each_gap(from, to, other => {
+    longest = max(longest, other.size)
     count += 1
   })
 
-  if longest < pages { panic("a huge page is chosen only if the run fits") }
-  edit state = @states[index]
-  if best.size == longest { state.longest_run = max(second, longest - pages) }
-
-  if count <= gaps.capacity and @size <= gaps.max_pages {
-    var listed = Gaps()
-    @runs.each_gap(from, to, gap => { _ = listed.add(gap.start - from, gap.size) })
-    _ = listed.take_tightest(pages)
-    (state.gaps, state.is_listed) = (listed, true)
+  state.longest_run = longest
+  if count < gaps.capacity and @size <= gaps.max_pages {
+    (state.gaps, state.is_listed) = (Gaps(), true)
+    @used.each_gap(from, to, other => { _ = state.gaps.add(other.start - from, other.size) })
   }
 
-  best.start
+  gap.start
 }
 
 // Puts a run at the start of as many adjacent empty huge pages as it needs, and returns its first
@@ -269,6 +274,7 @@ simd fn Allocator.open(edit self, pages: Positive) -> Size fails NoRoom {
     taken = min(@size, pages - position * @size)
     rest = @size - taken
     is_listed = @size <= gaps.max_pages
+    if not is_listed { @used.set_range(index * @size, index * @size + taken) }
     @states[index] = State {
       gaps: if is_listed { Gaps.only(taken, rest) } else { Gaps() },
       is_listed,
@@ -281,7 +287,6 @@ simd fn Allocator.open(edit self, pages: Positive) -> Size fails NoRoom {
     @file(index)
   }
 
-  @runs.add(first * @size, pages)
   @counts.occupy(pages)
   first * @size
 }
@@ -302,17 +307,25 @@ inline fn Allocator.vacate(edit self, index: Size, first_page: Size, pages: Size
     joined = state.gaps.add(first_page - index * @size, pages)
     state.longest_run = max(state.longest_run, joined)
   } else {
-    @vacate_unlisted(index, first_page)
+    @vacate_unlisted(index, first_page, pages)
   }
 
   if @states[index].unused() == @size { @retire(index) } else { @file(index) }
 }
 
-simd fn Allocator.vacate_unlisted(edit self, index: Size, first_page: Size) {
+// Does what `Gaps.add` does for a huge page that has no room to list another gap.
+fn Allocator.vacate_unlisted(edit self, index: Size, first_page: Size, pages: Size) {
   (from, to) = @bounds(index)
   edit state = @states[index]
-  state.is_listed = false
-  state.longest_run = max(state.longest_run, @runs.gap_around(first_page, from, to).size)
+  if state.is_listed {
+    state.is_listed = false
+    @used.set_range(from, to)
+    state.gaps.each((start, size) => { _ = @used.clear_range(from + start, from + start + size) })
+  }
+
+  _ = @used.clear_range(first_page, first_page + pages)
+  joined = @used.next_set(first_page + pages, to) - @used.after_last_set(from, first_page)
+  state.longest_run = max(state.longest_run, joined)
 }
 
 simd fn Allocator.vacate_oversized(edit self, first: Size, pages: Size) {
@@ -343,17 +356,28 @@ fn Allocator.release_around_runs(edit self, index: Size) -> Size {
 // lost, as they would be to an operating system.
 fn Allocator.release_free_pages(edit self, index: Size) -> Size {
   (from, to) = @bounds(index)
-  scale = @layout.bytes_per_page
-  @runs.each_gap(from, to, gap => {
-    end = gap.start + gap.size
-    @released.set_range(gap.start, end)
-    @region[gap.start * scale..end * scale].fill(0)
-  })
+  state = @states[index]
+  if state.is_listed {
+    listed = copy state.gaps
+    listed.each((start, size) => @discard(from + start, size))
+  } else {
+    var at = from
+    while @used.next_gap(at, to) is some(gap) {
+      @discard(gap.start, gap.size)
+      at = gap.start + gap.size
+    }
+  }
 
   pages = replace(edit @states[index].free, 0)
   @states[index].released += pages
   @counts.release(pages)
   pages
+}
+
+fn Allocator.discard(edit self, first_page: Size, pages: Size) {
+  scale = @layout.bytes_per_page
+  @released.set_range(first_page, first_page + pages)
+  @region[first_page * scale..(first_page + pages) * scale].fill(0)
 }
 
 // Files a huge page that isn't empty, which has to follow each change to it. A full one is filed
