@@ -13,8 +13,8 @@ pub fn Bitmap.new(size: Size) -> Bitmap { Bitmap { words: List.filled(size.ceil_
 
 pub fn Bitmap.has(self, at: Size) -> Bool { (@words[at >> 6] & bit(at)) != 0 }
 
-// Whether all the 64 bits from `word * 64` on are clear.
-pub fn Bitmap.is_word_clear(self, word: Size) -> Bool { @words[word] == 0 }
+// Returns the 64 bits from `word * 64` on.
+pub fn Bitmap.word(self, word: Int) -> u64 { @words[word] }
 
 pub fn Bitmap.set(edit self, at: Size) { @words[at >> 6] |= bit(at) }
 

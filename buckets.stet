@@ -13,14 +13,12 @@ const nothing = 0
 const first_head = 64
 
 type Slot = Int where 0 <= it < 1 << 55
-pub type Item = Int where 0 <= it < 1 << 32
-pub type Key = Int where 0 <= it < 1 << 54
 
 pub type Buckets {
   // After the spare node comes a slot for each key, with its first node, and then each item's node.
   // A node is two slots, which hold the next node and the slot that points to this one.
   slots: List<Slot>,
-  first_node: Key,
+  first_node: Slot,
   in_use: Bitmap,         // A bit for each slot, which is set for the keys that have items.
   groups_in_use: Bitmap,  // A bit for each word of in_use.
 }
@@ -38,7 +36,7 @@ pub fn Buckets.new(items: Size, keys: Size) -> Buckets {
 }
 
 // Files an item under a key, in place of any that it had.
-pub inline fn Buckets.file(edit self, item: Item, key: Key) {
+pub inline fn Buckets.file(edit self, item: Int, key: Int) {
   node = @first_node + 2 * item
   head = first_head + key
   @unlink(node)
@@ -51,7 +49,7 @@ pub inline fn Buckets.file(edit self, item: Item, key: Key) {
 }
 
 // Removes an item, if it's filed.
-pub fn Buckets.remove(edit self, item: Item) {
+pub fn Buckets.remove(edit self, item: Int) {
   node = @first_node + 2 * item
   @unlink(node)
   @slots[node] = nothing
@@ -59,19 +57,23 @@ pub fn Buckets.remove(edit self, item: Item) {
 }
 
 // Returns an item with the lowest key that's at least `key`. Of several, it's the last one filed.
-pub inline fn Buckets.first_from(self, key: Key) -> Size? {
+pub inline fn Buckets.first_from(self, key: Int) -> Int? {
   from = first_head + key
   if from >= @first_node { return none }
 
-  next_group = (from >> 6) + 1
-  var head = @in_use.next_set(from, next_group * 64)
-  if head == next_group * 64 {
-    group = @groups_in_use.next_set(next_group, @first_node >> 6)
-    if group == @first_node >> 6 { return none }
-    head = @in_use.next_set(group * 64, @first_node)
-  }
-
+  nearby = @in_use.word(from >> 6) >> (from & 63)
+  head = if u32.wrap(nearby) != 0 { from + nearby.trailing_zeros() } else { try @search(from) }
   (@slots[head] - @first_node) >> 1
+}
+
+inline fn Buckets.search(self, from: Size) -> Int? {
+  next_group = (from >> 6) + 1
+  nearby = @in_use.next_set(from, next_group * 64)
+  if nearby < next_group * 64 { return nearby }
+
+  group = @groups_in_use.next_set(next_group, @first_node >> 6)
+  if group == @first_node >> 6 { return none }
+  group * 64 + @in_use.word(group).trailing_zeros()
 }
 
 inline fn Buckets.unlink(edit self, node: Slot) {
@@ -79,5 +81,5 @@ inline fn Buckets.unlink(edit self, node: Slot) {
   @slots[previous] = next
   @slots[next + 1] = previous
   @in_use.clear_if(next == nothing, previous)
-  @groups_in_use.clear_if(@in_use.is_word_clear(previous >> 6), previous >> 6)
+  @groups_in_use.clear_if(@in_use.word(previous >> 6) == 0, previous >> 6)
 }

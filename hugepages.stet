@@ -8,7 +8,7 @@ import ./buckets { Buckets }
 import ./changes { Changes }
 import ./gaps { Gaps }
 import ./layout as layouts
-import ./policy { Pages, State, divide }
+import ./policy { Pages, State }
 import ./runs { Runs }
 import ./stretches { Stretches }
 
@@ -44,8 +44,8 @@ pub unique type Allocator {
   pub readonly counts: Counts,
   region: List<u8>,
   size: Pages,  // Of a huge page.
+  by_size: layouts.Divisor,
   states: List<State>,
-
   runs: Runs,
 
   // These have a bit for each page.
@@ -75,7 +75,12 @@ pub fn Allocator.new(layout: Layout) -> Allocator fails TooLarge {
     counts: Counts.all_released(total),
     region: List.filled(total * layout.bytes_per_page, u8(0)),
     size,
-    states: List.filled(layout.huge_pages, State { released: size, longest_run: size }),
+    by_size: layouts.Divisor(size),
+    states: List.filled(layout.huge_pages, State {
+      unused: size,
+      released: size,
+      longest_run: size,
+    }),
     runs: Runs(total),
     used: Bitmap(total),
     released,
@@ -119,7 +124,7 @@ pub simd fn Allocator.free(edit self, take span: Span) {
   @check_holds(span)
   @runs.remove(span.first_page)
   @counts.vacate(span.pages)
-  index = divide(span.first_page, @size)
+  index = @by_size.divide(span.first_page)
   if span.pages <= @size {
     @vacate(index, span.first_page, span.pages)
   } else {
@@ -185,7 +190,7 @@ pub fn Allocator.page_state(self, page: Int) -> PageState {
   require 0 <= page < @counts.total
 
   if @released.has(page) { return :released }
-  index = divide(page, @size)
+  index = @by_size.divide(page)
   state = @states[index]
   is_used = if state.is_listed {
     not state.gaps.covers(page - index * @size)
@@ -200,7 +205,7 @@ inline fn Allocator.check_holds(self, span: Span) {
   if not @holds(span) { panic("the span is from another allocator") }
 }
 
-inline fn Allocator.best_partly_used(self, pages: Positive) -> Size? {
+inline fn Allocator.best_partly_used(self, pages: Positive) -> Int? {
   if pages >= @size { return none }
   @partly_used.first_from(policy.lowest_placement_key(pages))
 }
@@ -216,7 +221,7 @@ fn Allocator.best_empty(self, needed: Int) -> Size? {
 }
 
 // Puts a run in the tightest gap of a partly used huge page, and returns its first page.
-inline fn Allocator.fill(edit self, index: Size, pages: Size) -> Size {
+inline fn Allocator.fill(edit self, index: Int, pages: Size) -> Size {
   edit state = @states[index]
   first_page = if state.is_listed {
     (start, longest) = state.gaps.take_tightest(pages)
@@ -227,7 +232,7 @@ inline fn Allocator.fill(edit self, index: Size, pages: Size) -> Size {
   }
 
   if @states[index].released > 0 { @back(index, first_page, pages) }
-  @states[index].free -= pages
+  @states[index].unused -= pages
   @counts.occupy(pages)
   @file(index)
   first_page
@@ -279,7 +284,7 @@ simd fn Allocator.open(edit self, pages: Positive) -> Size fails NoRoom {
       gaps: if is_listed { Gaps.only(taken, rest) } else { Gaps() },
       is_listed,
       is_lent: position > 0 and rest > 0,
-      free: rest,
+      unused: rest,
       released: 0,
       longest_run: rest,
     }
@@ -295,14 +300,13 @@ simd fn Allocator.open(edit self, pages: Positive) -> Size fails NoRoom {
 fn Allocator.back(edit self, index: Size, first_page: Size, pages: Size) {
   backed = @released.clear_range(first_page, first_page + pages)
   @states[index].released -= backed
-  @states[index].free += backed
   @counts.back(backed)
 }
 
 // Marks used pages within one huge page as free.
-inline fn Allocator.vacate(edit self, index: Size, first_page: Size, pages: Size) {
+inline fn Allocator.vacate(edit self, index: Int, first_page: Size, pages: Size) {
   edit state = @states[index]
-  state.free += pages
+  state.unused += pages
   if state.is_listed and not state.gaps.is_full() {
     joined = state.gaps.add(first_page - index * @size, pages)
     state.longest_run = max(state.longest_run, joined)
@@ -310,7 +314,7 @@ inline fn Allocator.vacate(edit self, index: Size, first_page: Size, pages: Size
     @vacate_unlisted(index, first_page, pages)
   }
 
-  if @states[index].unused() == @size { @retire(index) } else { @file(index) }
+  if @states[index].unused == @size { @retire(index) } else { @file(index) }
 }
 
 // Does what `Gaps.add` does for a huge page that has no room to list another gap.
@@ -368,7 +372,7 @@ fn Allocator.release_free_pages(edit self, index: Size) -> Size {
     }
   }
 
-  pages = replace(edit @states[index].free, 0)
+  pages = @states[index].free()
   @states[index].released += pages
   @counts.release(pages)
   pages
@@ -382,12 +386,12 @@ fn Allocator.discard(edit self, first_page: Size, pages: Size) {
 
 // Files a huge page that isn't empty, which has to follow each change to it. A full one is filed
 // too, under a key that no search reaches, since that's cheaper than a branch.
-inline fn Allocator.file(edit self, index: Size) {
-  @partly_used.file(index, @states[index].placement_key(@size))
+inline fn Allocator.file(edit self, index: Int) {
+  @partly_used.file(index, @states[index].placement_key(@by_size))
   @note_change(index)
 }
 
-inline fn Allocator.note_change(edit self, index: Size) {
+inline fn Allocator.note_change(edit self, index: Int) {
   @changed.note(u32(index))
   if @changed.is_full() { @update_releasable() }
 }
@@ -395,7 +399,7 @@ inline fn Allocator.note_change(edit self, index: Size) {
 fn Allocator.update_releasable(edit self) {
   @changed.drain(index => {
     state = @states[index]
-    if state.free > 0 and state.unused() < @size {
+    if state.free() > 0 and state.unused < @size {
       @releasable.file(index, state.release_key(@size))
     } else {
       @releasable.remove(index)

@@ -31,6 +31,18 @@ internal fn Layout.total_pages(self) -> Size fails TooLarge {
   pages
 }
 
+// Divides by a fixed number. A huge page's size is nearly always a power of two, and then that's a
+// shift, which is much quicker.
+internal type Divisor { by: Positive, shift: Int }
+
+internal fn Divisor.new(by: Positive) -> Divisor {
+  Divisor { by, shift: if by.is_power_of_two() { by.trailing_zeros() } else { -1 } }
+}
+
+internal inline fn Divisor.divide(self, number: Int) -> Int {
+  if 0 <= @shift < 64 { number >> @shift } else { number / @by }
+}
+
 // Each page is in one of three states. A used page is in a run. A free page isn't, but still has
 // memory behind it. A released page's memory has been given back.
 pub type PageState = used | free | released
@@ -40,8 +52,7 @@ pub type Counts {
   pub readonly used: Size,
   pub readonly free: Size,
   pub readonly released: Size,
-}
-  claim @used + @free + @released == @total
+} where used + free + released == total
 
 internal fn Counts.all_released(total: Size) -> Counts {
   claim result.total == total and result.released == total

@@ -2,7 +2,7 @@
 // given as a key for Buckets, and the lowest key wins.
 
 import ./gaps { Gaps }
-import ./layout { Counts, max_bytes }
+import ./layout { Counts, Divisor, max_bytes }
 
 pub data HugePage {
   counts: Counts,
@@ -24,19 +24,19 @@ internal data State {
   gaps: Gaps = Gaps(),
   is_listed: Bool = false,  // If not, `gaps` means nothing.
   is_lent: Bool = false,
-  free: Pages = 0,
+  unused: Int,  // The pages that are free or released.
   released: Pages,
   longest_run: Pages,
 }
 
 internal type Pages = Int where 0 <= it <= max_bytes
 
-internal fn State.unused(self) -> Int { @free + @released }
+internal fn State.free(self) -> Int { @unused - @released }
 
 internal fn State.to_huge_page(self, size: Pages) -> HugePage {
   var counts = Counts.all_released(size)
   counts.back(size - @released)
-  counts.occupy(size - @unused())
+  counts.occupy(size - @unused)
   HugePage { counts, longest_run: @longest_run, is_lent: @is_lent }
 }
 
@@ -48,10 +48,8 @@ const tie_ranks = 32
 // After that the fullest huge page wins, by eighths.
 //
 // Both keys are for a huge page that isn't empty, so it's broken if any of it is released.
-internal inline fn State.placement_key(self, size: Pages) -> Int {
-  require @unused() < size
-
-  emptiness = divide(@unused() * 8, size)
+internal inline fn State.placement_key(self, size: Divisor) -> Int {
+  emptiness = size.divide(@unused * 8)
   lowest_placement_key(@longest_run) + 16 * Int(@released > 0) + 8 * Int(@is_lent) + emptiness
 }
 
@@ -61,36 +59,34 @@ internal fn lowest_placement_key(pages: Pages) -> Int { pages * tie_ranks }
 // Huge pages that are broken already come first, since they have nothing to lose. Then the one with
 // the most free pages does, so that the fewest are broken.
 internal inline fn State.release_key(self, size: Pages) -> Int {
-  (if @released > 0 { 0 } else { size }) + size - @free
+  (if @released > 0 { 0 } else { size }) + size - @free()
 }
 
 // How many release keys there are, for huge pages of this size.
 internal fn release_keys(pages_per_huge_page: Size) -> Size { 2 * pages_per_huge_page }
 
-// A huge page's size is nearly always a power of two, and a shift is much quicker than a division.
-internal inline fn divide(number: Size, size: Size) -> Size {
-  if size.is_power_of_two() { number >> size.trailing_zeros() } else { number / size }
-}
-
 // These laws say what the keys mean. That Buckets then finds the lowest key is only tested.
 
 pub proof fn a_search_sees_exactly_those_that_fit(state: State, size: Pages, pages: Pages) {
-  require state.unused() < size
-  claim (state.placement_key(size) >= lowest_placement_key(pages)) == (state.longest_run >= pages)
+  require 0 <= state.unused < size
+  claim (state.placement_key(Divisor(size)) >= lowest_placement_key(pages))
+    == (state.longest_run >= pages)
 }
 
 pub proof fn a_shorter_run_is_filled_first(a: State, b: State, size: Pages) {
-  require a.unused() < size, b.unused() < size
-  claim if a.longest_run < b.longest_run { a.placement_key(size) < b.placement_key(size) }
+  require 0 <= a.unused < size, 0 <= b.unused < size
+  claim if a.longest_run < b.longest_run {
+    a.placement_key(Divisor(size)) < b.placement_key(Divisor(size))
+  }
 }
 
 pub proof fn the_cheapest_break_comes_first(a: State, b: State, size: Pages) {
-  require a.unused() < size, b.unused() < size, a.free > 0, b.free > 0
+  require 0 <= a.unused < size, 0 <= b.unused < size, a.free() > 0, b.free() > 0
 
   spec is_a_broken = a.to_huge_page(size).is_broken()
   spec is_b_broken = b.to_huge_page(size).is_broken()
   claim if is_a_broken and not is_b_broken { a.release_key(size) < b.release_key(size) }
-  claim if is_a_broken == is_b_broken and a.free > b.free {
+  claim if is_a_broken == is_b_broken and a.free() > b.free() {
     a.release_key(size) < b.release_key(size)
   }
 }
