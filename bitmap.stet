@@ -13,18 +13,6 @@ pub fn Bitmap.new(size: Size) -> Bitmap { Bitmap { words: List.filled(size.ceil_
 
 pub fn Bitmap.has(self, at: Size) -> Bool { (@words[at >> 6] & bit(at)) != 0 }
 
-// Returns the 64 bits from `word * 64` on.
-pub fn Bitmap.word(self, word: Int) -> u64 { @words[word] }
-
-pub fn Bitmap.set(edit self, at: Size) { @words[at >> 6] |= bit(at) }
-
-pub fn Bitmap.clear(edit self, at: Size) { @words[at >> 6] &= ~bit(at) }
-
-// Clears a bit or leaves it, without a branch.
-pub fn Bitmap.clear_if(edit self, is_cleared: Bool, at: Size) {
-  @words[at >> 6] &= ~(u64(Int(is_cleared)) << (at & 63))
-}
-
 pub fn Bitmap.set_range(edit self, from: Size, to: Size) {
   require from < to
 

@@ -100,7 +100,11 @@ pub simd fn Allocator.allocate(edit self, pages: Positive) -> Span fails NoRoom 
     result.pages == pages and @counts.used == old @counts.used + pages
   }
 
-  claim if fails { identical(self, old self) }
+  claim if fails {
+    identical(self, Allocator { ..old self, partly_used: @partly_used })
+      and @partly_used.lists() == (old self).partly_used.lists()
+  }
+
   claim before Allocator.open(_, _) { last Allocator.best_partly_used(_, _) returned none }
   claim never allocates
 
@@ -205,7 +209,7 @@ inline fn Allocator.check_holds(self, span: Span) {
   if not @holds(span) { panic("the span is from another allocator") }
 }
 
-inline fn Allocator.best_partly_used(self, pages: Positive) -> Int? {
+inline fn Allocator.best_partly_used(edit self, pages: Positive) -> Int? {
   if pages >= @size { return none }
   @partly_used.first_from(policy.lowest_placement_key(pages))
 }
