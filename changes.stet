@@ -2,7 +2,7 @@
 // for an item that changed many times.
 
 // The log's length bounds the work that's put off, however many items there are.
-const max_entries = 8192
+const max_entries = 32_768
 
 pub type Changes { log: List<u32>, count: Size, is_seen: List<Bool> }
 

@@ -95,7 +95,7 @@ pub fn Allocator.new(layout: Layout) -> Allocator fails TooLarge {
 // Places a run in the partly used huge page whose longest free run is the shortest that fits, or
 // else in an empty one. An oversized run takes adjacent empty ones, and lends what's left of the
 // last to small runs. A failure changes nothing.
-pub simd fn Allocator.allocate(edit self, pages: Positive) -> Span fails NoRoom {
+pub fn Allocator.allocate(edit self, pages: Positive) -> Span fails NoRoom {
   claim if succeeds {
     result.pages == pages and @counts.used == old @counts.used + pages
   }
@@ -121,7 +121,7 @@ pub simd fn Allocator.allocate(edit self, pages: Positive) -> Span fails NoRoom 
 // Makes a run's pages free. They keep their memory until they're released, unless this drains a
 // broken huge page, which is then released at once. Any small runs in an oversized run's tail stay
 // where they are.
-pub simd fn Allocator.free(edit self, take span: Span) {
+pub fn Allocator.free(edit self, take span: Span) {
   claim @counts.used == old @counts.used - old span.pages
   claim never allocates
 
@@ -182,7 +182,7 @@ pub fn Allocator.bytes(self, span: Span) -> edit [u8] {
 }
 
 // Whether this allocator has a run exactly where the span is.
-pub inline fn Allocator.holds(self, span: Span) -> Bool { @runs.has(span.first_page, span.pages) }
+pub fn Allocator.holds(self, span: Span) -> Bool { @runs.has(span.first_page, span.pages) }
 
 pub fn Allocator.huge_page(self, index: Int) -> HugePage {
   require 0 <= index < @layout.huge_pages
@@ -229,8 +229,12 @@ inline fn Allocator.fill(edit self, index: Int, pages: Size) -> Size {
   edit state = @states[index]
   first_page = if state.is_listed {
     (start, longest) = state.gaps.take_tightest(pages)
+    page = index * @size + start
+
+    // The rest of a gap that's been split is probably the next run, and its bytes are cold.
+    if state.longest_run != pages { @region.prefetch((page + pages) * @layout.bytes_per_page) }
     state.longest_run = longest
-    index * @size + start
+    page
   } else {
     @take_unlisted(index, pages)
   }
