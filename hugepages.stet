@@ -19,6 +19,9 @@ pub type Counts = layouts.Counts
 pub type PageState = layouts.PageState
 pub type HugePage = policy.HugePage
 
+// How many bytes `wipe` reads before it decides whether to write them.
+const wipe_step = 256
+
 // A run of consecutive pages. It can't be copied, so it can't be freed twice or used afterward.
 // Nothing ties it to one allocator, so use it only with the one that it came from.
 pub unique type Span { pub readonly first_page: Size, pub readonly pages: Size }
@@ -389,7 +392,18 @@ fn Allocator.release_free_pages(edit self, index: Size) -> Size {
 fn Allocator.discard(edit self, first_page: Size, pages: Size) {
   scale = @layout.bytes_per_page
   @released.set_range(first_page, first_page + pages)
-  @region[first_page * scale..(first_page + pages) * scale].fill(0)
+  wipe(edit @region[first_page * scale..(first_page + pages) * scale])
+}
+
+// Zeroes some bytes. Those that are zeros already aren't written, since the operating system gives
+// the region real memory only where it's been written.
+simd fn wipe(edit bytes: [u8]) {
+  for at in 0..bytes.size by wipe_step {
+    edit part = bytes[at..min(at + wipe_step, bytes.size)]
+    var bits: u8 = 0
+    for byte in part { bits |= byte }
+    if bits != 0 { part.fill(0) }
+  }
 }
 
 // Files a huge page that isn't empty, which has to follow each change to it. A full one is filed

@@ -1,4 +1,4 @@
-import hugepages { Released }
+import hugepages { Allocator, Layout, Released }
 import ./helpers { drawn, picture, tiny }
 
 test "empty huge pages are released whole, from the highest down" {
@@ -28,6 +28,23 @@ test "a free page keeps its bytes, and a released one loses them" {
   _ = allocator.release(1)
   third = allocator.allocate(1)
   expect allocator.bytes(third) == [0, 0]
+}
+
+test "a release finds a single byte anywhere in a gap, and spares the runs on both sides" {
+  var allocator = Allocator(Layout { huge_pages: 1, pages_per_huge_page: 5, bytes_per_page: 1000 })
+  below = allocator.allocate(1)
+  middle = allocator.allocate(3)
+  above = allocator.allocate(1)
+  allocator.bytes(below).fill(1)
+  allocator.bytes(above).fill(2)
+  allocator.bytes(middle)[each(0, 255, 256, 2815, 2816, 2999)] = 128
+  allocator.free(middle)
+
+  expect allocator.release(1).pages == 3
+  again = allocator.allocate(3)
+  expect allocator.bytes(again).all(byte => byte == 0)
+  expect allocator.bytes(below).all(byte => byte == 1)
+    and allocator.bytes(above).all(byte => byte == 2)
 }
 
 test "an empty huge page that still has its memory is opened before a released one" {
