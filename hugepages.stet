@@ -51,9 +51,9 @@ pub unique type Allocator {
   states: List<State>,
   runs: Runs,
 
-  // These have a bit for each page.
-  used: Bitmap,  // It's only kept up for huge pages whose gaps aren't listed.
-  released: Bitmap,
+  // These have a bit for each page, but few huge pages need theirs, so they take little memory.
+  used: Bitmap,      // It's only kept up for huge pages whose gaps aren't listed.
+  released: Bitmap,  // It's clear for all but broken huge pages.
 
   // These are indexes of huge pages, which save every choice from a scan.
   partly_used: Buckets,  // By placement key.
@@ -69,8 +69,7 @@ pub fn Allocator.new(layout: Layout) -> Allocator fails TooLarge {
   total = layout.total_pages()
   size = layout.pages_per_huge_page
 
-  var released = Bitmap(total), empty = Stretches(layout.huge_pages)
-  released.set_range(0, total)
+  var empty = Stretches(layout.huge_pages)
   for index in 0..layout.huge_pages { empty.add(index) }
 
   Allocator {
@@ -86,7 +85,7 @@ pub fn Allocator.new(layout: Layout) -> Allocator fails TooLarge {
     }),
     runs: Runs(total),
     used: Bitmap(total),
-    released,
+    released: Bitmap(total),
     partly_used: Buckets(layout.huge_pages, policy.lowest_placement_key(size)),
     releasable: Buckets(layout.huge_pages, policy.release_keys(size)),
     changed: Changes(layout.huge_pages),
@@ -157,7 +156,7 @@ pub fn Allocator.release(edit self, pages: Size, max_broken: Size = Size.largest
 
   // The highest goes first, since a small run opens the lowest.
   while released.pages < pages and @cached.last(1) is some(index) {
-    released.pages += @release_free_pages(index)
+    released.pages += @release_whole(index)
     released.whole += 1
     @cached.remove(index)
   }
@@ -196,9 +195,9 @@ pub fn Allocator.huge_page(self, index: Int) -> HugePage {
 pub fn Allocator.page_state(self, page: Int) -> PageState {
   require 0 <= page < @counts.total
 
-  if @released.has(page) { return :released }
   index = @by_size.divide(page)
   state = @states[index]
+  if state.released == @size or @released.has(page) { return :released }
   is_used = if state.is_listed {
     not state.gaps.covers(page - index * @size)
   } else {
@@ -285,7 +284,7 @@ simd fn Allocator.open(edit self, pages: Positive) -> Size fails NoRoom {
     @cached.remove(index)
 
     // All of it is backed at once, or it wouldn't be a huge page.
-    if @states[index].released > 0 { @back(index, index * @size, @size) }
+    @counts.back(@states[index].released)
 
     taken = min(@size, pages - position * @size)
     rest = @size - taken
@@ -357,42 +356,50 @@ fn Allocator.retire(edit self, index: Size) {
   @partly_used.remove(index)
   @note_change(index)
   @empty.add(index)
-  if @states[index].released > 0 { _ = @release_free_pages(index) } else { @cached.add(index) }
+  if @states[index].released == 0 { return @cached.add(index) }
+
+  (from, to) = @bounds(index)
+  _ = @released.clear_range(from, to)
+  _ = @release_whole(index)
 }
 
-// Gives back the free pages of a partly used huge page, and returns how many there were.
+// Gives back the free pages of an empty huge page, and returns how many there were. Their bytes are
+// lost, as they would be to an operating system.
+fn Allocator.release_whole(edit self, index: Size) -> Size {
+  (from, to) = @bounds(index)
+  wipe(edit @region[from * @layout.bytes_per_page..to * @layout.bytes_per_page])
+  @count_as_released(index)
+}
+
+// Does the same for a partly used huge page, which is then broken.
 fn Allocator.release_around_runs(edit self, index: Size) -> Size {
-  pages = @release_free_pages(index)
+  (from, to) = @bounds(index)
+  state = @states[index]
+  if state.is_listed {
+    state.gaps.each((start, size) => @release_gap(from + start, from + start + size))
+  } else {
+    var at = from
+    while @used.next_gap(at, to) is some(gap) {
+      at = gap.start + gap.size
+      @release_gap(gap.start, at)
+    }
+  }
+
+  pages = @count_as_released(index)
   @file(index)
   pages
 }
 
-// Gives back all of one huge page's free pages, and returns how many there were. Their bytes are
-// lost, as they would be to an operating system.
-fn Allocator.release_free_pages(edit self, index: Size) -> Size {
-  (from, to) = @bounds(index)
-  state = @states[index]
-  if state.is_listed {
-    listed = copy state.gaps
-    listed.each((start, size) => @discard(from + start, size))
-  } else {
-    var at = from
-    while @used.next_gap(at, to) is some(gap) {
-      @discard(gap.start, gap.size)
-      at = gap.start + gap.size
-    }
-  }
+fn Allocator.release_gap(edit self, from: Size, to: Size) {
+  @released.set_range(from, to)
+  wipe(edit @region[from * @layout.bytes_per_page..to * @layout.bytes_per_page])
+}
 
+fn Allocator.count_as_released(edit self, index: Size) -> Size {
   pages = @states[index].free()
   @states[index].released += pages
   @counts.release(pages)
   pages
-}
-
-fn Allocator.discard(edit self, first_page: Size, pages: Size) {
-  scale = @layout.bytes_per_page
-  @released.set_range(first_page, first_page + pages)
-  wipe(edit @region[first_page * scale..(first_page + pages) * scale])
 }
 
 // Zeroes some bytes. Those that are zeros already aren't written, since the operating system gives
