@@ -14,7 +14,7 @@ pub type Gaps { entries: [u32; capacity] = [0; capacity] }
 // An entry has a gap's size and then its place, which counts down from the top. So of two gaps of
 // one size, the first has the higher entry. A zero reads as an empty gap at the very top, and
 // joining that changes nothing.
-fn place_of(page: Pages) -> u32 { u32(max_pages - page) }
+fn place_of(page: Pages) -> u16 { u16(max_pages - page) }
 fn entry_for(start: Pages, size: Pages) -> u32 { u32(size << 16) | place_of(start) }
 fn size_of(entry: u32) -> Pages { entry >> 16 }
 fn start_of(entry: u32) -> Pages { max_pages - (entry & 0xffff) }
@@ -103,8 +103,8 @@ pub inline fn Gaps.add(edit self, start: Pages, size: Pages) -> Pages {
   joined
 }
 
-fn starts_at(entry: u32, place: u32) -> Bool { entry & 0xffff == place }
-fn ends_at(entry: u32, place: u32) -> Bool { entry & 0xffff == (entry >> 16) + (place & 0xffff) }
+fn starts_at(entry: u32, place: u16) -> Bool { entry & 0xffff == place }
+fn ends_at(entry: u32, place: u16) -> Bool { entry & 0xffff == (entry >> 16) + place }
 
 // Adding or removing a zero changes nothing.
 inline fn with_entry(entries: [u32; capacity], entry: u32) -> [u32; capacity] {

@@ -52,7 +52,8 @@ pub type Counts {
   pub readonly used: Size,
   pub readonly free: Size,
   pub readonly released: Size,
-} where used + free + released == total
+}
+  claim @used + @free + @released == @total
 
 internal fn Counts.all_released(total: Size) -> Counts {
   claim result.total == total and result.released == total

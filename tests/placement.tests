@@ -1,4 +1,4 @@
-import hugepages { Allocator, Layout, NoRoom, TooLarge }
+import hugepages { Allocator, Layout, NoRoom, Span, TooLarge }
 import sim
 import tasks
 import ./helpers { drawn, picture, tiny }
@@ -90,4 +90,26 @@ test "a layout that's too large is refused before any memory is taken" {
   )
 
   expect Allocator(layout) fails TooLarge {}
+}
+
+test "a huge page with more gaps than can be listed is filled, released and drained" {
+  var allocator = Allocator(Layout { huge_pages: 1, pages_per_huge_page: 32 })
+  var kept = List<Span>(), unwanted = List<Span>()
+  for pages in [2, 1, 1, 3, 1, 1, 2, 1, 1, 1, 1, 5] {
+    unwanted.push(allocator.allocate(pages))
+    kept.push(allocator.allocate(1))
+  }
+
+  for span in take unwanted { allocator.free(span) }
+  expect picture(allocator) == "..#.#.#...#.#.#..#.#.#.#.#.....#"
+  expect allocator.release(1).pages == 20
+  for (pages, first_page) in [(2, 0), (1, 3), (3, 7), (5, 26), (2, 15), (1, 5), (1, 11)] {
+    span = allocator.allocate(pages)
+    expect span.first_page == first_page
+    kept.push(span)
+  }
+
+  expect picture(allocator) == "#############_####_#_#_#_#######"
+  for span in take kept { allocator.free(span) }
+  expect allocator.counts.released == 32
 }
