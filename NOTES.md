@@ -24,6 +24,7 @@
 ## Other rules
 - Between partly used huge pages whose longest runs are equal, an intact one beats a broken one,
   then an ordinary one beats a lent tail, and then the fuller one wins, measured in eighths.
+- A tie that's still left, to fill or to release, goes to the huge page that changed last.
 - Opening a huge page backs all of its pages. Empty ones that still have their memory are opened
   before released ones.
 - A run of up to one huge page opens the lowest empty one, and never crosses into another. An

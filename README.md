@@ -60,19 +60,30 @@ are broken already. Last it breaks up intact ones, starting with the one that ha
 pages. Each huge page gives all of its free pages, so a release can overshoot by less than one.
 
 None of these scans the huge pages. Partly used ones are kept in buckets, where a choice takes the
-same work however many there are, and empty ones in a tree, where it takes logarithmic work.
-bench/main.stet, which is built like the demo, gave these times with half of the region in use:
+same work however many there are, and empty ones in a tree, where it takes logarithmic work. The
+buckets that a release uses are brought up to date in batches of at most 32,768 changes, so an
+occasional call takes some tens of microseconds.
+
+## Speed and memory
+bench/day.stet, which is built like the demo, is a large server's heap through a busy day: 50
+million calls on 16,384 huge pages. It takes about 1.8 s, of which 0.8 s is the caller's own work,
+and 281 MiB of real memory for its region of 512 MiB. bench/main.stet frees runs at random with half
+of the region in use:
 
 | Huge pages of 512 pages | To allocate or free | To release one huge page |
 |-:|-:|-:|
-| 256 | 110 ns | 200 ns |
-| 4,096 | 85 ns | 400 ns |
-| 524,288 | 245 ns | 700 ns |
+| 256 | 50 ns | 390 ns |
+| 4,096 | 27 ns | 340 ns |
+| 524,288 | 150 ns | 690 ns |
+
+The allocator's own records take a little over a byte for each page, and about 100 bytes for each
+huge page. A huge page is slower to use while it has over eight gaps, or if it has over 65,535
+pages.
 
 ## What's proved
 - The used, free and released counts always total the region.
 - `allocate` adds just the pages asked for to the used count, and `free` takes just those off. A
-  refused request changes nothing.
+  refused request changes nothing but the hints that speed up a search.
 - `release` leaves the used count alone, adds what it reports to the released count, and never
   reports more broken huge pages than were allowed.
 - An empty huge page is opened only after the search of partly used ones has found nothing.
@@ -83,11 +94,12 @@ bench/main.stet, which is built like the demo, gave these times with half of the
 - The compiler checks that `allocate`, `free` and `release` never use the heap.
 
 ## What's only tested
-The bitmaps and indexes aren't proved, so neither is anything that rests on them: that runs never
-overlap or lose their bytes, that the counts match the pages, that the searches find the right huge
-page, that a request is refused only if nothing fits, and that a release breaks up as few as it can,
-and as many as it reports. tests/model.tests judges each choice in generated runs against a plain
-list of pages, and each index has a plain version of its own. That nothing scans is tested by
-test/scale.stet, on a million huge pages under a deadline.
+The lists of gaps, bitmaps and indexes aren't proved, so neither is anything that rests on them:
+that runs never overlap or lose their bytes, that the counts match the pages, that the searches find
+the right huge page, that a request is refused only if nothing fits, and that a release breaks up as
+few as it can, and as many as it reports. tests/model.tests judges each choice in generated runs
+against a plain list of pages, tests/plain.tests compares every answer with a plain allocator's, and
+each index has a plain version of its own. That nothing scans is tested by test/scale.stet, on a
+million huge pages under a deadline.
 
 A span, a size, a page number or an index that's passed in is checked at run time, and a bad one is a panic.
