@@ -16,12 +16,12 @@ test "each item is visited once, in the order of the last changes" (rounds: List
   }
 }
 
-test "the work that's put off doesn't grow with the number of items" {
-  var changes = Changes(1 << 20), notes = 0
+test "at most 32,768 changes are put off, however many items there are" {
+  var changes = Changes(each(32_768, 1 << 20)), notes = 0
   while not changes.is_full() {
     changes.note(u32(notes))
     notes += 1
   }
 
-  expect notes == max_entries
+  expect notes == 32_768  // README.md promises this number.
 }
