@@ -104,7 +104,7 @@ pub fn Allocator.allocate(edit self, pages: Positive) -> Span fails NoRoom {
 
   claim if fails {
     identical(self, Allocator { ..old self, partly_used: @partly_used })
-      and @partly_used.lists() == (old self).partly_used.lists()
+      and @partly_used.has_lists_of(old @partly_used)
   }
 
   claim before Allocator.open(_, _) { last Allocator.best_partly_used(_, _) returned none }

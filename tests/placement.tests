@@ -56,6 +56,14 @@ test "a run that fits nowhere is refused, and nothing changes" {
   expect picture(allocator) == "#...#... ...#...#"
 }
 
+test "a refusal hides no huge page from later requests" {
+  // Drawing this leaves stale hints for longer runs, which the refused search drops.
+  var allocator = drawn("#...#### ######.. #.######")
+  pages = each(4..=8)
+  expect allocator.allocate(pages) fails NoRoom { pages }
+  for first_page in [17, 14, 15, 1, 2, 3] { expect allocator.allocate(1).first_page == first_page }
+}
+
 test "a span from another allocator isn't held, unless a run lies exactly there" {
   var mine = tiny(1), other = tiny(2)
   _ = mine.allocate(3)
