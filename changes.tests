@@ -3,7 +3,7 @@ type Few = Int where 0 <= it < 5
 test "each item is visited once, in the order of the last changes" (rounds: List<List<Few>>) {
   var changes = Changes(5)
   for notes in rounds {
-    var expected = List<u32>(), visited = List<u32>()
+    var expected = List<u32>()
     for item in notes {
       if changes.is_full() { break }
       changes.note(u32(item))
@@ -11,8 +11,7 @@ test "each item is visited once, in the order of the last changes" (rounds: List
       expected.push(u32(item))
     }
 
-    changes.drain(item => visited.push(item))
-    expect visited == expected
+    expect changes.drain() == expected
   }
 }
 

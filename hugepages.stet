@@ -426,14 +426,14 @@ inline fn Allocator.note_change(edit self, index: Int) {
 }
 
 fn Allocator.update_releasable(edit self) {
-  @changed.drain(index => {
+  for index in @changed.drain() {
     state = @states[index]
     if state.free() > 0 and state.unused < @size {
       @releasable.file(index, state.release_key(@size))
     } else {
       @releasable.remove(index)
     }
-  })
+  }
 }
 
 fn Allocator.best_releasable(edit self) -> Size? {
