@@ -4,13 +4,11 @@
 pub module
 
 import ./bitmap { Bitmap }
-import ./buckets { Buckets }
-import ./changes { Changes }
 import ./gaps { Gaps }
+import ./indexes { Indexes }
 import ./layout as layouts
 import ./policy { Pages, State }
 import ./runs { Runs }
-import ./stretches { Stretches }
 
 pub type Layout = layouts.Layout
 pub type Positive = layouts.Positive
@@ -50,17 +48,11 @@ pub unique type Allocator {
   by_size: layouts.Divisor,
   states: List<State>,
   runs: Runs,
+  indexes: Indexes,
 
   // These have a bit for each page, but few huge pages need theirs, so they take little memory.
   used: Bitmap,      // It's only kept up for huge pages whose gaps aren't listed.
   released: Bitmap,  // It's clear for all but broken huge pages.
-
-  // These are indexes of huge pages, which save every choice from a scan.
-  partly_used: Buckets,  // By placement key.
-  releasable: Buckets,  // The partly used ones that have free pages, by release key.
-  changed: Changes,  // Those that `releasable` is out of date for. Most releases never consult it.
-  empty: Stretches,
-  cached: Stretches,  // Those of the empty ones that haven't been released.
 }
   claim @counts.total == @layout.huge_pages * @layout.pages_per_huge_page
 
@@ -69,8 +61,8 @@ pub fn Allocator.new(layout: Layout) -> Allocator fails TooLarge {
   total = layout.total_pages()
   size = layout.pages_per_huge_page
 
-  var empty = Stretches(layout.huge_pages)
-  for index in 0..layout.huge_pages { empty.add(index) }
+  states = List.filled(layout.huge_pages, State { unused: size, released: size, longest_run: size })
+  indexes = Indexes(states, size)
 
   Allocator {
     layout,
@@ -78,19 +70,11 @@ pub fn Allocator.new(layout: Layout) -> Allocator fails TooLarge {
     region: List.filled(total * layout.bytes_per_page, u8(0)),
     size,
     by_size: layouts.Divisor(size),
-    states: List.filled(layout.huge_pages, State {
-      unused: size,
-      released: size,
-      longest_run: size,
-    }),
     runs: Runs(total),
+    states,
+    indexes,
     used: Bitmap(total),
     released: Bitmap(total),
-    partly_used: Buckets(layout.huge_pages, policy.lowest_placement_key(size)),
-    releasable: Buckets(layout.huge_pages, policy.release_keys(size)),
-    changed: Changes(layout.huge_pages),
-    empty,
-    cached: Stretches(layout.huge_pages),
   }
 }
 
@@ -103,14 +87,14 @@ pub fn Allocator.allocate(edit self, pages: Positive) -> Span fails NoRoom {
   }
 
   claim if fails {
-    identical(self, Allocator { ..old self, partly_used: @partly_used })
-      and @partly_used.has_lists_of(old @partly_used)
+    identical(self, Allocator { ..old self, indexes: @indexes })
+      and @indexes.differs_only_in_hints(old @indexes)
   }
 
-  claim before Allocator.open(_, _) { last Allocator.best_partly_used(_, _) returned none }
+  claim before Allocator.open(_, _) { last Indexes.best_partly_used(_, _) returned none }
   claim never allocates
 
-  first_page = if @best_partly_used(pages) is some(index) {
+  first_page = if @indexes.best_partly_used(pages) is some(index) {
     @fill(index, pages)
   } else {
     @open(pages)
@@ -148,21 +132,24 @@ pub fn Allocator.release(edit self, pages: Size, max_broken: Size = Size.largest
   claim @counts.used == old @counts.used
   claim @counts.released == old @counts.released + result.pages
   claim result.broken <= max_broken
-  claim result.pages >= pages or @cached.is_empty()
-  claim before Allocator.release_around_runs(allocator, _) { allocator.cached.is_empty() }
+  claim result.pages >= pages or @indexes.last_cached() is none
+  claim before Allocator.release_around_runs(allocator, _) {
+    allocator.indexes.last_cached() is none
+  }
+
   claim never allocates
 
   var released = Released {}
 
   // The highest goes first, since a small run opens the lowest.
-  while released.pages < pages and @cached.last(1) is some(index) {
+  while released.pages < pages and @indexes.last_cached() is some(index) {
     released.pages += @release_whole(index)
     released.whole += 1
-    @cached.remove(index)
+    @indexes.file_released(index)
   }
 
-  while released.pages < pages and @best_releasable() is some(index) {
-    invariant released.pages >= pages or @cached.is_empty()
+  while released.pages < pages and @indexes.best_releasable(@states) is some(index) {
+    invariant released.pages >= pages or @indexes.last_cached() is none
 
     if @states[index].released == 0 {
       if released.broken == max_broken { break }
@@ -211,21 +198,6 @@ inline fn Allocator.check_holds(self, span: Span) {
   if not @holds(span) { panic("the span is from another allocator") }
 }
 
-inline fn Allocator.best_partly_used(edit self, pages: Positive) -> Int? {
-  if pages >= @size { return none }
-  @partly_used.first_from(policy.lowest_placement_key(pages))
-}
-
-// Returns the first of this many adjacent empty huge pages. Those that still have their memory are
-// tried first, so that they don't sit idle while the region takes more.
-//
-// Several are taken from the top of a stretch. A tail can stay busy long after its owner has gone,
-// and in the middle of a stretch it would split the room that the next oversized run needs.
-fn Allocator.best_empty(self, needed: Int) -> Size? {
-  if needed == 1 { return @cached.first() else @empty.first() }
-  @cached.last(needed) else @empty.last(needed)
-}
-
 // Puts a run in the tightest gap of a partly used huge page, and returns its first page.
 inline fn Allocator.fill(edit self, index: Int, pages: Size) -> Size {
   edit state = @states[index]
@@ -244,7 +216,7 @@ inline fn Allocator.fill(edit self, index: Int, pages: Size) -> Size {
   if @states[index].released > 0 { @back(index, first_page, pages) }
   @states[index].unused -= pages
   @counts.occupy(pages)
-  @file(index)
+  @indexes.file(index, @states)
   first_page
 }
 
@@ -276,12 +248,10 @@ simd fn Allocator.take_unlisted(edit self, index: Size, pages: Size) -> Size {
 // page.
 simd fn Allocator.open(edit self, pages: Positive) -> Size fails NoRoom {
   needed = pages.ceil_div(@size)
-  first = @best_empty(needed) else fail NoRoom { pages }
+  first = @indexes.best_empty(needed) else fail NoRoom { pages }
 
   for position in 0..needed {
     index = first + position
-    @empty.remove(index)
-    @cached.remove(index)
 
     // All of it is backed at once, or it wouldn't be a huge page.
     @counts.back(@states[index].released)
@@ -299,7 +269,7 @@ simd fn Allocator.open(edit self, pages: Positive) -> Size fails NoRoom {
       longest_run: rest,
     }
 
-    @file(index)
+    @indexes.file_opened(index, @states)
   }
 
   @counts.occupy(pages)
@@ -324,7 +294,7 @@ inline fn Allocator.vacate(edit self, index: Int, first_page: Size, pages: Size)
     @vacate_unlisted(index, first_page, pages)
   }
 
-  if @states[index].unused == @size { @retire(index) } else { @file(index) }
+  if @states[index].unused == @size { @retire(index) } else { @indexes.file(index, @states) }
 }
 
 // Does what `Gaps.add` does for a huge page that has no room to list another gap.
@@ -353,14 +323,13 @@ simd fn Allocator.vacate_oversized(edit self, first: Size, pages: Size) {
 // Puts a huge page that has just drained among the empty ones. If it was broken, the rest of it is
 // released too, so that it's whole when it's next opened.
 fn Allocator.retire(edit self, index: Size) {
-  @partly_used.remove(index)
-  @note_change(index)
-  @empty.add(index)
-  if @states[index].released == 0 { return @cached.add(index) }
+  if @states[index].released > 0 {
+    (from, to) = @bounds(index)
+    _ = @released.clear_range(from, to)
+    _ = @release_whole(index)
+  }
 
-  (from, to) = @bounds(index)
-  _ = @released.clear_range(from, to)
-  _ = @release_whole(index)
+  @indexes.file_drained(index, @states)
 }
 
 // Gives back the free pages of an empty huge page, and returns how many there were. Their bytes are
@@ -386,7 +355,7 @@ fn Allocator.release_around_runs(edit self, index: Size) -> Size {
   }
 
   pages = @count_as_released(index)
-  @file(index)
+  @indexes.file(index, @states)
   pages
 }
 
@@ -411,34 +380,6 @@ simd fn wipe(edit bytes: [u8]) {
     for byte in part { bits |= byte }
     if bits != 0 { part.fill(0) }
   }
-}
-
-// Files a huge page that isn't empty, which has to follow each change to it. A full one is filed
-// too, under a key that no search reaches, since that's cheaper than a branch.
-inline fn Allocator.file(edit self, index: Int) {
-  @partly_used.file(index, @states[index].placement_key(@by_size))
-  @note_change(index)
-}
-
-inline fn Allocator.note_change(edit self, index: Int) {
-  @changed.note(u32(index))
-  if @changed.is_full() { @update_releasable() }
-}
-
-fn Allocator.update_releasable(edit self) {
-  for index in @changed.drain() {
-    state = @states[index]
-    if state.free() > 0 and state.unused < @size {
-      @releasable.file(index, state.release_key(@size))
-    } else {
-      @releasable.remove(index)
-    }
-  }
-}
-
-fn Allocator.best_releasable(edit self) -> Size? {
-  @update_releasable()
-  @releasable.first_from(0)
 }
 
 // Returns a huge page's first page, and the page after its last.
