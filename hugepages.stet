@@ -3,11 +3,10 @@
 
 pub module
 
-import ./bitmap { Bitmap }
-import ./gaps { Gaps }
 import ./indexes { Indexes }
 import ./layout as layouts
-import ./policy { Pages, State }
+import ./policy
+import ./region { Region }
 import ./runs { Runs }
 
 pub type Layout = layouts.Layout
@@ -16,9 +15,6 @@ pub type TooLarge = layouts.TooLarge
 pub type Counts = layouts.Counts
 pub type PageState = layouts.PageState
 pub type HugePage = policy.HugePage
-
-// How many bytes `wipe` reads before it decides whether to write them.
-const wipe_step = 256
 
 // A run of consecutive pages. It can't be copied, so it can't be freed twice or used afterward.
 // Nothing ties it to one allocator, so use it only with the one that it came from.
@@ -43,39 +39,18 @@ pub data Released {
 pub unique type Allocator {
   pub readonly layout: Layout,
   pub readonly counts: Counts,
-  region: List<u8>,
-  size: Pages,  // Of a huge page.
-  by_size: layouts.Divisor,
-  states: List<State>,
+  region: Region,
   runs: Runs,
   indexes: Indexes,
-
-  // These have a bit for each page, but few huge pages need theirs, so they take little memory.
-  used: Bitmap,      // It's only kept up for huge pages whose gaps aren't listed.
-  released: Bitmap,  // It's clear for all but broken huge pages.
 }
   claim @counts.total == @layout.huge_pages * @layout.pages_per_huge_page
 
 // Every page starts out released, as in address space that's been reserved but never touched.
 pub fn Allocator.new(layout: Layout) -> Allocator fails TooLarge {
   total = layout.total_pages()
-  size = layout.pages_per_huge_page
-
-  states = List.filled(layout.huge_pages, State { unused: size, released: size, longest_run: size })
-  indexes = Indexes(states, size)
-
-  Allocator {
-    layout,
-    counts: Counts.all_released(total),
-    region: List.filled(total * layout.bytes_per_page, u8(0)),
-    size,
-    by_size: layouts.Divisor(size),
-    runs: Runs(total),
-    states,
-    indexes,
-    used: Bitmap(total),
-    released: Bitmap(total),
-  }
+  region = Region(layout, total)
+  indexes = Indexes(region.states, region.size)
+  Allocator { layout, counts: Counts.all_released(total), region, runs: Runs(total), indexes }
 }
 
 // Places a run in the partly used huge page whose longest free run is the shortest that fits, or
@@ -100,7 +75,6 @@ pub fn Allocator.allocate(edit self, pages: Positive) -> Span fails NoRoom {
     @open(pages)
   }
 
-  @runs.add(first_page, pages)
   Span { first_page, pages }
 }
 
@@ -112,14 +86,10 @@ pub fn Allocator.free(edit self, take span: Span) {
   claim never allocates
 
   @check_holds(span)
+  if span.pages > @region.size { return @free_oversized(span.first_page, span.pages) }
   @runs.remove(span.first_page)
-  @counts.vacate(span.pages)
-  index = @by_size.divide(span.first_page)
-  if span.pages <= @size {
-    @vacate(index, span.first_page, span.pages)
-  } else {
-    @vacate_oversized(index, span.pages)
-  }
+  index = @region.index_of(span.first_page)
+  vacate(edit @region, edit @indexes, edit @counts, index, span.first_page, span.pages)
 }
 
 // Gives back the memory of at least this many free pages, or as many as it can without breaking up
@@ -145,13 +115,12 @@ pub fn Allocator.release(edit self, pages: Size, max_broken: Size = Size.largest
   while released.pages < pages and @indexes.last_cached() is some(index) {
     released.pages += @release_whole(index)
     released.whole += 1
-    @indexes.file_released(index)
   }
 
-  while released.pages < pages and @indexes.best_releasable(@states) is some(index) {
+  while released.pages < pages and @indexes.best_releasable(@region.states) is some(index) {
     invariant released.pages >= pages or @indexes.last_cached() is none
 
-    if @states[index].released == 0 {
+    if @region.states[index].released == 0 {
       if released.broken == max_broken { break }
       released.broken += 1
     }
@@ -166,8 +135,7 @@ pub fn Allocator.release(edit self, pages: Size, max_broken: Size = Size.largest
 // hold whatever was last written there, and pages that were released hold zeros.
 pub fn Allocator.bytes(self, span: Span) -> edit [u8] {
   @check_holds(span)
-  start = span.first_page * @layout.bytes_per_page
-  @region[start..start + span.pages * @layout.bytes_per_page]
+  @region.bytes_of(span.first_page, span.pages)
 }
 
 // Whether this allocator has a run exactly where the span is.
@@ -176,22 +144,13 @@ pub fn Allocator.holds(self, span: Span) -> Bool { @runs.has(span.first_page, sp
 pub fn Allocator.huge_page(self, index: Int) -> HugePage {
   require 0 <= index < @layout.huge_pages
 
-  @states[index].to_huge_page(@size)
+  @region.states[index].to_huge_page(@region.size)
 }
 
 pub fn Allocator.page_state(self, page: Int) -> PageState {
   require 0 <= page < @counts.total
 
-  index = @by_size.divide(page)
-  state = @states[index]
-  if state.released == @size or @released.has(page) { return :released }
-  is_used = if state.is_listed {
-    not state.gaps.covers(page - index * @size)
-  } else {
-    @used.has(page)
-  }
-
-  if is_used { :used } else { :free }
+  @region.page_state(page)
 }
 
 inline fn Allocator.check_holds(self, span: Span) {
@@ -200,187 +159,72 @@ inline fn Allocator.check_holds(self, span: Span) {
 
 // Puts a run in the tightest gap of a partly used huge page, and returns its first page.
 inline fn Allocator.fill(edit self, index: Int, pages: Size) -> Size {
-  edit state = @states[index]
-  first_page = if state.is_listed {
-    (start, longest) = state.gaps.take_tightest(pages)
-    page = index * @size + start
-
-    // The rest of a gap that's been split is probably the next run, and its bytes are cold.
-    if state.longest_run != pages { @region.prefetch((page + pages) * @layout.bytes_per_page) }
-    state.longest_run = longest
-    page
-  } else {
-    @take_unlisted(index, pages)
-  }
-
-  if @states[index].released > 0 { @back(index, first_page, pages) }
-  @states[index].unused -= pages
-  @counts.occupy(pages)
-  @indexes.file(index, @states)
+  first_page = @region.fill(index, pages, edit @counts)
+  @indexes.file(index, @region.states)
+  @runs.add(first_page, pages)
   first_page
-}
-
-// Does what `Gaps.take_tightest` does for a huge page whose gaps aren't listed, and lists them if
-// there are now few enough.
-simd fn Allocator.take_unlisted(edit self, index: Size, pages: Size) -> Size {
-  (from, to) = @bounds(index)
-  gap = @used.tightest_gap(from, to, pages) else panic("a huge page is chosen only if the run fits")
-  @used.set_range(gap.start, gap.start + pages)
-  edit state = @states[index]
-  if gap.size < state.longest_run { return gap.start }
-
-  var longest: Size = 0, count = 0
-  @used.each_gap(from, to, other => {
-    longest = max(longest, other.size)
-    count += 1
-  })
-
-  state.longest_run = longest
-  if count < gaps.capacity and @size <= gaps.max_pages {
-    (state.gaps, state.is_listed) = (Gaps(), true)
-    @used.each_gap(from, to, other => { _ = state.gaps.add(other.start - from, other.size) })
-  }
-
-  gap.start
 }
 
 // Puts a run at the start of as many adjacent empty huge pages as it needs, and returns its first
 // page.
 simd fn Allocator.open(edit self, pages: Positive) -> Size fails NoRoom {
-  needed = pages.ceil_div(@size)
+  size = @region.size
+  needed = pages.ceil_div(size)
   first = @indexes.best_empty(needed) else fail NoRoom { pages }
 
   for position in 0..needed {
+    taken = min(size, pages - position * size)
+    @region.open(first + position, taken, is_lent: position > 0 and taken < size, edit @counts)
+    @indexes.file_opened(first + position, @region.states)
+  }
+
+  @runs.add(first * size, pages)
+  first * size
+}
+
+simd fn Allocator.free_oversized(edit self, first_page: Size, pages: Size) {
+  size = @region.size
+  first = @region.index_of(first_page)
+  @runs.remove(first_page)
+  for position in 0..pages.ceil_div(size) {
     index = first + position
-
-    // All of it is backed at once, or it wouldn't be a huge page.
-    @counts.back(@states[index].released)
-
-    taken = min(@size, pages - position * @size)
-    rest = @size - taken
-    is_listed = @size <= gaps.max_pages
-    if not is_listed { @used.set_range(index * @size, index * @size + taken) }
-    @states[index] = State {
-      gaps: if is_listed { Gaps.only(taken, rest) } else { Gaps() },
-      is_listed,
-      is_lent: position > 0 and rest > 0,
-      unused: rest,
-      released: 0,
-      longest_run: rest,
-    }
-
-    @indexes.file_opened(index, @states)
-  }
-
-  @counts.occupy(pages)
-  first * @size
-}
-
-// Gives memory to any released pages in a range within one huge page.
-fn Allocator.back(edit self, index: Size, first_page: Size, pages: Size) {
-  backed = @released.clear_range(first_page, first_page + pages)
-  @states[index].released -= backed
-  @counts.back(backed)
-}
-
-// Marks used pages within one huge page as free.
-inline fn Allocator.vacate(edit self, index: Int, first_page: Size, pages: Size) {
-  edit state = @states[index]
-  state.unused += pages
-  if state.is_listed and not state.gaps.is_full() {
-    joined = state.gaps.add(first_page - index * @size, pages)
-    state.longest_run = max(state.longest_run, joined)
-  } else {
-    @vacate_unlisted(index, first_page, pages)
-  }
-
-  if @states[index].unused == @size { @retire(index) } else { @indexes.file(index, @states) }
-}
-
-// Does what `Gaps.add` does for a huge page that has no room to list another gap.
-fn Allocator.vacate_unlisted(edit self, index: Size, first_page: Size, pages: Size) {
-  (from, to) = @bounds(index)
-  edit state = @states[index]
-  if state.is_listed {
-    state.is_listed = false
-    @used.set_range(from, to)
-    state.gaps.each((start, size) => { _ = @used.clear_range(from + start, from + start + size) })
-  }
-
-  _ = @used.clear_range(first_page, first_page + pages)
-  joined = @used.next_set(first_page + pages, to) - @used.after_last_set(from, first_page)
-  state.longest_run = max(state.longest_run, joined)
-}
-
-simd fn Allocator.vacate_oversized(edit self, first: Size, pages: Size) {
-  for position in 0..pages.ceil_div(@size) {
-    index = first + position
-    @states[index].is_lent = false
-    @vacate(index, index * @size, min(@size, pages - position * @size))
+    @region.stop_lending(index)
+    vacate(
+      edit @region,
+      edit @indexes,
+      edit @counts,
+      index,
+      index * size,
+      min(size, pages - position * size),
+    )
   }
 }
 
-// Puts a huge page that has just drained among the empty ones. If it was broken, the rest of it is
-// released too, so that it's whole when it's next opened.
-fn Allocator.retire(edit self, index: Size) {
-  if @states[index].released > 0 {
-    (from, to) = @bounds(index)
-    _ = @released.clear_range(from, to)
-    _ = @release_whole(index)
-  }
-
-  @indexes.file_drained(index, @states)
+// Frees used pages within one huge page. If that drains a broken one, the rest of it is released
+// too, so that it's whole when it's next opened.
+inline fn vacate(
+  edit region: Region,
+  edit indexes: Indexes,
+  edit counts: Counts,
+  index: Int,
+  first_page: Size,
+  pages: Size,
+) {
+  region.vacate(index, first_page, pages, edit counts)
+  if region.states[index].unused != region.size { return indexes.file(index, region.states) }
+  if region.states[index].released > 0 { _ = region.release_whole(index, edit counts) }
+  indexes.file_drained(index, region.states)
 }
 
-// Gives back the free pages of an empty huge page, and returns how many there were. Their bytes are
-// lost, as they would be to an operating system.
+// These two give back the free pages of one huge page, and return how many there were.
 fn Allocator.release_whole(edit self, index: Size) -> Size {
-  (from, to) = @bounds(index)
-  wipe(edit @region[from * @layout.bytes_per_page..to * @layout.bytes_per_page])
-  @count_as_released(index)
+  pages = @region.release_whole(index, edit @counts)
+  @indexes.file_released(index)
+  pages
 }
 
-// Does the same for a partly used huge page, which is then broken.
 fn Allocator.release_around_runs(edit self, index: Size) -> Size {
-  (from, to) = @bounds(index)
-  state = @states[index]
-  if state.is_listed {
-    state.gaps.each((start, size) => @release_gap(from + start, from + start + size))
-  } else {
-    var at = from
-    while @used.next_gap(at, to) is some(gap) {
-      at = gap.start + gap.size
-      @release_gap(gap.start, at)
-    }
-  }
-
-  pages = @count_as_released(index)
-  @indexes.file(index, @states)
+  pages = @region.release_around_runs(index, edit @counts)
+  @indexes.file(index, @region.states)
   pages
 }
-
-fn Allocator.release_gap(edit self, from: Size, to: Size) {
-  @released.set_range(from, to)
-  wipe(edit @region[from * @layout.bytes_per_page..to * @layout.bytes_per_page])
-}
-
-fn Allocator.count_as_released(edit self, index: Size) -> Size {
-  pages = @states[index].free()
-  @states[index].released += pages
-  @counts.release(pages)
-  pages
-}
-
-// Zeroes some bytes. Those that are zeros already aren't written, since the operating system gives
-// the region real memory only where it's been written.
-simd fn wipe(edit bytes: [u8]) {
-  for at in 0..bytes.size by wipe_step {
-    edit part = bytes[at..min(at + wipe_step, bytes.size)]
-    var bits: u8 = 0
-    for byte in part { bits |= byte }
-    if bits != 0 { part.fill(0) }
-  }
-}
-
-// Returns a huge page's first page, and the page after its last.
-fn Allocator.bounds(self, index: Size) -> (Size, Size) { (index * @size, (index + 1) * @size) }
