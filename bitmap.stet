@@ -20,6 +20,11 @@ pub spec fn Bitmap.is_clear(self, from: Int, to: Int) -> Bool {
   every at in from..to { not @is_set(at) }
 }
 
+pub spec fn Bitmap.differs_only_in(self, other: Bitmap, from: Int, to: Int) -> Bool {
+  @size() == other.size()
+    and every at in 0..@size() { from <= at < to or @is_set(at) == other.is_set(at) }
+}
+
 // How many bits in the range are set.
 pub spec fn Bitmap.count(self, from: Int, to: Int) -> Int {
   decreases to - from

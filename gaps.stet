@@ -35,15 +35,32 @@ pub spec fn Gaps.has(self, page: Int) -> Bool {
   any entry in @entries { start_of(entry) <= page < end_of(entry) }
 }
 
+pub spec fn Gaps.end_by(self, end: Int) -> Bool {
+  every page in end..max_pages { not @has(page) }
+}
+
+// The same as `has`, for the gaps that `each` has visited so far.
+pub spec fn Gaps.has_in_first(self, count: Int, page: Int) -> Bool {
+  any k in 0..min(count, capacity) { start_of(@entries[k]) <= page < end_of(@entries[k]) }
+}
+
 pub spec fn Gaps.count(self) -> Int { length(@entries) }
 
-pub spec fn Gaps.start_of_longest(self) -> Int { start_of(@entries[0]) }
+// The gaps are numbered from the longest down.
+pub spec fn Gaps.start_at(self, k: Int) -> Int { start_of(@entries.get(k) else 0) }
+pub spec fn Gaps.size_at(self, k: Int) -> Int { size_of(@entries.get(k) else 0) }
+
+pub proof fn one_more_gap(gaps: Gaps, k: Int) {
+  require 0 <= k < capacity
+  claim every page: Int {
+    gaps.has_in_first(k + 1, page)
+      == (gaps.has_in_first(k, page) or 0 <= page - gaps.start_at(k) < gaps.size_at(k))
+  }
+}
 
 // `longest` is the size of a real gap.
 pub proof fn the_longest_is_a_gap(gaps: Gaps) {
-  claim every page in gaps.start_of_longest()..gaps.start_of_longest() + gaps.longest() {
-    gaps.has(page)
-  }
+  claim every page in gaps.start_at(0)..gaps.start_at(0) + gaps.longest() { gaps.has(page) }
 }
 
 // No run of pages in the gaps is longer, since no two gaps touch.

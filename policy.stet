@@ -1,6 +1,7 @@
 // What's known about one huge page, and the order in which huge pages are chosen. The order is
 // given as a key for Buckets, and the lowest key wins.
 
+import ./bitmap { Bitmap }
 import ./gaps { Gaps }
 import ./layout { Counts, Divisor, max_bytes }
 
@@ -32,6 +33,20 @@ internal data State {
 internal type Pages = Int where 0 <= it <= max_bytes
 
 internal fn State.free(self) -> Int { @unused - @released }
+
+// Whether a page is in one of the gaps, for a huge page that begins at `from`.
+internal spec fn State.has_in_gap(self, used: Bitmap, from: Int, page: Int) -> Bool {
+  if @is_listed { @gaps.has(page - from) } else { not used.is_set(page) }
+}
+
+// Whether the gaps lie in from..to, and `longest_run` is the size of the longest.
+internal spec fn State.knows_gaps(self, used: Bitmap, from: Int, to: Int) -> Bool {
+  if @is_listed {
+    to - from <= gaps.max_pages and @gaps.end_by(to - from) and @longest_run == @gaps.longest()
+  } else {
+    used.has_room(from, to, @longest_run) and not used.has_room(from, to, @longest_run + 1)
+  }
+}
 
 internal fn State.to_huge_page(self, size: Pages) -> HugePage {
   var counts = Counts.all_released(size)
