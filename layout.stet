@@ -25,6 +25,12 @@ TooLarge is Shown {
 }
 
 internal fn Layout.total_pages(self) -> Size fails TooLarge {
+  claim if succeeds {
+    result == @huge_pages * @pages_per_huge_page
+      and result * @bytes_per_page <= max_bytes
+      and @huge_pages <= max_huge_pages
+  }
+
   pages = @huge_pages.checked_mul(@pages_per_huge_page) else fail TooLarge {}
   bytes = pages.checked_mul(@bytes_per_page) else fail TooLarge {}
   if @huge_pages > max_huge_pages or bytes > max_bytes { fail TooLarge {} }
@@ -33,13 +39,16 @@ internal fn Layout.total_pages(self) -> Size fails TooLarge {
 
 // Divides by a fixed number. A huge page's size is nearly always a power of two, and then that's a
 // shift, which is much quicker.
-internal type Divisor { by: Positive, shift: Int }
+internal type Divisor { internal readonly by: Positive, shift: Int }
+  claim if 0 <= @shift < 64 { @by == 1 << @shift }
 
 internal fn Divisor.new(by: Positive) -> Divisor {
   Divisor { by, shift: if by.is_power_of_two() { by.trailing_zeros() } else { -1 } }
 }
 
 internal inline fn Divisor.divide(self, number: Int) -> Int {
+  claim if number >= 0 { result == number / @by }
+
   if 0 <= @shift < 64 { number >> @shift } else { number / @by }
 }
 

@@ -34,6 +34,11 @@ internal type Pages = Int where 0 <= it <= max_bytes
 
 internal fn State.free(self) -> Int { @unused - @released }
 
+// Whether its numbers could be those of a huge page of this size.
+internal spec fn State.is_sound(self, size: Int) -> Bool {
+  @released <= @unused <= size and @longest_run <= @unused
+}
+
 // Whether a page is in one of the gaps, for a huge page that begins at `from`.
 internal spec fn State.has_in_gap(self, used: Bitmap, from: Int, page: Int) -> Bool {
   if @is_listed { @gaps.has(page - from) } else { not used.is_set(page) }

@@ -1,9 +1,12 @@
 // The region's bytes, and the state of each of its pages. This carries out what's been chosen, one
 // huge page at a time, and keeps the counts that it's given in step.
 
+part proofs/region
+
 import ./bitmap { Bitmap }
 import ./gaps { Gaps }
-import ./layout { Counts, Divisor, Layout, Positive, PageState }
+import ./layout { Counts, Divisor, Layout, Positive, PageState, max_bytes }
+import ./picture { are_idle, count, has_room, with_range, with_release }
 import ./policy { Pages, State }
 import ./unlisted
 
@@ -20,28 +23,113 @@ internal type Region {
   // These have a bit for each page, but few huge pages need theirs, so they take little memory.
   used: Bitmap,      // It's only kept up for huge pages whose gaps aren't listed.
   released: Bitmap,  // It's clear for all but broken huge pages.
+
+  internal readonly pages: ProofOnly<List<PageState>>,
+}
+  claim @by_size.by == @size and @pages.size == @states.size * @size
+  claim @bytes.size == @pages.size * @bytes_per_page and @pages.size <= max_bytes
+  claim every index in 0..@states.size {
+    @marks().bear_out(@states[index], @start(index), @start(index) + @size)
+  }
+
+spec fn Region.marks(self) -> Marks { Marks { pages: @pages, used: @used, released: @released } }
+
+// A huge page's first page.
+internal spec fn Region.start(self, index: Int) -> Int { index * @size }
+
+internal spec fn Region.has_counts(self, counts: Counts) -> Bool {
+  counts.total == @pages.size
+    and counts.used == count(@pages, 0, @pages.size, :used)
+    and counts.released == count(@pages, 0, @pages.size, :released)
+}
+
+// Whether the two have one shape, and the same states but for this huge page's.
+internal spec fn Region.differs_only_at(self, other: Region, index: Int) -> Bool {
+  @size == other.size
+    and @bytes_per_page == other.bytes_per_page
+    and @pages.size == other.pages.size
+    and 0 <= index < @states.size
+    and @states.size == other.states.size
+    and @states == other.states.with_item_at(index, @states[index])
+    and @states[index].is_sound(@size)
+}
+
+// The page that a byte is in.
+internal spec fn page_of(at: Int, bytes_per_page: Positive) -> Int {
+  opaque
+  at / bytes_per_page
+}
+
+// Whether each page that was used then has the same bytes now.
+internal spec fn Region.keeps_used_bytes(self, then: Region) -> Bool {
+  @bytes.size == then.bytes.size and every at in 0..@bytes.size {
+    if then.pages.get(page_of(at, then.bytes_per_page)) == :used { @bytes[at] == then.bytes[at] }
+  }
+}
+
+// The numbers that every choice goes by are true of a huge page's pages.
+internal proof fn a_state_is_true(region: Region, index: Int) {
+  require 0 <= index < region.states.size
+
+  spec state = region.states[index]
+  spec from = region.start(index)
+  spec to = from + region.size
+  claim 0 <= from < to <= region.pages.size and state.is_sound(region.size)
+  claim region.size - state.unused == count(region.pages, from, to, :used)
+  claim state.released == count(region.pages, from, to, :released)
+  claim state.unused - state.released == count(region.pages, from, to, :free)
+  claim (state.unused == region.size) == are_idle(region.pages, from, to)
+  claim has_room(region.pages, from, to, state.longest_run)
+    and not has_room(region.pages, from, to, state.longest_run + 1)
+
+  before_a_change(region, index)
+  unfold region.marks().bear_out(state, from, to)
+  the_longest_run_is_true(region.marks(), state, from, to)
+  picture.counts_add_up(region.pages, from, to)
+  picture.all_or_none(region.pages, from, to, :used)
 }
 
 // Every page starts out released.
 internal fn Region.new(layout: Layout, total: Size) -> Region {
+  proved require total == layout.huge_pages * layout.pages_per_huge_page,
+    total * layout.bytes_per_page <= max_bytes
+  claim result.size == layout.pages_per_huge_page and result.bytes_per_page == layout.bytes_per_page
+  claim result.states.size == layout.huge_pages and result.pages.size == total
+  claim every page in result.pages { page == :released }
+  claim every state in result.states {
+    state.is_sound(result.size) and state.released == result.size
+  }
+
   size = layout.pages_per_huge_page
-  Region {
+  state = State { unused: size, released: size, longest_run: size }
+  region = Region {
     bytes: List.filled(total * layout.bytes_per_page, u8(0)),
     bytes_per_page: layout.bytes_per_page,
     size,
     by_size: Divisor(size),
-    states: List.filled(layout.huge_pages, State {
-      unused: size,
-      released: size,
-      longest_run: size,
-    }),
+    states: List.filled(layout.huge_pages, state),
     used: Bitmap(total),
     released: Bitmap(total),
+    pages: proof_only(range_list(0, total).map(_ => PageState.released)),
   }
+
+  prove every index in 0..layout.huge_pages {
+    region.marks().bear_out(state, index * size, index * size + size)
+  } by {
+    scaling_keeps_order(index, layout.huge_pages, size)
+    a_new_state_is_true(region.marks(), state, index * size, index * size + size)
+  }
+
+  region
 }
 
 // Returns the huge page that a page is in.
-internal inline fn Region.index_of(self, page: Int) -> Int { @by_size.divide(page) }
+internal inline fn Region.index_of(self, page: Int) -> Int {
+  proved require 0 <= page < @pages.size
+  claim result == page / @size and 0 <= result < @states.size and 0 <= page - @start(result) < @size
+
+  @by_size.divide(page)
+}
 
 internal fn Region.bytes_of(self, first_page: Size, pages: Size) -> edit [u8] {
   start = first_page * @bytes_per_page
@@ -49,7 +137,16 @@ internal fn Region.bytes_of(self, first_page: Size, pages: Size) -> edit [u8] {
 }
 
 internal fn Region.page_state(self, page: Int) -> PageState {
+  proved require 0 <= page < @pages.size
+  claim result == @pages[page]
+
   index = @index_of(page)
+  proof {
+    before_a_change(self, index)
+    unfold @marks().bear_out(@states[index], @start(index), @start(index) + @size)
+    picture.all_or_none(@pages, @start(index), @start(index) + @size, :released)
+  }
+
   state = @states[index]
   if state.released == @size or @released.has(page) { return :released }
   is_used = if state.is_listed {
@@ -63,6 +160,20 @@ internal fn Region.page_state(self, page: Int) -> PageState {
 
 // Puts a run in the tightest gap of a partly used huge page, and returns its first page.
 internal inline fn Region.fill(edit self, index: Int, pages: Size, edit counts: Counts) -> Size {
+  proved require 0 <= index < @states.size, @has_counts(counts)
+  proved require 1 <= pages <= @states[index].longest_run, @states[index].unused < @size
+  claim @has_counts(counts) and @differs_only_at(old self, index)
+  claim @start(index) <= result <= @start(index) + @size - pages
+    and are_idle(old @pages, result, result + pages)
+  claim @pages == with_range(old @pages, result, result + pages, :used) and @bytes == old @bytes
+  claim @states[index].unused == (old @states)[index].unused - pages
+    and counts.used == old counts.used + pages
+
+  proof {
+    before_a_change(self, index)
+    unfold @marks().bear_out(@states[index], @start(index), @start(index) + @size)
+  }
+
   from = index * @size
   edit state = @states[index]
   first_page = if state.is_listed {
@@ -77,6 +188,13 @@ internal inline fn Region.fill(edit self, index: Int, pages: Size, edit counts: 
     unlisted.take_tightest(edit state, edit @used, from, from + @size, pages)
   }
 
+  spec end = first_page + pages
+  prove from <= first_page < end <= from + @size by {
+    prove not (old @states)[index].is_listed or (old @states)[index].gaps.has(end - from - 1)
+  }
+
+  prove are_idle(@pages, first_page, end)
+
   if state.released > 0 {
     backed = @released.clear_range(first_page, first_page + pages)
     state.released -= backed
@@ -85,6 +203,21 @@ internal inline fn Region.fill(edit self, index: Int, pages: Size, edit counts: 
 
   state.unused -= pages
   counts.occupy(pages)
+  @pages = proof_only(with_range(@pages, first_page, end, :used))
+  proof {
+    a_run_is_placed(
+      (old self).marks(),
+      @marks(),
+      (old @states)[index],
+      @states[index],
+      from,
+      first_page,
+      end,
+      from + @size,
+    )
+    after_a_change(old self, index, @states[index], @marks())
+  }
+
   first_page
 }
 
@@ -96,6 +229,25 @@ internal inline fn Region.open(
   is_lent: Bool,
   edit counts: Counts,
 ) {
+  proved require 0 <= index < @states.size, @has_counts(counts)
+  proved require 1 <= taken <= @size, @states[index].unused == @size
+  proved require @states[index].released == 0 or @states[index].released == @size
+  claim @has_counts(counts) and @differs_only_at(old self, index)
+  claim @pages == with_range(
+    with_range(old @pages, @start(index), @start(index) + @size, :free),
+    @start(index),
+    @start(index) + taken,
+    :used,
+  )
+  claim @bytes == old @bytes
+  claim @states[index].unused == @size - taken and counts.used == old counts.used + taken
+
+  proof {
+    before_a_change(self, index)
+    unfold @marks().bear_out(@states[index], @start(index), @start(index) + @size)
+    picture.all_or_none(@pages, @start(index), @start(index) + @size, :used)
+  }
+
   from = index * @size
 
   // All of it is backed at once, or it wouldn't be a huge page.
@@ -113,9 +265,36 @@ internal inline fn Region.open(
     released: 0,
     longest_run: rest,
   }
+
+  spec backed = with_range(@pages, from, from + @size, :free)
+  @pages = proof_only(with_range(backed, from, from + taken, :used))
+  proof {
+    counts_with_range(old @pages, from, from, from + @size, from + @size, :free)
+    counts_with_range(backed, from, from, from + taken, from + @size, :used)
+    picture.all_or_none(old @pages, from, from + @size, :released)
+    picture.all_or_none(backed, from, from + taken, :used)
+    prove is_listed or @used.is_clear(from + taken, from + @size)
+    prove is_listed or every start in from..from + taken {
+      @used.is_set(start) and not @used.is_clear(start, start + rest + 1)
+    }
+
+    unfold @marks().bear_out(@states[index], from, from + @size)
+    after_a_change(old self, index, @states[index], @marks())
+  }
 }
 
-internal fn Region.stop_lending(edit self, index: Size) { @states[index].is_lent = false }
+internal fn Region.stop_lending(edit self, index: Size) {
+  proved require index < @states.size
+  claim @differs_only_at(old self, index) and @pages == old @pages and @bytes == old @bytes
+
+  proof {
+    before_a_change(self, index)
+    unfold @marks().bear_out(@states[index], @start(index), @start(index) + @size)
+  }
+
+  @states[index].is_lent = false
+  proof unfold @marks().bear_out(@states[index], @start(index), @start(index) + @size)
+}
 
 // Marks used pages within one huge page as free.
 internal inline fn Region.vacate(
@@ -125,9 +304,42 @@ internal inline fn Region.vacate(
   pages: Size,
   edit counts: Counts,
 ) {
+  proved require 0 <= index < @states.size, @has_counts(counts)
+  proved require @start(index)
+    <= first_page
+    < first_page + pages
+    <= min(@start(index) + @size, @pages.size)
+  proved require every page in first_page..first_page + pages { @pages[page] == :used }
+  claim @has_counts(counts) and @differs_only_at(old self, index)
+  claim @pages == with_range(old @pages, first_page, first_page + pages, :free)
+    and @bytes == old @bytes
+  claim @states[index].unused == (old @states)[index].unused + pages
+    and counts.used == old counts.used - pages
+
+  proof {
+    before_a_change(self, index)
+    unfold @marks().bear_out(@states[index], @start(index), @start(index) + @size)
+    picture.all_or_none(@pages, first_page, first_page + pages, :used)
+    picture.all_or_none(@pages, first_page, first_page + pages, :released)
+    counts_with_range(
+      @pages,
+      @start(index),
+      first_page,
+      first_page + pages,
+      @start(index) + @size,
+      :free,
+    )
+  }
+
   from = index * @size
   edit state = @states[index]
   if state.is_listed and not state.gaps.is_full() {
+    prove every page in first_page - from..first_page - from + pages {
+      not state.gaps.has(page)
+    } by {
+      prove @pages[from + page] == :used
+    }
+
     joined = state.gaps.add(first_page - from, pages)
     state.longest_run = max(state.longest_run, joined)
   } else {
@@ -136,36 +348,143 @@ internal inline fn Region.vacate(
 
   state.unused += pages
   counts.vacate(pages)
+  @pages = proof_only(with_range(@pages, first_page, first_page + pages, :free))
+  proof {
+    unfold @marks().bear_out(@states[index], from, from + @size)
+    after_a_change(old self, index, @states[index], @marks())
+  }
 }
 
 // Gives back the free pages of an empty huge page, and returns how many there were. Their bytes are
 // lost, as they would be to an operating system.
 internal fn Region.release_whole(edit self, index: Size, edit counts: Counts) -> Size {
+  proved require 0 <= index < @states.size, @has_counts(counts)
+  proved require @states[index].unused == @size
+  claim @has_counts(counts) and @differs_only_at(old self, index)
+  claim @pages == with_release(old @pages, @start(index), @start(index) + @size)
+    and @keeps_used_bytes(old self)
+  claim @states[index].unused == (old @states)[index].unused
+    and @states[index].released == @states[index].unused
+  claim result == @states[index].released - (old @states)[index].released
+  claim counts.used == old counts.used and counts.released == old counts.released + result
+
+  proof {
+    before_a_change(self, index)
+    unfold @marks().bear_out(@states[index], @start(index), @start(index) + @size)
+    picture.all_or_none(@pages, @start(index), @start(index) + @size, :used)
+    picture.all_or_none(@pages, @start(index), @start(index) + @size, :released)
+  }
+
   from = index * @size
   if @states[index].released > 0 { _ = @released.clear_range(from, from + @size) }
   wipe_pages(edit @bytes, @bytes_per_page, from, from + @size)
-  count_as_released(edit @states[index], edit counts)
+  pages = count_as_released(edit @states[index], edit counts)
+  proof counts_with_release(@pages, from, from + @size)
+  @pages = proof_only(with_release(@pages, from, from + @size))
+  proof {
+    unfold @marks().bear_out(@states[index], from, from + @size)
+    after_a_change(old self, index, @states[index], @marks())
+  }
+
+  pages
 }
 
 // Does the same for a partly used huge page, which is then broken.
 internal fn Region.release_around_runs(edit self, index: Size, edit counts: Counts) -> Size {
+  proved require 0 <= index < @states.size, @has_counts(counts)
+  proved require @states[index].unused < @size
+  claim @has_counts(counts) and @differs_only_at(old self, index)
+  claim @pages == with_release(old @pages, @start(index), @start(index) + @size)
+    and @keeps_used_bytes(old self)
+  claim @states[index].unused == (old @states)[index].unused
+    and @states[index].released == @states[index].unused
+  claim result == @states[index].released - (old @states)[index].released
+  claim counts.used == old counts.used and counts.released == old counts.released + result
+
+  proof {
+    before_a_change(self, index)
+    unfold @marks().bear_out(@states[index], @start(index), @start(index) + @size)
+  }
+
   from = index * @size
-  state = @states[index]
+  release_gaps(
+    @states[index],
+    @used,
+    from,
+    from + @size,
+    edit @released,
+    edit @bytes,
+    @bytes_per_page,
+  )
+  pages = count_as_released(edit @states[index], edit counts)
+  proof counts_with_release(@pages, from, from + @size)
+  @pages = proof_only(with_release(@pages, from, from + @size))
+  proof {
+    unfold @marks().bear_out(@states[index], from, from + @size)
+    after_a_change(old self, index, @states[index], @marks())
+  }
+
+  pages
+}
+
+// Marks and wipes the pages in the gaps of the huge page that lies in from..to.
+inline fn release_gaps(
+  state: State,
+  used: Bitmap,
+  from: Size,
+  to: Size,
+  edit released: Bitmap,
+  edit bytes: [u8],
+  bytes_per_page: Positive,
+) {
+  proved require from < to <= used.size(),
+    to <= released.size(),
+    to * bytes_per_page <= bytes.size,
+    state.knows_gaps(used, from, to)
+  claim released.differs_only_in(old released, from, to)
+  claim every page in from..to {
+    released.is_set(page) == ((old released).is_set(page) or state.has_in_gap(used, from, page))
+  }
+
+  claim only_gaps_differ(bytes, old bytes, bytes_per_page, state, used, from, to)
+
   if state.is_listed {
+    spec var done = 0
     state.gaps.each((start, size) => {
-      @released.set_range(from + start, from + start + size)
-      wipe_pages(edit @bytes, @bytes_per_page, from + start, from + start + size)
+      invariant released.differs_only_in(old released, from, to)
+      invariant every page in from..to {
+        released.is_set(page)
+          == ((old released).is_set(page) or state.gaps.has_in_first(done, page - from))
+      }
+
+      invariant only_gaps_differ(bytes, old bytes, bytes_per_page, state, used, from, to)
+
+      proof gaps.one_more_gap(state.gaps, done)
+      prove state.gaps.start_at(done) == start and state.gaps.size_at(done) == size
+      prove state.gaps.has(start + size - 1)
+      prove every page in from + start..from + start + size {
+        page < to and state.gaps.has(page - from)
+      }
+
+      spec done += 1
+      released.set_range(from + start, from + start + size)
+      wipe_pages(edit bytes, bytes_per_page, from + start, from + start + size)
     })
   } else {
     var at = from
-    while @used.next_gap(at, from + @size) is some(gap) {
+    while used.next_gap(at, to) is some(gap) {
+      invariant from <= at <= to and released.differs_only_in(old released, from, at)
+      invariant every page in from..at {
+        released.is_set(page) == ((old released).is_set(page) or not used.is_set(page))
+      }
+
+      invariant only_gaps_differ(bytes, old bytes, bytes_per_page, state, used, from, to)
+
       at = gap.start + gap.size
-      @released.set_range(gap.start, at)
-      wipe_pages(edit @bytes, @bytes_per_page, gap.start, at)
+      released.set_range(gap.start, at)
+      wipe_pages(edit bytes, bytes_per_page, gap.start, at)
     }
   }
-
-  count_as_released(edit @states[index], edit counts)
 }
 
 fn count_as_released(edit state: State, edit counts: Counts) -> Size {
@@ -176,6 +495,11 @@ fn count_as_released(edit state: State, edit counts: Counts) -> Size {
 }
 
 fn wipe_pages(edit bytes: [u8], bytes_per_page: Positive, from: Size, to: Size) {
+  proved require from <= to, to * bytes_per_page <= bytes.size
+  claim every at in 0..bytes.size {
+    from <= page_of(at, bytes_per_page) < to or bytes[at] == (old bytes)[at]
+  }
+
   wipe(edit bytes[from * bytes_per_page..to * bytes_per_page])
 }
 

@@ -1,0 +1,264 @@
+// Why a change to one huge page leaves the records of all of them true.
+
+part of region
+
+// All that a huge page's State has to agree with.
+spec data Marks { pages: List<PageState>, used: Bitmap, released: Bitmap }
+
+spec fn Marks.differs_only_in(self, other: Marks, from: Int, to: Int) -> Bool {
+  picture.differ_only_in(@pages, other.pages, from, to)
+    and @used.differs_only_in(other.used, from, to)
+    and @released.differs_only_in(other.released, from, to)
+}
+
+// Whether this is the state of the huge page that lies in from..to.
+spec fn Marks.bear_out(self, state: State, from: Int, to: Int) -> Bool {
+  opaque
+  0 <= from < to <= @pages.size
+    and to <= @used.size()
+    and to <= @released.size()
+    and state.unused == to - from - count(@pages, from, to, :used)
+    and state.released == count(@pages, from, to, :released)
+    and state.knows_gaps(@used, from, to)
+    and (every page in from..to {
+      state.has_in_gap(@used, from, page) == (@pages[page] != :used)
+    })
+    and every page in from..to {
+      @released.is_set(page) == (@pages[page] == :released and state.released < to - from)
+    }
+}
+
+proof fn a_new_state_is_true(marks: Marks, state: State, from: Int, to: Int) {
+  require 0 <= from < to <= marks.pages.size, to <= marks.used.size(), to <= marks.released.size()
+  require marks.used.is_clear(from, to), marks.released.is_clear(from, to)
+  require every page in from..to { marks.pages[page] == :released }
+  require not state.is_listed,
+    state.unused == to - from,
+    state.released == to - from,
+    state.longest_run == to - from
+  claim marks.bear_out(state, from, to)
+
+  picture.all_or_none(marks.pages, from, to, :used)
+  picture.all_or_none(marks.pages, from, to, :released)
+  unfold marks.bear_out(state, from, to)
+}
+
+proof fn the_longest_run_is_true(marks: Marks, state: State, from: Int, to: Int) {
+  require marks.bear_out(state, from, to)
+
+  spec longest = state.longest_run
+  claim has_room(marks.pages, from, to, longest)
+    and not has_room(marks.pages, from, to, longest + 1)
+
+  unfold marks.bear_out(state, from, to)
+  if state.is_listed {
+    gaps.the_longest_is_a_gap(state.gaps)
+    first = from + if longest == 0 { 0 } else { state.gaps.start_at(0) }
+    prove longest == 0 or state.gaps.has(first - from + longest - 1)
+    prove first + longest <= to and are_idle(marks.pages, first, first + longest)
+    prove every start in from..to - longest {
+      not are_idle(marks.pages, start, start + longest + 1)
+    } by {
+      prove every page in start - from..start - from + longest + 1 { state.gaps.has(page) } by {
+        prove marks.pages[from + page] != :used
+      }
+
+      gaps.none_is_longer(state.gaps, start - from, start - from + longest + 1)
+    }
+  } else {
+    prove every start in from..to - longest + 1 {
+      marks.used.is_clear(start, start + longest) == are_idle(marks.pages, start, start + longest)
+    }
+
+    prove every start in from..to - longest {
+      marks.used.is_clear(start, start + longest + 1)
+        == are_idle(marks.pages, start, start + longest + 1)
+    }
+  }
+}
+
+proof fn a_true_state_is_sound(marks: Marks, state: State, from: Int, to: Int) {
+  require marks.bear_out(state, from, to)
+  claim state.is_sound(to - from)
+
+  unfold marks.bear_out(state, from, to)
+  the_longest_run_is_true(marks, state, from, to)
+  picture.room_is_unused(marks.pages, from, to, state.longest_run)
+  picture.counts_add_up(marks.pages, from, to)
+}
+
+proof fn a_change_elsewhere_is_harmless(
+  before: Marks,
+  after: Marks,
+  start: Int,
+  end: Int,
+  state: State,
+  from: Int,
+  to: Int,
+) {
+  require before.bear_out(state, from, to),
+    after.differs_only_in(before, start, end),
+    end <= from or to <= start
+  claim after.bear_out(state, from, to)
+
+  unfold before.bear_out(state, from, to)
+  unfold after.bear_out(state, from, to)
+  picture.same_count(before.pages, after.pages, from, to, :used)
+  picture.same_count(before.pages, after.pages, from, to, :released)
+  unlisted.room_carries_over(before.used, after.used, from, to, state.longest_run)
+  unlisted.room_carries_over(after.used, before.used, from, to, state.longest_run + 1)
+}
+
+// What a method may rely on as it starts on a huge page.
+proof fn before_a_change(region: Region, index: Int) {
+  require 0 <= index < region.states.size
+
+  spec from = region.start(index)
+  claim from == index * region.size and 0 <= from <= region.pages.size - region.size
+  claim region.marks().bear_out(region.states[index], from, from + region.size)
+  claim region.states[index].is_sound(region.size)
+
+  scaling_keeps_order(index, region.states.size, region.size)
+  a_true_state_is_sound(region.marks(), region.states[index], from, from + region.size)
+}
+
+// And what follows once it has made that huge page's new state true.
+proof fn after_a_change(region: Region, index: Int, state: State, after: Marks) {
+  spec from = region.start(index)
+  spec to = from + region.size
+  spec total = region.pages.size
+
+  require 0 <= index < region.states.size
+  require after.differs_only_in(region.marks(), from, to), after.bear_out(state, from, to)
+
+  claim every other in 0..region.states.size {
+    other == index
+      or after.bear_out(
+        region.states[other],
+        region.start(other),
+        region.start(other) + region.size,
+      )
+  } by {
+    scaling_keeps_order(index, other, region.size)
+    a_change_elsewhere_is_harmless(
+      region.marks(),
+      after,
+      from,
+      to,
+      region.states[other],
+      region.start(other),
+      region.start(other) + region.size,
+    )
+  }
+
+  claim state.is_sound(region.size)
+  claim count(after.pages, 0, total, :used) + state.unused
+    == count(region.pages, 0, total, :used) + region.states[index].unused
+  claim count(after.pages, 0, total, :released) - state.released
+    == count(region.pages, 0, total, :released) - region.states[index].released
+
+  before_a_change(region, index)
+  a_true_state_is_sound(after, state, from, to)
+  unfold region.marks().bear_out(region.states[index], from, to)
+  unfold after.bear_out(state, from, to)
+  picture.count_follows(region.pages, after.pages, 0, from, to, total, :used)
+  picture.count_follows(region.pages, after.pages, 0, from, to, total, :released)
+}
+
+// How the counts of from..to change when start..end is put in one state.
+proof fn counts_with_range(
+  pages: [PageState],
+  from: Int,
+  start: Int,
+  end: Int,
+  to: Int,
+  state: PageState,
+) {
+  require 0 <= from <= start <= end <= to <= pages.size
+
+  spec after = with_range(pages, start, end, state)
+  claim every counted: PageState {
+    count(after, from, to, counted)
+      == count(pages, from, to, counted)
+        - count(pages, start, end, counted)
+        + if counted == state { end - start } else { 0 }
+  } by {
+    picture.count_follows(pages, after, from, start, end, to, counted)
+    picture.all_or_none(after, start, end, counted)
+  }
+}
+
+proof fn a_run_is_placed(
+  before: Marks,
+  after: Marks,
+  was: State,
+  now: State,
+  from: Int,
+  start: Int,
+  end: Int,
+  to: Int,
+) {
+  require before.bear_out(was, from, to), was.unused < to - from, from <= start < end <= to
+  require are_idle(before.pages, start, end),
+    after.pages == with_range(before.pages, start, end, :used)
+  require to <= after.used.size(), to <= after.released.size(), now.knows_gaps(after.used, from, to)
+  require every page in from..to {
+    now.has_in_gap(after.used, from, page)
+      == (was.has_in_gap(before.used, from, page) and not start <= page < end)
+  }
+
+  require every page in from..to {
+    after.released.is_set(page)
+      == (before.released.is_set(page) and not (was.released > 0 and start <= page < end))
+  }
+
+  require now.unused == was.unused - (end - start)
+  require now.released
+    == if was.released > 0 { was.released - before.released.count(start, end) } else { 0 }
+  claim after.bear_out(now, from, to)
+
+  unfold before.bear_out(was, from, to)
+  a_true_state_is_sound(before, was, from, to)
+  picture.all_or_none(before.pages, from, to, :released)
+  picture.all_or_none(before.pages, start, end, :released)
+  picture.all_or_none(before.pages, start, end, :used)
+  released_bits_are_counted(before.pages, before.released, start, end)
+  counts_with_range(before.pages, from, start, end, to, :used)
+  unfold after.bear_out(now, from, to)
+}
+
+proof fn counts_with_release(pages: [PageState], from: Int, to: Int) {
+  require 0 <= from <= to <= pages.size
+
+  spec after = with_release(pages, from, to)
+  claim count(after, from, to, :used) == count(pages, from, to, :used)
+  claim count(after, from, to, :released) == to - from - count(pages, from, to, :used)
+
+  picture.same_count(pages, after, from, to, :used)
+  picture.all_or_none(after, from, to, :free)
+  picture.counts_add_up(after, from, to)
+}
+
+proof fn released_bits_are_counted(pages: [PageState], released: Bitmap, from: Int, to: Int) {
+  require 0 <= from <= to <= pages.size
+  require every page in from..to { released.is_set(page) == (pages[page] == :released) }
+  decreases to - from
+  claim released.count(from, to) == count(pages, from, to, :released)
+
+  if from < to { released_bits_are_counted(pages, released, from, to - 1) }
+}
+
+spec fn only_gaps_differ(
+  a: [u8],
+  b: [u8],
+  bytes_per_page: Positive,
+  state: State,
+  used: Bitmap,
+  from: Int,
+  to: Int,
+) -> Bool {
+  a.size == b.size and every at in 0..a.size {
+    page = page_of(at, bytes_per_page)
+    a[at] == b[at] or (from <= page < to and state.has_in_gap(used, from, page))
+  }
+}
