@@ -7,6 +7,7 @@ const max_entries = 32_768
 pub type Changes { log: List<u32>, count: Size, is_seen: List<Bool> }
   // README.md promises this number, so it's spelled out.
   claim @count <= @log.size <= 32_768
+  claim @items() == 0 or @log.size > 0
   claim every item in 0..@is_seen.size { not @is_seen[item] }
   claim every at in 0..@count { @log[at] < @is_seen.size }
 

@@ -219,7 +219,7 @@ inline fn vacate(
 // These two give back the free pages of one huge page, and return how many there were.
 fn Allocator.release_whole(edit self, index: Size) -> Size {
   pages = @region.release_whole(index, edit @counts)
-  @indexes.file_released(index)
+  @indexes.file_released(index, @region.states)
   pages
 }
 

@@ -4,6 +4,9 @@ import ./buckets { Buckets }
 import ./changes { Changes }
 import ./layout { Divisor, Positive }
 import ./policy { Pages, State }
+import ./rules {
+  are_empty, can_give, fits, free_in, is_best_fit, is_broken, is_cached, is_cheapest, is_empty,
+}
 import ./stretches { Stretches }
 
 internal type Indexes {
@@ -14,6 +17,55 @@ internal type Indexes {
   changed: Changes,  // Those that `releasable` is out of date for. Most releases never consult it.
   empty: Stretches,
   cached: Stretches,  // Those of the empty ones that haven't been released.
+
+  // The state that each huge page had when it was last filed.
+  internal readonly filed: ProofOnly<List<State>>,
+}
+  claim @by_size.by == @size and 1 <= @filed.size < 1 << 32
+  claim every state in @filed {
+    state.is_sound(@size) and not (is_empty(state, @size) and is_broken(state, @size))
+  }
+  // Each index lists just the huge pages that it should.
+  claim @partly_used.items() == @filed.size
+    and @partly_used.keys() >= policy.lowest_placement_key(@size)
+  claim every index, state in @filed {
+    key = @partly_used.key_of(index)
+    if is_empty(state, @size) { key < 0 } else { policy.is_key_of_run(key, state.longest_run) }
+  }
+  claim is_noted_or_filed(@releasable, @changed, @filed, @size) and not @changed.is_full()
+  claim @empty.limit() >= @filed.size and @cached.limit() >= @filed.size
+  claim every index in 0..@empty.limit() {
+    @empty.has(index) == (index < @filed.size and is_empty(@filed[index], @size))
+  }
+  claim every index in 0..@cached.limit() {
+    @cached.has(index) == (index < @filed.size and is_cached(@filed[index], @size))
+  }
+
+spec fn is_noted_or_filed(
+  releasable: Buckets,
+  changed: Changes,
+  states: [State],
+  size: Int,
+) -> Bool {
+  releasable.items() == states.size
+    and changed.items() == states.size
+    and releasable.keys() >= 2 * size
+    and every index, state in states {
+      changed.has(index) or is_release_key(releasable.key_of(index), state, size)
+    }
+}
+
+spec fn is_release_key(key: Int, state: State, size: Int) -> Bool {
+  if not can_give(state, size) { return key < 0 }
+  key + free_in(state) == if is_broken(state, size) { size } else { 2 * size }
+}
+
+// Whether this huge page is the only one that has changed since it was filed.
+internal spec fn Indexes.lacks_only(self, index: Int, states: [State]) -> Bool {
+  0 <= index < states.size
+    and states.size == @filed.size
+    and states == @filed.with_item_at(index, states[index])
+    and states[index].is_sound(@size)
 }
 
 internal spec fn Indexes.differs_only_in_hints(self, other: Indexes) -> Bool {
@@ -23,8 +75,17 @@ internal spec fn Indexes.differs_only_in_hints(self, other: Indexes) -> Bool {
 
 // Every huge page starts out empty and released.
 internal fn Indexes.new(states: [State], size: Pages) -> Indexes {
+  proved require size >= 1, 1 <= states.size < 1 << 32
+  proved require every state in states { state.is_sound(size) and state.released == size }
+  claim result.filed == states and result.size == size
+
   var empty = Stretches(states.size)
-  for index in 0..states.size { empty.add(index) }
+  for index in 0..states.size {
+    invariant empty.limit() >= states.size
+    invariant every other in 0..empty.limit() { empty.has(other) == (other < index) }
+
+    empty.add(index)
+  }
 
   Indexes {
     size,
@@ -34,10 +95,18 @@ internal fn Indexes.new(states: [State], size: Pages) -> Indexes {
     changed: Changes(states.size),
     empty,
     cached: Stretches(states.size),
+    filed: proof_only(states),
   }
 }
 
 internal inline fn Indexes.best_partly_used(edit self, pages: Positive) -> Int? {
+  claim @differs_only_in_hints(old self)
+  claim if result is some(index) {
+    is_best_fit(@filed, @size, pages, index)
+  } else {
+    every state in @filed { not fits(state, @size, pages) }
+  }
+
   if pages >= @size { return none }
   @partly_used.first_from(policy.lowest_placement_key(pages))
 }
@@ -48,15 +117,52 @@ internal inline fn Indexes.best_partly_used(edit self, pages: Positive) -> Int? 
 // Several are taken from the top of a stretch. A tail can stay busy long after its owner has gone,
 // and in the middle of a stretch it would split the room that the next oversized run needs.
 internal fn Indexes.best_empty(self, needed: Int) -> Size? {
+  proved require needed >= 1
+  claim if result is some(first) {
+    are_empty(@filed, @size, first, first + needed)
+  } else {
+    every first in 0..@filed.size { not are_empty(@filed, @size, first, first + needed) }
+  }
+
+  prove every first in 0..@filed.size {
+    if are_empty(@filed, @size, first, first + needed) {
+      @empty.has(first) and @empty.has_all(first, first + needed)
+    }
+  }
+
+  prove every first: Size {
+    if @empty.has_all(first, first + needed) or @cached.has_all(first, first + needed) {
+      are_empty(@filed, @size, first, first + needed)
+    }
+  } by {
+    prove @empty.has(first + needed - 1) or @cached.has(first + needed - 1)
+  }
+
   if needed == 1 { return @cached.first() else @empty.first() }
   @cached.last(needed) else @empty.last(needed)
 }
 
 // Returns the empty huge page to release next. That's the highest, since a small run opens the
 // lowest.
-internal fn Indexes.last_cached(self) -> Size? { @cached.last(1) }
+internal fn Indexes.last_cached(self) -> Size? {
+  claim if result is some(index) {
+    index < @filed.size and is_cached(@filed[index], @size)
+  } else {
+    every state in @filed { not is_cached(state, @size) }
+  }
+
+  prove every index: Size { @cached.has_all(index, index + 1) == @cached.has(index) }
+  @cached.last(1)
+}
 
 internal fn Indexes.best_releasable(edit self, states: [State]) -> Size? {
+  proved require states == @filed
+  claim if result is some(index) {
+    is_cheapest(states, @size, index)
+  } else {
+    every state in states { not can_give(state, @size) }
+  }
+
   update_releasable(edit @releasable, edit @changed, states, @size)
   @releasable.first_from(0)
 }
@@ -66,28 +172,52 @@ internal fn Indexes.best_releasable(edit self, states: [State]) -> Size? {
 // Files one that's in use, and was before. A full one is filed too, under a key that no search
 // reaches, since that's cheaper than a branch.
 internal inline fn Indexes.file(edit self, index: Int, states: [State]) {
+  proved require @lacks_only(index, states)
+  proved require not is_empty(@filed[index], @size), not is_empty(states[index], @size)
+  claim @filed == states
+
   @partly_used.file(index, states[index].placement_key(@by_size))
   note_change(edit @releasable, edit @changed, index, states, @size)
+  @filed = proof_only(states)
 }
 
 // Files one that has just been opened.
 internal fn Indexes.file_opened(edit self, index: Size, states: [State]) {
+  proved require @lacks_only(index, states)
+  proved require not is_empty(states[index], @size)
+  claim @filed == states
+
   @empty.remove(index)
   @cached.remove(index)
   @partly_used.file(index, states[index].placement_key(@by_size))
   note_change(edit @releasable, edit @changed, index, states, @size)
+  @filed = proof_only(states)
 }
 
 // Files one that has just drained.
 internal fn Indexes.file_drained(edit self, index: Size, states: [State]) {
+  proved require @lacks_only(index, states)
+  proved require not is_empty(@filed[index], @size),
+    is_empty(states[index], @size),
+    not is_broken(states[index], @size)
+  claim @filed == states
+
   @partly_used.remove(index)
   note_change(edit @releasable, edit @changed, index, states, @size)
+  @filed = proof_only(states)
   @empty.add(index)
   if states[index].released == 0 { @cached.add(index) }
 }
 
 // Files an empty one that has just been released.
-internal fn Indexes.file_released(edit self, index: Size) { @cached.remove(index) }
+internal fn Indexes.file_released(edit self, index: Size, _states: [State]) {
+  proved require @lacks_only(index, _states)
+  proved require is_empty(@filed[index], @size), _states[index].released == @size
+  claim @filed == _states
+
+  @cached.remove(index)
+  @filed = proof_only(_states)
+}
 
 inline fn note_change(
   edit releasable: Buckets,
@@ -108,7 +238,20 @@ fn update_releasable(
   states: [State],
   size: Pages,
 ) {
-  for index in changed.drain() {
+  proved require is_noted_or_filed(releasable, changed, states, size),
+    every state in states { state.is_sound(size) }
+  claim is_noted_or_filed(releasable, changed, states, size)
+    and (states.size == 0 or not changed.is_full())
+  claim every index, state in states { is_release_key(releasable.key_of(index), state, size) }
+
+  stale = changed.drain()
+  for at, index in stale {
+    invariant releasable.items() == states.size and releasable.keys() >= 2 * size
+    invariant every other in 0..states.size {
+      is_release_key(releasable.key_of(other), states[other], size)
+        or any later in at..stale.size { stale[later] == other }
+    }
+
     state = states[index]
     if state.free() > 0 and state.unused < size {
       releasable.file(index, state.release_key(size))

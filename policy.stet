@@ -69,8 +69,14 @@ const tie_ranks = 32
 //
 // Both keys are for a huge page that isn't empty, so it's broken if any of it is released.
 internal inline fn State.placement_key(self, size: Divisor) -> Int {
+  claim if 0 <= @unused < size.by { is_key_of_run(result, @longest_run) }
+
   emptiness = size.divide(@unused * 8)
   lowest_placement_key(@longest_run) + 16 * Int(@released > 0) + 8 * Int(@is_lent) + emptiness
+}
+
+internal spec fn is_key_of_run(key: Int, pages: Int) -> Bool {
+  0 <= key - pages * tie_ranks < tie_ranks
 }
 
 // The huge pages where a run of this many pages fits are those with at least this key.
@@ -85,7 +91,7 @@ internal inline fn State.release_key(self, size: Pages) -> Int {
 // How many release keys there are, for huge pages of this size.
 internal fn release_keys(pages_per_huge_page: Size) -> Size { 2 * pages_per_huge_page }
 
-// These laws say what the keys mean. That Buckets then finds the lowest key is only tested.
+// These laws say what the keys mean.
 
 pub proof fn a_search_sees_exactly_those_that_fit(state: State, size: Pages, pages: Pages) {
   require 0 <= state.unused < size
