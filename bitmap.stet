@@ -196,6 +196,8 @@ pub fn Bitmap.tightest_gap(self, from: Size, to: Size, size: Size) -> Gap? {
 
 // Visits the gaps in the range from the lowest up, each cut to fit the range.
 pub inline fn Bitmap.each_gap(self, from: Size, to: Size, visit: fn(Gap)) {
+  proved require from <= to <= @size()
+
   var at = from
   while @next_gap(at, to) is some(gap) {
     visit(gap)

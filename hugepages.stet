@@ -3,10 +3,14 @@
 
 pub module
 
+part proofs/hugepages
+
 import ./indexes { Indexes }
 import ./layout as layouts
+import ./picture { are_idle, count, has_room }
 import ./policy
-import ./region { Region }
+import ./region { Region, a_state_is_true }
+import ./rules
 import ./runs { Runs }
 
 pub type Layout = layouts.Layout
@@ -19,6 +23,7 @@ pub type HugePage = policy.HugePage
 // A run of consecutive pages. It can't be copied, so it can't be freed twice or used afterward.
 // Nothing ties it to one allocator, so use it only with the one that it came from.
 pub unique type Span { pub readonly first_page: Size, pub readonly pages: Size }
+  claim @pages >= 1
 
 // No place in the region fits a run of this many pages.
 pub data NoRoom { pages: Int }
@@ -44,12 +49,48 @@ pub unique type Allocator {
   indexes: Indexes,
 }
   claim @counts.total == @layout.huge_pages * @layout.pages_per_huge_page
+  // The counts are those of the pages themselves, lent tails included.
+  claim @region.has_counts(@counts)
+  // A page is used just when it's in a run.
+  claim @runs.limit() == @region.pages.size
+  claim every page, state in @region.pages { (state == :used) == @runs.covers(page) }
+  claim every first in 0..@runs.limit() {
+    @run_at(first) == 0 or is_placed(first, @run_at(first), @region.size)
+  }
+  // No change is missing from the indexes.
+  claim @indexes.filed == @region.states and @indexes.size == @region.size
+  claim @region.states.size == @layout.huge_pages and @region.size == @layout.pages_per_huge_page
+  claim @region.bytes_per_page == @layout.bytes_per_page
+
+// The size of the run that begins at a page, or 0 if none does.
+spec fn Allocator.run_at(self, first_page: Int) -> Int { @runs.size_at(first_page) }
+
+spec fn Allocator.has_runs_of(self, other: Allocator, except_at: Int) -> Bool {
+  every first in 0..@counts.total { first == except_at or @run_at(first) == other.run_at(first) }
+}
+
+// Whether a huge page has a used page, and also this many in a row that aren't.
+spec fn Allocator.fits_among_runs(self, index: Int, pages: Int) -> Bool {
+  (from, to) = (@region.start(index), @region.start(index) + @region.size)
+  not are_idle(@region.pages, from, to) and has_room(@region.pages, from, to, pages)
+}
+
+// Whether enough huge pages for the run, from this one up, have no used page.
+spec fn Allocator.fits_in_empty(self, index: Int, pages: Int) -> Bool {
+  end = index + pages.ceil_div(@layout.pages_per_huge_page)
+  are_idle(@region.pages, @region.start(index), @region.start(end))
+}
 
 // Every page starts out released, as in address space that's been reserved but never touched.
 pub fn Allocator.new(layout: Layout) -> Allocator fails TooLarge {
   total = layout.total_pages()
   region = Region(layout, total)
   indexes = Indexes(region.states, region.size)
+  proof {
+    picture.all_or_none(region.pages, 0, total, :used)
+    picture.all_or_none(region.pages, 0, total, :released)
+  }
+
   Allocator { layout, counts: Counts.all_released(total), region, runs: Runs(total), indexes }
 }
 
@@ -57,10 +98,51 @@ pub fn Allocator.new(layout: Layout) -> Allocator fails TooLarge {
 // else in an empty one. An oversized run takes adjacent empty ones, and lends what's left of the
 // last to small runs. A failure changes nothing.
 pub fn Allocator.allocate(edit self, pages: Positive) -> Span fails NoRoom {
+  spec was = old self
+  spec size = was.region.size
+  spec has_partly_used_fit = any index in 0..was.layout.huge_pages {
+    was.fits_among_runs(index, pages)
+  }
+
   claim if succeeds {
     result.pages == pages and @counts.used == old @counts.used + pages
   }
 
+  // The new run has no page of any other, and no other run or byte changes.
+  claim if succeeds {
+    are_idle(was.region.pages, result.first_page, result.first_page + pages)
+      and was.run_at(result.first_page) == 0
+      and @run_at(result.first_page) == pages
+      and @has_runs_of(was, except_at: result.first_page)
+  }
+
+  claim @region.bytes == was.region.bytes and @layout == was.layout
+
+  // If a partly used huge page fits, the run lies in the one whose longest free run is the
+  // shortest.
+  claim if has_partly_used_fit {
+    succeeds
+      and rules.is_best_fit(was.region.states, size, pages, result.first_page / size)
+      and result.first_page + pages <= was.region.start(result.first_page / size) + size
+  }
+
+  // And then no empty one is opened, since no page outside the run changes.
+  claim if has_partly_used_fit {
+    succeeds
+      and picture.differ_only_in(
+        @region.pages,
+        was.region.pages,
+        result.first_page,
+        result.first_page + pages,
+      )
+  }
+
+  // A request is refused just when nothing fits.
+  claim succeeds
+    == (has_partly_used_fit
+      or any index in 0..was.layout.huge_pages { was.fits_in_empty(index, pages) })
+
+  // A refusal only drops hints of lists that have no items, which no later answer depends on.
   claim if fails {
     identical(self, Allocator { ..old self, indexes: @indexes })
       and @indexes.differs_only_in_hints(old @indexes)
@@ -68,6 +150,14 @@ pub fn Allocator.allocate(edit self, pages: Positive) -> Span fails NoRoom {
 
   claim before Allocator.open(_, _) { last Indexes.best_partly_used(_, _) returned none }
   claim never allocates
+
+  proof fitting_is_having_room(self, pages)
+  prove every index in 0..@layout.huge_pages {
+    @fits_in_empty(index, pages)
+      == rules.are_empty(@region.states, size, index, index + pages.ceil_div(size))
+  } by {
+    being_empty_is_being_idle(@region, index, index + pages.ceil_div(size))
+  }
 
   first_page = if @indexes.best_partly_used(pages) is some(index) {
     @fill(index, pages)
@@ -83,12 +173,20 @@ pub fn Allocator.allocate(edit self, pages: Positive) -> Span fails NoRoom {
 // where they are.
 pub fn Allocator.free(edit self, take span: Span) {
   claim @counts.used == old @counts.used - old span.pages
+
+  // It only returns if the span is one of its runs. That run is gone, and the others keep their
+  // bytes.
+  claim (old self).run_at(old span.first_page) == old span.pages
+    and @run_at(old span.first_page) == 0
+  claim @has_runs_of(old self, except_at: old span.first_page)
+  claim @region.keeps_used_bytes(old @region) and @layout == old @layout
   claim never allocates
 
   @check_holds(span)
   if span.pages > @region.size { return @free_oversized(span.first_page, span.pages) }
   @runs.remove(span.first_page)
   index = @region.index_of(span.first_page)
+  proof placed_in(index, span.first_page, span.pages, @region.size)
   vacate(edit @region, edit @indexes, edit @counts, index, span.first_page, span.pages)
 }
 
@@ -139,16 +237,31 @@ pub fn Allocator.bytes(self, span: Span) -> edit [u8] {
 }
 
 // Whether this allocator has a run exactly where the span is.
-pub fn Allocator.holds(self, span: Span) -> Bool { @runs.has(span.first_page, span.pages) }
+pub fn Allocator.holds(self, span: Span) -> Bool {
+  claim result == (@run_at(span.first_page) == span.pages)
+
+  @runs.has(span.first_page, span.pages)
+}
 
 pub fn Allocator.huge_page(self, index: Int) -> HugePage {
   require 0 <= index < @layout.huge_pages
+  spec pages = @region.pages
+  spec from = @region.start(index)
+  spec to = from + @region.size
+  claim result.counts.used == count(pages, from, to, :used)
+  claim result.counts.free == count(pages, from, to, :free)
+  claim result.counts.released == count(pages, from, to, :released)
+  claim has_room(pages, from, to, result.longest_run)
+    and not has_room(pages, from, to, result.longest_run + 1)
+
+  proof a_state_is_true(@region, index)
 
   @region.states[index].to_huge_page(@region.size)
 }
 
 pub fn Allocator.page_state(self, page: Int) -> PageState {
   require 0 <= page < @counts.total
+  claim result == @region.pages[page]
 
   @region.page_state(page)
 }
@@ -157,36 +270,99 @@ inline fn Allocator.check_holds(self, span: Span) {
   if not @holds(span) { panic("the span is from another allocator") }
 }
 
+spec fn Allocator.has_new_run(self, was: Allocator, first_page: Int, pages: Int) -> Bool {
+  are_idle(was.region.pages, first_page, first_page + pages)
+    and was.run_at(first_page) == 0
+    and @run_at(first_page) == pages
+    and @has_runs_of(was, except_at: first_page)
+    and @counts.used == was.counts.used + pages
+    and @region.bytes == was.region.bytes
+}
+
 // Puts a run in the tightest gap of a partly used huge page, and returns its first page.
 inline fn Allocator.fill(edit self, index: Int, pages: Size) -> Size {
+  proved require pages >= 1,
+    0 <= index < @region.states.size,
+    rules.fits(@region.states[index], @region.size, pages)
+  claim @has_new_run(old self, result, pages)
+  claim result / @region.size == index and result + pages <= @region.start(index) + @region.size
+  claim picture.differ_only_in(@region.pages, old @region.pages, result, result + pages)
+
   first_page = @region.fill(index, pages, edit @counts)
   @indexes.file(index, @region.states)
   @runs.add(first_page, pages)
+  proof placed_in(index, first_page, pages, @region.size)
   first_page
 }
 
 // Puts a run at the start of as many adjacent empty huge pages as it needs, and returns its first
 // page.
 simd fn Allocator.open(edit self, pages: Positive) -> Size fails NoRoom {
+  spec was = old @region
+  claim if succeeds { @has_new_run(old self, result, pages) } else { identical(self, old self) }
+  claim succeeds == any index in 0..was.states.size {
+    rules.are_empty(was.states, was.size, index, index + pages.ceil_div(was.size))
+  }
+
   size = @region.size
   needed = pages.ceil_div(size)
   first = @indexes.best_empty(needed) else fail NoRoom { pages }
+  proof being_empty_is_being_idle(@region, first, first + needed)
+  prove (needed - 1) * size < pages <= needed * size
 
   for position in 0..needed {
+    spec done = min(position * size, pages)
+
+    invariant @region.has_shape_of(was) and @region.bytes == was.bytes
+    invariant @region.has_counts(@counts) and @counts.used == old @counts.used + done
+    invariant @indexes.filed == @region.states and @indexes.size == size
+    invariant rules.are_empty(@region.states, size, first + position, first + needed)
+    invariant every page, state in @region.pages {
+      (state == :used) == (was.pages[page] == :used or first * size <= page < first * size + done)
+    }
+
+    proof scaling_keeps_order(position, needed, size)
     taken = min(size, pages - position * size)
     @region.open(first + position, taken, is_lent: position > 0 and taken < size, edit @counts)
     @indexes.file_opened(first + position, @region.states)
   }
 
   @runs.add(first * size, pages)
+  proof placed_in(first, first * size, pages, size)
   first * size
 }
 
 simd fn Allocator.free_oversized(edit self, first_page: Size, pages: Size) {
+  spec was = old @region
+  proved require pages > @region.size, @run_at(first_page) == pages
+  claim @counts.used == old @counts.used - pages and @region.keeps_used_bytes(was)
+  claim @run_at(first_page) == 0 and @has_runs_of(old self, except_at: first_page)
+
   size = @region.size
   first = @region.index_of(first_page)
+  spanned = pages.ceil_div(size)
+  proof placed_in(first, first_page, pages, size)
+  prove (spanned - 1) * size < pages <= spanned * size
+  prove every page in first_page..first_page + pages {
+    @runs.covers(page) and was.pages[page] == :used
+  }
+
   @runs.remove(first_page)
-  for position in 0..pages.ceil_div(size) {
+  for position in 0..spanned {
+    spec done = min(position * size, pages)
+
+    invariant @region.has_shape_of(was) and @region.keeps_used_bytes(was)
+    invariant @region.has_counts(@counts) and @counts.used == old @counts.used - done
+    invariant @indexes.filed == @region.states and @indexes.size == size
+    invariant every page, state in @region.pages {
+      (state == :used) == (was.pages[page] == :used and not first_page <= page < first_page + done)
+    }
+
+    proof {
+      scaling_keeps_order(position, spanned, size)
+      scaling_keeps_order(first + position, was.states.size, size)
+    }
+
     index = first + position
     @region.stop_lending(index)
     vacate(
@@ -210,20 +386,56 @@ inline fn vacate(
   first_page: Size,
   pages: Size,
 ) {
+  proved require region.has_counts(counts),
+    indexes.size == region.size,
+    indexes.lacks_only(index, region.states)
+  proved require indexes.filed[index].unused == region.states[index].unused
+  proved require 0
+    <= region.start(index)
+    <= first_page
+    < first_page + pages
+    <= min(region.start(index) + region.size, region.pages.size)
+  proved require every page in first_page..first_page + pages { region.pages[page] == :used }
+  claim region.has_shape_of(old region) and region.keeps_used_bytes(old region)
+  claim region.has_counts(counts) and counts.used == old counts.used - pages
+  claim indexes.filed == region.states and indexes.size == region.size
+  claim every page, state in region.pages {
+    (state == :used)
+      == ((old region).pages[page] == :used and not first_page <= page < first_page + pages)
+  }
+
   region.vacate(index, first_page, pages, edit counts)
   if region.states[index].unused != region.size { return indexes.file(index, region.states) }
   if region.states[index].released > 0 { _ = region.release_whole(index, edit counts) }
   indexes.file_drained(index, region.states)
 }
 
+spec fn Allocator.has_released(self, was: Allocator, index: Int, pages: Int) -> Bool {
+  from = was.region.start(index)
+  @region.differs_only_at(was.region, index)
+    and rules.gave_all(was.region.states[index], @region.states[index])
+    and pages == rules.free_in(was.region.states[index])
+    and @counts.used == was.counts.used
+    and @counts.released == was.counts.released + pages
+    and @region.pages == picture.with_release(was.region.pages, from, from + was.region.size)
+    and @region.keeps_used_bytes(was.region)
+}
+
 // These two give back the free pages of one huge page, and return how many there were.
 fn Allocator.release_whole(edit self, index: Size) -> Size {
+  proved require index < @region.states.size, rules.is_empty(@region.states[index], @region.size)
+  claim @has_released(old self, index, result)
+
   pages = @region.release_whole(index, edit @counts)
   @indexes.file_released(index, @region.states)
   pages
 }
 
 fn Allocator.release_around_runs(edit self, index: Size) -> Size {
+  proved require index < @region.states.size,
+    not rules.is_empty(@region.states[index], @region.size)
+  claim @has_released(old self, index, result)
+
   pages = @region.release_around_runs(index, edit @counts)
   @indexes.file(index, @region.states)
   pages

@@ -43,13 +43,17 @@ internal spec fn Region.has_counts(self, counts: Counts) -> Bool {
     and counts.released == count(@pages, 0, @pages.size, :released)
 }
 
-// Whether the two have one shape, and the same states but for this huge page's.
-internal spec fn Region.differs_only_at(self, other: Region, index: Int) -> Bool {
+internal spec fn Region.has_shape_of(self, other: Region) -> Bool {
   @size == other.size
     and @bytes_per_page == other.bytes_per_page
     and @pages.size == other.pages.size
-    and 0 <= index < @states.size
     and @states.size == other.states.size
+}
+
+// Whether the two have the same states but for this huge page's.
+internal spec fn Region.differs_only_at(self, other: Region, index: Int) -> Bool {
+  @has_shape_of(other)
+    and 0 <= index < @states.size
     and @states == other.states.with_item_at(index, @states[index])
     and @states[index].is_sound(@size)
 }
@@ -60,10 +64,10 @@ internal spec fn page_of(at: Int, bytes_per_page: Positive) -> Int {
   at / bytes_per_page
 }
 
-// Whether each page that was used then has the same bytes now.
+// Whether each page that is used has the same bytes as it had then.
 internal spec fn Region.keeps_used_bytes(self, then: Region) -> Bool {
   @bytes.size == then.bytes.size and every at in 0..@bytes.size {
-    if then.pages.get(page_of(at, then.bytes_per_page)) == :used { @bytes[at] == then.bytes[at] }
+    if @pages.get(page_of(at, @bytes_per_page)) == :used { @bytes[at] == then.bytes[at] }
   }
 }
 
@@ -286,6 +290,7 @@ internal inline fn Region.open(
 internal fn Region.stop_lending(edit self, index: Size) {
   proved require index < @states.size
   claim @differs_only_at(old self, index) and @pages == old @pages and @bytes == old @bytes
+  claim @states[index].unused == (old @states)[index].unused
 
   proof {
     before_a_change(self, index)

@@ -44,3 +44,9 @@ internal spec fn is_cheapest(states: [State], size: Int, index: Int) -> Bool {
       }
     })
 }
+
+// The rest compares the states before a release with those after it.
+
+internal spec fn gave_all(was: State, now: State) -> Bool {
+  now.unused == was.unused and free_in(now) == 0
+}

@@ -1,0 +1,49 @@
+// Carries what's known of each huge page's state over to its pages.
+
+part of hugepages
+
+// A run lies within one huge page, or else begins where one does.
+spec fn is_placed(first_page: Int, pages: Int, size: Int) -> Bool {
+  opaque
+  size > 0 and (first_page % size == 0 or first_page % size + pages <= size)
+}
+
+proof fn placed_in(index: Int, first_page: Int, pages: Int, size: Int) {
+  require index >= 0, index * size <= first_page < index * size + size
+  claim first_page / size == index
+  claim is_placed(first_page, pages, size)
+    == (first_page == index * size or first_page + pages <= index * size + size)
+
+  prove first_page / size == index and first_page % size == first_page - index * size
+
+  unfold is_placed(first_page, pages, size)
+}
+
+proof fn fitting_is_having_room(allocator: Allocator, pages: Int) {
+  spec region = allocator.region
+  claim every index, state in region.states {
+    allocator.fits_among_runs(index, pages) == rules.fits(state, region.size, pages)
+  } by {
+    a_state_is_true(region, index)
+    from = region.start(index)
+    if pages <= state.longest_run {
+      picture.less_fits_too(region.pages, from, from + region.size, state.longest_run, pages)
+    } else {
+      picture.less_fits_too(region.pages, from, from + region.size, pages, state.longest_run + 1)
+    }
+  }
+}
+
+proof fn being_empty_is_being_idle(region: Region, first: Int, end: Int) {
+  require 0 <= first <= end
+  decreases end - first
+  claim rules.are_empty(region.states, region.size, first, end)
+    == are_idle(region.pages, region.start(first), region.start(end))
+
+  scaling_keeps_order(region.states.size, end, region.size)
+  scaling_keeps_order(first, end, region.size)
+  if first < end <= region.states.size {
+    being_empty_is_being_idle(region, first, end - 1)
+    a_state_is_true(region, end - 1)
+  }
+}
