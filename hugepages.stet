@@ -3,14 +3,14 @@
 
 pub module
 
-part proofs/hugepages
+part proofs/hugepages, proofs/release
 
 import ./indexes { Indexes }
 import ./layout as layouts
 import ./picture { are_idle, count, has_room }
-import ./policy
+import ./policy { State }
 import ./region { Region, a_state_is_true }
-import ./rules
+import ./rules { Measure }
 import ./runs { Runs }
 
 pub type Layout = layouts.Layout
@@ -39,6 +39,13 @@ pub data Released {
   pages: Size = 0,
   whole: Size = 0,   // Empty huge pages that were returned intact.
   broken: Size = 0,  // Intact huge pages that were broken up.
+}
+
+// Whether it's a true report of how the huge pages' states changed.
+spec fn Released.is_true(self, was: [State], now: [State], size: Int) -> Bool {
+  @pages == rules.total(:pages_given, was, now, size)
+    and @whole == rules.total(:given_whole, was, now, size)
+    and @broken == rules.total(:broken_up, was, now, size)
 }
 
 pub unique type Allocator {
@@ -197,35 +204,81 @@ pub fn Allocator.free(edit self, take span: Span) {
 // Each huge page that's chosen gives all of its free pages, so the result may be over what was
 // asked for, by less than one huge page.
 pub fn Allocator.release(edit self, pages: Size, max_broken: Size = Size.largest()) -> Released {
+  spec was = old @region
+  spec size = was.size
+
   claim @counts.used == old @counts.used
   claim @counts.released == old @counts.released + result.pages
   claim result.broken <= max_broken
-  claim result.pages >= pages or @indexes.last_cached() is none
+
+  // It only turns free pages into released ones, and every run keeps its place and its bytes.
+  claim @region.has_only_released(was) and identical(@runs, old @runs) and @layout == old @layout
+
+  // It did just what it reports.
+  claim result.is_true(was.states, @region.states, size)
+
+  // It doesn't touch a partly used huge page while an empty one still has its memory.
   claim before Allocator.release_around_runs(allocator, _) {
-    allocator.indexes.last_cached() is none
+    rules.none_is_cached(allocator.region.states, size)
   }
 
+  claim rules.none_is_cached(@region.states, size)
+    or rules.spares_partly_used(was.states, @region.states, size)
+
+  // No other release could give what was asked for, or as much as this one, with fewer breaks.
+  claim rules.needs_breaking(was.states, size, min(pages, result.pages), result.broken)
+
+  // It falls short only if no release could give one more page within the limit.
+  claim result.pages >= pages
+    or (rules.none_is_cached(@region.states, size)
+      and rules.needs_breaking(was.states, size, result.pages + 1, max_broken + 1))
+  claim result.pages < pages + size
   claim never allocates
 
   var released = Released {}
+  spec var price: Int = size
+  proof a_release_starts(was.states, size)
 
-  // The highest goes first, since a small run opens the lowest.
   while released.pages < pages and @indexes.last_cached() is some(index) {
+    invariant @region.has_only_released(was)
+      and released.is_underway(was.states, @region.states, size, price)
+    invariant @counts.used == old @counts.used
+      and @counts.released == old @counts.released + released.pages
+    invariant rules.spares_partly_used(was.states, @region.states, size)
+    invariant released.broken == 0 and released.pages < pages + size
+
+    spec (before, earlier) = (@region.states, released)
     released.pages += @release_whole(index)
     released.whole += 1
+    proof a_release_goes_on(
+      was.states, before, @region.states, size, price, index, earlier, released,
+    )
   }
 
   while released.pages < pages and @indexes.best_releasable(@region.states) is some(index) {
-    invariant released.pages >= pages or @indexes.last_cached() is none
+    invariant @region.has_only_released(was)
+      and released.is_underway(was.states, @region.states, size, price)
+    invariant @counts.used == old @counts.used
+      and @counts.released == old @counts.released + released.pages
+    invariant released.broken <= max_broken and released.pages < pages + size
+    invariant released.broken == 0 or released.pages - price < pages
+    invariant rules.none_is_cached(@region.states, size)
+      or (released.pages >= pages and rules.spares_partly_used(was.states, @region.states, size))
 
+    spec (before, earlier) = (@region.states, released)
     if @region.states[index].released == 0 {
       if released.broken == max_broken { break }
       released.broken += 1
     }
 
     released.pages += @release_around_runs(index)
+    proof a_release_goes_on(
+      was.states, before, @region.states, size, price, index, earlier, released,
+    )
+    spec price = price_after(before[index], size, price)
   }
 
+  proof a_release_ends(was.states, @region.states, size, price, released, pages, max_broken)
   released
 }
 

@@ -71,6 +71,13 @@ internal spec fn Region.keeps_used_bytes(self, then: Region) -> Bool {
   }
 }
 
+// Whether free pages have been released since then, and no page has changed in any other way.
+internal spec fn Region.has_only_released(self, then: Region) -> Bool {
+  @has_shape_of(then) and @keeps_used_bytes(then) and every page, state in @pages {
+    state == then.pages[page] or (state == :released and then.pages[page] == :free)
+  }
+}
+
 // The numbers that every choice goes by are true of a huge page's pages.
 internal proof fn a_state_is_true(region: Region, index: Int) {
   require 0 <= index < region.states.size

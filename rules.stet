@@ -24,6 +24,10 @@ internal spec fn can_give(state: State, size: Int) -> Bool {
   not is_empty(state, size) and free_in(state) > 0
 }
 
+internal spec fn none_is_cached(states: [State], size: Int) -> Bool {
+  every state in states { not is_cached(state, size) }
+}
+
 internal spec fn is_best_fit(states: [State], size: Int, pages: Int, index: Int) -> Bool {
   0 <= index < states.size and fits(states[index], size, pages) and every other in states {
     if fits(other, size, pages) { states[index].longest_run <= other.longest_run }
@@ -49,4 +53,54 @@ internal spec fn is_cheapest(states: [State], size: Int, index: Int) -> Bool {
 
 internal spec fn gave_all(was: State, now: State) -> Bool {
   now.unused == was.unused and free_in(now) == 0
+}
+
+// Whether any release at all could have led from the one to the other: each huge page gave none,
+// some or all of its free pages.
+internal spec fn is_a_release(was: [State], now: [State]) -> Bool {
+  now.size == was.size and every index in 0..was.size {
+    now[index].unused == was[index].unused and 0 <= free_in(now[index]) <= free_in(was[index])
+  }
+}
+
+internal spec fn spares_partly_used(was: [State], now: [State], size: Int) -> Bool {
+  now.size == was.size
+    and every index in 0..was.size { is_empty(now[index], size) or now[index] == was[index] }
+}
+
+internal spec type Measure = pages_given | given_whole | broken_up
+
+internal spec fn Measure.between(self, was: State, now: State, size: Int) -> Int {
+  match self {
+    :pages_given => now.released - was.released
+    :given_whole => Int(was.released < size and now.released == size)
+    :broken_up => Int(not is_broken(was, size) and is_broken(now, size))
+  }
+}
+
+internal spec fn total(measure: Measure, was: [State], now: [State], size: Int) -> Int {
+  total_below(was.size, measure, was, now, size)
+}
+
+internal spec fn total_below(
+  end: Int,
+  measure: Measure,
+  was: [State],
+  now: [State],
+  size: Int,
+) -> Int {
+  claim measure == :pages_given or result >= 0
+
+  if not (0 < end <= min(was.size, now.size)) { return 0 }
+  total_below(end - 1, measure, was, now, size) + measure.between(was[end - 1], now[end - 1], size)
+}
+
+// Whether every release that gives at least this many pages breaks up at least this many huge
+// pages.
+internal spec fn needs_breaking(states: [State], size: Int, pages: Int, broken: Int) -> Bool {
+  every rival: List<State> {
+    if is_a_release(states, rival) and total(:pages_given, states, rival, size) >= pages {
+      total(:broken_up, states, rival, size) >= broken
+    }
+  }
 }
