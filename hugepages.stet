@@ -3,13 +3,13 @@
 
 pub module
 
-part proofs/hugepages, proofs/release
+part laws, proofs/hugepages, proofs/release
 
 import ./indexes { Indexes }
 import ./layout as layouts
 import ./picture { are_idle, count, has_room }
 import ./policy { State }
-import ./region { Region, a_state_is_true }
+import ./region { Region, a_state_is_true, page_of }
 import ./rules { Measure }
 import ./runs { Runs }
 

@@ -47,3 +47,16 @@ proof fn being_empty_is_being_idle(region: Region, first: Int, end: Int) {
     a_state_is_true(region, end - 1)
   }
 }
+
+proof fn a_byte_is_in_its_run(allocator: Allocator, span: Span, at: Int) {
+  spec bytes_per_page = allocator.layout.bytes_per_page
+  spec page = page_of(span.first_page * bytes_per_page + at, bytes_per_page)
+
+  require allocator.run_at(span.first_page) == span.pages, 0 <= at < span.pages * bytes_per_page
+
+  claim span.first_page <= page < span.first_page + span.pages
+  claim allocator.region.pages.get(page) == :used
+
+  unfold page_of(span.first_page * bytes_per_page + at, bytes_per_page)
+  prove allocator.runs.covers(page)
+}

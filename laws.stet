@@ -1,0 +1,44 @@
+// Rules that take several calls to state. Nothing calls these functions, which are here for their
+// claims. They stand in for any caller, since `bytes` lends a place and can't have claims itself.
+
+part of hugepages
+
+// `bytes` only returns if the span is one of the allocator's runs. It then gives all the bytes of
+// that run's pages, and no others.
+internal fn bytes_are_the_runs_own(allocator: Allocator, span: Span) -> List<u8> {
+  spec start = span.first_page * allocator.layout.bytes_per_page
+  spec end = (span.first_page + span.pages) * allocator.layout.bytes_per_page
+  claim allocator.run_at(span.first_page) == span.pages
+  claim result == allocator.region.bytes[start..end]
+
+  copy allocator.bytes(span)
+}
+
+internal type Call = allocate(Positive) | release(Size, Size) | free_theirs | write_theirs(Size, u8)
+
+// Whatever someone else does, my run is still there, and each of its bytes is as I left it.
+internal fn only_i_change_my_bytes(
+  edit allocator: Allocator,
+  mine: Span,
+  at: Size,
+  take theirs: Span,
+  call: Call,
+) -> Bool {
+  require theirs.first_page != mine.first_page or theirs.pages != mine.pages
+  claim result
+
+  byte = allocator.bytes(mine)[at]
+  proof a_byte_is_in_its_run(allocator, mine, at)
+  match call {
+    :allocate(pages) => _ = allocator.allocate(pages) catch _ {}
+    :release(pages, max_broken) => _ = allocator.release(pages, max_broken)
+    :free_theirs => allocator.free(theirs)
+    :write_theirs(their_at, value) => {
+      allocator.bytes(theirs)[their_at] = value
+      proof a_byte_is_in_its_run(allocator, theirs, their_at)
+    }
+  }
+
+  proof a_byte_is_in_its_run(allocator, mine, at)
+  allocator.holds(mine) and allocator.bytes(mine)[at] == byte
+}
