@@ -200,6 +200,8 @@ pub inline fn Bitmap.each_gap(self, from: Size, to: Size, visit: fn(Gap)) {
 
   var at = from
   while @next_gap(at, to) is some(gap) {
+    decreases to - at
+
     visit(gap)
     at = gap.start + gap.size
   }

@@ -157,6 +157,8 @@ pub fn Allocator.allocate(edit self, pages: Positive) -> Span fails NoRoom {
 
   claim before Allocator.open(_, _) { last Indexes.best_partly_used(_, _) returned none }
   claim never allocates
+  claim terminates
+  claim never panics
 
   proof fitting_is_having_room(self, pages)
   prove every index in 0..@layout.huge_pages {
@@ -188,6 +190,8 @@ pub fn Allocator.free(edit self, take span: Span) {
   claim @has_runs_of(old self, except_at: old span.first_page)
   claim @region.keeps_used_bytes(old @region) and @layout == old @layout
   claim never allocates
+  claim terminates
+  claim never panics except [Allocator.check_holds]
 
   @check_holds(span)
   if span.pages > @region.size { return @free_oversized(span.first_page, span.pages) }
@@ -234,6 +238,8 @@ pub fn Allocator.release(edit self, pages: Size, max_broken: Size = Size.largest
       and rules.needs_breaking(was.states, size, result.pages + 1, max_broken + 1))
   claim result.pages < pages + size
   claim never allocates
+  claim terminates
+  claim never panics
 
   var released = Released {}
   spec var price: Int = size

@@ -174,6 +174,7 @@ internal fn Indexes.best_releasable(edit self, states: [State]) -> Size? {
 internal inline fn Indexes.file(edit self, index: Int, states: [State]) {
   proved require @lacks_only(index, states)
   proved require not is_empty(@filed[index], @size), not is_empty(states[index], @size)
+  claim never panics
   claim @filed == states
 
   @partly_used.file(index, states[index].placement_key(@by_size))
@@ -185,6 +186,7 @@ internal inline fn Indexes.file(edit self, index: Int, states: [State]) {
 internal fn Indexes.file_opened(edit self, index: Size, states: [State]) {
   proved require @lacks_only(index, states)
   proved require not is_empty(states[index], @size)
+  claim never panics
   claim @filed == states
 
   @empty.remove(index)
@@ -200,6 +202,7 @@ internal fn Indexes.file_drained(edit self, index: Size, states: [State]) {
   proved require not is_empty(@filed[index], @size),
     is_empty(states[index], @size),
     not is_broken(states[index], @size)
+  claim never panics
   claim @filed == states
 
   @partly_used.remove(index)
@@ -240,6 +243,7 @@ fn update_releasable(
 ) {
   proved require is_noted_or_filed(releasable, changed, states, size),
     every state in states { state.is_sound(size) }
+  claim never panics
   claim is_noted_or_filed(releasable, changed, states, size)
     and (states.size == 0 or not changed.is_full())
   claim every index, state in states { is_release_key(releasable.key_of(index), state, size) }

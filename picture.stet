@@ -88,6 +88,16 @@ internal proof fn count_splits(
   if middle < to { count_splits(pages, from, middle, to - 1, state) }
 }
 
+internal proof fn a_part_has_no_more(pages: [PageState], from: Int, start: Int, end: Int, to: Int) {
+  require from <= start <= end <= to
+  claim every state: PageState {
+    count(pages, start, end, state) <= count(pages, from, to, state)
+  } by {
+    count_splits(pages, from, start, to, state)
+    count_splits(pages, start, end, to, state)
+  }
+}
+
 internal proof fn all_or_none(pages: [PageState], from: Int, to: Int, state: PageState) {
   require 0 <= from <= to <= pages.size
   decreases to - from

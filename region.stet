@@ -173,6 +173,7 @@ internal fn Region.page_state(self, page: Int) -> PageState {
 internal inline fn Region.fill(edit self, index: Int, pages: Size, edit counts: Counts) -> Size {
   proved require 0 <= index < @states.size, @has_counts(counts)
   proved require 1 <= pages <= @states[index].longest_run, @states[index].unused < @size
+  claim never panics
   claim @has_counts(counts) and @differs_only_at(old self, index)
   claim @start(index) <= result <= @start(index) + @size - pages
     and are_idle(old @pages, result, result + pages)
@@ -181,6 +182,7 @@ internal inline fn Region.fill(edit self, index: Int, pages: Size, edit counts: 
     and counts.used == old counts.used + pages
 
   proof {
+    the_counts_include_it(self, index, counts)
     before_a_change(self, index)
     unfold @marks().bear_out(@states[index], @start(index), @start(index) + @size)
   }
@@ -205,6 +207,14 @@ internal inline fn Region.fill(edit self, index: Int, pages: Size, edit counts: 
   }
 
   prove are_idle(@pages, first_page, end)
+  proof backing_is_enough(
+    (old self).marks(),
+    (old @states)[index],
+    from,
+    first_page,
+    end,
+    from + @size,
+  )
 
   if state.released > 0 {
     backed = @released.clear_range(first_page, first_page + pages)
@@ -243,6 +253,7 @@ internal inline fn Region.open(
   proved require 0 <= index < @states.size, @has_counts(counts)
   proved require 1 <= taken <= @size, @states[index].unused == @size
   proved require @states[index].released == 0 or @states[index].released == @size
+  claim never panics
   claim @has_counts(counts) and @differs_only_at(old self, index)
   claim @pages == with_range(
     with_range(old @pages, @start(index), @start(index) + @size, :free),
@@ -254,6 +265,7 @@ internal inline fn Region.open(
   claim @states[index].unused == @size - taken and counts.used == old counts.used + taken
 
   proof {
+    the_counts_include_it(self, index, counts)
     before_a_change(self, index)
     unfold @marks().bear_out(@states[index], @start(index), @start(index) + @size)
     picture.all_or_none(@pages, @start(index), @start(index) + @size, :used)
@@ -322,6 +334,7 @@ internal inline fn Region.vacate(
     < first_page + pages
     <= min(@start(index) + @size, @pages.size)
   proved require every page in first_page..first_page + pages { @pages[page] == :used }
+  claim never panics
   claim @has_counts(counts) and @differs_only_at(old self, index)
   claim @pages == with_range(old @pages, first_page, first_page + pages, :free)
     and @bytes == old @bytes
@@ -329,6 +342,7 @@ internal inline fn Region.vacate(
     and counts.used == old counts.used - pages
 
   proof {
+    the_counts_include_it(self, index, counts)
     before_a_change(self, index)
     unfold @marks().bear_out(@states[index], @start(index), @start(index) + @size)
     picture.all_or_none(@pages, first_page, first_page + pages, :used)
@@ -372,6 +386,7 @@ internal inline fn Region.vacate(
 internal fn Region.release_whole(edit self, index: Size, edit counts: Counts) -> Size {
   proved require 0 <= index < @states.size, @has_counts(counts)
   proved require @states[index].unused == @size
+  claim never panics
   claim @has_counts(counts) and @differs_only_at(old self, index)
   claim @pages == with_release(old @pages, @start(index), @start(index) + @size)
     and @keeps_used_bytes(old self)
@@ -381,6 +396,7 @@ internal fn Region.release_whole(edit self, index: Size, edit counts: Counts) ->
   claim counts.used == old counts.used and counts.released == old counts.released + result
 
   proof {
+    the_counts_include_it(self, index, counts)
     before_a_change(self, index)
     unfold @marks().bear_out(@states[index], @start(index), @start(index) + @size)
     picture.all_or_none(@pages, @start(index), @start(index) + @size, :used)
@@ -405,6 +421,7 @@ internal fn Region.release_whole(edit self, index: Size, edit counts: Counts) ->
 internal fn Region.release_around_runs(edit self, index: Size, edit counts: Counts) -> Size {
   proved require 0 <= index < @states.size, @has_counts(counts)
   proved require @states[index].unused < @size
+  claim never panics
   claim @has_counts(counts) and @differs_only_at(old self, index)
   claim @pages == with_release(old @pages, @start(index), @start(index) + @size)
     and @keeps_used_bytes(old self)
@@ -414,6 +431,7 @@ internal fn Region.release_around_runs(edit self, index: Size, edit counts: Coun
   claim counts.used == old counts.used and counts.released == old counts.released + result
 
   proof {
+    the_counts_include_it(self, index, counts)
     before_a_change(self, index)
     unfold @marks().bear_out(@states[index], @start(index), @start(index) + @size)
   }

@@ -10,7 +10,7 @@ type Summary { low: Size = 0, high: Size = 0, longest: Size = 0 }
 
 // The root is nodes[1], the children of n are 2n and 2n + 1, and word w is node words.size + w.
 pub type Stretches { words: List<u64>, nodes: List<Summary> }
-  claim @words.size >= 1 and is_balanced(@words.size) and @nodes.size == 2 * @words.size
+  claim 1 <= @words.size <= 1 << 32 and is_balanced(@words.size) and @nodes.size == 2 * @words.size
   claim every node in 1..@nodes.size { is_settled(@words, @nodes, node) }
 
 pub spec fn Stretches.limit(self) -> Int { @words.size * 64 }
@@ -19,12 +19,13 @@ pub spec fn Stretches.has_all(self, from: Int, to: Int) -> Bool { are_members(@w
 
 // Returns an empty set, for numbers below `limit`.
 pub fn Stretches.new(limit: Size) -> Stretches {
+  proved require limit <= 1 << 32
   claim result.limit() >= limit
   claim every number in 0..result.limit() { not result.has(number) }
 
   var leaves: Size = 1
   while leaves * 64 < limit {
-    invariant leaves >= 1 and is_balanced(leaves)
+    invariant 1 <= leaves <= 1 << 32 and is_balanced(leaves)
 
     proof doubling_keeps_balance(leaves)
     leaves *= 2
@@ -58,6 +59,7 @@ pub fn Stretches.is_empty(self) -> Bool { @nodes[1].longest == 0 }
 
 // Returns the lowest member.
 pub fn Stretches.first(self) -> Size? {
+  claim never panics
   claim if result is some(number) { @has(number) }
   claim every number in 0..(result else @limit()) { not @has(number) }
 
@@ -95,6 +97,7 @@ pub fn Stretches.first(self) -> Size? {
 // Returns the highest number that begins `length` consecutive members.
 pub fn Stretches.last(self, length: Int) -> Size? {
   require length >= 1
+  claim never panics
   claim if result is some(first) { @has_all(first, first + length) }
   claim every other in 0..@limit() - length + 1 {
     if @has_all(other, other + length) { result is some(first) and other <= first }
@@ -117,6 +120,7 @@ pub fn Stretches.last(self, length: Int) -> Size? {
     proof {
       balanced_at(@words.size, node)
       a_node_is_described(self, node)
+      a_node_is_in_range(@words.size, node)
       a_node_is_described(self, 2 * node)
       a_node_is_described(self, 2 * node + 1)
     }
@@ -171,11 +175,13 @@ inline fn last_in_word(bits: u64, length: Int) -> Int {
 
 fn Stretches.set_word(edit self, word: Size, bits: u64) {
   proved require word < @words.size
+  claim never panics
   claim @words == (old @words).with_item_at(word, bits)
 
   @words[word] = bits
   var node: Size = @words.size + word, width: Size = 64, summary = summarize(bits)
 
+  proof unfold summary.is_of_word(bits)
   prove every other in 1..@nodes.size { other == node or is_settled(@words, @nodes, other) } by {
     unfold is_settled(old @words, @nodes, other)
     unfold is_settled(@words, @nodes, other)
@@ -195,6 +201,12 @@ fn Stretches.set_word(edit self, word: Size, bits: u64) {
     @nodes[node] = summary
     if node == 1 { return }
     node /= 2
+    proof {
+      a_node_is_in_range(@words.size, node)
+      unfold is_settled(@words, @nodes, 2 * node)
+      unfold is_settled(@words, @nodes, 2 * node + 1)
+    }
+
     summary = join(@nodes[2 * node], @nodes[2 * node + 1], width)
     width *= 2
   }

@@ -122,6 +122,20 @@ proof fn before_a_change(region: Region, index: Int) {
   a_true_state_is_sound(region.marks(), region.states[index], from, from + region.size)
 }
 
+// So no count can go below zero.
+proof fn the_counts_include_it(region: Region, index: Int, counts: Counts) {
+  require 0 <= index < region.states.size, region.has_counts(counts)
+
+  spec state = region.states[index]
+  claim counts.used >= region.size - state.unused and counts.released >= state.released
+  claim counts.free >= state.unused - state.released
+
+  (from, to, total) = (region.start(index), region.start(index) + region.size, region.pages.size)
+  a_state_is_true(region, index)
+  picture.counts_add_up(region.pages, 0, total)
+  picture.a_part_has_no_more(region.pages, 0, from, to, total)
+}
+
 // And what follows once it has made that huge page's new state true.
 proof fn after_a_change(region: Region, index: Int, state: State, after: Marks) {
   spec from = region.start(index)
@@ -186,6 +200,22 @@ proof fn counts_with_range(
     picture.count_follows(pages, after, from, start, end, to, counted)
     picture.all_or_none(after, start, end, counted)
   }
+}
+
+// Once the released pages under a run are backed, the huge page has enough free ones for it.
+proof fn backing_is_enough(marks: Marks, state: State, from: Int, start: Int, end: Int, to: Int) {
+  require marks.bear_out(state, from, to), state.released < to - from
+  require from <= start < end <= to, are_idle(marks.pages, start, end)
+
+  spec backed = marks.released.count(start, end)
+  claim backed <= state.released and end - start <= backed + state.unused - state.released
+
+  unfold marks.bear_out(state, from, to)
+  released_bits_are_counted(marks.pages, marks.released, start, end)
+  picture.all_or_none(marks.pages, start, end, :used)
+  picture.counts_add_up(marks.pages, start, end)
+  picture.counts_add_up(marks.pages, from, to)
+  picture.a_part_has_no_more(marks.pages, from, start, end, to)
 }
 
 proof fn a_run_is_placed(

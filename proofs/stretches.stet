@@ -45,6 +45,14 @@ proof fn balanced_at(leaves: Int, node: Int) {
   unfold is_balanced(leaves)
 }
 
+proof fn a_node_is_in_range(leaves: Int, node: Int) {
+  require is_balanced(leaves), 1 <= node < 2 * leaves
+  claim end_of(leaves, node) <= leaves * 64
+
+  balanced_at(leaves, node / 2)
+  if node > 1 { a_node_is_in_range(leaves, node / 2) }
+}
+
 proof fn doubling_stretches_a_node(leaves: Int, node: Int) {
   require 1 <= node < 2 * leaves
   decreases 2 * leaves - node
@@ -103,6 +111,7 @@ spec fn Summary.is_join_of(self, left: Summary, right: Summary, width: Int) -> B
 spec fn Summary.suits(self, words: [u64], nodes: [Summary], node: Int) -> Bool {
   require 1 <= node < nodes.size, nodes.size == 2 * words.size
 
+  if max(@low, @high) > width_of(words.size, node) { return false }
   if node >= words.size { return @is_of_word(words[node - words.size]) }
   @is_join_of(nodes[2 * node], nodes[2 * node + 1], width_of(words.size, 2 * node))
 }
