@@ -90,6 +90,12 @@ spec fn Allocator.fits_in_empty(self, index: Int, pages: Int) -> Bool {
 
 // Every page starts out released, as in address space that's been reserved but never touched.
 pub fn Allocator.new(layout: Layout) -> Allocator fails TooLarge {
+  spec bytes = layout.huge_pages * layout.pages_per_huge_page * layout.bytes_per_page
+  claim fails == (layout.huge_pages >= 1 << 32 or bytes > 1 << 48)
+  claim if succeeds {
+    result.layout == layout and result.counts.released == result.counts.total
+  }
+
   total = layout.total_pages()
   region = Region(layout, total)
   indexes = Indexes(region.states, region.size)
@@ -449,11 +455,8 @@ inline fn vacate(
     indexes.size == region.size,
     indexes.lacks_only(index, region.states)
   proved require indexes.filed[index].unused == region.states[index].unused
-  proved require 0
-    <= region.start(index)
-    <= first_page
-    < first_page + pages
-    <= min(region.start(index) + region.size, region.pages.size)
+  proved require pages >= 1, 0 <= region.start(index) <= first_page
+  proved require first_page + pages <= min(region.start(index) + region.size, region.pages.size)
   proved require every page in first_page..first_page + pages { region.pages[page] == :used }
   claim region.has_shape_of(old region) and region.keeps_used_bytes(old region)
   claim region.has_counts(counts) and counts.used == old counts.used - pages

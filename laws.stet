@@ -14,6 +14,20 @@ internal fn bytes_are_the_runs_own(allocator: Allocator, span: Span) -> List<u8>
   copy allocator.bytes(span)
 }
 
+// A span that the allocator holds is never refused, by `bytes` or by `free`.
+internal fn a_held_span_is_accepted(edit allocator: Allocator, take span: Span) {
+  claim never panics
+
+  if not allocator.holds(span) { return }
+  proof scaling_keeps_order(
+    span.first_page + span.pages,
+    allocator.counts.total,
+    allocator.layout.bytes_per_page,
+  )
+  allocator.bytes(span).fill(1)
+  allocator.free(span)
+}
+
 internal type Call = allocate(Positive) | release(Size, Size) | free_theirs | write_theirs(Size, u8)
 
 // Whatever someone else does, my run is still there, and each of its bytes is as I left it.
