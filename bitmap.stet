@@ -66,15 +66,7 @@ pub fn Bitmap.set_range(edit self, from: Size, to: Size) {
   claim @size() == (old self).size()
   claim every at in 0..@size() { @is_set(at) == (from <= at < to or (old self).is_set(at)) }
 
-  for word in (from >> 6)..((to - 1) >> 6) + 1 {
-    invariant @words.size == old @words.size
-    invariant every at in 0..@size() {
-      @is_set(at) == (from <= at < min(to, word * 64) or (old self).is_set(at))
-    }
-
-    proof operators_go_bit_by_bit(@words[word], mask(word, from, to))
-    @words[word] |= mask(word, from, to)
-  }
+  for word in (from >> 6)..((to - 1) >> 6) + 1 { @words[word] |= mask(word, from, to) }
 }
 
 // Returns how many of the bits had been set.
@@ -90,19 +82,10 @@ pub fn Bitmap.clear_range(edit self, from: Size, to: Size) -> Size {
 
   var cleared: Size = 0
   for word in (from >> 6)..((to - 1) >> 6) + 1 {
-    invariant @words.size == old @words.size
-    invariant every at in 0..@size() {
-      @is_set(at) == ((old self).is_set(at) and not from <= at < min(to, word * 64))
-    }
-
     invariant cleared == (old self).count(from, min(to, word * 64))
 
     bits = @words[word] & mask(word, from, to)
-    proof {
-      operators_go_bit_by_bit(@words[word], mask(word, from, to))
-      operators_go_bit_by_bit(@words[word], bits)
-      ones_are_counted(old self, word, bits, from, to, 63)
-    }
+    proof ones_are_counted(old self, word, bits, from, to, 63)
 
     cleared += bits.count_ones()
     @words[word] ^= bits
@@ -218,7 +201,6 @@ inline fn Bitmap.next_unlike(self, filler: u64, from: Size, to: Size) -> Size {
   var word = from >> 6
   var bits = (@words[word] ^ filler) & bits_from(from)
   while bits == 0 {
-    invariant from / 64 <= word and word * 64 < to
     invariant every at in from..word * 64 { @is_set(at) == (filler != 0) }
     invariant every k in 0..64 {
       has_bit(bits, k) == (word * 64 + k >= from and has_bit(@words[word], k) == (filler == 0))

@@ -96,14 +96,9 @@ pub inline fn Buckets.file(edit self, item: Int, key: Int) {
 
   node = @first_node + 2 * item
   head: Slot = first_head + key
-  prove links_on(@slots, @first_node, @filing, node)
-    and links_back(@slots, @first_node, @filing, node)
-  prove @slots[node + 1] < @first_node or links_back(@slots, @first_node, @filing, @slots[node + 1])
   unlink(edit @slots, node)
-  proof unlinking_keeps_links(old @slots, @slots, @first_node, @filing, node)
   @filing = proof_only(@filing.moved(node, nothing))
   spec unlinked = @slots
-  prove links_on(@slots, @first_node, @filing, head)
   next = replace(edit @slots[head], node)
   @slots[node] = next
   @slots[node + 1] = head
@@ -122,13 +117,9 @@ pub inline fn Buckets.remove(edit self, item: Int) {
   claim every other in 0..@items() { other == item or @key_of(other) == (old self).key_of(other) }
 
   node = @first_node + 2 * item
-  prove links_on(@slots, @first_node, @filing, node)
-    and links_back(@slots, @first_node, @filing, node)
-  prove @slots[node + 1] < @first_node or links_back(@slots, @first_node, @filing, @slots[node + 1])
   unlink(edit @slots, node)
   @slots[node] = nothing
   @slots[node + 1] = nothing
-  proof unlinking_keeps_links(old @slots, @slots, @first_node, @filing, node)
   @filing = proof_only(@filing.moved(node, nothing))
 }
 
@@ -163,13 +154,6 @@ pub inline fn Buckets.first_from(edit self, key: Size) -> Int? {
   if head >= @first_node { return none }
   var node = @slots[head]
   if node == nothing { node = @search(head / group_size) }
-  prove every at in head..@first_node {
-    if @slots[at] != nothing {
-      is_node(@slots, @first_node, @slots[at]) and @filing.heads[@slots[at]] == at
-    }
-  } by {
-    prove links_on(@slots, @first_node, @filing, at)
-  }
 
   if node == nothing { none } else { (node - @first_node) >> 1 }
 }
@@ -189,9 +173,6 @@ simd fn Buckets.search(edit self, from: Size) -> Slot {
 
   var block = from / block_size
   while block < @block_hints.size {
-    invariant block >= from / block_size and @has_lists_of(old self)
-    invariant @has_none_in(from, block * block_size)
-
     end = min((block + 1) * block_size, @first_node / group_size)
     var start = max(from, block * block_size)
     while start < end {
@@ -199,7 +180,6 @@ simd fn Buckets.search(edit self, from: Size) -> Slot {
 
       var hinted = set_bytes(@group_hints[start..start + window])
       while hinted != 0 {
-        invariant @has_lists_of(old self)
         invariant every k in 0..window {
           if has_bit32(hinted, k) { start + k < @first_node / group_size }
         }
@@ -214,7 +194,6 @@ simd fn Buckets.search(edit self, from: Size) -> Slot {
         prove @has_none_in(from, group)
         node = first_in(@slots[group * group_size..(group + 1) * group_size])
         if node != nothing { return node }
-        prove @has_none_in(group, group + 1)
         @group_hints[group] = 0
         hinted &= hinted - 1
       }
@@ -243,7 +222,6 @@ inline fn set_bytes(hints: [u8]) -> u32 {
   for k in 0..window {
     invariant every j in 0..window { has_bit32(bits, j) == (j < k and hints[j] != 0) }
 
-    proof set_bit_if32(bits, k, hints[k] != 0)
     bits |= if hints[k] != 0 { u32(1) << k } else { 0 }
   }
 

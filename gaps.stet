@@ -50,29 +50,14 @@ pub spec fn Gaps.count(self) -> Int { length(@entries) }
 pub spec fn Gaps.start_at(self, k: Int) -> Int { start_of(@entries.get(k) else 0) }
 pub spec fn Gaps.size_at(self, k: Int) -> Int { size_of(@entries.get(k) else 0) }
 
-pub proof fn one_more_gap(gaps: Gaps, k: Int) {
-  require 0 <= k < capacity
-  claim every page: Int {
-    gaps.has_in_first(k + 1, page)
-      == (gaps.has_in_first(k, page) or 0 <= page - gaps.start_at(k) < gaps.size_at(k))
-  }
-}
-
-// `longest` is the size of a real gap.
-pub proof fn the_longest_is_a_gap(gaps: Gaps) {
-  claim every page in gaps.start_at(0)..gaps.start_at(0) + gaps.longest() { gaps.has(page) }
-}
-
-// No run of pages in the gaps is longer, since no two gaps touch.
+// No run of pages in the gaps is longer than `longest`, since no two gaps touch.
 pub proof fn none_is_longer(gaps: Gaps, start: Int, end: Int) {
   require every page in start..end { gaps.has(page) }
   claim end - start <= gaps.longest()
 
   if start < end {
-    prove gaps.has(start)
     if gaps.entries.first_where(entry => start_of(entry) <= start < end_of(entry)) is some(entry) {
       prove not gaps.has(end_of(entry))
-      prove entry <= gaps.entries[0]
     }
   }
 }
@@ -131,7 +116,6 @@ pub inline fn Gaps.take_tightest(edit self, pages: Pages) -> (Pages, Pages) {
   (first, second) = (@entries[0], @entries[1])
   if size_of(first) == pages {
     @entries = without_first(@entries)
-    prove @entries[0] == second
     return (start_of(first), size_of(second))
   }
 
@@ -141,7 +125,6 @@ pub inline fn Gaps.take_tightest(edit self, pages: Pages) -> (Pages, Pages) {
   prove lists(@entries, entry)
   start = start_of(entry)
   rest = entry_for(start + pages, size - pages)
-  prove size == pages or not lists(@entries, rest)
   @entries = with_entry(without(@entries, entry), if size == pages { 0 } else { rest })
   prove every other in @entries {
     other == 0
@@ -238,10 +221,6 @@ inline fn touches(entries: [u32; capacity], low: u16, high: u16) -> Bool {
 
   var touching: u32 = 0
   for k in 0..capacity {
-    invariant touching != 0 or every j in 0..k {
-      not ends_at(entries[j], low) and not starts_at(entries[j], high)
-    }
-
     is_touching = ends_at(entries[k], low) | starts_at(entries[k], high)
     touching |= if is_touching { u32(1) << k } else { 0 }
   }

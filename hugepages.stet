@@ -257,7 +257,6 @@ pub fn Allocator.release(edit self, pages: Size, max_broken: Size = Size.largest
     invariant @counts.used == old @counts.used
       and @counts.released == old @counts.released + released.pages
     invariant rules.spares_partly_used(was.states, @region.states, size)
-    invariant released.broken == 0 and released.pages < pages + size
 
     spec (before, earlier) = (@region.states, released)
     released.pages += @release_whole(index)
@@ -268,12 +267,8 @@ pub fn Allocator.release(edit self, pages: Size, max_broken: Size = Size.largest
   }
 
   while released.pages < pages and @indexes.best_releasable(@region.states) is some(index) {
-    invariant @region.has_only_released(was)
-      and released.is_underway(was.states, @region.states, size, price)
     invariant @counts.used == old @counts.used
       and @counts.released == old @counts.released + released.pages
-    invariant released.broken <= max_broken and released.pages < pages + size
-    invariant released.broken == 0 or released.pages - price < pages
     invariant rules.none_is_cached(@region.states, size)
       or (released.pages >= pages and rules.spares_partly_used(was.states, @region.states, size))
 
@@ -356,7 +351,6 @@ inline fn Allocator.fill(edit self, index: Int, pages: Size) -> Size {
   first_page = @region.fill(index, pages, edit @counts)
   @indexes.file(index, @region.states)
   @runs.add(first_page, pages)
-  proof placed_in(index, first_page, pages, @region.size)
   first_page
 }
 
@@ -378,9 +372,7 @@ simd fn Allocator.open(edit self, pages: Positive) -> Size fails NoRoom {
   for position in 0..needed {
     spec done = min(position * size, pages)
 
-    invariant @region.has_shape_of(was) and @region.bytes == was.bytes
     invariant @region.has_counts(@counts) and @counts.used == old @counts.used + done
-    invariant @indexes.filed == @region.states and @indexes.size == size
     invariant rules.are_empty(@region.states, size, first + position, first + needed)
     invariant every page, state in @region.pages {
       (state == :used) == (was.pages[page] == :used or first * size <= page < first * size + done)
@@ -393,7 +385,6 @@ simd fn Allocator.open(edit self, pages: Positive) -> Size fails NoRoom {
   }
 
   @runs.add(first * size, pages)
-  proof placed_in(first, first * size, pages, size)
   first * size
 }
 
@@ -407,7 +398,6 @@ simd fn Allocator.free_oversized(edit self, first_page: Size, pages: Size) {
   first = @region.index_of(first_page)
   spanned = pages.ceil_div(size)
   proof placed_in(first, first_page, pages, size)
-  prove (spanned - 1) * size < pages <= spanned * size
   prove every page in first_page..first_page + pages {
     @runs.covers(page) and was.pages[page] == :used
   }
@@ -416,7 +406,6 @@ simd fn Allocator.free_oversized(edit self, first_page: Size, pages: Size) {
   for position in 0..spanned {
     spec done = min(position * size, pages)
 
-    invariant @region.has_shape_of(was) and @region.keeps_used_bytes(was)
     invariant @region.has_counts(@counts) and @counts.used == old @counts.used - done
     invariant @indexes.filed == @region.states and @indexes.size == size
     invariant every page, state in @region.pages {

@@ -80,12 +80,7 @@ internal fn Indexes.new(states: [State], size: Pages) -> Indexes {
   claim result.filed == states and result.size == size
 
   var empty = Stretches(states.size)
-  for index in 0..states.size {
-    invariant empty.limit() >= states.size
-    invariant every other in 0..empty.limit() { empty.has(other) == (other < index) }
-
-    empty.add(index)
-  }
+  for index in 0..states.size { empty.add(index) }
 
   Indexes {
     size,
@@ -124,12 +119,6 @@ internal fn Indexes.best_empty(self, needed: Int) -> Size? {
     every first in 0..@filed.size { not are_empty(@filed, @size, first, first + needed) }
   }
 
-  prove every first in 0..@filed.size {
-    if are_empty(@filed, @size, first, first + needed) {
-      @empty.has(first) and @empty.has_all(first, first + needed)
-    }
-  }
-
   prove every first: Size {
     if @empty.has_all(first, first + needed) or @cached.has_all(first, first + needed) {
       are_empty(@filed, @size, first, first + needed)
@@ -151,7 +140,6 @@ internal fn Indexes.last_cached(self) -> Size? {
     every state in @filed { not is_cached(state, @size) }
   }
 
-  prove every index: Size { @cached.has_all(index, index + 1) == @cached.has(index) }
   @cached.last(1)
 }
 
@@ -250,7 +238,6 @@ fn update_releasable(
 
   stale = changed.drain()
   for at, index in stale {
-    invariant releasable.items() == states.size and releasable.keys() >= 2 * size
     invariant every other in 0..states.size {
       is_release_key(releasable.key_of(other), states[other], size)
         or any later in at..stale.size { stale[later] == other }

@@ -19,11 +19,6 @@ internal fn a_held_span_is_accepted(edit allocator: Allocator, take span: Span) 
   claim never panics
 
   if not allocator.holds(span) { return }
-  proof scaling_keeps_order(
-    span.first_page + span.pages,
-    allocator.counts.total,
-    allocator.layout.bytes_per_page,
-  )
   allocator.bytes(span).fill(1)
   allocator.free(span)
 }

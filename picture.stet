@@ -92,9 +92,6 @@ internal proof fn a_part_has_no_more(pages: [PageState], from: Int, start: Int, 
   require from <= start <= end <= to
   claim every state: PageState {
     count(pages, start, end, state) <= count(pages, from, to, state)
-  } by {
-    count_splits(pages, from, start, to, state)
-    count_splits(pages, start, end, to, state)
   }
 }
 
@@ -131,32 +128,15 @@ internal proof fn count_follows(
   claim count(b, from, to, state) - count(a, from, to, state)
     == count(b, start, end, state) - count(a, start, end, state)
 
-  count_splits(a, from, start, to, state)
   count_splits(a, start, end, to, state)
-  count_splits(b, from, start, to, state)
-  count_splits(b, start, end, to, state)
-  same_count(a, b, from, start, state)
-  same_count(a, b, end, to, state)
 }
 
 internal proof fn less_fits_too(pages: [PageState], from: Int, to: Int, more: Int, less: Int) {
   require less <= more
   claim if has_room(pages, from, to, more) { has_room(pages, from, to, less) }
-
-  prove every start in from..to - more + 1 {
-    if are_idle(pages, start, start + more) { are_idle(pages, start, start + less) }
-  }
 }
 
 internal proof fn room_is_unused(pages: [PageState], from: Int, to: Int, size: Int) {
   require size >= 0, has_room(pages, from, to, size)
   claim count(pages, from, to, :used) + size <= to - from
-
-  prove every start in from..to - size + 1 {
-    if are_idle(pages, start, start + size) { count(pages, from, to, :used) + size <= to - from }
-  } by {
-    count_splits(pages, from, start, to, :used)
-    count_splits(pages, start, start + size, to, :used)
-    all_or_none(pages, start, start + size, :used)
-  }
 }

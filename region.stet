@@ -94,7 +94,6 @@ internal proof fn a_state_is_true(region: Region, index: Int) {
     and not has_room(region.pages, from, to, state.longest_run + 1)
 
   before_a_change(region, index)
-  unfold region.marks().bear_out(state, from, to)
   the_longest_run_is_true(region.marks(), state, from, to)
   picture.counts_add_up(region.pages, from, to)
   picture.all_or_none(region.pages, from, to, :used)
@@ -127,7 +126,6 @@ internal fn Region.new(layout: Layout, total: Size) -> Region {
   prove every index in 0..layout.huge_pages {
     region.marks().bear_out(state, index * size, index * size + size)
   } by {
-    scaling_keeps_order(index, layout.huge_pages, size)
     a_new_state_is_true(region.marks(), state, index * size, index * size + size)
   }
 
@@ -153,8 +151,6 @@ internal fn Region.page_state(self, page: Int) -> PageState {
 
   index = @index_of(page)
   proof {
-    before_a_change(self, index)
-    unfold @marks().bear_out(@states[index], @start(index), @start(index) + @size)
     picture.all_or_none(@pages, @start(index), @start(index) + @size, :released)
   }
 
@@ -267,7 +263,6 @@ internal inline fn Region.open(
   proof {
     the_counts_include_it(self, index, counts)
     before_a_change(self, index)
-    unfold @marks().bear_out(@states[index], @start(index), @start(index) + @size)
     picture.all_or_none(@pages, @start(index), @start(index) + @size, :used)
   }
 
@@ -301,7 +296,6 @@ internal inline fn Region.open(
       @used.is_set(start) and not @used.is_clear(start, start + rest + 1)
     }
 
-    unfold @marks().bear_out(@states[index], from, from + @size)
     after_a_change(old self, index, @states[index], @marks())
   }
 }
@@ -311,13 +305,9 @@ internal fn Region.stop_lending(edit self, index: Size) {
   claim @differs_only_at(old self, index) and @pages == old @pages and @bytes == old @bytes
   claim @states[index].unused == (old @states)[index].unused
 
-  proof {
-    before_a_change(self, index)
-    unfold @marks().bear_out(@states[index], @start(index), @start(index) + @size)
-  }
+  proof before_a_change(self, index)
 
   @states[index].is_lent = false
-  proof unfold @marks().bear_out(@states[index], @start(index), @start(index) + @size)
 }
 
 // Marks used pages within one huge page as free.
@@ -329,10 +319,8 @@ internal inline fn Region.vacate(
   edit counts: Counts,
 ) {
   proved require 0 <= index < @states.size, @has_counts(counts)
-  proved require @start(index)
-    <= first_page
-    < first_page + pages
-    <= min(@start(index) + @size, @pages.size)
+  proved require pages >= 1, @start(index) <= first_page
+  proved require first_page + pages <= min(@start(index) + @size, @pages.size)
   proved require every page in first_page..first_page + pages { @pages[page] == :used }
   claim never panics
   claim @has_counts(counts) and @differs_only_at(old self, index)
@@ -344,9 +332,7 @@ internal inline fn Region.vacate(
   proof {
     the_counts_include_it(self, index, counts)
     before_a_change(self, index)
-    unfold @marks().bear_out(@states[index], @start(index), @start(index) + @size)
     picture.all_or_none(@pages, first_page, first_page + pages, :used)
-    picture.all_or_none(@pages, first_page, first_page + pages, :released)
     counts_with_range(
       @pages,
       @start(index),
@@ -360,12 +346,6 @@ internal inline fn Region.vacate(
   from = index * @size
   edit state = @states[index]
   if state.is_listed and not state.gaps.is_full() {
-    prove every page in first_page - from..first_page - from + pages {
-      not state.gaps.has(page)
-    } by {
-      prove @pages[from + page] == :used
-    }
-
     joined = state.gaps.add(first_page - from, pages)
     state.longest_run = max(state.longest_run, joined)
   } else {
@@ -375,10 +355,7 @@ internal inline fn Region.vacate(
   state.unused += pages
   counts.vacate(pages)
   @pages = proof_only(with_range(@pages, first_page, first_page + pages, :free))
-  proof {
-    unfold @marks().bear_out(@states[index], from, from + @size)
-    after_a_change(old self, index, @states[index], @marks())
-  }
+  proof after_a_change(old self, index, @states[index], @marks())
 }
 
 // Gives back the free pages of an empty huge page, and returns how many there were. Their bytes are
@@ -397,8 +374,6 @@ internal fn Region.release_whole(edit self, index: Size, edit counts: Counts) ->
 
   proof {
     the_counts_include_it(self, index, counts)
-    before_a_change(self, index)
-    unfold @marks().bear_out(@states[index], @start(index), @start(index) + @size)
     picture.all_or_none(@pages, @start(index), @start(index) + @size, :used)
     picture.all_or_none(@pages, @start(index), @start(index) + @size, :released)
   }
@@ -409,10 +384,7 @@ internal fn Region.release_whole(edit self, index: Size, edit counts: Counts) ->
   pages = count_as_released(edit @states[index], edit counts)
   proof counts_with_release(@pages, from, from + @size)
   @pages = proof_only(with_release(@pages, from, from + @size))
-  proof {
-    unfold @marks().bear_out(@states[index], from, from + @size)
-    after_a_change(old self, index, @states[index], @marks())
-  }
+  proof after_a_change(old self, index, @states[index], @marks())
 
   pages
 }
@@ -433,7 +405,6 @@ internal fn Region.release_around_runs(edit self, index: Size, edit counts: Coun
   proof {
     the_counts_include_it(self, index, counts)
     before_a_change(self, index)
-    unfold @marks().bear_out(@states[index], @start(index), @start(index) + @size)
   }
 
   from = index * @size
@@ -449,10 +420,7 @@ internal fn Region.release_around_runs(edit self, index: Size, edit counts: Coun
   pages = count_as_released(edit @states[index], edit counts)
   proof counts_with_release(@pages, from, from + @size)
   @pages = proof_only(with_release(@pages, from, from + @size))
-  proof {
-    unfold @marks().bear_out(@states[index], from, from + @size)
-    after_a_change(old self, index, @states[index], @marks())
-  }
+  proof after_a_change(old self, index, @states[index], @marks())
 
   pages
 }
@@ -481,20 +449,8 @@ inline fn release_gaps(
   if state.is_listed {
     spec var done = 0
     state.gaps.each((start, size) => {
-      invariant released.differs_only_in(old released, from, to)
-      invariant every page in from..to {
-        released.is_set(page)
-          == ((old released).is_set(page) or state.gaps.has_in_first(done, page - from))
-      }
-
-      invariant only_gaps_differ(bytes, old bytes, bytes_per_page, state, used, from, to)
-
-      proof gaps.one_more_gap(state.gaps, done)
       prove state.gaps.start_at(done) == start and state.gaps.size_at(done) == size
       prove state.gaps.has(start + size - 1)
-      prove every page in from + start..from + start + size {
-        page < to and state.gaps.has(page - from)
-      }
 
       spec done += 1
       released.set_range(from + start, from + start + size)

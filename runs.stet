@@ -48,19 +48,8 @@ pub inline fn Runs.add(edit self, first: Size, pages: Size) {
     @covers(page) == ((old self).covers(page) or first <= page < first + pages)
   }
 
-  prove every other in 0..@limit() {
-    @size_at(other) == 0 or other + @size_at(other) <= first or first + pages <= other
-  } by {
-    prove not @covers(max(first, other))
-  }
-
   @sizes[first] = u8(min(pages, long))
   if pages >= long { @long_sizes[first / block] = pages }
-  prove every other in 0..@limit() {
-    other == first or @size_at(other) == (old self).size_at(other)
-  }
-
-  prove @size_at(first) == pages
 }
 
 pub inline fn Runs.remove(edit self, first: Size) {
@@ -76,9 +65,6 @@ pub inline fn Runs.remove(edit self, first: Size) {
   }
 
   @sizes[first] = 0
-  prove every other in 0..@limit() {
-    other == first or @size_at(other) == (old self).size_at(other)
-  }
 }
 
 // Whether a run lies exactly here. It has at least one page.

@@ -25,15 +25,8 @@ pub fn Stretches.new(limit: Size) -> Stretches {
 
   var leaves: Size = 1
   while leaves * 64 < limit {
-    invariant 1 <= leaves <= 1 << 32 and is_balanced(leaves)
-
     proof doubling_keeps_balance(leaves)
     leaves *= 2
-  }
-
-  prove Summary {}.is_of_word(0) by {
-    prove are_set(0, 0, 0)
-    prove every k in 0..64 { not are_set(0, k, k + 1) } by { prove not has_bit(0, k) }
   }
 
   Stretches { words: List.filled(leaves, u64(0)), nodes: List.filled(2 * leaves, Summary {}) }
@@ -63,19 +56,14 @@ pub fn Stretches.first(self) -> Size? {
   claim if result is some(number) { @has(number) }
   claim every number in 0..(result else @limit()) { not @has(number) }
 
-  proof {
-    balanced_at(@words.size, 1)
-    a_bare_node_has_no_members(self, 1)
-  }
+  proof a_bare_node_has_no_members(self, 1)
 
   if @is_empty() { return none }
   var node: Size = 1
   while node < @words.size {
-    invariant 1 <= node < @nodes.size and @nodes[node].longest > 0
     invariant every number in 0..start_of(@words.size, node) { not @has(number) }
 
     proof {
-      balanced_at(@words.size, node)
       a_node_is_described(self, node)
       a_bare_node_has_no_members(self, 2 * node)
       a_bare_node_has_no_members(self, 2 * node + 1)
@@ -85,11 +73,7 @@ pub fn Stretches.first(self) -> Size? {
   }
 
   word = node - @words.size
-  proof {
-    a_node_is_described(self, node)
-    a_leaf_has_a_run(@nodes[node], @words[word], 1)
-    ends_of_a_word(@words[word])
-  }
+  proof a_leaf_has_a_run(@nodes[node], @words[word], 1)
 
   word * 64 + @words[word].trailing_zeros()
 }
@@ -103,10 +87,7 @@ pub fn Stretches.last(self, length: Int) -> Size? {
     if @has_all(other, other + length) { result is some(first) and other <= first }
   }
 
-  proof {
-    balanced_at(@words.size, 1)
-    a_node_is_described(self, 1)
-  }
+  proof a_node_is_described(self, 1)
 
   if @nodes[1].longest < length { return none }
   var node: Size = 1, start: Size = 0, half: Size = @words.size * 32
@@ -139,10 +120,7 @@ pub fn Stretches.last(self, length: Int) -> Size? {
   }
 
   bits = @words[node - @words.size]
-  proof {
-    a_node_is_described(self, node)
-    a_leaf_has_a_run(@nodes[node], bits, length)
-  }
+  proof a_node_is_described(self, node)
 
   prove every other in start..start + 65 - length {
     if @has_all(other, other + length) { are_set(bits, other - start, other - start + length) }
@@ -164,12 +142,10 @@ inline fn last_in_word(bits: u64, length: Int) -> Int {
   for done in 1..length {
     invariant begins_runs(starts, bits, done)
 
-    proof runs_grow(starts, bits, done)
     starts &= starts >> 1
   }
 
   proof ends_of_a_word(starts)
-  prove has_bit(bits, starts.bit_width() + length - 2)
   starts.bit_width() - 1
 }
 
@@ -181,17 +157,11 @@ fn Stretches.set_word(edit self, word: Size, bits: u64) {
   @words[word] = bits
   var node: Size = @words.size + word, width: Size = 64, summary = summarize(bits)
 
-  proof unfold summary.is_of_word(bits)
-  prove every other in 1..@nodes.size { other == node or is_settled(@words, @nodes, other) } by {
-    unfold is_settled(old @words, @nodes, other)
-    unfold is_settled(@words, @nodes, other)
-  }
+  prove every other in 1..@nodes.size { other == node or is_settled(@words, @nodes, other) }
 
   // If a node stays the same, so does everything above it.
   while @nodes[node] != summary {
-    invariant @nodes.size == 2 * @words.size and 1 <= node < @nodes.size
     invariant width == width_of(@words.size, node) and summary.suits(@words, @nodes, node)
-    invariant every other in 1..@nodes.size { other == node or is_settled(@words, @nodes, other) }
 
     proof {
       balanced_at(@words.size, node / 2)
@@ -203,15 +173,12 @@ fn Stretches.set_word(edit self, word: Size, bits: u64) {
     node /= 2
     proof {
       a_node_is_in_range(@words.size, node)
-      unfold is_settled(@words, @nodes, 2 * node)
       unfold is_settled(@words, @nodes, 2 * node + 1)
     }
 
     summary = join(@nodes[2 * node], @nodes[2 * node + 1], width)
     width *= 2
   }
-
-  proof unfold is_settled(@words, @nodes, node)
 }
 
 fn summarize(bits: u64) -> Summary {
@@ -242,7 +209,7 @@ fn summarize(bits: u64) -> Summary {
     ends_of_a_word(bits)
   }
 
-  prove every k in 0..64 { not are_set(bits, k, k + longest + 1) } by { cases has_bit(bits, k) }
+  prove every k in 0..64 { not are_set(bits, k, k + longest + 1) }
   Summary { low: (~bits).trailing_zeros(), high: (~bits).leading_zeros(), longest }
 }
 

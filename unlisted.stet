@@ -28,23 +28,8 @@ internal simd fn take_tightest(
   claim used.differs_only_in(old used, from, to)
   claim state.unused == old state.unused and state.released == old state.released
 
-  proof less_fits_too(used, from, to, state.longest_run, pages)
   gap = used.tightest_gap(from, to, pages) else panic("a huge page is chosen only if the run fits")
   used.set_range(gap.start, gap.start + pages)
-  proof {
-    room_carries_over(used, old used, from, to, state.longest_run + 1)
-    if gap.size < state.longest_run {
-      a_longer_gap_is_spared(
-        old used,
-        used,
-        from,
-        to,
-        gap.start,
-        gap.start + gap.size,
-        state.longest_run,
-      )
-    }
-  }
 
   if gap.size < state.longest_run { return gap.start }
 
@@ -52,13 +37,7 @@ internal simd fn take_tightest(
   state.longest_run = longest
   if count < gaps.capacity and to - from <= gaps.max_pages {
     (state.gaps, state.is_listed) = (list_gaps(used, from, to), true)
-    proof {
-      the_longest_is_the_same(used, state.gaps, from, to)
-      listed = state.gaps.longest()
-      if listed != longest {
-        less_fits_too(used, from, to, max(listed, longest), min(listed, longest) + 1)
-      }
-    }
+    proof the_longest_is_the_same(used, state.gaps, from, to)
   }
 
   gap.start
@@ -122,11 +101,6 @@ inline fn measure_gaps(used: Bitmap, from: Size, to: Size) -> (Size, Int) {
     count += 1
   })
 
-  proof passing_a_gap(used, done, to, to, to)
-  prove every start in from..to - longest { not used.is_clear(start, start + longest + 1) } by {
-    cases used.is_set(start)
-  }
-
   (longest, count)
 }
 
@@ -160,10 +134,6 @@ fn mark_gaps(edit used: Bitmap, listed: Gaps, from: Size, to: Size) {
   used.set_range(from, to)
   spec var done = 0
   listed.each((start, size) => {
-    invariant used.differs_only_in(old used, from, to)
-    invariant every page in from..to { listed.has_in_first(done, page - from) != used.is_set(page) }
-
-    proof gaps.one_more_gap(listed, done)
     prove listed.start_at(done) == start and listed.size_at(done) == size
 
     prove listed.has(start + size - 1)

@@ -2,18 +2,10 @@
 
 part of bitmap
 
-proof fn operators_go_bit_by_bit(a: u64, b: u64) {
-  claim every k in 0..64 { has_bit(a | b, k) == (has_bit(a, k) or has_bit(b, k)) }
-  claim every k in 0..64 { has_bit(a & b, k) == (has_bit(a, k) and has_bit(b, k)) }
-  claim every k in 0..64 { has_bit(a ^ b, k) == (has_bit(a, k) != has_bit(b, k)) }
-}
-
 proof fn ones_below_grow(bits: u64, k: Int) {
   require 0 < k < 64
   claim (bits & (all_ones >> (63 - k))).count_ones()
-      == (bits & (all_ones >> (64 - k))).count_ones() + Int(has_bit(bits, k)) by {
-    cases k
-  }
+    == (bits & (all_ones >> (64 - k))).count_ones() + Int(has_bit(bits, k))
 }
 
 // `bits` has those of a word's set bits that lie in from..to. This counts them up to bit `k`.
@@ -30,7 +22,5 @@ proof fn ones_are_counted(bitmap: Bitmap, word: Int, bits: u64, from: Int, to: I
   if k > 0 {
     ones_are_counted(bitmap, word, bits, from, to, k - 1)
     ones_below_grow(bits, k)
-  } else {
-    prove (bits & 1).count_ones() == Int(has_bit(bits, 0)) by bits
   }
 }

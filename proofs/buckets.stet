@@ -89,53 +89,8 @@ proof fn heads_its_list(slots: [Int], first_node: Int, filing: Filing, node: Int
   spec head = filing.heads[node]
   claim first_head <= head < first_node and leads(slots, first_node, filing, slots[head], node)
 
-  prove links_back(slots, first_node, filing, node)
   previous = slots[node + 1]
-  prove links_on(slots, first_node, filing, previous)
-  if previous >= first_node {
-    prove links_back(slots, first_node, filing, previous)
-    heads_its_list(slots, first_node, filing, previous)
-  }
-}
-
-proof fn unlinking_keeps_links(
-  before: [Int],
-  after: [Int],
-  first_node: Int,
-  filing: Filing,
-  node: Int,
-) {
-  require is_linked(before, first_node, filing), is_node(before, first_node, node)
-
-  spec next = before[node]
-  spec previous = before[node + 1]
-
-  require filing.heads[node] != nothing or (next == nothing and previous == nothing)
-  require after.size == before.size
-  require every slot in 2..after.size {
-    slot == node
-      or slot == node + 1
-      or after[slot]
-        == if slot == next + 1 { previous } else if slot == previous { next } else { before[slot] }
-  }
-
-  claim is_linked(after, first_node, filing.moved(node, nothing))
-
-  moved = filing.moved(node, nothing)
-  prove links_on(before, first_node, filing, node) and links_back(before, first_node, filing, node)
-  prove links_on(before, first_node, filing, previous)
-  prove previous < first_node or links_back(before, first_node, filing, previous)
-  prove every slot in 0..after.size { links_on(after, first_node, moved, slot) } by {
-    prove links_on(before, first_node, filing, slot)
-    prove slot < first_node or links_back(before, first_node, filing, slot)
-  }
-
-  prove every slot in first_node..after.size { links_back(after, first_node, moved, slot) } by {
-    prove links_back(before, first_node, filing, slot)
-    if filing.heads[slot] != nothing and before[slot + 1] >= first_node {
-      prove links_back(before, first_node, filing, before[slot + 1])
-    }
-  }
+  if previous >= first_node { heads_its_list(slots, first_node, filing, previous) }
 }
 
 proof fn linking_keeps_links(
@@ -159,20 +114,6 @@ proof fn linking_keeps_links(
   }
 
   claim is_linked(after, first_node, filing.moved(node, head))
-
-  moved = filing.moved(node, head)
-  prove links_on(before, first_node, filing, head)
-  prove every slot in 0..after.size { links_on(after, first_node, moved, slot) } by {
-    prove links_on(before, first_node, filing, slot)
-    prove slot < first_node or links_back(before, first_node, filing, slot)
-  }
-
-  prove every slot in first_node..after.size { links_back(after, first_node, moved, slot) } by {
-    prove links_back(before, first_node, filing, slot)
-    if filing.heads[slot] != nothing and before[slot + 1] >= first_node {
-      prove links_back(before, first_node, filing, before[slot + 1])
-    }
-  }
 }
 
 proof fn lowest_bit(bits: u32) {

@@ -13,10 +13,6 @@ proof fn placed_in(index: Int, first_page: Int, pages: Int, size: Int) {
   claim first_page / size == index
   claim is_placed(first_page, pages, size)
     == (first_page == index * size or first_page + pages <= index * size + size)
-
-  prove first_page / size == index and first_page % size == first_page - index * size
-
-  unfold is_placed(first_page, pages, size)
 }
 
 proof fn fitting_is_having_room(allocator: Allocator, pages: Int) {
@@ -25,6 +21,8 @@ proof fn fitting_is_having_room(allocator: Allocator, pages: Int) {
     allocator.fits_among_runs(index, pages) == rules.fits(state, region.size, pages)
   } by {
     a_state_is_true(region, index)
+
+    // Any run up to the longest fits, and if one page more doesn't, then no longer run does.
     from = region.start(index)
     if pages <= state.longest_run {
       picture.less_fits_too(region.pages, from, from + region.size, state.longest_run, pages)
@@ -40,8 +38,6 @@ proof fn being_empty_is_being_idle(region: Region, first: Int, end: Int) {
   claim rules.are_empty(region.states, region.size, first, end)
     == are_idle(region.pages, region.start(first), region.start(end))
 
-  scaling_keeps_order(region.states.size, end, region.size)
-  scaling_keeps_order(first, end, region.size)
   if first < end <= region.states.size {
     being_empty_is_being_idle(region, first, end - 1)
     a_state_is_true(region, end - 1)
@@ -56,7 +52,4 @@ proof fn a_byte_is_in_its_run(allocator: Allocator, span: Span, at: Int) {
 
   claim span.first_page <= page < span.first_page + span.pages
   claim allocator.region.pages.get(page) == :used
-
-  unfold page_of(span.first_page * bytes_per_page + at, bytes_per_page)
-  prove allocator.runs.covers(page)
 }

@@ -37,10 +37,6 @@ proof fn a_new_state_is_true(marks: Marks, state: State, from: Int, to: Int) {
     state.released == to - from,
     state.longest_run == to - from
   claim marks.bear_out(state, from, to)
-
-  picture.all_or_none(marks.pages, from, to, :used)
-  picture.all_or_none(marks.pages, from, to, :released)
-  unfold marks.bear_out(state, from, to)
 }
 
 proof fn the_longest_run_is_true(marks: Marks, state: State, from: Int, to: Int) {
@@ -52,27 +48,13 @@ proof fn the_longest_run_is_true(marks: Marks, state: State, from: Int, to: Int)
 
   unfold marks.bear_out(state, from, to)
   if state.is_listed {
-    gaps.the_longest_is_a_gap(state.gaps)
     first = from + if longest == 0 { 0 } else { state.gaps.start_at(0) }
     prove longest == 0 or state.gaps.has(first - from + longest - 1)
     prove first + longest <= to and are_idle(marks.pages, first, first + longest)
     prove every start in from..to - longest {
       not are_idle(marks.pages, start, start + longest + 1)
     } by {
-      prove every page in start - from..start - from + longest + 1 { state.gaps.has(page) } by {
-        prove marks.pages[from + page] != :used
-      }
-
       gaps.none_is_longer(state.gaps, start - from, start - from + longest + 1)
-    }
-  } else {
-    prove every start in from..to - longest + 1 {
-      marks.used.is_clear(start, start + longest) == are_idle(marks.pages, start, start + longest)
-    }
-
-    prove every start in from..to - longest {
-      marks.used.is_clear(start, start + longest + 1)
-        == are_idle(marks.pages, start, start + longest + 1)
     }
   }
 }
@@ -81,10 +63,8 @@ proof fn a_true_state_is_sound(marks: Marks, state: State, from: Int, to: Int) {
   require marks.bear_out(state, from, to)
   claim state.is_sound(to - from)
 
-  unfold marks.bear_out(state, from, to)
   the_longest_run_is_true(marks, state, from, to)
   picture.room_is_unused(marks.pages, from, to, state.longest_run)
-  picture.counts_add_up(marks.pages, from, to)
 }
 
 proof fn a_change_elsewhere_is_harmless(
@@ -101,12 +81,7 @@ proof fn a_change_elsewhere_is_harmless(
     end <= from or to <= start
   claim after.bear_out(state, from, to)
 
-  unfold before.bear_out(state, from, to)
-  unfold after.bear_out(state, from, to)
-  picture.same_count(before.pages, after.pages, from, to, :used)
-  picture.same_count(before.pages, after.pages, from, to, :released)
   unlisted.room_carries_over(before.used, after.used, from, to, state.longest_run)
-  unlisted.room_carries_over(after.used, before.used, from, to, state.longest_run + 1)
 }
 
 // What a method may rely on as it starts on a huge page.
@@ -118,7 +93,6 @@ proof fn before_a_change(region: Region, index: Int) {
   claim region.marks().bear_out(region.states[index], from, from + region.size)
   claim region.states[index].is_sound(region.size)
 
-  scaling_keeps_order(index, region.states.size, region.size)
   a_true_state_is_sound(region.marks(), region.states[index], from, from + region.size)
 }
 
@@ -133,7 +107,6 @@ proof fn the_counts_include_it(region: Region, index: Int, counts: Counts) {
   (from, to, total) = (region.start(index), region.start(index) + region.size, region.pages.size)
   a_state_is_true(region, index)
   picture.counts_add_up(region.pages, 0, total)
-  picture.a_part_has_no_more(region.pages, 0, from, to, total)
 }
 
 // And what follows once it has made that huge page's new state true.
@@ -153,7 +126,6 @@ proof fn after_a_change(region: Region, index: Int, state: State, after: Marks) 
         region.start(other) + region.size,
       )
   } by {
-    scaling_keeps_order(index, other, region.size)
     a_change_elsewhere_is_harmless(
       region.marks(),
       after,
@@ -171,10 +143,7 @@ proof fn after_a_change(region: Region, index: Int, state: State, after: Marks) 
   claim count(after.pages, 0, total, :released) - state.released
     == count(region.pages, 0, total, :released) - region.states[index].released
 
-  before_a_change(region, index)
   a_true_state_is_sound(after, state, from, to)
-  unfold region.marks().bear_out(region.states[index], from, to)
-  unfold after.bear_out(state, from, to)
   picture.count_follows(region.pages, after.pages, 0, from, to, total, :used)
   picture.count_follows(region.pages, after.pages, 0, from, to, total, :released)
 }
@@ -210,9 +179,7 @@ proof fn backing_is_enough(marks: Marks, state: State, from: Int, start: Int, en
   spec backed = marks.released.count(start, end)
   claim backed <= state.released and end - start <= backed + state.unused - state.released
 
-  unfold marks.bear_out(state, from, to)
   released_bits_are_counted(marks.pages, marks.released, start, end)
-  picture.all_or_none(marks.pages, start, end, :used)
   picture.counts_add_up(marks.pages, start, end)
   picture.counts_add_up(marks.pages, from, to)
   picture.a_part_has_no_more(marks.pages, from, start, end, to)
@@ -247,14 +214,11 @@ proof fn a_run_is_placed(
     == if was.released > 0 { was.released - before.released.count(start, end) } else { 0 }
   claim after.bear_out(now, from, to)
 
-  unfold before.bear_out(was, from, to)
   a_true_state_is_sound(before, was, from, to)
   picture.all_or_none(before.pages, from, to, :released)
-  picture.all_or_none(before.pages, start, end, :released)
   picture.all_or_none(before.pages, start, end, :used)
   released_bits_are_counted(before.pages, before.released, start, end)
   counts_with_range(before.pages, from, start, end, to, :used)
-  unfold after.bear_out(now, from, to)
 }
 
 proof fn counts_with_release(pages: [PageState], from: Int, to: Int) {
@@ -263,10 +227,6 @@ proof fn counts_with_release(pages: [PageState], from: Int, to: Int) {
   spec after = with_release(pages, from, to)
   claim count(after, from, to, :used) == count(pages, from, to, :used)
   claim count(after, from, to, :released) == to - from - count(pages, from, to, :used)
-
-  picture.same_count(pages, after, from, to, :used)
-  picture.all_or_none(after, from, to, :free)
-  picture.counts_add_up(after, from, to)
 }
 
 proof fn released_bits_are_counted(pages: [PageState], released: Bitmap, from: Int, to: Int) {

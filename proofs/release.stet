@@ -31,12 +31,6 @@ spec fn Released.is_underway(self, was: [State], now: [State], size: Int, price:
     }
 }
 
-proof fn nothing_totals_zero(end: Int, measure: Measure, states: [State], size: Int) {
-  claim rules.total_below(end, measure, states, states, size) == 0
-
-  if end > 0 { nothing_totals_zero(end - 1, measure, states, size) }
-}
-
 proof fn a_total_follows(
   end: Int,
   measure: Measure,
@@ -65,11 +59,6 @@ proof fn a_total_follows(
 proof fn a_release_starts(states: [State], size: Int) {
   require size >= 1, every state in states { state.is_sound(size) }
   claim Released {}.is_underway(states, states, size, size)
-
-  nothing_totals_zero(states.size, :pages_given, states, size)
-  nothing_totals_zero(states.size, :given_whole, states, size)
-  nothing_totals_zero(states.size, :broken_up, states, size)
-  unfold Released {}.is_underway(states, states, size, size)
 }
 
 spec fn price_after(chosen: State, size: Int, price: Int) -> Int {
@@ -106,10 +95,11 @@ proof fn a_release_goes_on(
   claim report.is_underway(was, after, size, price_after(chosen, size, price))
 
   unfold earlier.is_underway(was, before, size, price)
+
+  // Only the chosen huge page adds to each total.
   a_total_follows(was.size, :pages_given, was, before, after, size, index)
   a_total_follows(was.size, :given_whole, was, before, after, size, index)
   a_total_follows(was.size, :broken_up, was, before, after, size, index)
-  unfold report.is_underway(was, after, size, price_after(chosen, size, price))
 }
 
 proof fn no_rival_does_better(
@@ -133,11 +123,7 @@ proof fn no_rival_does_better(
     <= rules.total_below(end, :pages_given, was, now, size)
       - price * rules.total_below(end, :broken_up, was, now, size)
 
-  if end > 0 {
-    no_rival_does_better(end - 1, was, now, rival, size, price)
-    cases Measure.broken_up.between(was[end - 1], now[end - 1], size) == 1,
-      Measure.broken_up.between(was[end - 1], rival[end - 1], size) == 1
-  }
+  if end > 0 { no_rival_does_better(end - 1, was, now, rival, size, price) }
 }
 
 proof fn a_release_ends(
@@ -161,18 +147,8 @@ proof fn a_release_ends(
 
   claim if every state in now { rules.free_in(state) == 0 } {
     rules.needs_breaking(was, size, report.pages + 1, limit + 1)
-  } by {
-    unfold report.is_underway(was, now, size, price)
-    prove every rival: List<State> {
-      if rules.is_a_release(was, rival) {
-        rules.total(:pages_given, was, rival, size) <= report.pages
-      }
-    } by {
-      no_rival_does_better(was.size, was, now, rival, size, 0)
-    }
   }
 
-  unfold report.is_underway(was, now, size, price)
   prove every rival: List<State> {
     if rules.is_a_release(was, rival)
         and every index in 0..was.size { is_greedy(was[index], now[index], size, price) } {
@@ -183,6 +159,8 @@ proof fn a_release_ends(
     }
   } by {
     no_rival_does_better(was.size, was, now, rival, size, price)
+
+    // So each break that the rival saves costs it at least `price` pages.
     scaling_keeps_order(rules.total(:broken_up, was, rival, size), report.broken, price)
   }
 }

@@ -41,15 +41,12 @@ proof fn balanced_at(leaves: Int, node: Int) {
       and start_of(leaves, node) == start_of(leaves, 2 * node)
       and width_of(leaves, node) == 2 * width_of(leaves, 2 * node)
   }
-
-  unfold is_balanced(leaves)
 }
 
 proof fn a_node_is_in_range(leaves: Int, node: Int) {
   require is_balanced(leaves), 1 <= node < 2 * leaves
   claim end_of(leaves, node) <= leaves * 64
 
-  balanced_at(leaves, node / 2)
   if node > 1 { a_node_is_in_range(leaves, node / 2) }
 }
 
@@ -66,11 +63,9 @@ proof fn doubling_keeps_balance(leaves: Int) {
   require is_balanced(leaves)
   claim is_balanced(2 * leaves)
 
-  unfold is_balanced(leaves)
   doubling_stretches_a_node(leaves, 1)
   prove every node in 1..2 * leaves { is_halved(2 * leaves, node) } by {
     if node < leaves {
-      balanced_at(leaves, node)
       doubling_stretches_a_node(leaves, 2 * node)
       doubling_stretches_a_node(leaves, 2 * node + 1)
     }
@@ -126,9 +121,6 @@ proof fn only_the_parent_is_unsettled(words: [u64], nodes: [Summary], node: Int,
   require every other in 1..nodes.size { other == node or is_settled(words, nodes, other) }
   claim every other in 1..nodes.size {
     other == node / 2 or is_settled(words, nodes.with_item_at(node, summary), other)
-  } by {
-    unfold is_settled(words, nodes, other)
-    unfold is_settled(words, nodes.with_item_at(node, summary), other)
   }
 }
 
@@ -156,32 +148,13 @@ proof fn a_word_is_described(words: [u64], word: Int, summary: Summary) {
   claim summary.describes(words, word * 64, word * 64 + 64)
 
   from = word * 64
-  unfold summary.is_of_word(words[word])
   prove every start in from..from + 64 {
     every end in start..from + 65 {
       if are_members(words, start, end) { end - start <= summary.longest }
     }
   } by {
-    prove every k in start - from..end - from { has_bit(words[word], k) } by {
-      prove is_member(words, from + k)
-    }
-
     prove not are_set(words[word], start - from, start - from + summary.longest + 1)
   }
-}
-
-proof fn a_join_is_described(
-  words: [u64],
-  from: Int,
-  width: Int,
-  left: Summary,
-  right: Summary,
-  both: Summary,
-) {
-  require left.describes(words, from, from + width),
-    right.describes(words, from + width, from + 2 * width)
-  require both.is_join_of(left, right, width)
-  claim both.describes(words, from, from + 2 * width)
 }
 
 proof fn a_node_is_described(set: Stretches, node: Int) {
@@ -192,21 +165,11 @@ proof fn a_node_is_described(set: Stretches, node: Int) {
   claim set.nodes[node].describes(set.words, start_of(leaves, node), end_of(leaves, node))
   claim set.nodes[node].suits(set.words, set.nodes, node)
 
-  unfold is_settled(set.words, set.nodes, node)
   if node >= leaves {
     a_word_is_described(set.words, node - leaves, set.nodes[node])
   } else {
-    balanced_at(leaves, node)
     a_node_is_described(set, 2 * node)
     a_node_is_described(set, 2 * node + 1)
-    a_join_is_described(
-      set.words,
-      start_of(leaves, node),
-      width_of(leaves, 2 * node),
-      set.nodes[2 * node],
-      set.nodes[2 * node + 1],
-      set.nodes[node],
-    )
   }
 }
 
@@ -221,12 +184,6 @@ proof fn ends_of_a_word(bits: u64) {
 
   claim are_set(bits, 0, low) and not has_bit(bits, low)
   claim are_set(bits, 64 - high, 64) and not has_bit(bits, 63 - high)
-}
-
-proof fn pairs_of_bits(bits: u64) {
-  claim every k in 0..64 {
-    has_bit(bits & (bits >> 1), k) == (has_bit(bits, k) and has_bit(bits, k + 1))
-  }
 }
 
 spec fn from_bit(bits: u64, at: Int) -> u64 {
@@ -259,7 +216,6 @@ proof fn a_bare_node_has_no_members(set: Stretches, node: Int) {
   claim every number in start_of(set.words.size, node)..end_of(set.words.size, node) {
     if set.has(number) { set.nodes[node].longest > 0 }
   } by {
-    a_node_is_described(set, node)
     prove are_members(set.words, number, number + 1)
   }
 
@@ -267,36 +223,15 @@ proof fn a_bare_node_has_no_members(set: Stretches, node: Int) {
     set.nodes[node].low == 0 and set.nodes[node].high == 0
   } by {
     a_node_is_described(set, node)
-    prove not set.has(start_of(set.words.size, node))
-      and not set.has(end_of(set.words.size, node) - 1)
   }
 }
 
 proof fn a_leaf_has_a_run(summary: Summary, bits: u64, length: Int) {
   require summary.is_of_word(bits), 1 <= length <= summary.longest
   claim any k in 0..64 { has_bit(bits, k) and are_set(bits, k, k + length) }
-
-  unfold summary.is_of_word(bits)
-  prove every k in 0..64 {
-    if are_set(bits, k, k + summary.longest) { has_bit(bits, k) and are_set(bits, k, k + length) }
-  }
 }
 
 // Whether `starts` marks just the places where `bits` has a run of this length.
 spec fn begins_runs(starts: u64, bits: u64, length: Int) -> Bool {
   every k in 0..64 { has_bit(starts, k) == are_set(bits, k, k + length) }
-}
-
-proof fn runs_grow(starts: u64, bits: u64, length: Int) {
-  require length >= 1, begins_runs(starts, bits, length)
-  claim begins_runs(starts & (starts >> 1), bits, length + 1)
-
-  pairs_of_bits(starts)
-  prove every k in 0..64 {
-    (has_bit(starts, k) and has_bit(starts, k + 1)) == are_set(bits, k, k + length + 1)
-  } by {
-    prove has_bit(starts, k) == are_set(bits, k, k + length)
-    prove not has_bit(bits, 64)
-    prove has_bit(starts, k + 1) == are_set(bits, k + 1, k + 1 + length)
-  }
 }

@@ -2,25 +2,12 @@
 
 part of unlisted
 
-proof fn less_fits_too(used: Bitmap, from: Int, to: Int, more: Int, less: Int) {
-  require used.has_room(from, to, more), less <= more
-  claim used.has_room(from, to, less)
-
-  prove every start in from..to - more + 1 {
-    if used.is_clear(start, start + more) { used.is_clear(start, start + less) }
-  }
-}
-
 internal proof fn room_carries_over(a: Bitmap, b: Bitmap, from: Int, to: Int, size: Int) {
   require every page in from..to {
     if b.is_set(page) { a.is_set(page) }
   }
 
   claim if a.has_room(from, to, size) { b.has_room(from, to, size) }
-
-  prove every start in from..to - size + 1 {
-    if a.is_clear(start, start + size) { b.is_clear(start, start + size) }
-  }
 }
 
 // Whether start..end is a whole gap of the range.
@@ -29,27 +16,6 @@ spec fn is_gap(used: Bitmap, from: Int, to: Int, start: Int, end: Int) -> Bool {
     and used.is_clear(start, end)
     and (start == from or used.is_set(start - 1))
     and (end == to or used.is_set(end))
-}
-
-// A run that's longer than a gap lies apart from it, so it's still there whatever is done to that
-// gap.
-proof fn a_longer_gap_is_spared(
-  a: Bitmap,
-  b: Bitmap,
-  from: Int,
-  to: Int,
-  start: Int,
-  end: Int,
-  size: Int,
-) {
-  require is_gap(a, from, to, start, end), end - start < size, b.differs_only_in(a, start, end)
-  claim if a.has_room(from, to, size) { b.has_room(from, to, size) }
-
-  prove every other in from..to - size + 1 {
-    if a.is_clear(other, other + size) { b.is_clear(other, other + size) }
-  } by {
-    prove other + size <= start or end <= other
-  }
 }
 
 proof fn only_one_gap_grew(
@@ -66,10 +32,6 @@ proof fn only_one_gap_grew(
 
   spec now = max(longest, end - start)
   claim after.has_room(from, to, now) and not after.has_room(from, to, now + 1)
-
-  room_carries_over(before, after, from, to, longest)
-  a_longer_gap_is_spared(after, before, from, to, start, end, now + 1)
-  if before.has_room(from, to, now + 1) { less_fits_too(before, from, to, now + 1, longest + 1) }
 }
 
 proof fn the_longest_is_the_same(used: Bitmap, listed: Gaps, from: Int, to: Int) {
@@ -79,15 +41,9 @@ proof fn the_longest_is_the_same(used: Bitmap, listed: Gaps, from: Int, to: Int)
   spec longest = listed.longest()
   claim used.has_room(from, to, longest) and not used.has_room(from, to, longest + 1)
 
-  gaps.the_longest_is_a_gap(listed)
   first = from + if longest == 0 { 0 } else { listed.start_at(0) }
-  prove longest == 0 or listed.has(first - from + longest - 1)
   prove first + longest <= to and used.is_clear(first, first + longest)
   prove every start in from..to - longest { not used.is_clear(start, start + longest + 1) } by {
-    prove every page in start - from..start - from + longest + 1 { listed.has(page) } by {
-      prove not used.is_set(from + page)
-    }
-
     gaps.none_is_longer(listed, start - from, start - from + longest + 1)
   }
 }
