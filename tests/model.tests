@@ -139,6 +139,8 @@ fn Trial.compare(self) {
     huge_page = @allocator.huge_page(index)
     expect huge_page.longest_run == longest_run(row) and huge_page.is_broken() == is_broken(row)
     expect huge_page.counts.used == count(row, :used) and huge_page.counts.free == count(row, :free)
+    expect huge_page.is_empty() == is_empty(row)
+    expect huge_page.is_partly_used() == (row.has(:used) and row.any(page => page != :used))
   }
 
   pages = @model.rows.flatten()
