@@ -81,25 +81,59 @@ huge page. A huge page is slower to use while it has over eight gaps, or if it h
 pages.
 
 ## What's proved
-- The used, free and released counts always total the region.
-- `allocate` adds just the pages asked for to the used count, and `free` takes just those off. A
-  refused request changes nothing but the hints that speed up a search.
-- `release` leaves the used count alone, adds what it reports to the released count, and never
-  reports more broken huge pages than were allowed.
-- An empty huge page is opened only after the search of partly used ones has found nothing.
-- A release doesn't turn to partly used huge pages, or stop short, while its index lists an empty
-  one that still has its memory.
-- The keys that huge pages are filed under put them in the order above: those that fit, shortest
-  run first, and for a release, broken ones and then the most free pages first.
-- The compiler checks that `allocate`, `free` and `release` never use the heap.
+These hold for every layout and every sequence of calls. The proofs cover the code that runs, with
+its lists of gaps, bitmaps, indexes and hints.
+
+**Runs**
+- No two runs overlap, and a page is used just when it's in a run.
+- A run keeps its place and its bytes while others are allocated, written to or freed, and through
+  any release.
+- `bytes` gives the bytes of the run's own pages and no others. It and `free` accept every span that
+  the allocator holds, and no other.
+
+**Counts**
+- The used, free and released counts total the region. Each is the number of pages that
+  `page_state` puts in that state, lent tails included. The counts and the longest run that
+  `huge_page` gives are true of its pages too.
+- `allocate` adds just the pages asked for to the used count, and `free` takes just those off.
+
+**Allocating**
+- If a partly used huge page fits the run, it goes in one whose longest free run is the shortest
+  that fits, and no empty one is opened. A lent tail counts as partly used.
+- A request is refused just when no partly used huge page fits it and there aren't enough adjacent
+  empty ones.
+- A refusal changes nothing but the hints that speed up a search. It never drops one that's needed,
+  and no search's answer depends on them.
+
+**Releasing**
+- A release only turns free pages into released ones, and its `pages`, `whole` and `broken` are what
+  it really did.
+- It touches no partly used huge page while an empty one still has its memory.
+- It breaks up no more huge pages than were allowed, and no other choice of free pages could give
+  what was asked for, or as much as it gave, by breaking up fewer.
+- It falls short only if no choice within the limit could give one more page, and it overshoots by
+  less than one huge page.
+
+`allocate`, `free` and `release` always end, and never panic but for a span that isn't held. The
+compiler checks that they never use the heap.
+
+The claims are in hugepages.stet and laws.stet, in words that picture.stet and rules.stet define.
+To read a file without its proofs, run `stet doc FILE --code`.
 
 ## What's only tested
-The lists of gaps, bitmaps and indexes aren't proved, so neither is anything that rests on them:
-that runs never overlap or lose their bytes, that the counts match the pages, that the searches find
-the right huge page, that a request is refused only if nothing fits, and that a release breaks up as
-few as it can, and as many as it reports. tests/model.tests judges each choice in generated runs
-against a plain list of pages, tests/plain.tests compares every answer with a plain allocator's, and
-each index has a plain version of its own. That nothing scans is tested by test/scale.stet, on a
-million huge pages under a deadline.
+- **Time and memory.** No proof limits a call's work. test/scale.stet tests that nothing scans, on a
+  million huge pages under a deadline. That a batch has at most 32,768 changes is proved.
+- **The choices that the rules above leave open:** how ties are broken, which gap of a huge page is
+  filled, and which empty huge pages are opened or released.
+- **What becomes of idle pages in `allocate` and `free`:** that opening a huge page backs all of it,
+  and that freed pages keep their memory unless a broken huge page drains.
+- **The bytes of idle pages:** that free ones keep theirs, and released ones become zeros.
+- A huge page's `is_lent`, `is_empty`, `is_partly_used` and `is_broken`.
 
-A span, a size, a page number or an index that's passed in is checked at run time, and a bad one is a panic.
+For all but the first, tests/plain.tests compares every answer with a plain allocator's, and
+tests/model.tests judges generated runs against a plain list of pages.
+
+## What's checked at run time
+A span, a size, a page number or an index that's passed in is checked on every call, and a bad one
+is a panic. A span is only checked by its place and size. So the proofs take one from another
+allocator, if it matches a run here exactly, to be that run's own.
