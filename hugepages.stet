@@ -204,7 +204,13 @@ pub fn Allocator.free(edit self, take span: Span) {
   @runs.remove(span.first_page)
   index = @region.index_of(span.first_page)
   proof placed_in(index, span.first_page, span.pages, @region.size)
-  vacate(edit @region, edit @indexes, edit @counts, index, span.first_page, span.pages)
+  @region.vacate(index, span.first_page, span.pages)
+  @counts.vacate(span.pages)
+  if @region.states[index].unused == @region.size {
+    retire(edit @region, edit @indexes, edit @counts, index)
+  } else {
+    @indexes.file(index, @region.states)
+  }
 }
 
 // Gives back the memory of at least this many free pages, or as many as it can without breaking up
@@ -348,7 +354,10 @@ inline fn Allocator.fill(edit self, index: Int, pages: Size) -> Size {
   claim result / @region.size == index and result + pages <= @region.start(index) + @region.size
   claim picture.differ_only_in(@region.pages, old @region.pages, result, result + pages)
 
-  first_page = @region.fill(index, pages, edit @counts)
+  (first_page, backed) = @region.fill(index, pages)
+  proof picture.counts_add_up(@region.pages, 0, @counts.total)
+  if backed > 0 { @counts.back(backed) }
+  @counts.occupy(pages)
   @indexes.file(index, @region.states)
   @runs.add(first_page, pages)
   first_page
@@ -419,44 +428,32 @@ simd fn Allocator.free_oversized(edit self, first_page: Size, pages: Size) {
 
     index = first + position
     @region.stop_lending(index)
-    vacate(
-      edit @region,
-      edit @indexes,
-      edit @counts,
-      index,
-      index * size,
-      min(size, pages - position * size),
-    )
+    taken = min(size, pages - position * size)
+    @region.vacate(index, index * size, taken)
+    @counts.vacate(taken)
+    if @region.states[index].unused == @region.size {
+      retire(edit @region, edit @indexes, edit @counts, index)
+    } else {
+      @indexes.file(index, @region.states)
+    }
   }
 }
 
-// Frees used pages within one huge page. If that drains a broken one, the rest of it is released
-// too, so that it's whole when it's next opened.
-inline fn vacate(
-  edit region: Region,
-  edit indexes: Indexes,
-  edit counts: Counts,
-  index: Int,
-  first_page: Size,
-  pages: Size,
-) {
+// Puts a huge page that has just drained among the empty ones. If it was broken, the rest of it is
+// released too, so that it's whole when it's next opened.
+fn retire(edit region: Region, edit indexes: Indexes, edit counts: Counts, index: Size) {
   proved require region.has_counts(counts),
     indexes.size == region.size,
     indexes.lacks_only(index, region.states)
-  proved require indexes.filed[index].unused == region.states[index].unused
-  proved require pages >= 1, 0 <= region.start(index) <= first_page
-  proved require first_page + pages <= min(region.start(index) + region.size, region.pages.size)
-  proved require every page in first_page..first_page + pages { region.pages[page] == :used }
+  proved require indexes.filed[index].unused < region.size,
+    region.states[index].unused == region.size
   claim region.has_shape_of(old region) and region.keeps_used_bytes(old region)
-  claim region.has_counts(counts) and counts.used == old counts.used - pages
+  claim region.has_counts(counts) and counts.used == old counts.used
   claim indexes.filed == region.states and indexes.size == region.size
   claim every page, state in region.pages {
-    (state == :used)
-      == ((old region).pages[page] == :used and not first_page <= page < first_page + pages)
+    (state == :used) == ((old region).pages[page] == :used)
   }
 
-  region.vacate(index, first_page, pages, edit counts)
-  if region.states[index].unused != region.size { return indexes.file(index, region.states) }
   if region.states[index].released > 0 { _ = region.release_whole(index, edit counts) }
   indexes.file_drained(index, region.states)
 }

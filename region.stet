@@ -1,5 +1,6 @@
 // The region's bytes, and the state of each of its pages. This carries out what's been chosen, one
-// huge page at a time, and keeps the counts that it's given in step.
+// huge page at a time. `fill` and `vacate` leave the counts to their caller, since passing those in
+// and out is slower.
 
 part proofs/region
 
@@ -37,10 +38,14 @@ spec fn Region.marks(self) -> Marks { Marks { pages: @pages, used: @used, releas
 // A huge page's first page.
 internal spec fn Region.start(self, index: Int) -> Int { index * @size }
 
+internal spec fn Region.count_of(self, state: PageState) -> Int {
+  count(@pages, 0, @pages.size, state)
+}
+
 internal spec fn Region.has_counts(self, counts: Counts) -> Bool {
   counts.total == @pages.size
-    and counts.used == count(@pages, 0, @pages.size, :used)
-    and counts.released == count(@pages, 0, @pages.size, :released)
+    and counts.used == @count_of(:used)
+    and counts.released == @count_of(:released)
 }
 
 internal spec fn Region.has_shape_of(self, other: Region) -> Bool {
@@ -165,20 +170,21 @@ internal fn Region.page_state(self, page: Int) -> PageState {
   if is_used { :used } else { :free }
 }
 
-// Puts a run in the tightest gap of a partly used huge page, and returns its first page.
-internal inline fn Region.fill(edit self, index: Int, pages: Size, edit counts: Counts) -> Size {
-  proved require 0 <= index < @states.size, @has_counts(counts)
+// Puts a run in the tightest gap of a partly used huge page, and returns its first page and how
+// many released pages it had to back.
+internal inline fn Region.fill(edit self, index: Int, pages: Size) -> (Size, Size) {
+  proved require 0 <= index < @states.size
   proved require 1 <= pages <= @states[index].longest_run, @states[index].unused < @size
   claim never panics
-  claim @has_counts(counts) and @differs_only_at(old self, index)
-  claim @start(index) <= result <= @start(index) + @size - pages
-    and are_idle(old @pages, result, result + pages)
-  claim @pages == with_range(old @pages, result, result + pages, :used) and @bytes == old @bytes
+  claim @differs_only_at(old self, index)
+  claim @start(index) <= result.0 <= @start(index) + @size - pages
+    and are_idle(old @pages, result.0, result.0 + pages)
+  claim @pages == with_range(old @pages, result.0, result.0 + pages, :used) and @bytes == old @bytes
   claim @states[index].unused == (old @states)[index].unused - pages
-    and counts.used == old counts.used + pages
+  claim @count_of(:used) == (old self).count_of(:used) + pages
+  claim @count_of(:released) == (old self).count_of(:released) - result.1
 
   proof {
-    the_counts_include_it(self, index, counts)
     before_a_change(self, index)
     unfold @marks().bear_out(@states[index], @start(index), @start(index) + @size)
   }
@@ -212,14 +218,9 @@ internal inline fn Region.fill(edit self, index: Int, pages: Size, edit counts: 
     from + @size,
   )
 
-  if state.released > 0 {
-    backed = @released.clear_range(first_page, first_page + pages)
-    state.released -= backed
-    counts.back(backed)
-  }
+  backed = if state.released > 0 { back(edit state, edit @released, first_page, pages) } else { 0 }
 
   state.unused -= pages
-  counts.occupy(pages)
   @pages = proof_only(with_range(@pages, first_page, end, :used))
   proof {
     a_run_is_placed(
@@ -235,7 +236,18 @@ internal inline fn Region.fill(edit self, index: Int, pages: Size, edit counts: 
     after_a_change(old self, index, @states[index], @marks())
   }
 
-  first_page
+  (first_page, backed)
+}
+
+// Gives memory to any released pages in a range within one huge page, and returns how many.
+// `simd` keeps it out of line, since it's seldom needed and would crowd the registers in `fill`.
+simd fn back(edit state: State, edit released: Bitmap, first_page: Size, pages: Size) -> Size {
+  proved require pages >= 1, first_page + pages <= released.size()
+  proved require released.count(first_page, first_page + pages) <= state.released
+
+  backed = released.clear_range(first_page, first_page + pages)
+  state.released -= backed
+  backed
 }
 
 // Takes the first pages of an empty huge page.
@@ -311,26 +323,20 @@ internal fn Region.stop_lending(edit self, index: Size) {
 }
 
 // Marks used pages within one huge page as free.
-internal inline fn Region.vacate(
-  edit self,
-  index: Int,
-  first_page: Size,
-  pages: Size,
-  edit counts: Counts,
-) {
-  proved require 0 <= index < @states.size, @has_counts(counts)
+internal inline fn Region.vacate(edit self, index: Int, first_page: Size, pages: Size) {
+  proved require 0 <= index < @states.size
   proved require pages >= 1, @start(index) <= first_page
   proved require first_page + pages <= min(@start(index) + @size, @pages.size)
   proved require every page in first_page..first_page + pages { @pages[page] == :used }
   claim never panics
-  claim @has_counts(counts) and @differs_only_at(old self, index)
+  claim @differs_only_at(old self, index)
   claim @pages == with_range(old @pages, first_page, first_page + pages, :free)
     and @bytes == old @bytes
   claim @states[index].unused == (old @states)[index].unused + pages
-    and counts.used == old counts.used - pages
+  claim @count_of(:used) == (old self).count_of(:used) - pages
+  claim @count_of(:released) == (old self).count_of(:released)
 
   proof {
-    the_counts_include_it(self, index, counts)
     before_a_change(self, index)
     picture.all_or_none(@pages, first_page, first_page + pages, :used)
     counts_with_range(
@@ -343,17 +349,16 @@ internal inline fn Region.vacate(
     )
   }
 
-  from = index * @size
   edit state = @states[index]
   if state.is_listed and not state.gaps.is_full() {
-    joined = state.gaps.add(first_page - from, pages)
+    joined = state.gaps.add(first_page - index * @size, pages)
     state.longest_run = max(state.longest_run, joined)
   } else {
+    from = index * @size
     unlisted.add(edit state, edit @used, from, from + @size, first_page, pages)
   }
 
   state.unused += pages
-  counts.vacate(pages)
   @pages = proof_only(with_range(@pages, first_page, first_page + pages, :free))
   proof after_a_change(old self, index, @states[index], @marks())
 }
