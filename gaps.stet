@@ -48,7 +48,6 @@ pub spec fn Gaps.count(self) -> Int { length(@entries) }
 
 // The gaps are numbered from the longest down.
 pub spec fn Gaps.start_at(self, k: Int) -> Int { start_of(@entries.get(k) else 0) }
-pub spec fn Gaps.size_at(self, k: Int) -> Int { size_of(@entries.get(k) else 0) }
 
 // No run of pages in the gaps is longer than `longest`, since no two gaps touch.
 pub proof fn none_is_longer(gaps: Gaps, start: Int, end: Int) {

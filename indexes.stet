@@ -123,8 +123,6 @@ internal fn Indexes.best_empty(self, needed: Int) -> Size? {
     if @empty.has_all(first, first + needed) or @cached.has_all(first, first + needed) {
       are_empty(@filed, @size, first, first + needed)
     }
-  } by {
-    prove @empty.has(first + needed - 1) or @cached.has(first + needed - 1)
   }
 
   if needed == 1 { return @cached.first() else @empty.first() }

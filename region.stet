@@ -184,10 +184,7 @@ internal inline fn Region.fill(edit self, index: Int, pages: Size) -> (Size, Siz
   claim @count_of(:used) == (old self).count_of(:used) + pages
   claim @count_of(:released) == (old self).count_of(:released) - result.1
 
-  proof {
-    before_a_change(self, index)
-    unfold @marks().bear_out(@states[index], @start(index), @start(index) + @size)
-  }
+  proof before_a_change(self, index)
 
   from = index * @size
   edit state = @states[index]
@@ -208,7 +205,6 @@ internal inline fn Region.fill(edit self, index: Int, pages: Size) -> (Size, Siz
     prove not (old @states)[index].is_listed or (old @states)[index].gaps.has(end - from - 1)
   }
 
-  prove are_idle(@pages, first_page, end)
   proof backing_is_enough(
     (old self).marks(),
     (old @states)[index],
@@ -454,7 +450,6 @@ inline fn release_gaps(
   if state.is_listed {
     spec var done = 0
     state.gaps.each((start, size) => {
-      prove state.gaps.start_at(done) == start and state.gaps.size_at(done) == size
       prove state.gaps.has(start + size - 1)
 
       spec done += 1

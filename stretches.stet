@@ -100,7 +100,6 @@ pub fn Stretches.last(self, length: Int) -> Size? {
 
     proof {
       balanced_at(@words.size, node)
-      a_node_is_described(self, node)
       a_node_is_in_range(@words.size, node)
       a_node_is_described(self, 2 * node)
       a_node_is_described(self, 2 * node + 1)
@@ -171,10 +170,7 @@ fn Stretches.set_word(edit self, word: Size, bits: u64) {
     @nodes[node] = summary
     if node == 1 { return }
     node /= 2
-    proof {
-      a_node_is_in_range(@words.size, node)
-      unfold is_settled(@words, @nodes, 2 * node + 1)
-    }
+    proof a_node_is_in_range(@words.size, node)
 
     summary = join(@nodes[2 * node], @nodes[2 * node + 1], width)
     width *= 2

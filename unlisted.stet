@@ -134,8 +134,6 @@ fn mark_gaps(edit used: Bitmap, listed: Gaps, from: Size, to: Size) {
   used.set_range(from, to)
   spec var done = 0
   listed.each((start, size) => {
-    prove listed.start_at(done) == start and listed.size_at(done) == size
-
     prove listed.has(start + size - 1)
     spec done += 1
     _ = used.clear_range(from + start, from + start + size)

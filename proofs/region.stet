@@ -46,7 +46,6 @@ proof fn the_longest_run_is_true(marks: Marks, state: State, from: Int, to: Int)
   claim has_room(marks.pages, from, to, longest)
     and not has_room(marks.pages, from, to, longest + 1)
 
-  unfold marks.bear_out(state, from, to)
   if state.is_listed {
     first = from + if longest == 0 { 0 } else { state.gaps.start_at(0) }
     prove longest == 0 or state.gaps.has(first - from + longest - 1)
@@ -144,6 +143,8 @@ proof fn after_a_change(region: Region, index: Int, state: State, after: Marks) 
     == count(region.pages, 0, total, :released) - region.states[index].released
 
   a_true_state_is_sound(after, state, from, to)
+
+  // The region's counts change by as much as this huge page's do.
   picture.count_follows(region.pages, after.pages, 0, from, to, total, :used)
   picture.count_follows(region.pages, after.pages, 0, from, to, total, :released)
 }
