@@ -1,0 +1,104 @@
+// Times each call by itself, since a scan that's only made now and then is lost in a total.
+//
+// The same calls are made in several rounds, and each counts at its quickest. That leaves out the
+// times when the machine was busy with something else.
+
+import clock { FineClock }
+import hugepages { Allocator, Layout, Span }
+
+const size = 8
+const rounds = 4
+
+// No call may take as long as a look at this many huge pages.
+const scanned = 4096
+
+data Wrong { what: Text }
+
+type Kind = open_released | open_cached | fill | oversized | refusal | free | release
+
+type Call { kind: Kind, nanos: Int }
+
+type Trial { allocator: Allocator, calls: List<Call> = [], done: Size = 0 }
+
+fn Trial.stop_clock(edit self, kind: Kind, start: Int) {
+  nanos = FineClock.nanos() - start
+  if @done == @calls.size { @calls.push(Call { kind, nanos }) }
+  @calls[@done].nanos = min(@calls[@done].nanos, nanos)
+  @done += 1
+}
+
+fn Trial.allocate(edit self, kind: Kind, pages: Int, times: Int) -> List<Span> {
+  var spans = List<Span>()
+  for _ in 0..times {
+    start = FineClock.nanos()
+    placed = some(@allocator.allocate(pages)) catch _ { none }
+    @stop_clock(kind, start)
+    if (placed is none) != (kind == :refusal) { fail Wrong { what: "a wrong answer to {kind}" } }
+    if take placed is some(span) { spans.push(span) }
+  }
+
+  spans
+}
+
+fn Trial.free(edit self, take spans: List<Span>) {
+  for span in take spans {
+    start = FineClock.nanos()
+    @allocator.free(span)
+    @stop_clock(:free, start)
+  }
+}
+
+fn Trial.release_one_by_one(edit self) {
+  while @allocator.counts.free > 0 {
+    start = FineClock.nanos()
+    _ = @allocator.release(1)
+    @stop_clock(:release, start)
+  }
+}
+
+// This begins and ends with every page released.
+fn Trial.run_round(edit self) {
+  all = @allocator.layout.huge_pages
+  @done = 0
+
+  // Every huge page changes before the first release. Each is broken, and then gives a second time.
+  kept = @allocate(:open_released, size - 3, all)
+  brief = @allocate(:fill, 2, all)
+  _ = @allocate(:refusal, 2, all)
+  @release_one_by_one()
+  @free(brief)
+  @release_one_by_one()
+  @free(kept)
+
+  // Empty huge pages are taken with and without their memory, and then released whole.
+  for _ in 0..2 { @free(@allocate(:oversized, size + 1, all / 2)) }
+  @free(@allocate(:open_cached, size, all))
+  @release_one_by_one()
+}
+
+fn time_calls(huge_pages: Int) -> List<Call> {
+  layout = Layout { huge_pages, pages_per_huge_page: size, bytes_per_page: 1 }
+  var trial = Trial { allocator: Allocator(layout) }
+  for _ in 0..rounds { trial.run_round() }
+  trial.calls
+}
+
+fn time_a_scan() -> Int {
+  allocator = Allocator(Layout { huge_pages: scanned, pages_per_huge_page: size })
+  start = FineClock.nanos()
+  for index in 0..scanned {
+    if not allocator.huge_page(index).is_empty() { fail Wrong { what: "a new region is in use" } }
+  }
+
+  FineClock.nanos() - start
+}
+
+fn main() {
+  limit = time_a_scan()
+  for huge_pages in [1 << 14, 1 << 19] {
+    slowest = time_calls(huge_pages).max_by(call => call.nanos) else panic("a round makes calls")
+    if slowest.nanos >= limit {
+      fail Wrong { what: "{slowest.kind}: {slowest.nanos} ns, over {limit}, among {huge_pages}" }
+    }
+  }
+}
