@@ -40,6 +40,8 @@ internal type Indexes {
   claim every index in 0..@cached.limit() {
     @cached.has(index) == (index < @filed.size and is_cached(@filed[index], @size))
   }
+  // No work piles up: a call files one huge page at most, once in each set of buckets.
+  claim every method { Buckets.file.calls.size <= 2 and Buckets.remove.calls.size <= 2 }
 
 spec fn is_noted_or_filed(
   releasable: Buckets,
