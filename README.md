@@ -60,9 +60,7 @@ are broken already. Last it breaks up intact ones, starting with the one that ha
 pages. Each huge page gives all of its free pages, so a release can overshoot by less than one.
 
 None of these scans the huge pages. Partly used ones are kept in buckets, where a choice takes the
-same work however many there are, and empty ones in a tree, where it takes logarithmic work. The
-buckets that a release uses are brought up to date in batches of at most 32,768 changes, so an
-occasional call takes some tens of microseconds.
+same work however many there are, and empty ones in a tree, where it takes logarithmic work.
 
 ## Speed and memory
 bench/day.stet, which is built like the demo, is a large server's heap through a busy day: 50
@@ -122,7 +120,7 @@ To read a file without its proofs, run `stet doc FILE --code`.
 
 ## What's only tested
 - **Time and memory.** No proof limits a call's work. test/scale.stet tests that nothing scans, on a
-  million huge pages under a deadline. That a batch has at most 32,768 changes is proved.
+  million huge pages under a deadline, and test/pauses.stet that no single call does.
 - **The choices that the rules above leave open:** how ties are broken, which gap of a huge page is
   filled, and which empty huge pages are opened or released.
 - **What becomes of idle pages in `allocate` and `free`:** that opening a huge page backs all of it,

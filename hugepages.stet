@@ -272,7 +272,7 @@ pub fn Allocator.release(edit self, pages: Size, max_broken: Size = Size.largest
     )
   }
 
-  while released.pages < pages and @indexes.best_releasable(@region.states) is some(index) {
+  while released.pages < pages and @indexes.best_releasable() is some(index) {
     invariant @counts.used == old @counts.used
       and @counts.released == old @counts.released + released.pages
     invariant rules.none_is_cached(@region.states, size)

@@ -1,7 +1,6 @@
 // The indexes of huge pages, which save every choice from a scan.
 
 import ./buckets { Buckets }
-import ./changes { Changes }
 import ./layout { Divisor, Positive }
 import ./policy { Pages, State }
 import ./rules {
@@ -13,8 +12,7 @@ internal type Indexes {
   internal readonly size: Pages,  // Of a huge page.
   by_size: Divisor,
   partly_used: Buckets,  // By placement key.
-  releasable: Buckets,  // The partly used ones that have free pages, by release key.
-  changed: Changes,  // Those that `releasable` is out of date for. Most releases never consult it.
+  releasable: Buckets,   // The partly used ones that have free pages, by release key.
   empty: Stretches,
   cached: Stretches,  // Those of the empty ones that haven't been released.
 
@@ -32,7 +30,8 @@ internal type Indexes {
     key = @partly_used.key_of(index)
     if is_empty(state, @size) { key < 0 } else { policy.is_key_of_run(key, state.longest_run) }
   }
-  claim is_noted_or_filed(@releasable, @changed, @filed, @size) and not @changed.is_full()
+  claim @releasable.items() == @filed.size and @releasable.keys() >= 2 * @size
+  claim every index, state in @filed { is_release_key(@releasable.key_of(index), state, @size) }
   claim @empty.limit() >= @filed.size and @cached.limit() >= @filed.size
   claim every index in 0..@empty.limit() {
     @empty.has(index) == (index < @filed.size and is_empty(@filed[index], @size))
@@ -41,21 +40,9 @@ internal type Indexes {
     @cached.has(index) == (index < @filed.size and is_cached(@filed[index], @size))
   }
   // No work piles up: a call files one huge page at most, once in each set of buckets.
-  claim every method { Buckets.file.calls.size <= 2 and Buckets.remove.calls.size <= 2 }
-
-spec fn is_noted_or_filed(
-  releasable: Buckets,
-  changed: Changes,
-  states: [State],
-  size: Int,
-) -> Bool {
-  releasable.items() == states.size
-    and changed.items() == states.size
-    and releasable.keys() >= 2 * size
-    and every index, state in states {
-      changed.has(index) or is_release_key(releasable.key_of(index), state, size)
-    }
-}
+  claim every method {
+    Buckets.file.calls.size <= 2 and Buckets.remove.calls.size <= 2
+  }
 
 spec fn is_release_key(key: Int, state: State, size: Int) -> Bool {
   if not can_give(state, size) { return key < 0 }
@@ -89,7 +76,6 @@ internal fn Indexes.new(states: [State], size: Pages) -> Indexes {
     by_size: Divisor(size),
     partly_used: Buckets(states.size, policy.lowest_placement_key(size)),
     releasable: Buckets(states.size, policy.release_keys(size)),
-    changed: Changes(states.size),
     empty,
     cached: Stretches(states.size),
     filed: proof_only(states),
@@ -143,15 +129,13 @@ internal fn Indexes.last_cached(self) -> Size? {
   @cached.last(1)
 }
 
-internal fn Indexes.best_releasable(edit self, states: [State]) -> Size? {
-  proved require states == @filed
+internal fn Indexes.best_releasable(edit self) -> Size? {
   claim if result is some(index) {
-    is_cheapest(states, @size, index)
+    is_cheapest(@filed, @size, index)
   } else {
-    every state in states { not can_give(state, @size) }
+    every state in @filed { not can_give(state, @size) }
   }
 
-  update_releasable(edit @releasable, edit @changed, states, @size)
   @releasable.first_from(0)
 }
 
@@ -166,7 +150,7 @@ internal inline fn Indexes.file(edit self, index: Int, states: [State]) {
   claim @filed == states
 
   @partly_used.file(index, states[index].placement_key(@by_size))
-  note_change(edit @releasable, edit @changed, index, states, @size)
+  file_for_release(edit @releasable, index, states[index], @size)
   @filed = proof_only(states)
 }
 
@@ -180,7 +164,7 @@ internal fn Indexes.file_opened(edit self, index: Size, states: [State]) {
   @empty.remove(index)
   @cached.remove(index)
   @partly_used.file(index, states[index].placement_key(@by_size))
-  note_change(edit @releasable, edit @changed, index, states, @size)
+  file_for_release(edit @releasable, index, states[index], @size)
   @filed = proof_only(states)
 }
 
@@ -194,7 +178,7 @@ internal fn Indexes.file_drained(edit self, index: Size, states: [State]) {
   claim @filed == states
 
   @partly_used.remove(index)
-  note_change(edit @releasable, edit @changed, index, states, @size)
+  @releasable.remove(index)
   @filed = proof_only(states)
   @empty.add(index)
   if states[index].released == 0 { @cached.add(index) }
@@ -210,44 +194,10 @@ internal fn Indexes.file_released(edit self, index: Size, _states: [State]) {
   @filed = proof_only(_states)
 }
 
-inline fn note_change(
-  edit releasable: Buckets,
-  edit changed: Changes,
-  index: Int,
-  states: [State],
-  size: Pages,
-) {
-  changed.note(u32(index))
-  if changed.is_full() {
-    update_releasable(edit releasable, edit changed, states, size)
-  }
-}
-
-fn update_releasable(
-  edit releasable: Buckets,
-  edit changed: Changes,
-  states: [State],
-  size: Pages,
-) {
-  proved require is_noted_or_filed(releasable, changed, states, size),
-    every state in states { state.is_sound(size) }
-  claim never panics
-  claim is_noted_or_filed(releasable, changed, states, size)
-    and (states.size == 0 or not changed.is_full())
-  claim every index, state in states { is_release_key(releasable.key_of(index), state, size) }
-
-  stale = changed.drain()
-  for at, index in stale {
-    invariant every other in 0..states.size {
-      is_release_key(releasable.key_of(other), states[other], size)
-        or any later in at..stale.size { stale[later] == other }
-    }
-
-    state = states[index]
-    if state.free() > 0 and state.unused < size {
-      releasable.file(index, state.release_key(size))
-    } else {
-      releasable.remove(index)
-    }
+inline fn file_for_release(edit releasable: Buckets, index: Int, state: State, size: Pages) {
+  if state.free() > 0 {
+    releasable.file(index, state.release_key(size))
+  } else {
+    releasable.remove(index)
   }
 }
