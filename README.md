@@ -119,8 +119,9 @@ The claims are in hugepages.stet and laws.stet, in words that picture.stet and r
 To read a file without its proofs, run `stet doc FILE --code`.
 
 ## What's only tested
-- **Time and memory.** No proof limits a call's work. test/scale.stet tests that nothing scans, on a
-  million huge pages under a deadline, and test/pauses.stet that no single call does.
+- **Time and memory.** No proof limits a call's work, beyond that a change refiles just its own huge
+  page. To test that nothing scans, test/scale.stet uses a million huge pages under a deadline, and
+  test/pauses.stet times each call in small regions and in large ones.
 - **The choices that the rules above leave open:** how ties are broken, which gap of a huge page is
   filled, and which empty huge pages are opened or released.
 - **What becomes of idle pages in `allocate` and `free`:** that opening a huge page backs all of it,

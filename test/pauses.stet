@@ -1,4 +1,6 @@
-// Times each call by itself, since a scan that's only made now and then is lost in a total.
+// Times each call by itself, since a scan that's only made now and then is lost in a total. It also
+// compares small regions with large ones, since a scan of 64 huge pages at a step is too quick for
+// a deadline to catch.
 //
 // The same calls are made in several rounds, and each counts at its quickest. That leaves out the
 // times when the machine was busy with something else.
@@ -11,6 +13,9 @@ const rounds = 4
 
 // No call may take as long as a look at this many huge pages.
 const scanned = 4096
+
+// How many times slower a kind of call may be in a large region, which outgrows the caches.
+const max_slowdown = 10
 
 data Wrong { what: Text }
 
@@ -93,12 +98,26 @@ fn time_a_scan() -> Int {
   FineClock.nanos() - start
 }
 
+fn mean_nanos(calls: [Call], kind: Kind) -> Int {
+  of_kind = calls.filter(call => call.kind == kind)
+  of_kind.sum(call => call.nanos) / of_kind.size
+}
+
 fn main() {
   limit = time_a_scan()
+  among_few = time_calls(256)
   for huge_pages in [1 << 14, 1 << 19] {
-    slowest = time_calls(huge_pages).max_by(call => call.nanos) else panic("a round makes calls")
+    calls = time_calls(huge_pages)
+    slowest = calls.max_by(call => call.nanos) else panic("a round makes calls")
     if slowest.nanos >= limit {
       fail Wrong { what: "{slowest.kind}: {slowest.nanos} ns, over {limit}, among {huge_pages}" }
+    }
+
+    for kind in Kind.all {
+      (mean, usual) = (mean_nanos(calls, kind), mean_nanos(among_few, kind))
+      if mean > max_slowdown * usual {
+        fail Wrong { what: "{kind}: {mean} ns among {huge_pages}, and {usual} among few" }
+      }
     }
   }
 }
