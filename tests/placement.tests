@@ -89,6 +89,11 @@ test "freeing a span that isn't held is a panic" {
   }) fails tasks.StopReport { reason: :panic, .. }
 }
 
+test "a huge page is 512 pages of 64 bytes, unless the layout says otherwise" {
+  layout = Layout { huge_pages: 1 }
+  expect layout.pages_per_huge_page == 512 and layout.bytes_per_page == 64
+}
+
 test "a layout that's too large is refused before any memory is taken" {
   layout = each(
     Layout { huge_pages: 1 << 32, pages_per_huge_page: 1, bytes_per_page: 1 },

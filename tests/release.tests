@@ -47,6 +47,21 @@ test "a release finds a single byte anywhere in a gap, and spares the runs on bo
     and allocator.bytes(above).all(byte => byte == 2)
 }
 
+type PageBytes = Int where 1 <= it <= 4096
+
+test "no byte survives the release of a whole huge page" (bytes_per_page: PageBytes, at: u16) {
+  var allocator = Allocator(Layout { huge_pages: 2, pages_per_huge_page: 4, bytes_per_page })
+  span = allocator.allocate(7)
+  allocator.bytes(span)[at % (7 * bytes_per_page)] = 128
+
+  // If the tail is broken, then it's `free` that releases it.
+  _ = allocator.release(1, max_broken: each(0, 1))
+  allocator.free(span)
+  _ = allocator.release(8)
+  again = allocator.allocate(8)
+  expect allocator.bytes(again).all(byte => byte == 0)
+}
+
 test "an empty huge page that still has its memory is opened before a released one" {
   var allocator = tiny(6)
   high = allocator.allocate(16)
@@ -86,6 +101,12 @@ test "a limit on breaking is kept, even if the release then falls short" {
   expect allocator.release(99, max_broken: 0) == Released { pages: 8, whole: 1 }
   expect allocator.release(99, max_broken: 1) == Released { pages: 7, broken: 1 }
   expect picture(allocator) == "##...... #_______ ________"
+}
+
+test "with no limit given, a release breaks up as many huge pages as it needs" {
+  var allocator = tiny(5000)
+  for _ in 0..5000 { _ = allocator.allocate(7) }
+  expect allocator.release(Size.largest()) == Released { pages: 5000, broken: 5000 }
 }
 
 test "a huge page that's broken already gives its free pages before another is broken" {
