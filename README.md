@@ -104,6 +104,7 @@ its lists of gaps, bitmaps, indexes and hints.
   and no search's answer depends on them.
 
 **Releasing**
+- Only a release breaks up a huge page. `allocate` and `free` never do.
 - A release only turns free pages into released ones, and its `pages`, `whole` and `broken` are what
   it really did.
 - It touches no partly used huge page while an empty one still has its memory.

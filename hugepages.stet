@@ -68,6 +68,10 @@ pub unique type Allocator {
   claim @indexes.filed == @region.states and @indexes.size == @region.size
   claim @region.states.size == @layout.huge_pages and @region.size == @layout.pages_per_huge_page
   claim @region.bytes_per_page == @layout.bytes_per_page
+  // Only a release breaks up a huge page, so no other call gets around its rules.
+  claim every pub method except [release, bytes] {
+    rules.breaks_none(old @region.states, @region.states, @region.size)
+  }
 
 // The size of the run that begins at a page, or 0 if none does.
 spec fn Allocator.run_at(self, first_page: Int) -> Int { @runs.size_at(first_page) }
@@ -343,6 +347,7 @@ spec fn Allocator.has_new_run(self, was: Allocator, first_page: Int, pages: Int)
     and @has_runs_of(was, except_at: first_page)
     and @counts.used == was.counts.used + pages
     and @region.bytes == was.region.bytes
+    and rules.breaks_none(was.region.states, @region.states, @region.size)
 }
 
 // Puts a run in the tightest gap of a partly used huge page, and returns its first page.
@@ -383,6 +388,7 @@ simd fn Allocator.open(edit self, pages: Positive) -> Size fails NoRoom {
 
     invariant @region.has_counts(@counts) and @counts.used == old @counts.used + done
     invariant rules.are_empty(@region.states, size, first + position, first + needed)
+    invariant rules.breaks_none(was.states, @region.states, size)
     invariant every page, state in @region.pages {
       (state == :used) == (was.pages[page] == :used or first * size <= page < first * size + done)
     }
@@ -402,6 +408,7 @@ simd fn Allocator.free_oversized(edit self, first_page: Size, pages: Size) {
   proved require pages > @region.size, @run_at(first_page) == pages
   claim @counts.used == old @counts.used - pages and @region.keeps_used_bytes(was)
   claim @run_at(first_page) == 0 and @has_runs_of(old self, except_at: first_page)
+  claim rules.breaks_none(was.states, @region.states, @region.size)
 
   size = @region.size
   first = @region.index_of(first_page)
@@ -417,6 +424,7 @@ simd fn Allocator.free_oversized(edit self, first_page: Size, pages: Size) {
 
     invariant @region.has_counts(@counts) and @counts.used == old @counts.used - done
     invariant @indexes.filed == @region.states and @indexes.size == size
+    invariant rules.breaks_none(was.states, @region.states, size)
     invariant every page, state in @region.pages {
       (state == :used) == (was.pages[page] == :used and not first_page <= page < first_page + done)
     }
@@ -450,6 +458,7 @@ fn retire(edit region: Region, edit indexes: Indexes, edit counts: Counts, index
   claim region.has_shape_of(old region) and region.keeps_used_bytes(old region)
   claim region.has_counts(counts) and counts.used == old counts.used
   claim indexes.filed == region.states and indexes.size == region.size
+  claim rules.breaks_none(old region.states, region.states, region.size)
   claim every page, state in region.pages {
     (state == :used) == ((old region).pages[page] == :used)
   }

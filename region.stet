@@ -181,6 +181,7 @@ internal inline fn Region.fill(edit self, index: Int, pages: Size) -> (Size, Siz
     and are_idle(old @pages, result.0, result.0 + pages)
   claim @pages == with_range(old @pages, result.0, result.0 + pages, :used) and @bytes == old @bytes
   claim @states[index].unused == (old @states)[index].unused - pages
+  claim @states[index].released <= (old @states)[index].released
   claim @count_of(:used) == (old self).count_of(:used) + pages
   claim @count_of(:released) == (old self).count_of(:released) - result.1
 
@@ -267,6 +268,7 @@ internal inline fn Region.open(
   )
   claim @bytes == old @bytes
   claim @states[index].unused == @size - taken and counts.used == old counts.used + taken
+  claim @states[index].released == 0
 
   proof {
     the_counts_include_it(self, index, counts)
@@ -312,6 +314,7 @@ internal fn Region.stop_lending(edit self, index: Size) {
   proved require index < @states.size
   claim @differs_only_at(old self, index) and @pages == old @pages and @bytes == old @bytes
   claim @states[index].unused == (old @states)[index].unused
+  claim @states[index].released == (old @states)[index].released
 
   proof before_a_change(self, index)
 
@@ -329,6 +332,7 @@ internal inline fn Region.vacate(edit self, index: Int, first_page: Size, pages:
   claim @pages == with_range(old @pages, first_page, first_page + pages, :free)
     and @bytes == old @bytes
   claim @states[index].unused == (old @states)[index].unused + pages
+  claim @states[index].released == (old @states)[index].released
   claim @count_of(:used) == (old self).count_of(:used) - pages
   claim @count_of(:released) == (old self).count_of(:released)
 

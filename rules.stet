@@ -49,6 +49,13 @@ internal spec fn is_cheapest(states: [State], size: Int, index: Int) -> Bool {
     })
 }
 
+// Whether each huge page that's broken now was broken already.
+internal spec fn breaks_none(was: [State], now: [State], size: Int) -> Bool {
+  now.size == was.size and every index in 0..was.size {
+    if is_broken(now[index], size) { is_broken(was[index], size) }
+  }
+}
+
 // The rest compares the states before a release with those after it.
 
 internal spec fn gave_all(was: State, now: State) -> Bool {
