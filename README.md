@@ -114,7 +114,8 @@ its lists of gaps, bitmaps, indexes and hints.
   less than one huge page.
 
 `allocate`, `free` and `release` always end, and never panic but for a span that isn't held. The
-compiler checks that they never use the heap.
+compiler checks that they never use the heap. `holds` never panics, and nor do `huge_page` and
+`page_state` on a number that's in range.
 
 The claims are in hugepages.stet and laws.stet, in words that picture.stet and rules.stet define.
 To read a file without its proofs, run `stet doc FILE --code`.

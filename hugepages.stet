@@ -309,6 +309,7 @@ pub fn Allocator.bytes(self, span: Span) -> edit [u8] {
 // Whether this allocator has a run exactly where the span is.
 pub fn Allocator.holds(self, span: Span) -> Bool {
   claim result == (@run_at(span.first_page) == span.pages)
+  claim never panics
 
   @runs.has(span.first_page, span.pages)
 }
@@ -323,6 +324,7 @@ pub fn Allocator.huge_page(self, index: Int) -> HugePage {
   claim result.counts.released == count(pages, from, to, :released)
   claim has_room(pages, from, to, result.longest_run)
     and not has_room(pages, from, to, result.longest_run + 1)
+  claim never panics
 
   proof a_state_is_true(@region, index)
 
@@ -332,6 +334,7 @@ pub fn Allocator.huge_page(self, index: Int) -> HugePage {
 pub fn Allocator.page_state(self, page: Int) -> PageState {
   require 0 <= page < @counts.total
   claim result == @region.pages[page]
+  claim never panics
 
   @region.page_state(page)
 }
