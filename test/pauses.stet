@@ -106,7 +106,7 @@ fn mean_nanos(calls: [Call], kind: Kind) -> Int {
 fn main() {
   limit = time_a_scan()
   among_few = time_calls(256)
-  for huge_pages in [1 << 14, 1 << 19] {
+  for huge_pages in [1 << 14, 1 << 20] {
     calls = time_calls(huge_pages)
     slowest = calls.max_by(call => call.nanos) else panic("a round makes calls")
     if slowest.nanos >= limit {
