@@ -5,11 +5,23 @@
   shortest longest free run that fits, so they do, and they only lose ties. That has a cost: small
   runs keep tails busy after their owners leave, which scatters the empty huge pages. In a trial on
   256 huge pages, 65% used, with random lifetimes, about 60% of oversized requests found no room.
-  Using tails only when nothing else fits cut that to 11%, but goes against the spec's words.
+  Using tails only when nothing else fits cut that to 11%, but goes against the spec's words. A
+  larger region helps only so far: on 4,096, it was 38%, and 84% when 80% was used.
 - **Is a released page part of a "free run"?** Here it is, and it's backed again when it's used.
   Otherwise an empty huge page would be opened while a partly used one had room.
 - **What is the release "policy"?** Here the caller may limit how many huge pages one call breaks
   up. Within that limit, a call breaks up the fewest that give the pages asked for.
+- **Should a span be tied to its allocator?** Here it isn't. If two new allocators each allocate 8
+  pages, either one takes the other's span, and reads, changes or frees its own run with no panic.
+  So that mistake by a caller breaks rule 1. A random id in each span would catch it, but every
+  importer would have to grant `may use Random`, and a span would grow from 16 bytes to 24. An id
+  that the caller chooses needs no grant, but the caller has to keep them distinct.
+- **May a rare call visit every huge page, if the average is low?** Here none may. Updating the
+  release index in batches would save about an eighth of bench/day.stet's time, but one call could
+  then visit them all, and take a millisecond or two.
+- **Do huge pages of far more than "hundreds" of pages have to be fast?** Here they're only right.
+  With every other page free, refilling one huge page takes 0.3 ms if it has 512 pages, 4.5 s if it
+  has 65,536, and 75 s if it has 262,144. That would need a tree of each huge page's gaps.
 
 ## Rules that must always hold
 1. My pages are mine alone: no other run overlaps them, and nothing but me changes their bytes.
@@ -26,7 +38,8 @@
   then an ordinary one beats a lent tail, and then the fuller one wins, measured in eighths.
 - A tie that's still left, to fill or to release, goes to the huge page that changed last.
 - Opening a huge page backs all of its pages. Empty ones that still have their memory are opened
-  before released ones.
+  before released ones, if enough of them are adjacent to hold the whole run. Otherwise the two
+  kinds count alike.
 - A run of up to one huge page opens the lowest empty one, and never crosses into another. An
   oversized run takes the highest that fit, and starts at the start of a huge page.
 - Empty huge pages are released from the highest down.

@@ -30,7 +30,7 @@ fn main() {
 
 | Call | What it does |
 |-|-|
-| `Allocator(layout)` | Makes a region with every page released. `Layout` has `huge_pages`, `pages_per_huge_page` and `bytes_per_page`. It fails with `TooLarge` at 2^32 huge pages, or over 2^48 bytes. |
+| `Allocator(layout)` | Makes a region with every page released. `Layout` has `huge_pages`, `pages_per_huge_page` and `bytes_per_page`. It fails with `TooLarge` at 2^32 huge pages, or over 2^48 bytes. A smaller one that the machine has no memory for ends the program. |
 | `allocate(pages)` | Returns a `Span`, with `first_page` and `pages`, or fails with `NoRoom`. |
 | `bytes(span)` | The run's bytes, to read or change in place. Reused free pages aren't cleared. |
 | `free(span)` | Makes the run's pages free. |
@@ -41,7 +41,8 @@ fn main() {
 
 A `Span` can't be copied or forged, so freeing one twice, or using it afterward, doesn't compile.
 Use it only with its own allocator. Another one panics, unless it happens to have a run in exactly
-the same place, which it then takes the span to mean.
+the same place, which it then takes the span to mean. That's likely, since all allocators choose
+alike. Dropping a span doesn't free its run.
 
 demo/main.stet draws a region through a burst of work. To build and run it:
 
@@ -64,19 +65,24 @@ same work however many there are, and empty ones in a tree, where it takes logar
 
 ## Speed and memory
 bench/day.stet, which is built like the demo, is a large server's heap through a busy day: 50
-million calls on 16,384 huge pages. It takes about 1.8 s, of which 0.8 s is the caller's own work,
-and 281 MiB of real memory for its region of 512 MiB. bench/main.stet frees runs at random with half
-of the region in use:
+million calls on 16,384 huge pages. On a busy, shared machine it takes 3 to 5 s, including the
+caller's own work, and 281 MiB of real memory for its region of 512 MiB. bench/main.stet frees runs
+at random with half of the region in use. On the same machine, it takes:
 
 | Huge pages of 512 pages | To allocate or free | To release one huge page |
 |-:|-:|-:|
-| 256 | 50 ns | 390 ns |
-| 4,096 | 27 ns | 340 ns |
-| 524,288 | 150 ns | 690 ns |
+| 256 | 70 ns | 520 ns |
+| 4,096 | 50 ns | 520 ns |
+| 524,288 | 300 ns | 1,180 ns |
+
+Its pages have one byte each. A release reads every byte that it gives back, so it takes longer with
+larger ones.
 
 The allocator's own records take a little over a byte for each page, and about 100 bytes for each
-huge page. A huge page is slower to use while it has over eight gaps, or if it has over 65,535
-pages.
+huge page. Its buckets add up to 280 bytes for each page of one huge page, or 140 KB by default.
+
+A huge page that has over eight gaps, or over 65,535 pages, is searched gap by gap. That's slow if
+it has thousands of them (NOTES.md).
 
 ## What's proved
 These hold for every layout and every sequence of calls. The proofs cover the code that runs, with
