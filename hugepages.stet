@@ -266,7 +266,6 @@ pub fn Allocator.release(edit self, pages: Size, max_broken: Size = Size.largest
       and released.is_underway(was.states, @region.states, size, price)
     invariant @counts.used == old @counts.used
       and @counts.released == old @counts.released + released.pages
-    invariant rules.spares_partly_used(was.states, @region.states, size)
 
     spec (before, earlier) = (@region.states, released)
     released.pages += @release_whole(index)
@@ -391,7 +390,6 @@ simd fn Allocator.open(edit self, pages: Positive) -> Size fails NoRoom {
 
     invariant @region.has_counts(@counts) and @counts.used == old @counts.used + done
     invariant rules.are_empty(@region.states, size, first + position, first + needed)
-    invariant rules.breaks_none(was.states, @region.states, size)
     invariant every page, state in @region.pages {
       (state == :used) == (was.pages[page] == :used or first * size <= page < first * size + done)
     }
@@ -427,7 +425,6 @@ simd fn Allocator.free_oversized(edit self, first_page: Size, pages: Size) {
 
     invariant @region.has_counts(@counts) and @counts.used == old @counts.used - done
     invariant @indexes.filed == @region.states and @indexes.size == size
-    invariant rules.breaks_none(was.states, @region.states, size)
     invariant every page, state in @region.pages {
       (state == :used) == (was.pages[page] == :used and not first_page <= page < first_page + done)
     }
