@@ -113,7 +113,7 @@ pub fn Allocator.new(layout: Layout) -> Allocator fails TooLarge {
 
 // Places a run in the partly used huge page whose longest free run is the shortest that fits, or
 // else in an empty one. An oversized run takes adjacent empty ones, and lends what's left of the
-// last to small runs. A failure changes nothing.
+// last to small runs that fit in no other partly used huge page. A failure changes nothing.
 pub fn Allocator.allocate(edit self, pages: Positive) -> Span fails NoRoom {
   spec was = old self
   spec size = was.region.size
@@ -136,7 +136,7 @@ pub fn Allocator.allocate(edit self, pages: Positive) -> Span fails NoRoom {
   claim @region.bytes == was.region.bytes and @layout == was.layout
 
   // If a partly used huge page fits, the run lies in the one whose longest free run is the
-  // shortest.
+  // shortest, except that lent tails come last.
   claim if has_partly_used_fit {
     succeeds
       and rules.is_best_fit(was.region.states, size, pages, result.first_page / size)
@@ -165,7 +165,7 @@ pub fn Allocator.allocate(edit self, pages: Positive) -> Span fails NoRoom {
       and @indexes.differs_only_in_hints(old @indexes)
   }
 
-  claim before Allocator.open(_, _) { last Indexes.best_partly_used(_, _) returned none }
+  claim before Allocator.open(_, _) { last Indexes.best_partly_used(_, _, _) returned none }
   claim never allocates
   claim terminates
   claim never panics
@@ -178,7 +178,7 @@ pub fn Allocator.allocate(edit self, pages: Positive) -> Span fails NoRoom {
     being_empty_is_being_idle(@region, index, index + pages.ceil_div(size))
   }
 
-  first_page = if @indexes.best_partly_used(pages) is some(index) {
+  first_page = if @indexes.best_partly_used(pages, @region.states) is some(index) {
     @fill(index, pages)
   } else {
     @open(pages)

@@ -24,11 +24,10 @@ internal type Indexes {
     state.is_sound(@size) and not (is_empty(state, @size) and is_broken(state, @size))
   }
   // Each index lists just the huge pages that it should.
-  claim @partly_used.items() == @filed.size
-    and @partly_used.keys() >= policy.lowest_placement_key(@size)
+  claim @partly_used.items() == @filed.size and @partly_used.keys() >= policy.placement_keys(@size)
   claim every index, state in @filed {
     key = @partly_used.key_of(index)
-    if is_empty(state, @size) { key < 0 } else { policy.is_key_of_run(key, state.longest_run) }
+    if is_empty(state, @size) { key < 0 } else { state.can_have_key(key, @size) }
   }
   claim @releasable.items() == @filed.size and @releasable.keys() >= 2 * @size
   claim every index, state in @filed { is_release_key(@releasable.key_of(index), state, @size) }
@@ -74,7 +73,7 @@ internal fn Indexes.new(states: [State], size: Pages) -> Indexes {
   Indexes {
     size,
     by_size: Divisor(size),
-    partly_used: Buckets(states.size, policy.lowest_placement_key(size)),
+    partly_used: Buckets(states.size, policy.placement_keys(size)),
     releasable: Buckets(states.size, policy.release_keys(size)),
     empty,
     cached: Stretches(states.size),
@@ -82,7 +81,8 @@ internal fn Indexes.new(states: [State], size: Pages) -> Indexes {
   }
 }
 
-internal inline fn Indexes.best_partly_used(edit self, pages: Positive) -> Int? {
+internal inline fn Indexes.best_partly_used(edit self, pages: Positive, states: [State]) -> Int? {
+  proved require states == @filed
   claim @differs_only_in_hints(old self)
   claim if result is some(index) {
     is_best_fit(@filed, @size, pages, index)
@@ -91,7 +91,11 @@ internal inline fn Indexes.best_partly_used(edit self, pages: Positive) -> Int? 
   }
 
   if pages >= @size { return none }
-  @partly_used.first_from(policy.lowest_placement_key(pages))
+  index = try @partly_used.first_from(policy.lowest_placement_key(pages, is_lent: false, @size))
+  if not states[index].is_lent { return index }
+
+  // No ordinary one fits, so the search ran on to the shortest tail, which may be too short.
+  @partly_used.first_from(policy.lowest_placement_key(pages, is_lent: true, @size))
 }
 
 // Returns the first of this many adjacent empty huge pages. Those that still have their memory are

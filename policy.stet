@@ -61,26 +61,33 @@ internal fn State.to_huge_page(self, size: Pages) -> HugePage {
 }
 
 // How many ranks break a tie between huge pages whose longest runs are equal.
-const tie_ranks = 32
+const tie_ranks = 16
 
-// The shortest longest run comes first. A broken huge page loses a tie, since it's slower to use.
-// Next a lent tail does, since a run there could keep it from draining when its owner is freed.
-// After that the fullest huge page wins, by eighths.
+// Lent tails come after all the ordinary huge pages, since a run in one could keep it from draining
+// when its owner is freed. Within each kind, the shortest longest run comes first. A broken huge
+// page loses a tie, since it's slower to use, and after that the fullest wins, by eighths.
 //
 // Both keys are for a huge page that isn't empty, so it's broken if any of it is released.
 internal inline fn State.placement_key(self, size: Divisor) -> Int {
-  claim if 0 <= @unused < size.by { is_key_of_run(result, @longest_run) }
+  claim if 0 <= @unused < size.by { @can_have_key(result, size.by) }
 
   emptiness = size.divide(@unused * 8)
-  lowest_placement_key(@longest_run) + 16 * Int(@released > 0) + 8 * Int(@is_lent) + emptiness
+  lowest_placement_key(@longest_run, @is_lent, size.by) + 8 * Int(@released > 0) + emptiness
 }
 
-internal spec fn is_key_of_run(key: Int, pages: Int) -> Bool {
-  0 <= key - pages * tie_ranks < tie_ranks
+internal spec fn State.can_have_key(self, key: Int, size: Int) -> Bool {
+  0 <= key - (if @is_lent { size + @longest_run } else { @longest_run }) * tie_ranks < tie_ranks
 }
 
-// The huge pages where a run of this many pages fits are those with at least this key.
-internal fn lowest_placement_key(pages: Pages) -> Int { pages * tie_ranks }
+// Among the huge pages of one kind, a run of this many pages fits in those with at least this key.
+internal inline fn lowest_placement_key(pages: Pages, is_lent: Bool, size: Pages) -> Int {
+  (if is_lent { size + pages } else { pages }) * tie_ranks
+}
+
+// How many placement keys there are, for huge pages of this size.
+internal fn placement_keys(pages_per_huge_page: Pages) -> Size {
+  2 * pages_per_huge_page * tie_ranks
+}
 
 // Huge pages that are broken already come first, since they have nothing to lose. Then the one with
 // the most free pages does, so that the fewest are broken.
@@ -95,13 +102,20 @@ internal fn release_keys(pages_per_huge_page: Size) -> Size { 2 * pages_per_huge
 
 pub proof fn a_search_sees_exactly_those_that_fit(state: State, size: Pages, pages: Pages) {
   require 0 <= state.unused < size
-  claim (state.placement_key(Divisor(size)) >= lowest_placement_key(pages))
+  claim (state.placement_key(Divisor(size)) >= lowest_placement_key(pages, state.is_lent, size))
     == (state.longest_run >= pages)
+}
+
+pub proof fn a_tail_is_filled_last(a: State, b: State, size: Pages) {
+  require 0 <= a.unused < size, 0 <= b.unused < size, a.is_sound(size)
+  claim if not a.is_lent and b.is_lent {
+    a.placement_key(Divisor(size)) < b.placement_key(Divisor(size))
+  }
 }
 
 pub proof fn a_shorter_run_is_filled_first(a: State, b: State, size: Pages) {
   require 0 <= a.unused < size, 0 <= b.unused < size
-  claim if a.longest_run < b.longest_run {
+  claim if a.is_lent == b.is_lent and a.longest_run < b.longest_run {
     a.placement_key(Divisor(size)) < b.placement_key(Divisor(size))
   }
 }

@@ -28,9 +28,16 @@ internal spec fn none_is_cached(states: [State], size: Int) -> Bool {
   every state in states { not is_cached(state, size) }
 }
 
+// It's a lent tail only if all that fit are, and none of its own kind that fits has a shorter run.
 internal spec fn is_best_fit(states: [State], size: Int, pages: Int, index: Int) -> Bool {
   0 <= index < states.size and fits(states[index], size, pages) and every other in states {
-    if fits(other, size, pages) { states[index].longest_run <= other.longest_run }
+    if fits(other, size, pages) {
+      if other.is_lent == states[index].is_lent {
+        states[index].longest_run <= other.longest_run
+      } else {
+        other.is_lent
+      }
+    }
   }
 }
 

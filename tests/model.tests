@@ -4,8 +4,8 @@
 import hugepages { Allocator, Layout, PageState, Released, Span }
 import random
 
-// The pages of each huge page.
-type Model { rows: List<List<PageState>>, size: Int }
+// The pages of each huge page, and which huge pages are lent tails.
+type Model { rows: List<List<PageState>>, size: Int, tails: Set<Int> = Set() }
 
 fn count(row: [PageState], state: PageState) -> Int { row.count(page => page == state) }
 fn is_empty(row: [PageState]) -> Bool { not row.has(:used) }
@@ -21,9 +21,14 @@ fn longest_run(row: [PageState]) -> Int {
   longest
 }
 
-// The shortest longest run that fits, among the partly used huge pages.
-fn Model.shortest_fit(self, pages: Int) -> Int? {
-  @rows.filter(row => not is_empty(row)).map(row => longest_run(row)).filter(n => n >= pages).min()
+// The shortest longest run that fits, among the tails or among the other partly used huge pages.
+fn Model.shortest_fit(self, pages: Int, in_tail: Bool) -> Int? {
+  var longest_runs = List<Int>()
+  for index, row in @rows {
+    if not is_empty(row) and @tails.has(index) == in_tail { longest_runs.push(longest_run(row)) }
+  }
+
+  longest_runs.filter(run => run >= pages).min()
 }
 
 fn Model.has_room(self, pages: Int) -> Bool {
@@ -33,15 +38,18 @@ fn Model.has_room(self, pages: Int) -> Bool {
     if streak >= pages { return true }
   }
 
-  @shortest_fit(pages) is not none
+  @rows.any(row => longest_run(row) >= pages)
 }
 
 fn Model.allocated(edit self, first: Int, pages: Int) {
   (low, high) = (first / @size, (first + pages - 1) / @size)
-  if @shortest_fit(pages) is some(shortest) {
+  ordinary = @shortest_fit(pages, in_tail: false)
+  if (ordinary else @shortest_fit(pages, in_tail: true)) is some(shortest) {
     expect low == high and not is_empty(@rows[low]) and longest_run(@rows[low]) == shortest
+    expect @tails.has(low) == (ordinary is none)
   } else {
     expect first % @size == 0
+    if pages > @size and pages % @size != 0 { @tails.add(high) }
     for index in low..=high {
       expect is_empty(@rows[index])
       @rows[index].fill(:free)
@@ -56,6 +64,7 @@ fn Model.allocated(edit self, first: Int, pages: Int) {
 
 fn Model.freed(edit self, first: Int, pages: Int) {
   for page in first..first + pages { @rows[page / @size][page % @size] = :free }
+  if pages > @size { _ = @tails.swap_remove((first + pages - 1) / @size) }
   for edit row in @rows {
     if is_empty(row) and row.has(:released) { row.fill(:released) }
   }
@@ -139,7 +148,7 @@ fn Trial.compare(self) {
     huge_page = @allocator.huge_page(index)
     expect huge_page.longest_run == longest_run(row) and huge_page.is_broken() == is_broken(row)
     expect huge_page.counts.used == count(row, :used) and huge_page.counts.free == count(row, :free)
-    expect huge_page.is_empty() == is_empty(row)
+    expect huge_page.is_empty() == is_empty(row) and huge_page.is_lent == @model.tails.has(index)
     expect huge_page.is_partly_used() == (row.has(:used) and row.any(page => page != :used))
   }
 

@@ -1,5 +1,14 @@
-import hugepages { NoRoom }
+import hugepages { Allocator, NoRoom, Released }
 import ./helpers { drawn, picture, tiny }
+
+// Allocates runs of these sizes, and returns their first pages.
+fn place(edit allocator: Allocator, sizes: [Int]) -> List<Int> {
+  sizes.map(pages => allocator.allocate(pages).first_page)
+}
+
+fn used_free_released(allocator: Allocator) -> (Int, Int, Int) {
+  (allocator.counts.used, allocator.counts.free, allocator.counts.released)
+}
 
 test "an oversized run lends its tail to small ones" {
   var allocator = tiny(4)
@@ -8,8 +17,7 @@ test "an oversized run lends its tail to small ones" {
   expect allocator.huge_page(3).is_lent and not allocator.huge_page(2).is_lent
 
   expect allocator.allocate(4).first_page == 27
-  counts = allocator.counts
-  expect (counts.used, counts.free, counts.released) == (23, 1, 8)
+  expect used_free_released(allocator) == (23, 1, 8)
 }
 
 test "a run in a tail outlives the tail's owner" {
@@ -39,7 +47,7 @@ test "a whole number of huge pages has no tail" {
   expect allocator.allocate(1).first_page == 0
 }
 
-test "a tail wins with a shorter run, but loses a tie" {
+test "a tail loses to an ordinary huge page, in a tie and with a shorter run" {
   var allocator = drawn("...#..#. ........ ........")
   _ = allocator.allocate(13)
   _ = allocator.allocate(3)
@@ -48,7 +56,51 @@ test "a tail wins with a shorter run, but loses a tie" {
   allocator = drawn("...#..#. ........ ........")
   _ = allocator.allocate(14)
   _ = allocator.allocate(2)
-  expect picture(allocator) == "...#..#. ######## ########"
+  expect picture(allocator) == "...####. ######## ######.."
+}
+
+test "a tail is borrowed when no ordinary huge page fits, and before an empty one is opened" {
+  var allocator = tiny(4)
+  expect place(edit allocator, [2, 13, 3]) == [0, 16, 2]
+  expect used_free_released(allocator) == (18, 6, 8)
+
+  expect place(edit allocator, [3, 3]) == [5, 29]
+  expect allocator.huge_page(1).is_empty()
+  expect place(edit allocator, [1]) == [8]
+  expect used_free_released(allocator) == (25, 7, 0)
+}
+
+test "among tails, the shortest that fits wins" {
+  var allocator = tiny(6)
+  expect place(edit allocator, [10, 13, 2, 2]) == [32, 16, 29, 42]
+  expect used_free_released(allocator) == (27, 5, 16)
+}
+
+test "a broken tail loses a tie with an intact one, but wins with a shorter run" {
+  var allocator = tiny(4)
+  _ = allocator.allocate(12)
+  expect allocator.release(4) == Released { pages: 4, broken: 1 }
+  (owner, tenant_at) = each((12, 12), (11, 28))
+  expect place(edit allocator, [owner, 1]) == [0, tenant_at]
+}
+
+test "a tail is an ordinary huge page as soon as its owner is freed" {
+  var allocator = tiny(4)
+  owner = allocator.allocate(9)
+  expect owner.first_page == 16
+  expect place(edit allocator, [5, 3, 1]) == [25, 0, 3]
+  allocator.free(owner)
+  expect place(edit allocator, [2]) == [30]
+  expect used_free_released(allocator) == (11, 13, 8)
+}
+
+test "a broken huge page is filled before an intact tail" {
+  var allocator = tiny(4)
+  expect place(edit allocator, [2]) == [0]
+  expect allocator.release(6) == Released { pages: 6, broken: 1 }
+  expect allocator.huge_page(0).is_broken()
+  expect place(edit allocator, [13, 3]) == [16, 2]
+  expect used_free_released(allocator) == (18, 3, 11)
 }
 
 test "an oversized run needs empty huge pages that are adjacent" {

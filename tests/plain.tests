@@ -57,7 +57,7 @@ fn Plain.place(edit self, pages: Int) -> Int? {
   best = fitting.min_by(index => {
     row = @rows[index]
     emptiness = (@size - row.count(:used)) * 8 / @size
-    (row.longest_run(), row.is_broken(), row.is_lent, emptiness, -row.changed_at)
+    (row.is_lent, row.longest_run(), row.is_broken(), emptiness, -row.changed_at)
   })
 
   if best is some(index) {
