@@ -21,8 +21,11 @@ pub type PageState = layouts.PageState
 pub type HugePage = policy.HugePage
 
 // A run of consecutive pages. It can't be copied, so it can't be freed twice or used afterward.
-// Nothing ties it to one allocator, so use it only with the one that it came from.
-pub unique type Span { pub readonly first_page: Size, pub readonly pages: Size }
+pub unique type Span {
+  pub readonly first_page: Size,
+  pub readonly pages: Size,
+  pub readonly allocator_id: Int,  // Only an allocator with this id accepts it.
+}
   claim @pages >= 1
 
 // No place in the region fits a run of this many pages.
@@ -49,6 +52,7 @@ spec fn Released.is_true(self, was: [State], now: [State], size: Int) -> Bool {
 }
 
 pub unique type Allocator {
+  pub readonly id: Int,
   pub readonly layout: Layout,
   pub readonly counts: Counts,
   region: Region,
@@ -68,6 +72,7 @@ pub unique type Allocator {
   claim @indexes.filed == @region.states and @indexes.size == @region.size
   claim @region.states.size == @layout.huge_pages and @region.size == @layout.pages_per_huge_page
   claim @region.bytes_per_page == @layout.bytes_per_page
+  claim every pub method except [bytes] { @id == old @id }
   // Only a release breaks up a huge page, so no other call gets around its rules.
   claim every pub method except [release, bytes] {
     rules.breaks_none(old @region.states, @region.states, @region.size)
@@ -93,11 +98,13 @@ spec fn Allocator.fits_in_empty(self, index: Int, pages: Int) -> Bool {
 }
 
 // Every page starts out released, as in address space that's been reserved but never touched.
-pub fn Allocator.new(layout: Layout) -> Allocator fails TooLarge {
+//
+// Give each of several allocators its own id, or one may take another's span for a run of its own.
+pub fn Allocator.new(layout: Layout, id: Int = 0) -> Allocator fails TooLarge {
   spec bytes = layout.huge_pages * layout.pages_per_huge_page * layout.bytes_per_page
   claim fails == (layout.huge_pages >= 1 << 32 or bytes > 1 << 48)
   claim if succeeds {
-    result.layout == layout and result.counts.released == result.counts.total
+    result.id == id and result.layout == layout and result.counts.released == result.counts.total
   }
 
   total = layout.total_pages()
@@ -108,7 +115,7 @@ pub fn Allocator.new(layout: Layout) -> Allocator fails TooLarge {
     picture.all_or_none(region.pages, 0, total, :released)
   }
 
-  Allocator { layout, counts: Counts.all_released(total), region, runs: Runs(total), indexes }
+  Allocator { id, layout, counts: Counts.all_released(total), region, runs: Runs(total), indexes }
 }
 
 // Places a run in the partly used huge page whose longest free run is the shortest that fits, or
@@ -122,7 +129,9 @@ pub fn Allocator.allocate(edit self, pages: Positive) -> Span fails NoRoom {
   }
 
   claim if succeeds {
-    result.pages == pages and @counts.used == old @counts.used + pages
+    result.pages == pages
+      and result.allocator_id == @id
+      and @counts.used == old @counts.used + pages
   }
 
   // The new run has no page of any other, and no other run or byte changes.
@@ -184,7 +193,7 @@ pub fn Allocator.allocate(edit self, pages: Positive) -> Span fails NoRoom {
     @open(pages)
   }
 
-  Span { first_page, pages }
+  Span { first_page, pages, allocator_id: @id }
 }
 
 // Makes a run's pages free. They keep their memory until they're released, unless this drains a
@@ -195,6 +204,7 @@ pub fn Allocator.free(edit self, take span: Span) {
 
   // It only returns if the span is one of its runs. That run is gone, and the others keep their
   // bytes.
+  claim old span.allocator_id == @id
   claim (old self).run_at(old span.first_page) == old span.pages
     and @run_at(old span.first_page) == 0
   claim @has_runs_of(old self, except_at: old span.first_page)
@@ -305,12 +315,12 @@ pub fn Allocator.bytes(self, span: Span) -> edit [u8] {
   @region.bytes_of(span.first_page, span.pages)
 }
 
-// Whether this allocator has a run exactly where the span is.
+// Whether this allocator has the span's id, and a run exactly where the span is.
 pub fn Allocator.holds(self, span: Span) -> Bool {
-  claim result == (@run_at(span.first_page) == span.pages)
+  claim result == (span.allocator_id == @id and @run_at(span.first_page) == span.pages)
   claim never panics
 
-  @runs.has(span.first_page, span.pages)
+  span.allocator_id == @id and @runs.has(span.first_page, span.pages)
 }
 
 pub fn Allocator.huge_page(self, index: Int) -> HugePage {

@@ -8,7 +8,7 @@ part of hugepages
 internal fn bytes_are_the_runs_own(allocator: Allocator, span: Span) -> List<u8> {
   spec start = span.first_page * allocator.layout.bytes_per_page
   spec end = (span.first_page + span.pages) * allocator.layout.bytes_per_page
-  claim allocator.run_at(span.first_page) == span.pages
+  claim span.allocator_id == allocator.id and allocator.run_at(span.first_page) == span.pages
   claim result == allocator.region.bytes[start..end]
 
   copy allocator.bytes(span)
@@ -23,6 +23,25 @@ internal fn a_held_span_is_accepted(edit allocator: Allocator, take span: Span) 
   allocator.free(span)
 }
 
+internal type Use = read_it | write_it | free_it
+
+// Whatever is done with a span from an allocator with a different id, it doesn't go through.
+internal fn a_stray_span_is_refused(
+  edit mine: Allocator,
+  edit other: Allocator,
+  pages: Positive,
+  use: Use,
+) {
+  claim if succeeds { old mine.id == old other.id }
+
+  stray = other.allocate(pages)
+  match use {
+    :read_it => _ = mine.bytes(stray).size
+    :write_it => mine.bytes(stray).fill(1)
+    :free_it => mine.free(stray)
+  }
+}
+
 internal type Call = allocate(Positive) | release(Size, Size) | free_theirs | write_theirs(Size, u8)
 
 // Whatever someone else does, my run is still there, and each of its bytes is as I left it.
@@ -33,7 +52,9 @@ internal fn only_i_change_my_bytes(
   take theirs: Span,
   call: Call,
 ) -> Bool {
-  require theirs.first_page != mine.first_page or theirs.pages != mine.pages
+  require theirs.first_page != mine.first_page
+    or theirs.pages != mine.pages
+    or theirs.allocator_id != mine.allocator_id
   claim result
 
   byte = allocator.bytes(mine)[at]

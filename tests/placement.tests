@@ -64,7 +64,7 @@ test "a refusal hides no huge page from later requests" {
   for first_page in [17, 14, 15, 1, 2, 3] { expect allocator.allocate(1).first_page == first_page }
 }
 
-test "a span from another allocator isn't held, unless a run lies exactly there" {
+test "a span from another allocator with the same id isn't held, unless a run lies exactly there" {
   var mine = tiny(1), other = tiny(2)
   _ = mine.allocate(3)
   gap = mine.allocate(1)

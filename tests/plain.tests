@@ -118,10 +118,10 @@ fn Plain.release(edit self, pages: Int, max_broken: Int) -> Released {
 
 type Pair { real: Allocator, plain: Plain, spans: List<Span> = [] }
 
-fn Pair.new(huge_pages: Int, size: Int) -> Pair {
+fn Pair.new(huge_pages: Int, size: Int, id: Int) -> Pair {
   row = Row { pages: List.filled(size, PageState.released), bytes: List.filled(size, u8(0)) }
   Pair {
-    real: Allocator(Layout { huge_pages, pages_per_huge_page: size, bytes_per_page: 1 }),
+    real: Allocator(Layout { huge_pages, pages_per_huge_page: size, bytes_per_page: 1 }, id),
     plain: Plain { rows: List.filled(huge_pages, row), size },
   }
 }
@@ -169,7 +169,8 @@ fn Pair.compare(self) {
 
 // Fills the region and then thins it out, twice. Runs are mostly up to `usual` pages.
 fn churn(huge_pages: Int, size: Int, usual: Int, steps: Int, seed: Int) {
-  var pair = Pair(huge_pages, size), rng = random.new(seed)
+  // The plain allocator has no id, so no answer may depend on it.
+  var pair = Pair(huge_pages, size, id: seed), rng = random.new(seed)
   for step in 0..steps {
     is_growing = step * 4 / steps % 2 == 0
     roll = rng.below(100)

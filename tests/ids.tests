@@ -1,0 +1,52 @@
+import hugepages { Allocator, Layout }
+import sim
+import tasks
+
+const layout = Layout { huge_pages: 4, pages_per_huge_page: 8 }
+
+type Misuse = read_it | write_it | free_it
+
+test "allocators with different ids hold only their own spans, even in the same place" {
+  (a, b) = each((1, 2), (-1, 1), (0, 1 << 32), (Int.min_value(), Int.max_value()))
+  (pages, first_page) = each((8, 0), (13, 16))
+  var first = Allocator(layout, id: a), second = Allocator(layout, id: b)
+  from_first = first.allocate(pages)
+  from_second = second.allocate(pages)
+  expect from_first.first_page == first_page and from_second.first_page == first_page
+  expect (from_first.allocator_id, from_second.allocator_id) == (a, b)
+  expect first.holds(from_first) and not first.holds(from_second)
+  expect second.holds(from_second) and not second.holds(from_first)
+
+  first.free(from_first)
+  second.free(from_second)
+  expect (first.id, second.id) == (a, b)
+}
+
+test "using a span with a different id is a panic, although a run lies exactly there" {
+  pages = each(8, 13)
+  misuse = each(Misuse.all)
+  sim.allow_panics(1)
+  expect tasks.isolated(() => {
+    var first = Allocator(layout, id: 1), second = Allocator(layout, id: 2)
+    stray = first.allocate(pages)
+    _ = second.allocate(pages)
+    match misuse {
+      :read_it => _ = second.bytes(stray)[0]
+      :write_it => second.bytes(stray).fill(7)
+      :free_it => second.free(stray)
+    }
+  }) fails tasks.StopReport { reason: :panic, .. }
+}
+
+test "an id that's left out is 0, and allocators with the same id take each other's spans" {
+  var unnamed = Allocator(layout), zero = Allocator(layout, id: 0), seven = Allocator(layout, id: 7)
+  own = unnamed.allocate(8)
+  from_zero = zero.allocate(8)
+  expect unnamed.id == 0 and own.allocator_id == 0
+  expect unnamed.holds(from_zero) and not unnamed.holds(seven.allocate(8))
+
+  unnamed.bytes(own).fill(7)
+  expect unnamed.bytes(from_zero)[0] == 7
+  unnamed.free(from_zero)
+  expect not unnamed.holds(own)
+}
