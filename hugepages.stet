@@ -68,6 +68,7 @@ pub unique type Allocator {
   claim every first in 0..@runs.limit() {
     @run_at(first) == 0 or is_placed(first, @run_at(first), @region.size)
   }
+  claim rules.lends_just_tails(@region.states, @region.size, @runs)
   // No change is missing from the indexes.
   claim @indexes.filed == @region.states and @indexes.size == @region.size
   claim @region.states.size == @layout.huge_pages and @region.size == @layout.pages_per_huge_page
@@ -217,7 +218,11 @@ pub fn Allocator.free(edit self, take span: Span) {
   if span.pages > @region.size { return @free_oversized(span.first_page, span.pages) }
   @runs.remove(span.first_page)
   index = @region.index_of(span.first_page)
-  proof placed_in(index, span.first_page, span.pages, @region.size)
+  proof {
+    placed_in(index, span.first_page, span.pages, @region.size)
+    a_small_run_has_no_tail(index, span.first_page, span.pages, @region.size)
+  }
+
   @region.vacate(index, span.first_page, span.pages)
   @counts.vacate(span.pages)
   if @region.states[index].unused == @region.size {
@@ -333,6 +338,7 @@ pub fn Allocator.huge_page(self, index: Int) -> HugePage {
   claim result.counts.released == count(pages, from, to, :released)
   claim has_room(pages, from, to, result.longest_run)
     and not has_room(pages, from, to, result.longest_run + 1)
+  claim result.is_lent == @region.states[index].is_lent
   claim never panics
 
   proof a_state_is_true(@region, index)
@@ -376,6 +382,7 @@ inline fn Allocator.fill(edit self, index: Int, pages: Size) -> Size {
   if backed > 0 { @counts.back(backed) }
   @counts.occupy(pages)
   @indexes.file(index, @region.states)
+  proof a_small_run_has_no_tail(index, first_page, pages, @region.size)
   @runs.add(first_page, pages)
   first_page
 }
@@ -394,12 +401,26 @@ simd fn Allocator.open(edit self, pages: Positive) -> Size fails NoRoom {
   first = @indexes.best_empty(needed) else fail NoRoom { pages }
   proof being_empty_is_being_idle(@region, first, first + needed)
   prove (needed - 1) * size < pages <= needed * size
+  proof a_tail_is_last(first, needed, pages, size)
+
+  prove every index in first..first + needed { not was.states[index].is_lent } by {
+    an_empty_one_is_not_lent(self, index)
+  }
 
   for position in 0..needed {
     spec done = min(position * size, pages)
 
     invariant @region.has_counts(@counts) and @counts.used == old @counts.used + done
     invariant rules.are_empty(@region.states, size, first + position, first + needed)
+    invariant every index, state in @region.states {
+      state.is_lent
+        == if first <= index < first + position {
+          rules.is_tail_of(index, size, first * size, pages)
+        } else {
+          was.states[index].is_lent
+        }
+    }
+
     invariant every page, state in @region.pages {
       (state == :used) == (was.pages[page] == :used or first * size <= page < first * size + done)
     }
@@ -429,12 +450,21 @@ simd fn Allocator.free_oversized(edit self, first_page: Size, pages: Size) {
     @runs.covers(page) and was.pages[page] == :used
   }
 
+  proof {
+    a_tail_is_last(first, spanned, pages, size)
+    a_tail_has_one_owner(@runs, first_page, size)
+  }
+
   @runs.remove(first_page)
   for position in 0..spanned {
     spec done = min(position * size, pages)
 
     invariant @region.has_counts(@counts) and @counts.used == old @counts.used - done
     invariant @indexes.filed == @region.states and @indexes.size == size
+    invariant every other, state in @region.states {
+      state.is_lent == (was.states[other].is_lent and not first <= other < first + position)
+    }
+
     invariant every page, state in @region.pages {
       (state == :used) == (was.pages[page] == :used and not first_page <= page < first_page + done)
     }
@@ -469,6 +499,7 @@ fn retire(edit region: Region, edit indexes: Indexes, edit counts: Counts, index
   claim region.has_counts(counts) and counts.used == old counts.used
   claim indexes.filed == region.states and indexes.size == region.size
   claim rules.breaks_none(old region.states, region.states, region.size)
+  claim every other, state in region.states { state.is_lent == (old region).states[other].is_lent }
   claim every page, state in region.pages {
     (state == :used) == ((old region).pages[page] == :used)
   }

@@ -182,6 +182,7 @@ internal inline fn Region.fill(edit self, index: Int, pages: Size) -> (Size, Siz
   claim @pages == with_range(old @pages, result.0, result.0 + pages, :used) and @bytes == old @bytes
   claim @states[index].unused == (old @states)[index].unused - pages
   claim @states[index].released <= (old @states)[index].released
+  claim @states[index].is_lent == (old @states)[index].is_lent
   claim @count_of(:used) == (old self).count_of(:used) + pages
   claim @count_of(:released) == (old self).count_of(:released) - result.1
 
@@ -268,7 +269,7 @@ internal inline fn Region.open(
   )
   claim @bytes == old @bytes
   claim @states[index].unused == @size - taken and counts.used == old counts.used + taken
-  claim @states[index].released == 0
+  claim @states[index].released == 0 and @states[index].is_lent == is_lent
 
   proof {
     the_counts_include_it(self, index, counts)
@@ -315,6 +316,7 @@ internal fn Region.stop_lending(edit self, index: Size) {
   claim @differs_only_at(old self, index) and @pages == old @pages and @bytes == old @bytes
   claim @states[index].unused == (old @states)[index].unused
   claim @states[index].released == (old @states)[index].released
+  claim not @states[index].is_lent
 
   proof before_a_change(self, index)
 
@@ -333,6 +335,7 @@ internal inline fn Region.vacate(edit self, index: Int, first_page: Size, pages:
     and @bytes == old @bytes
   claim @states[index].unused == (old @states)[index].unused + pages
   claim @states[index].released == (old @states)[index].released
+  claim @states[index].is_lent == (old @states)[index].is_lent
   claim @count_of(:used) == (old self).count_of(:used) - pages
   claim @count_of(:released) == (old self).count_of(:released)
 
@@ -374,6 +377,7 @@ internal fn Region.release_whole(edit self, index: Size, edit counts: Counts) ->
     and @keeps_used_bytes(old self)
   claim @states[index].unused == (old @states)[index].unused
     and @states[index].released == @states[index].unused
+  claim @states[index].is_lent == (old @states)[index].is_lent
   claim result == @states[index].released - (old @states)[index].released
   claim counts.used == old counts.used and counts.released == old counts.released + result
 
@@ -404,6 +408,7 @@ internal fn Region.release_around_runs(edit self, index: Size, edit counts: Coun
     and @keeps_used_bytes(old self)
   claim @states[index].unused == (old @states)[index].unused
     and @states[index].released == @states[index].unused
+  claim @states[index].is_lent == (old @states)[index].is_lent
   claim result == @states[index].released - (old @states)[index].released
   claim counts.used == old counts.used and counts.released == old counts.released + result
 

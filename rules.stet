@@ -4,6 +4,7 @@
 // region.stet proves that each number in a State is true of that huge page's pages.
 
 import ./policy { State }
+import ./runs { Runs }
 
 internal spec fn free_in(state: State) -> Int { state.unused - state.released }
 internal spec fn is_empty(state: State, size: Int) -> Bool { state.unused == size }
@@ -26,6 +27,23 @@ internal spec fn can_give(state: State, size: Int) -> Bool {
 
 internal spec fn none_is_cached(states: [State], size: Int) -> Bool {
   every state in states { not is_cached(state, size) }
+}
+
+// Whether a run begins before this huge page, and ends partway through it.
+internal spec fn is_tail_of(index: Int, size: Int, first_page: Int, pages: Int) -> Bool {
+  opaque
+
+  claim if result { pages > 0 }
+
+  first_page < index * size < first_page + pages < index * size + size
+}
+
+// Whether the huge pages that are marked as lent are just the tails of these runs.
+internal spec fn lends_just_tails(states: [State], size: Int, runs: Runs) -> Bool {
+  every index, state in states {
+    state.is_lent
+      == any first in 0..runs.limit() { is_tail_of(index, size, first, runs.size_at(first)) }
+  }
 }
 
 // It's a lent tail only if all that fit are, and none of its own kind that fits has a shorter run.

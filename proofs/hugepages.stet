@@ -15,6 +15,44 @@ proof fn placed_in(index: Int, first_page: Int, pages: Int, size: Int) {
     == (first_page == index * size or first_page + pages <= index * size + size)
 }
 
+proof fn a_small_run_has_no_tail(index: Int, first_page: Int, pages: Int, size: Int) {
+  require size > 0, index * size <= first_page, first_page + pages <= index * size + size
+  claim every other: Int { not rules.is_tail_of(other, size, first_page, pages) } by {
+    cases other <= index
+  }
+}
+
+proof fn a_tail_is_last(first: Int, spanned: Int, pages: Int, size: Int) {
+  require size > 0, (spanned - 1) * size < pages <= spanned * size
+  claim every index: Int {
+    rules.is_tail_of(index, size, first * size, pages)
+      == (index == first + spanned - 1 and spanned > 1 and pages < spanned * size)
+  }
+}
+
+proof fn a_tail_has_one_owner(runs: Runs, owner: Int, size: Int) {
+  require 0 <= owner < runs.limit()
+  claim every index: Int {
+    every first in 0..runs.limit() {
+      if rules.is_tail_of(index, size, owner, runs.size_at(owner)) and first != owner {
+        not rules.is_tail_of(index, size, first, runs.size_at(first))
+      }
+    }
+  }
+}
+
+proof fn an_empty_one_is_not_lent(allocator: Allocator, index: Int) {
+  spec region = allocator.region
+
+  require 0 <= index < region.states.size, rules.is_empty(region.states[index], region.size)
+
+  claim not region.states[index].is_lent
+
+  a_state_is_true(region, index)
+  prove region.pages[region.start(index)] != :used
+  prove not allocator.runs.covers(region.start(index))
+}
+
 proof fn fitting_is_having_room(allocator: Allocator, pages: Int) {
   spec region = allocator.region
   claim every index, state in region.states {
