@@ -19,7 +19,7 @@ const max_slowdown = 10
 
 data Wrong { what: Text }
 
-type Kind = open_released | open_cached | fill | oversized | refusal | free | release
+type Kind = open_released | open_cached | fill | oversized | borrow | refusal | free | release
 
 type Call { kind: Kind, nanos: Int }
 
@@ -76,7 +76,11 @@ fn Trial.run_round(edit self) {
   @free(kept)
 
   // Empty huge pages are taken with and without their memory, and then released whole.
-  for _ in 0..2 { @free(@allocate(:oversized, size + 1, all / 2)) }
+  @free(@allocate(:oversized, size + 1, all / 2))
+  owners = @allocate(:oversized, size + 1, all / 2)
+  tenants = @allocate(:borrow, 4, all / 2)  // Each leaves a tail that's too short for the next.
+  @free(owners)
+  @free(tenants)
   @free(@allocate(:open_cached, size, all))
   @release_one_by_one()
 }
