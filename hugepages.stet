@@ -164,6 +164,12 @@ pub fn Allocator.allocate(edit self, pages: Positive) -> Span fails NoRoom {
       )
   }
 
+  // An oversized run takes only empty huge pages, and any room that it leaves in them is lent.
+  claim if succeeds and pages > size {
+    was.fits_in_empty(result.first_page / size, pages)
+      and rules.fills_or_lends_empty(was.region.states, @region.states, size)
+  }
+
   // A request is refused just when nothing fits.
   claim succeeds
     == (has_partly_used_fit
@@ -396,6 +402,11 @@ simd fn Allocator.open(edit self, pages: Positive) -> Size fails NoRoom {
     rules.are_empty(was.states, was.size, index, index + pages.ceil_div(was.size))
   }
 
+  claim if succeeds and pages > was.size {
+    (old self).fits_in_empty(result / was.size, pages)
+      and rules.fills_or_lends_empty(was.states, @region.states, was.size)
+  }
+
   size = @region.size
   needed = pages.ceil_div(size)
   first = @indexes.best_empty(needed) else fail NoRoom { pages }
@@ -412,6 +423,7 @@ simd fn Allocator.open(edit self, pages: Positive) -> Size fails NoRoom {
 
     invariant @region.has_counts(@counts) and @counts.used == old @counts.used + done
     invariant rules.are_empty(@region.states, size, first + position, first + needed)
+    invariant pages <= size or rules.fills_or_lends_empty(was.states, @region.states, size)
     invariant every index, state in @region.states {
       state.is_lent
         == if first <= index < first + position {

@@ -23,6 +23,34 @@ internal fn a_held_span_is_accepted(edit allocator: Allocator, take span: Span) 
   allocator.free(span)
 }
 
+// A small run that had room elsewhere never keeps an oversized one from coming back.
+internal fn an_oversized_run_can_come_back(
+  take allocator: Allocator,
+  large: Positive,
+  small: Positive,
+) {
+  spec was = old allocator
+  spec size = was.region.size
+
+  proved require large > allocator.region.size
+  proved require any state in allocator.region.states {
+    not state.is_lent and rules.fits(state, allocator.region.size, small)
+  }
+
+  claim succeeds
+
+  owner = allocator.allocate(large) catch _ { return }
+  spec first = owner.first_page / size
+  prove 0 <= first < was.layout.huge_pages
+  spec opened = allocator.region.states
+  _other = allocator.allocate(small)
+  proof a_new_tail_is_passed_over(was.region.states, opened, size, small, _other.first_page / size)
+  allocator.free(owner)
+  proof a_run_elsewhere_leaves_room(was, allocator, _other, first, first + large.ceil_div(size))
+  prove first < allocator.layout.huge_pages and allocator.fits_in_empty(first, large)
+  _ = allocator.allocate(large)
+}
+
 internal type Use = read_it | write_it | free_it
 
 // Whatever is done with a span from an allocator with a different id, it doesn't go through.

@@ -46,6 +46,14 @@ internal spec fn lends_just_tails(states: [State], size: Int, runs: Runs) -> Boo
   }
 }
 
+// Whether each huge page that has changed was empty, and is now full or a lent tail.
+internal spec fn fills_or_lends_empty(was: [State], now: [State], size: Int) -> Bool {
+  now.size == was.size and every index, state in now {
+    state == was[index]
+      or (is_empty(was[index], size) and (state.longest_run == 0 or state.is_lent))
+  }
+}
+
 // It's a lent tail only if all that fit are, and none of its own kind that fits has a shorter run.
 internal spec fn is_best_fit(states: [State], size: Int, pages: Int, index: Int) -> Bool {
   0 <= index < states.size and fits(states[index], size, pages) and every other in states {

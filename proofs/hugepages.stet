@@ -82,6 +82,40 @@ proof fn being_empty_is_being_idle(region: Region, first: Int, end: Int) {
   }
 }
 
+proof fn a_new_tail_is_passed_over(was: [State], now: [State], size: Int, pages: Int, index: Int) {
+  require pages >= 1, any state in was { not state.is_lent and rules.fits(state, size, pages) }
+  require rules.fills_or_lends_empty(was, now, size), rules.is_best_fit(now, size, pages, index)
+  claim not rules.is_empty(was[index], size)
+}
+
+// If the only new run is in a huge page that was partly used, those that were empty still are.
+proof fn a_run_elsewhere_leaves_room(
+  was: Allocator,
+  now: Allocator,
+  run: Span,
+  first: Int,
+  end: Int,
+) {
+  spec region = was.region
+  spec index = run.first_page / region.size
+  spec from = region.start(first)
+  spec to = region.start(end)
+
+  require now.layout == was.layout, now.has_runs_of(was, except_at: run.first_page)
+  require now.run_at(run.first_page) == run.pages,
+    run.first_page + run.pages <= region.start(index) + region.size
+  require 0 <= index < region.states.size, not rules.is_empty(region.states[index], region.size)
+  require 0 <= first <= end, are_idle(region.pages, from, to)
+
+  claim are_idle(now.region.pages, from, to)
+
+  being_empty_is_being_idle(region, first, end)
+  prove index < first or index >= end
+  prove run.first_page + run.pages <= from or to <= run.first_page
+  prove every page in from..to { not was.runs.covers(page) }
+  prove every page in from..to { not now.runs.covers(page) }
+}
+
 proof fn a_byte_is_in_its_run(allocator: Allocator, span: Span, at: Int) {
   spec bytes_per_page = allocator.layout.bytes_per_page
   spec page = page_of(span.first_page * bytes_per_page + at, bytes_per_page)
