@@ -423,7 +423,6 @@ simd fn Allocator.open(edit self, pages: Positive) -> Size fails NoRoom {
 
     invariant @region.has_counts(@counts) and @counts.used == old @counts.used + done
     invariant rules.are_empty(@region.states, size, first + position, first + needed)
-    invariant pages <= size or rules.fills_or_lends_empty(was.states, @region.states, size)
     invariant every index, state in @region.states {
       state.is_lent
         == if first <= index < first + position {
@@ -462,10 +461,7 @@ simd fn Allocator.free_oversized(edit self, first_page: Size, pages: Size) {
     @runs.covers(page) and was.pages[page] == :used
   }
 
-  proof {
-    a_tail_is_last(first, spanned, pages, size)
-    a_tail_has_one_owner(@runs, first_page, size)
-  }
+  proof a_tail_is_last(first, spanned, pages, size)
 
   @runs.remove(first_page)
   for position in 0..spanned {

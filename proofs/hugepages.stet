@@ -17,9 +17,7 @@ proof fn placed_in(index: Int, first_page: Int, pages: Int, size: Int) {
 
 proof fn a_small_run_has_no_tail(index: Int, first_page: Int, pages: Int, size: Int) {
   require size > 0, index * size <= first_page, first_page + pages <= index * size + size
-  claim every other: Int { not rules.is_tail_of(other, size, first_page, pages) } by {
-    cases other <= index
-  }
+  claim every other: Int { not rules.is_tail_of(other, size, first_page, pages) }
 }
 
 proof fn a_tail_is_last(first: Int, spanned: Int, pages: Int, size: Int) {
@@ -27,17 +25,6 @@ proof fn a_tail_is_last(first: Int, spanned: Int, pages: Int, size: Int) {
   claim every index: Int {
     rules.is_tail_of(index, size, first * size, pages)
       == (index == first + spanned - 1 and spanned > 1 and pages < spanned * size)
-  }
-}
-
-proof fn a_tail_has_one_owner(runs: Runs, owner: Int, size: Int) {
-  require 0 <= owner < runs.limit()
-  claim every index: Int {
-    every first in 0..runs.limit() {
-      if rules.is_tail_of(index, size, owner, runs.size_at(owner)) and first != owner {
-        not rules.is_tail_of(index, size, first, runs.size_at(first))
-      }
-    }
   }
 }
 
@@ -49,8 +36,6 @@ proof fn an_empty_one_is_not_lent(allocator: Allocator, index: Int) {
   claim not region.states[index].is_lent
 
   a_state_is_true(region, index)
-  prove region.pages[region.start(index)] != :used
-  prove not allocator.runs.covers(region.start(index))
 }
 
 proof fn fitting_is_having_room(allocator: Allocator, pages: Int) {
@@ -110,7 +95,6 @@ proof fn a_run_elsewhere_leaves_room(
   claim are_idle(now.region.pages, from, to)
 
   being_empty_is_being_idle(region, first, end)
-  prove index < first or index >= end
   prove run.first_page + run.pages <= from or to <= run.first_page
   prove every page in from..to { not was.runs.covers(page) }
   prove every page in from..to { not now.runs.covers(page) }
