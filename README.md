@@ -18,7 +18,7 @@ fn main() {
   var allocator = Allocator(Layout { huge_pages: 64 })  // Each is 512 pages of 64 bytes.
 
   large = allocator.allocate(1100)  // This takes two huge pages and 76 pages of a third.
-  small = allocator.allocate(8)  // This goes in the third one's tail.
+  small = allocator.allocate(8)  // No other huge page is in use, so it borrows the tail.
   allocator.bytes(small)[..5].copy_from("hello")
 
   allocator.free(large)
@@ -30,19 +30,26 @@ fn main() {
 
 | Call | What it does |
 |-|-|
-| `Allocator(layout)` | Makes a region with every page released. `Layout` has `huge_pages`, `pages_per_huge_page` and `bytes_per_page`. It fails with `TooLarge` at 2^32 huge pages, or over 2^48 bytes. A smaller one that the machine has no memory for ends the program. |
-| `allocate(pages)` | Returns a `Span`, with `first_page` and `pages`, or fails with `NoRoom`. |
+| `Allocator(layout, id)` | Makes a region with every page released. `id` is any Int, and 0 if it's left out. `Layout` has `huge_pages`, `pages_per_huge_page` and `bytes_per_page`. It fails with `TooLarge` at 2^32 huge pages, or over 2^48 bytes. A smaller one that the machine has no memory for ends the program. |
+| `allocate(pages)` | Returns a `Span`, with `first_page`, `pages` and `allocator_id`, or fails with `NoRoom`. |
 | `bytes(span)` | The run's bytes, to read or change in place. Reused free pages aren't cleared. |
 | `free(span)` | Makes the run's pages free. |
 | `release(pages, max_broken)` | Gives back at least that many free pages if it can, and returns how many, and how many huge pages went `whole` or were `broken`. `max_broken` has no limit if it's left out. |
+| `id` | The id that it was made with, which each of its spans has as `allocator_id`. |
 | `counts` | The region's `used`, `free`, `released` and `total` pages. |
 | `huge_page(index)`, `page_state(page)` | The state of one huge page, or of one page. |
-| `holds(span)` | Whether the allocator has a run exactly where the span is. |
+| `holds(span)` | Whether the allocator has the span's id, and a run exactly where the span is. |
 
 A `Span` can't be copied or forged, so freeing one twice, or using it afterward, doesn't compile.
-Use it only with its own allocator. Another one panics, unless it happens to have a run in exactly
-the same place, which it then takes the span to mean. That's likely, since all allocators choose
-alike. Dropping a span doesn't free its run.
+Dropping a span doesn't free its run.
+
+**If you have several allocators, give each its own id,** as in `Allocator(layout, id: socket)`. A
+span's `allocator_id` then says where to return it. In any other allocator `holds` is false, and
+`bytes` and `free` panic.
+
+Allocators with the same id, such as two that were given none, can't tell their spans apart. If one
+has a run exactly where the other's span is, it reads, changes or frees that run with no panic.
+That's likely, since all allocators choose alike.
 
 demo/main.stet draws a region through a burst of work. To build and run it:
 
@@ -50,11 +57,14 @@ demo/main.stet draws a region through a burst of work. To build and run it:
 
 ## How it chooses
 **A small run** goes to the partly used huge page whose longest free run is the shortest that fits,
-and there into the tightest gap. Only if none fits is an empty huge page opened.
+and there into the tightest gap. The one exception, to this and to SPEC.md, is that **a lent tail is
+borrowed last**: only when no other partly used huge page fits, intact or broken. Among the tails,
+the shortest longest run that fits wins again. Only if no tail fits either is an empty huge page
+opened.
 
 **An oversized run** takes adjacent empty huge pages, and the rest of the last one is lent to small
-runs. Runs never move, so it can be refused although enough pages are free. NOTES.md has an open
-question about how often that happens.
+runs. When it's freed, that huge page is an ordinary one at once. Runs never move, so an oversized
+one can be refused although enough pages are idle, as measured below.
 
 **A release** takes empty huge pages first, whole. Next it takes the free pages of huge pages that
 are broken already. Last it breaks up intact ones, starting with the one that has the most free
@@ -63,26 +73,41 @@ pages. Each huge page gives all of its free pages, so a release can overshoot by
 None of these scans the huge pages. Partly used ones are kept in buckets, where a choice takes the
 same work however many there are, and empty ones in a tree, where it takes logarithmic work.
 
+## How often an oversized run is refused
+bench/refusals.stet keeps a share of the region in use by freeing runs at random. One request in 500
+is oversized, at up to eight huge pages. After ten million requests to age the region, it counts the
+refusals among the next 20,000 or so oversized ones:
+
+| Huge pages of 512 pages | 50% used | 65% used | 80% used |
+|-:|-:|-:|-:|
+| 256 | none | 10.7% | 99.6% |
+| 4,096 | none | none | 0.7% |
+
+So leave a small region plenty of room. When tails competed on equal terms, this load had 86% and
+91% refused at 65% used. Other loads will give other numbers.
+
 ## Speed and memory
 bench/day.stet, which is built like the demo, is a large server's heap through a busy day: 50
-million calls on 16,384 huge pages. On a busy, shared machine it takes 3 to 5 s, including the
-caller's own work, and 281 MiB of real memory for its region of 512 MiB. bench/main.stet frees runs
+million calls on 16,384 huge pages. On a busy, shared machine it takes about 3 s, including the
+caller's own work, and 262 MiB of real memory for its region of 512 MiB. bench/main.stet frees runs
 at random with half of the region in use. On the same machine, it takes:
 
 | Huge pages of 512 pages | To allocate or free | To release one huge page |
 |-:|-:|-:|
-| 256 | 70 ns | 520 ns |
-| 4,096 | 50 ns | 520 ns |
-| 524,288 | 300 ns | 1,180 ns |
+| 256 | 50 ns | 690 ns |
+| 4,096 | 30 ns | 400 ns |
+| 524,288 | 230 ns | 750 ns |
 
 Its pages have one byte each. A release reads every byte that it gives back, so it takes longer with
 larger ones.
 
 The allocator's own records take a little over a byte for each page, and about 100 bytes for each
 huge page. Its buckets add up to 280 bytes for each page of one huge page, or 140 KB by default.
+A span takes 24 bytes.
 
 A huge page that has over eight gaps, or over 65,535 pages, is searched gap by gap. That's slow if
-it has thousands of them (NOTES.md).
+it has thousands of them. With every other page free, refilling one huge page takes 0.3 ms if it has
+512 pages, 4.5 s if it has 65,536, and 75 s if it has 262,144.
 
 ## What's proved
 These hold for every layout and every sequence of calls. The proofs cover the code that runs, with
@@ -95,6 +120,11 @@ its lists of gaps, bitmaps, indexes and hints.
 - `bytes` gives the bytes of the run's own pages and no others. It and `free` accept every span that
   the allocator holds, and no other.
 
+**Ids**
+- An allocator keeps the id that it was made with, and each span that it returns has that id.
+- For a span with a different id, `holds` is false, and `bytes` and `free` never return. That's
+  checked on every call.
+
 **Counts**
 - The used, free and released counts total the region. Each is the number of pages that
   `page_state` puts in that state, lent tails included. The counts and the longest run that
@@ -102,8 +132,14 @@ its lists of gaps, bitmaps, indexes and hints.
 - `allocate` adds just the pages asked for to the used count, and `free` takes just those off.
 
 **Allocating**
-- If a partly used huge page fits the run, it goes in one whose longest free run is the shortest
-  that fits, and no empty one is opened. A lent tail counts as partly used.
+- If a partly used huge page fits the run, it goes in one, and no empty one is opened. A lent tail
+  counts as partly used.
+- It goes in a lent tail only if no other partly used huge page fits. Among the ordinary ones, or
+  else among the tails, it goes in one whose longest free run is the shortest that fits.
+- A huge page is lent, for that choice and in `is_lent`, just while an oversized run ends partway
+  through it.
+- Suppose that a small run fits in an ordinary partly used huge page. If an oversized run is
+  allocated, then the small one, and the oversized one is freed, there's room for it again.
 - A request is refused just when no partly used huge page fits it and there aren't enough adjacent
   empty ones.
 - A refusal changes nothing but the hints that speed up a search. It never drops one that's needed,
@@ -135,12 +171,14 @@ To read a file without its proofs, run `stet doc FILE --code`.
 - **What becomes of idle pages in `allocate` and `free`:** that opening a huge page backs all of it,
   and that freed pages keep their memory unless a broken huge page drains.
 - **The bytes of idle pages:** that free ones keep theirs, and released ones become zeros.
-- A huge page's `is_lent`, `is_empty`, `is_partly_used` and `is_broken`.
+- A huge page's `is_empty`, `is_partly_used` and `is_broken`.
+- That an id has no effect on placing or releasing.
+- The defaults, such as an id of 0.
 
-For all but the first, tests/plain.tests compares every answer with a plain allocator's, and
-tests/model.tests judges generated runs against a plain list of pages.
+For all but the first and the last, tests/plain.tests compares every answer with a plain
+allocator's, and tests/model.tests judges generated runs against a plain list of pages.
 
 ## What's checked at run time
 A span, a size, a page number or an index that's passed in is checked on every call, and a bad one
-is a panic. A span is only checked by its place and size. So the proofs take one from another
-allocator, if it matches a run here exactly, to be that run's own.
+is a panic. A span is only checked by its id, place and size. So the proofs take one from another
+allocator with the same id, if it matches a run here exactly, to be that run's own.
