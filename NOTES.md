@@ -15,6 +15,11 @@ None.
 7. No single call scans the huge pages, however rarely, even if that would save time on average.
 8. An allocator never reads, changes or frees a run for a span from an allocator with a different
    id. Those with the same id can't tell their spans apart, so there rule 1 rests on the caller.
+9. After every call, no more pages are backed (used or free) than my limit.
+10. A refused request or limit changes nothing.
+11. The summary and the totals are always true.
+12. A release for the limit obeys every rule for a release. It's the only way that allocating may
+    break up a huge page or change an idle page's bytes. The limit never changes where a run goes.
 
 ## Other rules
 - A released page is part of a free run, and is backed again when it's used. A broken huge page
@@ -28,7 +33,13 @@ None.
 - A run of up to one huge page opens the lowest empty one, and never crosses into another. An
   oversized run takes the highest that fit, and starts at the start of a huge page.
 - Empty huge pages are released from the highest down.
-- The release policy is the caller's limit on how many huge pages one call breaks up.
+- The release policy is how many huge pages the caller lets one call break up. For a memory limit
+  that's any number or none, and it doesn't bind the caller's own releases.
+- A memory limit holds between calls. Within one, the run is placed before the excess is released.
+- A run that would take a broken huge page's last released pages makes it intact, so a limit that
+  forbids breaking counts all of that huge page.
+- A request that has no room and is also over the limit is refused for lack of room.
+- The totals include a release's overshoot, and outlast the limit that caused them.
 - When a tail's owner is freed, its huge page is an ordinary one at once. The small runs in it stay
   where they are.
 - A huge page is broken while some of its pages are released and some aren't. It's intact again once
