@@ -12,6 +12,7 @@ import ./policy { State }
 import ./region { Region, a_state_is_true, page_of }
 import ./rules { Measure }
 import ./runs { Runs }
+import ./summary as summaries
 
 pub type Layout = layouts.Layout
 pub type Positive = layouts.Positive
@@ -19,6 +20,7 @@ pub type TooLarge = layouts.TooLarge
 pub type Counts = layouts.Counts
 pub type PageState = layouts.PageState
 pub type HugePage = policy.HugePage
+pub type Summary = summaries.Summary
 
 // A run of consecutive pages. It can't be copied, so it can't be freed twice or used afterward.
 pub unique type Span {
@@ -333,6 +335,9 @@ pub fn Allocator.holds(self, span: Span) -> Bool {
 
   span.allocator_id == @id and @runs.has(span.first_page, span.pages)
 }
+
+// How many huge pages are of each kind, and how many used pages lie in the intact ones.
+pub fn Allocator.summary(self) -> Summary { @region.summary }
 
 pub fn Allocator.huge_page(self, index: Int) -> HugePage {
   require 0 <= index < @layout.huge_pages

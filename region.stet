@@ -9,6 +9,7 @@ import ./gaps { Gaps }
 import ./layout { Counts, Divisor, Layout, Positive, PageState, max_bytes }
 import ./picture { are_idle, count, has_room, with_range, with_release }
 import ./policy { Pages, State }
+import ./summary { Summary }
 import ./unlisted
 
 // How many bytes `wipe` reads before it decides whether to write them.
@@ -20,6 +21,7 @@ internal type Region {
   internal readonly size: Pages,  // Of a huge page.
   by_size: Divisor,
   internal readonly states: List<State>,
+  internal readonly summary: Summary,
 
   // These have a bit for each page, but few huge pages need theirs, so they take little memory.
   used: Bitmap,      // It's only kept up for huge pages whose gaps aren't listed.
@@ -123,6 +125,7 @@ internal fn Region.new(layout: Layout, total: Size) -> Region {
     size,
     by_size: Divisor(size),
     states: List.filled(layout.huge_pages, state),
+    summary: Summary { released: layout.huge_pages },
     used: Bitmap(total),
     released: Bitmap(total),
     pages: proof_only(range_list(0, total).map(_ => PageState.released)),
@@ -216,9 +219,14 @@ internal inline fn Region.fill(edit self, index: Int, pages: Size) -> (Size, Siz
     from + @size,
   )
 
-  backed = if state.released > 0 { back(edit state, edit @released, first_page, pages) } else { 0 }
+  var backed: Size = 0
+  if state.released > 0 {
+    backed = back(edit state, edit @released, first_page, pages)
+    if state.released == 0 { @summary.mend(used: @size - state.unused) }
+  }
 
   state.unused -= pages
+  @summary.occupy(state, pages)
   @pages = proof_only(with_range(@pages, first_page, end, :used))
   proof {
     a_run_is_placed(
@@ -286,6 +294,7 @@ internal inline fn Region.open(
   rest = @size - taken
   is_listed = @size <= gaps.max_pages
   if not is_listed { @used.set_range(from, from + taken) }
+  @summary.remove(@states[index], @size)
   @states[index] = State {
     gaps: if is_listed { Gaps.only(taken, rest) } else { Gaps() },
     is_listed,
@@ -295,6 +304,7 @@ internal inline fn Region.open(
     longest_run: rest,
   }
 
+  @summary.add(@states[index], @size)
   spec backed = with_range(@pages, from, from + @size, :free)
   @pages = proof_only(with_range(backed, from, from + taken, :used))
   proof {
@@ -362,6 +372,7 @@ internal inline fn Region.vacate(edit self, index: Int, first_page: Size, pages:
   }
 
   state.unused += pages
+  @summary.vacate(state, @size, pages)
   @pages = proof_only(with_range(@pages, first_page, first_page + pages, :free))
   proof after_a_change(old self, index, @states[index], @marks())
 }
@@ -390,7 +401,7 @@ internal fn Region.release_whole(edit self, index: Size, edit counts: Counts) ->
   from = index * @size
   if @states[index].released > 0 { _ = @released.clear_range(from, from + @size) }
   wipe_pages(edit @bytes, @bytes_per_page, from, from + @size)
-  pages = count_as_released(edit @states[index], edit counts)
+  pages = count_as_released(edit @states[index], @size, edit @summary, edit counts)
   proof counts_with_release(@pages, from, from + @size)
   @pages = proof_only(with_release(@pages, from, from + @size))
   proof after_a_change(old self, index, @states[index], @marks())
@@ -427,7 +438,7 @@ internal fn Region.release_around_runs(edit self, index: Size, edit counts: Coun
     edit @bytes,
     @bytes_per_page,
   )
-  pages = count_as_released(edit @states[index], edit counts)
+  pages = count_as_released(edit @states[index], @size, edit @summary, edit counts)
   proof counts_with_release(@pages, from, from + @size)
   @pages = proof_only(with_release(@pages, from, from + @size))
   proof after_a_change(old self, index, @states[index], @marks())
@@ -480,9 +491,16 @@ inline fn release_gaps(
   }
 }
 
-fn count_as_released(edit state: State, edit counts: Counts) -> Size {
+fn count_as_released(
+  edit state: State,
+  size: Pages,
+  edit summary: Summary,
+  edit counts: Counts,
+) -> Size {
   pages = state.free()
+  summary.remove(state, size)
   state.released += pages
+  summary.add(state, size)
   counts.release(pages)
   pages
 }

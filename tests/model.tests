@@ -1,7 +1,7 @@
 // Follows an allocator with a plain list of pages, and judges each of its choices by scanning that
 // list. It's written from the spec, so it accepts any way of breaking a tie.
 
-import hugepages { Allocator, Layout, PageState, Released, Span }
+import hugepages { Allocator, Layout, PageState, Released, Span, Summary }
 import random
 
 // The pages of each huge page, and which huge pages are lent tails.
@@ -98,6 +98,17 @@ fn Model.released(edit self, after: [List<PageState>], asked: Int, limit: Int, r
   @rows = after
 }
 
+fn Model.summary(self) -> Summary {
+  intact = @rows.filter(row => not is_empty(row) and not is_broken(row))
+  Summary {
+    intact: intact.size,
+    broken: @rows.count(row => is_broken(row)),
+    empty_backed: @rows.count(row => count(row, :free) == @size),
+    released: @rows.count(row => count(row, :released) == @size),
+    used_in_intact: intact.sum(row => count(row, :used)),
+  }
+}
+
 // A run, and the byte that it was filled with.
 type Held { span: Span, mark: u8 }
 
@@ -157,6 +168,7 @@ fn Trial.compare(self) {
   expect counts.used == count(pages, :used) and counts.used == @held.sum(held => held.span.pages)
   expect counts.free == count(pages, :free) and counts.released == count(pages, :released)
   expect counts.total == pages.size
+  expect @allocator.summary() == @model.summary()
 }
 
 // Whatever happened before, the whole region has to come back in one piece.
