@@ -3,7 +3,7 @@
 
 pub module
 
-part laws, proofs/hugepages, proofs/release
+part laws, limit, proofs/hugepages, proofs/release
 
 import ./indexes { Indexes }
 import ./layout as layouts
@@ -57,6 +57,8 @@ pub unique type Allocator {
   pub readonly id: Int,
   pub readonly layout: Layout,
   pub readonly counts: Counts,
+  pub readonly limit: Limit? = none,
+  pub readonly totals: Totals = Totals {},
   region: Region,
   runs: Runs,
   indexes: Indexes,
@@ -123,8 +125,11 @@ pub fn Allocator.new(layout: Layout, id: Int = 0) -> Allocator fails TooLarge {
 
 // Places a run in the partly used huge page whose longest free run is the shortest that fits, or
 // else in an empty one. An oversized run takes adjacent empty ones, and lends what's left of the
-// last to small runs that fit in no other partly used huge page. A failure changes nothing.
-pub fn Allocator.allocate(edit self, pages: Positive) -> Span fails NoRoom {
+// last to small runs that fit in no other partly used huge page.
+//
+// If that leaves more pages backed than the limit, it releases the excess, as `release` would.
+// Where that wouldn't be enough, it fails without trying another place. A failure changes nothing.
+pub fn Allocator.allocate(edit self, pages: Positive) -> Span fails NoRoom | OverLimit {
   spec was = old self
   spec size = was.region.size
   spec has_partly_used_fit = any index in 0..was.layout.huge_pages {
@@ -197,11 +202,13 @@ pub fn Allocator.allocate(edit self, pages: Positive) -> Span fails NoRoom {
   }
 
   first_page = if @indexes.best_partly_used(pages, @region.states) is some(index) {
+    if not @may_place(pages) { fail OverLimit { pages } }
     @fill(index, pages)
   } else {
     @open(pages)
   }
 
+  if @limit is some(limit) { _ = @release_excess(limit) }
   Span { first_page, pages, allocator_id: @id }
 }
 
@@ -400,7 +407,7 @@ inline fn Allocator.fill(edit self, index: Int, pages: Size) -> Size {
 
 // Puts a run at the start of as many adjacent empty huge pages as it needs, and returns its first
 // page.
-simd fn Allocator.open(edit self, pages: Positive) -> Size fails NoRoom {
+simd fn Allocator.open(edit self, pages: Positive) -> Size fails NoRoom | OverLimit {
   spec was = old @region
   claim if succeeds { @has_new_run(old self, result, pages) } else { identical(self, old self) }
   claim succeeds == any index in 0..was.states.size {
@@ -415,6 +422,7 @@ simd fn Allocator.open(edit self, pages: Positive) -> Size fails NoRoom {
   size = @region.size
   needed = pages.ceil_div(size)
   first = @indexes.best_empty(needed) else fail NoRoom { pages }
+  if not @may_place(pages) { fail OverLimit { pages } }
   proof being_empty_is_being_idle(@region, first, first + needed)
   prove (needed - 1) * size < pages <= needed * size
   proof a_tail_is_last(first, needed, pages, size)

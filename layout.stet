@@ -64,6 +64,9 @@ pub type Counts {
 }
   claim @used + @free + @released == @total
 
+// The pages that have memory behind them.
+pub fn Counts.backed(self) -> Size { @used + @free }
+
 internal fn Counts.all_released(total: Size) -> Counts {
   claim result.total == total and result.released == total
 

@@ -1,0 +1,81 @@
+import hugepages { Allocator, Limit, LimitTooLow, NoRoom, OverLimit, Released, Summary, Totals }
+import ./helpers { drawn, picture, tiny }
+
+fn counts(allocator: Allocator) -> (Int, Int, Int) {
+  (allocator.counts.used, allocator.counts.free, allocator.counts.released)
+}
+
+test "allocating breaks up huge pages to keep the limit, until the used pages alone exceed it" {
+  var allocator = tiny(4)
+  _ = allocator.set_limit(12)
+  expect allocator.allocate(3).first_page == 0
+  expect allocator.allocate(6).first_page == 8
+  expect picture(allocator) == "###_____ ######.. ________ ________"
+  expect counts(allocator) == (9, 2, 21) and allocator.totals == Totals { pages: 5, broken: 1 }
+  expect allocator.summary() == Summary { intact: 1, broken: 1, released: 2, used_in_intact: 6 }
+
+  expect allocator.allocate(4) fails OverLimit { pages: 4 }
+  expect allocator.allocate(17) fails NoRoom { pages: 17 }
+  expect counts(allocator) == (9, 2, 21) and allocator.totals == Totals { pages: 5, broken: 1 }
+
+  expect allocator.allocate(3).first_page == 3
+  expect picture(allocator) == "######__ ######__ ________ ________"
+  expect counts(allocator) == (12, 0, 20) and allocator.totals == Totals { pages: 7, broken: 2 }
+}
+
+test "a new tail can be released, and the totals leave out what goes when it drains" {
+  var allocator = tiny(4)
+  _ = allocator.set_limit(10)
+  owner = allocator.allocate(9)
+  expect owner.first_page == 16 and picture(allocator) == "________ ________ ######## #_______"
+  tenant = allocator.allocate(1)
+  expect tenant.first_page == 25
+
+  allocator.free(owner)
+  expect counts(allocator) == (1, 9, 22)
+  expect allocator.summary() == Summary { broken: 1, empty_backed: 1, released: 2 }
+
+  allocator.free(tenant)
+  expect counts(allocator) == (0, 8, 24) and allocator.totals == Totals { pages: 7, broken: 1 }
+}
+
+test "setting a limit releases the excess at once, or else changes nothing" {
+  var allocator = tiny(4)
+  expect allocator.allocate(5).first_page == 0
+  expect allocator.allocate(6).first_page == 8
+  third = allocator.allocate(8)
+  expect third.first_page == 16
+  allocator.free(third)
+
+  expect allocator.set_limit(10) fails LimitTooLow { lowest: 11 }
+  expect allocator.limit is none and counts(allocator) == (11, 13, 8)
+
+  expect allocator.set_limit(15) == Released { pages: 11, whole: 1, broken: 1 }
+  expect allocator.totals == Totals { pages: 11, whole: 1, broken: 1 }
+  expect counts(allocator) == (11, 2, 19)
+
+  expect allocator.set_limit(10) fails LimitTooLow { lowest: 11 }
+  expect allocator.limit == Limit { pages: 15 }
+}
+
+test "raising or removing a limit backs nothing, and keeps the totals" {
+  var allocator = drawn("###..... ........")
+  _ = allocator.set_limit(3)
+  expect allocator.set_limit(16) == Released {}
+  allocator.remove_limit()
+  expect allocator.limit is none and picture(allocator) == "###_____ ________"
+  expect allocator.totals == Totals { pages: 13, whole: 1, broken: 1 }
+}
+
+test "a limit can be 0, or far more than the region has" {
+  var allocator = drawn("........")
+  expect allocator.set_limit(0) == Released { pages: 8, whole: 1 }
+  expect allocator.allocate(1) fails OverLimit { pages: 1 }
+  expect allocator.allocate(Int.max_value()) fails NoRoom { .. }
+
+  expect allocator.set_limit(Int.max_value()) == Released {}
+  expect allocator.allocate(8).first_page == 0
+}
+
+expect "{OverLimit { pages: 1 }}" == "a run of 1 page would go over the memory limit"
+expect "{LimitTooLow { lowest: 11 }}" == "the memory limit can't be below 11 pages"
