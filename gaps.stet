@@ -101,6 +101,9 @@ pub fn Gaps.covers(self, page: Int) -> Bool {
   @entries.any(entry => 0 <= page - start_of(entry) < size_of(entry))
 }
 
+// Returns where `take_tightest` would take these pages from.
+pub fn Gaps.tightest(self, pages: Pages) -> Pages { start_of(@tightest_entry(pages).0) }
+
 // Takes pages from the start of the tightest gap that fits, which has to exist, and the first if
 // several do. Returns where they start, and the size of the longest gap that's left.
 pub inline fn Gaps.take_tightest(edit self, pages: Pages) -> (Pages, Pages) {
@@ -118,8 +121,7 @@ pub inline fn Gaps.take_tightest(edit self, pages: Pages) -> (Pages, Pages) {
     return (start_of(first), size_of(second))
   }
 
-  size = size_of(@entries[@count_from(u32(pages << 16)) - 1])
-  entry = @entries[@count_above(u32(size << 16) | 0xffff)]
+  (entry, size) = @tightest_entry(pages)
   prove size >= pages and size_of(entry) == size
   prove lists(@entries, entry)
   start = start_of(entry)
@@ -135,6 +137,12 @@ pub inline fn Gaps.take_tightest(edit self, pages: Pages) -> (Pages, Pages) {
   prove size == pages or lists(@entries, rest)
   prove are_gaps(@entries)
   (start, @longest())
+}
+
+// Returns the entry of the tightest gap that fits, and its size.
+inline fn Gaps.tightest_entry(self, pages: Pages) -> (u32, Pages) {
+  size = size_of(@entries[@count_from(u32(pages << 16)) - 1])
+  (@entries[@count_above(u32(size << 16) | 0xffff)], size)
 }
 
 inline fn Gaps.count_from(self, lowest: u32) -> Int {

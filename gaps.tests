@@ -31,6 +31,7 @@ test "it agrees with a list of Bools, at both ends of the largest huge page" (st
       :take_tightest(pages) => {
         (_, start) = plain_gaps(is_used).first_where(gap => gap.0 >= pages) else continue
         is_used[start..start + pages].fill(true)
+        expect gaps.tightest(pages) == from + start
         expect gaps.take_tightest(pages) == (from + start, plain_longest(is_used))
       }
     }

@@ -202,7 +202,7 @@ pub fn Allocator.allocate(edit self, pages: Positive) -> Span fails NoRoom | Ove
   }
 
   first_page = if @indexes.best_partly_used(pages, @region.states) is some(index) {
-    if not @may_place(pages) { fail OverLimit { pages } }
+    if not @may_fill(index, pages) { fail OverLimit { pages } }
     @fill(index, pages)
   } else {
     @open(pages)
@@ -422,7 +422,7 @@ simd fn Allocator.open(edit self, pages: Positive) -> Size fails NoRoom | OverLi
   size = @region.size
   needed = pages.ceil_div(size)
   first = @indexes.best_empty(needed) else fail NoRoom { pages }
-  if not @may_place(pages) { fail OverLimit { pages } }
+  if not @may_open(needed, pages) { fail OverLimit { pages } }
   proof being_empty_is_being_idle(@region, first, first + needed)
   prove (needed - 1) * size < pages <= needed * size
   proof a_tail_is_last(first, needed, pages, size)

@@ -1,14 +1,17 @@
 // A limit on the backed pages, which are the used ones and the free ones.
 //
-// A page is *pinned* if a release for the limit couldn't give it back. A release can cover an
-// excess just when the pinned pages are within the limit, so a refusal is decided from a few
-// running counts, before anything changes.
+// A release that may break up huge pages can give back all but the used pages. One that may not has
+// to leave the *pinned* pages, which are those and the free pages of intact huge pages. Both come
+// from running counts, so a refusal is decided at once, before anything changes.
 
 part of hugepages
 
 pub type NonNegative = Int where it >= 0
 
-pub data Limit { pages: NonNegative }
+pub data Limit {
+  pages: NonNegative,
+  may_break: Bool = true,  // Whether intact huge pages may be broken up to keep it.
+}
 
 // What limits have released since the allocator was made. These could outgrow a Size.
 pub data Totals { pages: NonNegative = 0, whole: NonNegative = 0, broken: NonNegative = 0 }
@@ -33,25 +36,40 @@ LimitTooLow is Shown {
 
 // Limits the backed pages from now on, in place of any earlier limit, and releases any excess at
 // once. A failure changes nothing.
-pub fn Allocator.set_limit(edit self, pages: NonNegative) -> Released fails LimitTooLow {
-  lowest = @counts.used
+pub fn Allocator.set_limit(edit self, pages: NonNegative, may_break: Bool = true) -> Released
+    fails LimitTooLow {
+  lowest = if may_break { @counts.used } else { @pinned() }
   if pages < lowest { fail LimitTooLow { lowest } }
-  limit = Limit { pages }
+  limit = Limit { pages, may_break }
   @limit = limit
   @release_excess(limit)
 }
 
 pub fn Allocator.remove_limit(edit self) { @limit = none }
 
-// Whether the limit could be kept with a new run.
-inline fn Allocator.may_place(self, pages: Size) -> Bool {
+fn Allocator.pinned(self) -> Size {
+  summary = @region.summary
+  summary.intact * @region.size + @counts.used - summary.used_in_intact
+}
+
+// Whether the limit could be kept with a new run in this partly used huge page.
+inline fn Allocator.may_fill(self, index: Int, pages: Size) -> Bool {
   limit = @limit else return true
-  @counts.used + pages <= limit.pages
+  if limit.may_break { return @counts.used + pages <= limit.pages }
+  @pinned() + @region.pinned_by_filling(index, pages) <= limit.pages
+}
+
+// The same, for a new run that opens this many huge pages.
+inline fn Allocator.may_open(self, huge_pages: Size, pages: Size) -> Bool {
+  limit = @limit else return true
+  if limit.may_break { return @counts.used + pages <= limit.pages }
+  @pinned() + huge_pages * @region.size <= limit.pages
 }
 
 simd fn Allocator.release_excess(edit self, limit: Limit) -> Released {
   if @counts.backed() <= limit.pages { return Released {} }
-  released = @release(@counts.backed() - limit.pages)
+  max_broken = if limit.may_break { Size.largest() } else { 0 }
+  released = @release(@counts.backed() - limit.pages, max_broken)
   @totals.add(released)
   released
 }

@@ -173,6 +173,27 @@ internal fn Region.page_state(self, page: Int) -> PageState {
   if is_used { :used } else { :free }
 }
 
+// Returns the first page that `fill` would give a run.
+fn Region.place_for(self, index: Int, pages: Size) -> Size {
+  from = index * @size
+  state = @states[index]
+  if state.is_listed { return from + state.gaps.tightest(pages) }
+  unlisted.tightest(@used, from, from + @size, pages).start
+}
+
+// How many more pages could only be released by a break, or not at all, if `fill` placed a run
+// here. One that takes a broken huge page's last released pages makes it intact, and so pins all of
+// it.
+internal simd fn Region.pinned_by_filling(self, index: Int, pages: Size) -> Size {
+  state = @states[index]
+  if state.released == 0 { return 0 }
+  (from, to) = (index * @size, index * @size + @size)
+  start = @place_for(index, pages)
+  stays_broken =
+    @released.next_set(from, start) < start or @released.next_set(start + pages, to) < to
+  if stays_broken { pages } else { state.unused }
+}
+
 // Puts a run in the tightest gap of a partly used huge page, and returns its first page and how
 // many released pages it had to back.
 internal inline fn Region.fill(edit self, index: Int, pages: Size) -> (Size, Size) {

@@ -3,9 +3,14 @@
 
 part proofs/unlisted
 
-import ./bitmap { Bitmap }
+import ./bitmap { Bitmap, Gap }
 import ./gaps { Gaps }
 import ./policy { State }
+
+// Returns the tightest gap that fits, which has to exist.
+internal inline fn tightest(used: Bitmap, from: Size, to: Size, pages: Size) -> Gap {
+  used.tightest_gap(from, to, pages) else panic("a huge page is chosen only if the run fits")
+}
 
 // Takes pages from the tightest gap, and returns the first. It lists the gaps again if there are
 // now few enough.
@@ -28,7 +33,7 @@ internal simd fn take_tightest(
   claim used.differs_only_in(old used, from, to)
   claim state.unused == old state.unused and state.released == old state.released
 
-  gap = used.tightest_gap(from, to, pages) else panic("a huge page is chosen only if the run fits")
+  gap = tightest(used, from, to, pages)
   used.set_range(gap.start, gap.start + pages)
 
   if gap.size < state.longest_run { return gap.start }
