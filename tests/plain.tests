@@ -2,7 +2,7 @@
 // answers, down to ties and the bytes that are left in free pages. model.tests checks the spec's
 // rules, and this checks that tuning changes nothing else.
 
-import hugepages { Allocator, Layout, PageState, Released, Span }
+import hugepages { Allocator, Layout, Limit, NoRoom, PageState, Released, Span, Summary, Totals }
 import random
 
 type Gap { start: Int, size: Int }
@@ -33,7 +33,15 @@ fn Row.release(edit self) {
   }
 }
 
-type Plain { rows: List<Row>, size: Int, now: Int = 0 }
+type Plain {
+  rows: List<Row>,
+  size: Int,
+  now: Int = 0,
+  limit: Limit? = none,
+  totals: Totals = Totals {},
+}
+
+type Answer = at(Int) | no_room | over_limit
 
 fn Plain.touch(edit self, index: Int) {
   @now += 1
@@ -73,11 +81,38 @@ fn Plain.place(edit self, pages: Int) -> Int? {
   first * @size
 }
 
-fn Plain.allocate(edit self, pages: Int) -> Int? {
-  first = try @place(pages)
+// It finds out whether a limit can be kept by trying, and goes back to a copy if it can't.
+fn Plain.allocate(edit self, pages: Int) -> Answer {
+  limit = @limit else return @allocate_freely(pages)
+  var trial = copy self
+  answer = trial.allocate_freely(pages)
+  if trial.keep(limit) is none { return :over_limit }
+  self = trial
+  answer
+}
+
+fn Plain.set_limit(edit self, limit: Limit) -> Released? {
+  var trial = copy self
+  released = try trial.keep(limit)
+  self = Plain { ..trial, limit }
+  released
+}
+
+// Releases any excess, and returns none if that falls short.
+fn Plain.keep(edit self, limit: Limit) -> Released? {
+  excess = @rows.sum(row => @size - row.count(:released)) - limit.pages
+  released = @release(excess, if limit.may_break { @rows.size } else { 0 })
+  @totals.pages += released.pages
+  @totals.whole += released.whole
+  @totals.broken += released.broken
+  if released.pages < excess { none } else { released }
+}
+
+fn Plain.allocate_freely(edit self, pages: Int) -> Answer {
+  first = @place(pages) else return :no_room
   for page in first..first + pages { @rows[page / @size].pages[page % @size] = :used }
   @touch((first + pages - 1) / @size)
-  first
+  :at(first)
 }
 
 fn Plain.free(edit self, first: Int, pages: Int) {
@@ -128,12 +163,12 @@ fn Pair.new(huge_pages: Int, size: Int, id: Int) -> Pair {
 
 fn Pair.allocate(edit self, pages: Int) {
   expected = @plain.allocate(pages)
-  span = @real.allocate(pages) catch _ {
-    expect expected is none
+  span = @real.allocate(pages) catch e {
+    expect expected == if e is NoRoom(_) { Answer.no_room } else { Answer.over_limit }
     return
   }
 
-  expect span.first_page == expected
+  expect expected == :at(span.first_page)
   mark = u8(1 + @plain.now % 255)
   for at, byte in @real.bytes(span) {
     page = span.first_page + at
@@ -155,6 +190,21 @@ fn Pair.release(edit self, pages: Int, max_broken: Int) {
   expect @real.release(pages, max_broken) == @plain.release(pages, max_broken)
 }
 
+// Mostly picks a limit that's close to the used pages or to the backed ones, so that it matters.
+fn Pair.change_limit(edit self, edit rng: random.Rng) {
+  if rng.below(8) == 0 {
+    @real.remove_limit()
+    @plain.limit = none
+    return
+  }
+
+  near = [@real.counts.used, @real.counts.backed()][rng.below(2)]
+  pages = rng.between(max(near - @plain.size, 0), near + [2, 3 * @plain.size][rng.below(2)])
+  may_break = rng.below(2) == 0
+  released = some(@real.set_limit(pages, may_break)) catch _ { none }
+  expect released == @plain.set_limit(Limit { pages, may_break })
+}
+
 fn Pair.compare(self) {
   for index, row in @plain.rows {
     huge_page = @real.huge_page(index)
@@ -165,16 +215,27 @@ fn Pair.compare(self) {
 
   expect @real.counts.used == @plain.rows.sum(row => row.count(:used))
   expect @real.counts.free == @plain.rows.sum(row => row.count(:free))
+
+  intact = @plain.rows.filter(row => not row.is_empty() and not row.is_broken())
+  expect @real.summary() == Summary {
+    intact: intact.size,
+    broken: @plain.rows.count(row => row.is_broken()),
+    empty_backed: @plain.rows.count(row => row.is_cached()),
+    released: @plain.rows.count(row => row.count(:released) == @plain.size),
+    used_in_intact: intact.sum(row => row.count(:used)),
+  }
 }
 
 // Fills the region and then thins it out, twice. Runs are mostly up to `usual` pages.
-fn churn(huge_pages: Int, size: Int, usual: Int, steps: Int, seed: Int) {
+fn churn(huge_pages: Int, size: Int, usual: Int, steps: Int, seed: Int, has_limits: Bool = false) {
   // The plain allocator has no id, so no answer may depend on it.
   var pair = Pair(huge_pages, size, id: seed), rng = random.new(seed)
   for step in 0..steps {
     is_growing = step * 4 / steps % 2 == 0
     roll = rng.below(100)
-    if roll < 3 {
+    if has_limits and rng.below(10) == 0 {
+      pair.change_limit(edit rng)
+    } else if roll < 3 {
       pair.release(rng.below(2 * size), [0, 1, huge_pages][rng.below(3)])
     } else if roll < (if is_growing { 20 } else { 75 }) {
       pair.free(rng.below(1 << 20))
@@ -184,6 +245,8 @@ fn churn(huge_pages: Int, size: Int, usual: Int, steps: Int, seed: Int) {
       pair.allocate(1 + rng.below([size, 3 * size][rng.below(2)]))
     }
 
+    expect (pair.real.limit, pair.real.totals) == (pair.plain.limit, pair.plain.totals)
+    if pair.real.limit is some(limit) { expect pair.real.counts.backed() <= limit.pages }
     if step % 32 == 0 { pair.compare() }
   }
 
@@ -207,4 +270,37 @@ test "larger regions give the plain answers, with few gaps in a huge page and wi
 test "huge pages of about 2^16 pages give the plain answers" {
   set_time_limit(120s)
   churn(3, each(65_535, 65_536, 70_001), usual: 9000, steps: 100, seed: 1)
+}
+
+test "any small region gives the plain answers under limits" (
+  huge_pages: Few,
+  size: Width,
+  seed: u32,
+) {
+  churn(huge_pages, size, usual: 1 + seed % 8, steps: 300, seed, has_limits: true)
+}
+
+test "larger regions give the plain answers under limits" {
+  set_time_limit(120s)
+  (huge_pages, size) = each((5, 512), (12, 64), (140, 7))
+  churn(huge_pages, size, usual: each(2, 16), steps: 1500, seed: 1, has_limits: true)
+}
+
+// Random runs seldom take just the last released pages, least of all in a huge page of many gaps.
+test "a limit foresees whether a run mends its huge page, however the gaps are kept" {
+  set_time_limit(120s)
+  size = each(64, 130, 65_536)
+  var pair = Pair(2, size, id: 0)
+  for _ in 0..30 { pair.allocate(1) }
+  pair.allocate(size - 33)
+  pair.release(3, max_broken: 1)
+
+  // The last three pages are released. Below them are few gaps or many, and the first is a rival.
+  for gap in 0..each(1, 11) { pair.free(28 - 2 * gap) }
+  for page in reverse 0..each(2, 3, 4) { pair.free(page) }
+
+  limit = Limit { pages: size - each(0, 1), may_break: false }
+  expect pair.real.set_limit(limit.pages, limit.may_break) == pair.plain.set_limit(limit)
+  pair.allocate(3)
+  pair.compare()
 }
