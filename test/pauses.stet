@@ -19,7 +19,20 @@ const max_slowdown = 10
 
 data Wrong { what: Text }
 
-type Kind = open_released | open_cached | fill | oversized | borrow | refusal | free | release
+type Kind =
+  | open_released
+  | open_cached
+  | fill
+  | oversized
+  | borrow
+  | refusal
+  | free
+  | release
+  | limited
+  | over_limit
+  | lower_limit
+  | refused_limit
+  | figures
 
 type Call { kind: Kind, nanos: Int }
 
@@ -38,7 +51,8 @@ fn Trial.allocate(edit self, kind: Kind, pages: Int, times: Int) -> List<Span> {
     start = FineClock.nanos()
     placed = some(@allocator.allocate(pages)) catch _ { none }
     @stop_clock(kind, start)
-    if (placed is none) != (kind == :refusal) { fail Wrong { what: "a wrong answer to {kind}" } }
+    is_refusal = kind is :refusal | :over_limit
+    if (placed is none) != is_refusal { fail Wrong { what: "a wrong answer to {kind}" } }
     if take placed is some(span) { spans.push(span) }
   }
 
@@ -59,6 +73,50 @@ fn Trial.release_one_by_one(edit self) {
     _ = @allocator.release(1)
     @stop_clock(:release, start)
   }
+}
+
+fn Trial.set_limit(edit self, kind: Kind, pages: Int, may_break: Bool) {
+  start = FineClock.nanos()
+  released = some(@allocator.set_limit(pages, may_break)) catch _ { none }
+  @stop_clock(kind, start)
+  if (released is none) != (kind == :refused_limit) {
+    fail Wrong { what: "a wrong answer to {kind}" }
+  }
+}
+
+// Asks for a little more than releasing could make up for, and reads the figures.
+fn Trial.ask_too_much(edit self, limit: Int, may_break: Bool) {
+  (used, summary, totals) = (@allocator.counts.used, @allocator.summary(), @allocator.totals)
+  for _ in 0..256 {
+    _ = @allocate(:over_limit, limit - used + 1, 1)
+    @set_limit(:refused_limit, used - 1, may_break)
+
+    start = FineClock.nanos()
+    is_same = @allocator.summary() == summary and @allocator.totals == totals
+    @stop_clock(:figures, start)
+    if not is_same { fail Wrong { what: "a refusal changed the figures" } }
+  }
+}
+
+// The upper half of the region stays empty, so no request here lacks room.
+fn Trial.run_under_limits(edit self) {
+  half = @allocator.layout.huge_pages / 2
+
+  // Nearly half of the region could be released, first by breaking and then without.
+  kept = @allocate(:open_released, size - 3, half)
+  _ = @allocator.set_limit(half * size)
+  @ask_too_much(half * size, may_break: true)
+  @free(kept)
+  last = @allocate(:open_cached, size, 1)
+  _ = @allocator.set_limit(half * size, may_break: false)
+  @ask_too_much(half * size, may_break: false)
+  @free(last)
+  for left in reverse 0..half { @set_limit(:lower_limit, left * size, may_break: false) }
+
+  // Once the limit is reached, each run breaks up a few huge pages.
+  _ = @allocator.set_limit(half * (size - 3))
+  @free(@allocate(:limited, size - 3, half))
+  @allocator.remove_limit()
 }
 
 // This begins and ends with every page released.
@@ -83,6 +141,7 @@ fn Trial.run_round(edit self) {
   @free(tenants)
   @free(@allocate(:open_cached, size, all))
   @release_one_by_one()
+  @run_under_limits()
 }
 
 fn time_calls(huge_pages: Int) -> List<Call> {
