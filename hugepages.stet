@@ -344,7 +344,14 @@ pub fn Allocator.holds(self, span: Span) -> Bool {
 }
 
 // How many huge pages are of each kind, and how many used pages lie in the intact ones.
-pub fn Allocator.summary(self) -> Summary { @region.summary }
+pub fn Allocator.summary(self) -> Summary {
+  claim result.is_true(@region.states, @region.size)
+  claim result.intact + result.broken + result.empty_backed + result.released == @layout.huge_pages
+  claim never panics
+
+  proof summaries.it_adds_up(@region.summary, @region.states, @region.size)
+  @region.summary
+}
 
 pub fn Allocator.huge_page(self, index: Int) -> HugePage {
   require 0 <= index < @layout.huge_pages

@@ -9,7 +9,7 @@ import ./gaps { Gaps }
 import ./layout { Counts, Divisor, Layout, Positive, PageState, max_bytes }
 import ./picture { are_idle, count, has_room, with_range, with_release }
 import ./policy { Pages, State }
-import ./summary { Summary }
+import ./summary as summaries { Summary }
 import ./unlisted
 
 // How many bytes `wipe` reads before it decides whether to write them.
@@ -34,6 +34,7 @@ internal type Region {
   claim every index in 0..@states.size {
     @marks().bear_out(@states[index], @start(index), @start(index) + @size)
   }
+  claim @summary.is_true(@states, @size)
 
 spec fn Region.marks(self) -> Marks { Marks { pages: @pages, used: @used, released: @released } }
 
@@ -260,7 +261,7 @@ internal inline fn Region.fill(edit self, index: Int, pages: Size) -> (Size, Siz
       end,
       from + @size,
     )
-    after_a_change(old self, index, @states[index], @marks())
+    after_a_change(old self, index, @states[index], @marks(), @summary)
   }
 
   (first_page, backed)
@@ -338,7 +339,7 @@ internal inline fn Region.open(
       @used.is_set(start) and not @used.is_clear(start, start + rest + 1)
     }
 
-    after_a_change(old self, index, @states[index], @marks())
+    after_a_change(old self, index, @states[index], @marks(), @summary)
   }
 }
 
@@ -352,6 +353,14 @@ internal fn Region.stop_lending(edit self, index: Size) {
   proof before_a_change(self, index)
 
   @states[index].is_lent = false
+  proof summaries.a_change_is_counted(
+    old @summary,
+    @summary,
+    old @states,
+    @size,
+    index,
+    @states[index],
+  )
 }
 
 // Marks used pages within one huge page as free.
@@ -395,7 +404,7 @@ internal inline fn Region.vacate(edit self, index: Int, first_page: Size, pages:
   state.unused += pages
   @summary.vacate(state, @size, pages)
   @pages = proof_only(with_range(@pages, first_page, first_page + pages, :free))
-  proof after_a_change(old self, index, @states[index], @marks())
+  proof after_a_change(old self, index, @states[index], @marks(), @summary)
 }
 
 // Gives back the free pages of an empty huge page, and returns how many there were. Their bytes are
@@ -415,6 +424,7 @@ internal fn Region.release_whole(edit self, index: Size, edit counts: Counts) ->
 
   proof {
     the_counts_include_it(self, index, counts)
+    before_a_change(self, index)
     picture.all_or_none(@pages, @start(index), @start(index) + @size, :used)
     picture.all_or_none(@pages, @start(index), @start(index) + @size, :released)
   }
@@ -425,7 +435,7 @@ internal fn Region.release_whole(edit self, index: Size, edit counts: Counts) ->
   pages = count_as_released(edit @states[index], @size, edit @summary, edit counts)
   proof counts_with_release(@pages, from, from + @size)
   @pages = proof_only(with_release(@pages, from, from + @size))
-  proof after_a_change(old self, index, @states[index], @marks())
+  proof after_a_change(old self, index, @states[index], @marks(), @summary)
 
   pages
 }
@@ -462,7 +472,7 @@ internal fn Region.release_around_runs(edit self, index: Size, edit counts: Coun
   pages = count_as_released(edit @states[index], @size, edit @summary, edit counts)
   proof counts_with_release(@pages, from, from + @size)
   @pages = proof_only(with_release(@pages, from, from + @size))
-  proof after_a_change(old self, index, @states[index], @marks())
+  proof after_a_change(old self, index, @states[index], @marks(), @summary)
 
   pages
 }

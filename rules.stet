@@ -10,6 +10,11 @@ internal spec fn free_in(state: State) -> Int { state.unused - state.released }
 internal spec fn is_empty(state: State, size: Int) -> Bool { state.unused == size }
 internal spec fn is_broken(state: State, size: Int) -> Bool { 0 < state.released < size }
 
+// It's in use, and none of it is released.
+internal spec fn is_intact(state: State, size: Int) -> Bool {
+  not is_empty(state, size) and state.released == 0
+}
+
 // It's empty, and still has its memory.
 internal spec fn is_cached(state: State, size: Int) -> Bool {
   is_empty(state, size) and free_in(state) > 0

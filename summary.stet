@@ -1,6 +1,9 @@
 // A running count of the huge pages of each kind, so that reading it takes no scan.
 
+part proofs/summary
+
 import ./policy { Pages, State }
+import ./rules { free_in, is_broken, is_intact }
 
 // The first four total the region's huge pages.
 pub data Summary {
@@ -9,6 +12,20 @@ pub data Summary {
   empty_backed: Size = 0,    // Every page is free.
   released: Size = 0,        // Every page is released.
   used_in_intact: Size = 0,  // The used pages that lie in the intact ones.
+}
+
+// Whether a scan of these states would give the same figures.
+internal spec fn Summary.is_true(self, states: [State], size: Int) -> Bool {
+  opaque
+  @intact == states.count(state => is_intact(state, size))
+    and @broken == states.count(state => is_broken(state, size))
+    and @empty_backed == states.count(state => free_in(state) == size)
+    and @released == states.count(state => state.released == size)
+    and @used_in_intact == states.sum(state => used_if_intact(state, size))
+}
+
+internal spec fn used_if_intact(state: State, size: Int) -> Int {
+  if is_intact(state, size) { size - state.unused } else { 0 }
 }
 
 // A huge page is taken out of the summary before it's opened or released, and added afterward.

@@ -91,8 +91,21 @@ proof fn before_a_change(region: Region, index: Int) {
   claim from == index * region.size and 0 <= from <= region.pages.size - region.size
   claim region.marks().bear_out(region.states[index], from, from + region.size)
   claim region.states[index].is_sound(region.size)
+  claim region.summary.includes(region.states[index], region.size)
+  claim region.summary.huge_pages() == region.states.size
+    and region.summary.used_in_intact <= region.pages.size
 
-  a_true_state_is_sound(region.marks(), region.states[index], from, from + region.size)
+  prove every other, state in region.states { state.is_sound(region.size) } by {
+    a_true_state_is_sound(
+      region.marks(),
+      state,
+      region.start(other),
+      region.start(other) + region.size,
+    )
+  }
+
+  summaries.it_includes(region.summary, region.states, region.size, index)
+  summaries.it_adds_up(region.summary, region.states, region.size)
 }
 
 // So no count can go below zero.
@@ -109,14 +122,16 @@ proof fn the_counts_include_it(region: Region, index: Int, counts: Counts) {
 }
 
 // And what follows once it has made that huge page's new state true.
-proof fn after_a_change(region: Region, index: Int, state: State, after: Marks) {
+proof fn after_a_change(region: Region, index: Int, state: State, after: Marks, summary: Summary) {
   spec from = region.start(index)
   spec to = from + region.size
   spec total = region.pages.size
 
   require 0 <= index < region.states.size
   require after.differs_only_in(region.marks(), from, to), after.bear_out(state, from, to)
+  require summary.follows(region.summary, region.states[index], state, region.size)
 
+  claim summary.is_true(region.states.with_item_at(index, state), region.size)
   claim every other in 0..region.states.size {
     other == index
       or after.bear_out(
@@ -143,6 +158,7 @@ proof fn after_a_change(region: Region, index: Int, state: State, after: Marks) 
     == count(region.pages, 0, total, :released) - region.states[index].released
 
   a_true_state_is_sound(after, state, from, to)
+  summaries.a_change_is_counted(region.summary, summary, region.states, region.size, index, state)
 
   // The region's counts change by as much as this huge page's do.
   picture.count_follows(region.pages, after.pages, 0, from, to, total, :used)
