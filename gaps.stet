@@ -102,7 +102,12 @@ pub fn Gaps.covers(self, page: Int) -> Bool {
 }
 
 // Returns where `take_tightest` would take these pages from.
-pub fn Gaps.tightest(self, pages: Pages) -> Pages { start_of(@tightest_entry(pages).0) }
+pub fn Gaps.tightest(self, pages: Pages) -> Pages {
+  proved require 1 <= pages <= @longest()
+  claim @has(result + pages - 1)
+
+  start_of(@tightest_entry(pages).0)
+}
 
 // Takes pages from the start of the tightest gap that fits, which has to exist, and the first if
 // several do. Returns where they start, and the size of the longest gap that's left.
@@ -114,6 +119,7 @@ pub inline fn Gaps.take_tightest(edit self, pages: Pages) -> (Pages, Pages) {
   }
 
   claim result.1 == @longest()
+  claim result.0 == (old self).tightest(pages)
 
   (first, second) = (@entries[0], @entries[1])
   if size_of(first) == pages {

@@ -2,13 +2,14 @@
 // huge page at a time. `fill` and `vacate` leave the counts to their caller, since passing those in
 // and out is slower.
 
-part proofs/region
+part proofs/pinned, proofs/region
 
 import ./bitmap { Bitmap }
 import ./gaps { Gaps }
 import ./layout { Counts, Divisor, Layout, Positive, PageState, max_bytes }
 import ./picture { are_idle, count, has_room, with_range, with_release }
 import ./policy { Pages, State }
+import ./rules
 import ./summary as summaries { Summary }
 import ./unlisted
 
@@ -49,6 +50,29 @@ internal spec fn Region.has_counts(self, counts: Counts) -> Bool {
   counts.total == @pages.size
     and counts.used == @count_of(:used)
     and counts.released == @count_of(:released)
+}
+
+// The pages that stay backed through any release that breaks up no huge page.
+internal spec fn Region.pinned(self) -> Int {
+  opaque
+  @states.sum(state => rules.pinned_in(state, @size))
+}
+
+// How many more pages a run would pin, if it began at this page of a partly used huge page.
+internal spec fn Region.pinned_by_run(self, index: Int, start: Int, pages: Int) -> Int {
+  require 0 <= index < @states.size
+
+  stays_broken = any page in @start(index)..@start(index) + @size {
+    @pages.get(page) == :released and not start <= page < start + pages
+  }
+
+  if @states[index].released == 0 {
+    0
+  } else if stays_broken {
+    pages
+  } else {
+    @states[index].unused
+  }
 }
 
 internal spec fn Region.has_shape_of(self, other: Region) -> Bool {
@@ -175,7 +199,15 @@ internal fn Region.page_state(self, page: Int) -> PageState {
 }
 
 // Returns the first page that `fill` would give a run.
-fn Region.place_for(self, index: Int, pages: Size) -> Size {
+internal fn Region.place_for(self, index: Int, pages: Size) -> Size {
+  proved require 0 <= index < @states.size
+  proved require 1 <= pages <= @states[index].longest_run, @states[index].unused < @size
+  claim @start(index) <= result <= @start(index) + @size - pages
+  claim never panics
+  claim terminates
+
+  proof before_a_change(self, index)
+
   from = index * @size
   state = @states[index]
   if state.is_listed { return from + state.gaps.tightest(pages) }
@@ -186,6 +218,13 @@ fn Region.place_for(self, index: Int, pages: Size) -> Size {
 // here. One that takes a broken huge page's last released pages makes it intact, and so pins all of
 // it.
 internal simd fn Region.pinned_by_filling(self, index: Int, pages: Size) -> Size {
+  proved require 0 <= index < @states.size
+  proved require 1 <= pages <= @states[index].longest_run, @states[index].unused < @size
+  claim result == @pinned_by_run(index, @place_for(index, pages), pages)
+  claim never panics
+
+  proof before_a_change(self, index)
+
   state = @states[index]
   if state.released == 0 { return 0 }
   (from, to) = (index * @size, index * @size + @size)
@@ -202,6 +241,7 @@ internal inline fn Region.fill(edit self, index: Int, pages: Size) -> (Size, Siz
   proved require 1 <= pages <= @states[index].longest_run, @states[index].unused < @size
   claim never panics
   claim @differs_only_at(old self, index)
+  claim result.0 == (old self).place_for(index, pages)
   claim @start(index) <= result.0 <= @start(index) + @size - pages
     and are_idle(old @pages, result.0, result.0 + pages)
   claim @pages == with_range(old @pages, result.0, result.0 + pages, :used) and @bytes == old @bytes
@@ -419,6 +459,7 @@ internal fn Region.release_whole(edit self, index: Size, edit counts: Counts) ->
   claim @states[index].unused == (old @states)[index].unused
     and @states[index].released == @states[index].unused
   claim @states[index].is_lent == (old @states)[index].is_lent
+  claim @states[index].longest_run == (old @states)[index].longest_run
   claim result == @states[index].released - (old @states)[index].released
   claim counts.used == old counts.used and counts.released == old counts.released + result
 
@@ -451,6 +492,7 @@ internal fn Region.release_around_runs(edit self, index: Size, edit counts: Coun
   claim @states[index].unused == (old @states)[index].unused
     and @states[index].released == @states[index].unused
   claim @states[index].is_lent == (old @states)[index].is_lent
+  claim @states[index].longest_run == (old @states)[index].longest_run
   claim result == @states[index].released - (old @states)[index].released
   claim counts.used == old counts.used and counts.released == old counts.released + result
 

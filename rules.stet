@@ -30,6 +30,11 @@ internal spec fn can_give(state: State, size: Int) -> Bool {
   not is_empty(state, size) and free_in(state) > 0
 }
 
+// The backed pages that it keeps through any release that breaks up no huge page.
+internal spec fn pinned_in(state: State, size: Int) -> Int {
+  if is_intact(state, size) { size } else { size - state.unused }
+}
+
 internal spec fn none_is_cached(states: [State], size: Int) -> Bool {
   every state in states { not is_cached(state, size) }
 }

@@ -9,6 +9,8 @@ import ./policy { State }
 
 // Returns the tightest gap that fits, which has to exist.
 internal inline fn tightest(used: Bitmap, from: Size, to: Size, pages: Size) -> Gap {
+  proved require from <= to <= used.size(), pages >= 1, used.has_room(from, to, pages)
+
   used.tightest_gap(from, to, pages) else panic("a huge page is chosen only if the run fits")
 }
 
@@ -23,6 +25,7 @@ internal simd fn take_tightest(
 ) -> Size {
   proved require from < to <= used.size(), not state.is_listed, state.knows_gaps(used, from, to)
   proved require 1 <= pages <= state.longest_run
+  claim result == tightest(old used, from, to, pages).start
   claim from <= result <= to - pages and (old used).is_clear(result, result + pages)
   claim state.knows_gaps(used, from, to)
   claim every page in from..to {
