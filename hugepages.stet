@@ -9,7 +9,10 @@ import ./indexes { Indexes }
 import ./layout as layouts
 import ./picture { are_idle, count, has_room }
 import ./policy { State }
-import ./region { Region, a_state_is_true, page_of }
+import ./region {
+  Region, a_state_is_true, filling_pins_as_foreseen, page_of, the_pinned_pages_add_up,
+  the_pinned_pages_follow,
+}
 import ./rules { Measure }
 import ./runs { Runs }
 import ./summary as summaries
@@ -78,10 +81,18 @@ pub unique type Allocator {
   claim @region.states.size == @layout.huge_pages and @region.size == @layout.pages_per_huge_page
   claim @region.bytes_per_page == @layout.bytes_per_page
   claim every pub method except [bytes] { @id == old @id }
-  // Only a release breaks up a huge page, so no other call gets around its rules.
+  // Only a release breaks up a huge page, so no other call gets around its rules. One for the limit
+  // shows in the totals.
   claim every pub method except [release, bytes] {
     rules.breaks_none(old @region.states, @region.states, @region.size)
+      or @totals.broken > old @totals.broken
   }
+  // A new allocator has no limit, so after every call no more pages are backed than the limit.
+  claim every pub method except [bytes] {
+    if (old self).is_within_limit() { @is_within_limit() }
+  }
+  claim every pub method except [set_limit, remove_limit, bytes] { @limit == old @limit }
+  claim every pub method except [allocate, set_limit, bytes] { @totals == old @totals }
 
 // The size of the run that begins at a page, or 0 if none does.
 spec fn Allocator.run_at(self, first_page: Int) -> Int { @runs.size_at(first_page) }
@@ -112,6 +123,8 @@ pub fn Allocator.new(layout: Layout, id: Int = 0) -> Allocator fails TooLarge {
     result.id == id and result.layout == layout and result.counts.released == result.counts.total
   }
 
+  claim if succeeds { result.limit is none and result.totals == Totals {} }
+
   total = layout.total_pages()
   region = Region(layout, total)
   indexes = Indexes(region.states, region.size)
@@ -136,13 +149,18 @@ pub fn Allocator.allocate(edit self, pages: Positive) -> Span fails NoRoom | Ove
     was.fits_among_runs(index, pages)
   }
 
+  spec has_fit = has_partly_used_fit
+    or any index in 0..was.layout.huge_pages { was.fits_in_empty(index, pages) }
+
   claim if succeeds {
     result.pages == pages
+      and result.first_page + pages <= @counts.total
       and result.allocator_id == @id
       and @counts.used == old @counts.used + pages
   }
 
-  // The new run has no page of any other, and no other run or byte changes.
+  // The new run has no page of any other, and no other run changes. Nor does any byte, but for
+  // those of idle pages in a release.
   claim if succeeds {
     are_idle(was.region.pages, result.first_page, result.first_page + pages)
       and was.run_at(result.first_page) == 0
@@ -150,37 +168,62 @@ pub fn Allocator.allocate(edit self, pages: Positive) -> Span fails NoRoom | Ove
       and @has_runs_of(was, except_at: result.first_page)
   }
 
-  claim @region.bytes == was.region.bytes and @layout == was.layout
+  claim @region.keeps_used_bytes(was.region) and @layout == was.layout
+  claim if @totals == was.totals { @region.bytes == was.region.bytes }
 
   // If a partly used huge page fits, the run lies in the one whose longest free run is the
   // shortest, except that lent tails come last.
-  claim if has_partly_used_fit {
-    succeeds
-      and rules.is_best_fit(was.region.states, size, pages, result.first_page / size)
+  claim if has_partly_used_fit and succeeds {
+    rules.is_best_fit(was.region.states, size, pages, result.first_page / size)
       and result.first_page + pages <= was.region.start(result.first_page / size) + size
   }
 
-  // And then no empty one is opened, since no page outside the run changes.
-  claim if has_partly_used_fit {
-    succeeds
-      and picture.differ_only_in(
-        @region.pages,
-        was.region.pages,
-        result.first_page,
-        result.first_page + pages,
-      )
+  // And then no empty one is opened, since no page outside the run changes, but for a release.
+  claim if has_partly_used_fit and succeeds {
+    @region.pages.size == was.region.pages.size and every page, state in @region.pages {
+      result.first_page <= page < result.first_page + pages
+        or state == was.region.pages[page]
+        or (state == :released and @totals != was.totals)
+    }
   }
 
   // An oversized run takes only empty huge pages, and any room that it leaves in them is lent.
   claim if succeeds and pages > size {
     was.fits_in_empty(result.first_page / size, pages)
-      and rules.fills_or_lends_empty(was.region.states, @region.states, size)
+      and rules.fills_or_lends_empty(was.region.states, @region.states, size, @totals != was.totals)
   }
 
-  // A request is refused just when nothing fits.
-  claim succeeds
-    == (has_partly_used_fit
-      or any index in 0..was.layout.huge_pages { was.fits_in_empty(index, pages) })
+  // A request is refused for lack of room just when nothing fits, and only a limit refuses others.
+  claim (fails NoRoom) == not has_fit
+  claim if was.limit is none { succeeds == has_fit and @totals == was.totals }
+
+  // A limit refuses it just when a release would have to leave too many pages backed.
+  claim if has_fit and was.limit is some(limit) {
+    if limit.may_break {
+      succeeds == (was.counts.used + pages <= limit.pages)
+    } else if has_partly_used_fit {
+      any Region.pinned_by_filling(_, index, asked) returned more {
+        asked == pages
+          and rules.is_best_fit(was.region.states, size, pages, index)
+          and succeeds == (was.region.pinned() + more <= limit.pages)
+      }
+    } else {
+      succeeds == (was.region.pinned() + pages.ceil_div(size) * size <= limit.pages)
+    }
+  }
+
+  // It releases once at most, with the run in place, and nothing else changes the totals.
+  claim before Allocator.release_excess(placed, limit) {
+    was.limit == limit and placed.counts.used == was.counts.used + pages
+  }
+
+  claim Allocator.release_excess.calls.size <= 1
+  claim every Allocator.release_excess(_, _) returned released {
+    @totals.is_sum_of(was.totals, released)
+  }
+
+  claim if was.limit is some(limit) and not limit.may_break { @totals.broken == was.totals.broken }
+  claim Allocator.release_excess called or @totals == was.totals
 
   // A refusal only drops hints of lists that have no items, which no later answer depends on.
   claim if fails {
@@ -191,7 +234,7 @@ pub fn Allocator.allocate(edit self, pages: Positive) -> Span fails NoRoom | Ove
   claim before Allocator.open(_, _) { last Indexes.best_partly_used(_, _, _) returned none }
   claim never allocates
   claim terminates
-  claim never panics
+  claim never panics except [Totals.add]
 
   proof fitting_is_having_room(self, pages)
   prove every index in 0..@layout.huge_pages {
@@ -217,6 +260,7 @@ pub fn Allocator.allocate(edit self, pages: Positive) -> Span fails NoRoom | Ove
 // where they are.
 pub fn Allocator.free(edit self, take span: Span) {
   claim @counts.used == old @counts.used - old span.pages
+  claim @counts.released >= old @counts.released
 
   // It only returns if the span is one of its runs. That run is gone, and the others keep their
   // bytes.
@@ -283,6 +327,15 @@ pub fn Allocator.release(edit self, pages: Size, max_broken: Size = Size.largest
     or (rules.none_is_cached(@region.states, size)
       and rules.needs_breaking(was.states, size, result.pages + 1, max_broken + 1))
   claim result.pages < pages + size
+
+  // It keeps the room that runs have, and it takes a break to give a pinned page.
+  claim rules.keeps_room(was.states, @region.states)
+  claim if result.broken == 0 {
+    @counts.backed() >= was.pinned() and rules.breaks_none(was.states, @region.states, size)
+  }
+
+  claim if result.pages < pages and max_broken == 0 { @counts.backed() == was.pinned() }
+  claim if result.pages < pages and max_broken > @counts.total { @counts.free == 0 }
   claim never allocates
   claim terminates
   claim never panics
@@ -296,6 +349,8 @@ pub fn Allocator.release(edit self, pages: Size, max_broken: Size = Size.largest
       and released.is_underway(was.states, @region.states, size, price)
     invariant @counts.used == old @counts.used
       and @counts.released == old @counts.released + released.pages
+    invariant rules.keeps_room(was.states, @region.states) and @region.pinned() == was.pinned()
+    invariant released.whole <= released.pages
 
     spec (before, earlier) = (@region.states, released)
     released.pages += @release_whole(index)
@@ -308,6 +363,9 @@ pub fn Allocator.release(edit self, pages: Size, max_broken: Size = Size.largest
   while released.pages < pages and @indexes.best_releasable() is some(index) {
     invariant @counts.used == old @counts.used
       and @counts.released == old @counts.released + released.pages
+    invariant rules.keeps_room(was.states, @region.states)
+    invariant released.broken <= released.pages
+    invariant released.broken > 0 or @region.pinned() == was.pinned()
     invariant rules.none_is_cached(@region.states, size)
       or (released.pages >= pages and rules.spares_partly_used(was.states, @region.states, size))
 
@@ -325,6 +383,7 @@ pub fn Allocator.release(edit self, pages: Size, max_broken: Size = Size.largest
   }
 
   proof a_release_ends(was.states, @region.states, size, price, released, pages, max_broken)
+  proof the_pinned_pages_add_up(@region, @counts)
   released
 }
 
@@ -401,9 +460,11 @@ inline fn Allocator.fill(edit self, index: Int, pages: Size) -> Size {
   claim @has_new_run(old self, result, pages)
   claim result / @region.size == index and result + pages <= @region.start(index) + @region.size
   claim picture.differ_only_in(@region.pages, old @region.pages, result, result + pages)
+  claim @region.pinned() == (old @region).pinned() + (old @region).pinned_by_filling(index, pages)
 
   (first_page, backed) = @region.fill(index, pages)
   proof picture.counts_add_up(@region.pages, 0, @counts.total)
+  proof filling_pins_as_foreseen(old @region, @region, index, first_page, pages)
   if backed > 0 { @counts.back(backed) }
   @counts.occupy(pages)
   @indexes.file(index, @region.states)
@@ -417,13 +478,19 @@ inline fn Allocator.fill(edit self, index: Int, pages: Size) -> Size {
 simd fn Allocator.open(edit self, pages: Positive) -> Size fails NoRoom | OverLimit {
   spec was = old @region
   claim if succeeds { @has_new_run(old self, result, pages) } else { identical(self, old self) }
-  claim succeeds == any index in 0..was.states.size {
+  claim (not fails NoRoom) == any index in 0..was.states.size {
     rules.are_empty(was.states, was.size, index, index + pages.ceil_div(was.size))
+  }
+
+  claim fails NoRoom
+    or succeeds == (old self).has_limit_for(pages, pages.ceil_div(was.size) * was.size)
+  claim if succeeds {
+    @region.pinned() == was.pinned() + pages.ceil_div(was.size) * was.size
   }
 
   claim if succeeds and pages > was.size {
     (old self).fits_in_empty(result / was.size, pages)
-      and rules.fills_or_lends_empty(was.states, @region.states, was.size)
+      and rules.fills_or_lends_empty(was.states, @region.states, was.size, with_release: false)
   }
 
   size = @region.size
@@ -442,6 +509,7 @@ simd fn Allocator.open(edit self, pages: Positive) -> Size fails NoRoom | OverLi
     spec done = min(position * size, pages)
 
     invariant @region.has_counts(@counts) and @counts.used == old @counts.used + done
+    invariant @region.pinned() == was.pinned() + position * size
     invariant rules.are_empty(@region.states, size, first + position, first + needed)
     invariant every index, state in @region.states {
       state.is_lent
@@ -458,7 +526,9 @@ simd fn Allocator.open(edit self, pages: Positive) -> Size fails NoRoom | OverLi
 
     proof scaling_keeps_order(position, needed, size)
     taken = min(size, pages - position * size)
+    spec before = @region
     @region.open(first + position, taken, is_lent: position > 0 and taken < size, edit @counts)
+    proof the_pinned_pages_follow(before, @region, first + position)
     @indexes.file_opened(first + position, @region.states)
   }
 
@@ -470,6 +540,7 @@ simd fn Allocator.free_oversized(edit self, first_page: Size, pages: Size) {
   spec was = old @region
   proved require pages > @region.size, @run_at(first_page) == pages
   claim @counts.used == old @counts.used - pages and @region.keeps_used_bytes(was)
+  claim @counts.released >= old @counts.released
   claim @run_at(first_page) == 0 and @has_runs_of(old self, except_at: first_page)
   claim rules.breaks_none(was.states, @region.states, @region.size)
 
@@ -488,6 +559,7 @@ simd fn Allocator.free_oversized(edit self, first_page: Size, pages: Size) {
     spec done = min(position * size, pages)
 
     invariant @region.has_counts(@counts) and @counts.used == old @counts.used - done
+    invariant @counts.released >= old @counts.released
     invariant @indexes.filed == @region.states and @indexes.size == size
     invariant every other, state in @region.states {
       state.is_lent == (was.states[other].is_lent and not first <= other < first + position)
@@ -525,6 +597,7 @@ fn retire(edit region: Region, edit indexes: Indexes, edit counts: Counts, index
     region.states[index].unused == region.size
   claim region.has_shape_of(old region) and region.keeps_used_bytes(old region)
   claim region.has_counts(counts) and counts.used == old counts.used
+  claim counts.released >= old counts.released
   claim indexes.filed == region.states and indexes.size == region.size
   claim rules.breaks_none(old region.states, region.states, region.size)
   claim every other, state in region.states { state.is_lent == (old region).states[other].is_lent }
@@ -541,6 +614,8 @@ spec fn Allocator.has_released(self, was: Allocator, index: Int, pages: Int) -> 
   @region.differs_only_at(was.region, index)
     and rules.gave_all(was.region.states[index], @region.states[index])
     and pages == rules.free_in(was.region.states[index])
+    and (rules.is_intact(was.region.states[index], was.region.size)
+      or @region.pinned() == was.region.pinned())
     and @counts.used == was.counts.used
     and @counts.released == was.counts.released + pages
     and @region.pages == picture.with_release(was.region.pages, from, from + was.region.size)
@@ -553,6 +628,7 @@ fn Allocator.release_whole(edit self, index: Size) -> Size {
   claim @has_released(old self, index, result)
 
   pages = @region.release_whole(index, edit @counts)
+  proof the_pinned_pages_follow(old @region, @region, index)
   @indexes.file_released(index, @region.states)
   pages
 }
@@ -563,6 +639,7 @@ fn Allocator.release_around_runs(edit self, index: Size) -> Size {
   claim @has_released(old self, index, result)
 
   pages = @region.release_around_runs(index, edit @counts)
+  proof the_pinned_pages_follow(old @region, @region, index)
   @indexes.file(index, @region.states)
   pages
 }

@@ -23,7 +23,8 @@ internal fn a_held_span_is_accepted(edit allocator: Allocator, take span: Span) 
   allocator.free(span)
 }
 
-// A small run that had room elsewhere never keeps an oversized one from coming back.
+// A small run that had room elsewhere never takes the room that an oversized one needs to come
+// back.
 internal fn an_oversized_run_can_come_back(
   take allocator: Allocator,
   large: Positive,
@@ -37,18 +38,41 @@ internal fn an_oversized_run_can_come_back(
     not state.is_lent and rules.fits(state, allocator.region.size, small)
   }
 
-  claim succeeds
+  claim never fails NoRoom
+  claim if old allocator.limit is none { succeeds }
 
   owner = allocator.allocate(large) catch _ { return }
   spec first = owner.first_page / size
   prove 0 <= first < was.layout.huge_pages
   spec opened = allocator.region.states
+  proof an_ordinary_fit_remains(was.region.states, allocator, small)
   _other = allocator.allocate(small)
+  prove rules.is_best_fit(opened, size, small, _other.first_page / size)
+  prove _other.first_page + small <= was.region.start(_other.first_page / size) + size
   proof a_new_tail_is_passed_over(was.region.states, opened, size, small, _other.first_page / size)
+  prove _other.first_page != owner.first_page and _other.first_page < allocator.counts.total
   allocator.free(owner)
   proof a_run_elsewhere_leaves_room(was, allocator, _other, first, first + large.ceil_div(size))
   prove first < allocator.layout.huge_pages and allocator.fits_in_empty(first, large)
   _ = allocator.allocate(large)
+}
+
+// If a limit is refused, no release on the same terms could have kept it.
+internal fn a_refused_limit_is_out_of_reach(
+  edit allocator: Allocator,
+  limit: Limit,
+  pages: Size,
+  max_broken: Size,
+) -> Bool {
+  require limit.may_break or max_broken == 0
+  claim result
+
+  _ = allocator.set_limit(limit.pages, limit.may_break) catch _ {
+    _ = allocator.release(pages, max_broken)
+    return allocator.counts.backed() > limit.pages
+  }
+
+  allocator.counts.backed() <= limit.pages
 }
 
 internal type Use = read_it | write_it | free_it
@@ -70,7 +94,13 @@ internal fn a_stray_span_is_refused(
   }
 }
 
-internal type Call = allocate(Positive) | release(Size, Size) | free_theirs | write_theirs(Size, u8)
+internal type Call =
+  | allocate(Positive)
+  | release(Size, Size)
+  | set_limit(Limit)
+  | remove_limit
+  | free_theirs
+  | write_theirs(Size, u8)
 
 // Whatever someone else does, my run is still there, and each of its bytes is as I left it.
 internal fn only_i_change_my_bytes(
@@ -90,6 +120,8 @@ internal fn only_i_change_my_bytes(
   match call {
     :allocate(pages) => _ = allocator.allocate(pages) catch _ {}
     :release(pages, max_broken) => _ = allocator.release(pages, max_broken)
+    :set_limit(limit) => _ = allocator.set_limit(limit.pages, limit.may_break) catch _ {}
+    :remove_limit => allocator.remove_limit()
     :free_theirs => allocator.free(theirs)
     :write_theirs(their_at, value) => {
       allocator.bytes(theirs)[their_at] = value

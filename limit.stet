@@ -34,10 +34,46 @@ LimitTooLow is Shown {
   }
 }
 
+spec fn Allocator.is_within_limit(self) -> Bool {
+  limit = @limit else return true
+  @counts.used + @counts.free <= limit.pages
+}
+
+// Whether the limit has room for this many more used pages, and pinned ones.
+spec fn Allocator.has_limit_for(self, used: Int, pinned: Int) -> Bool {
+  limit = @limit else return true
+  limit.pages >= if limit.may_break { @counts.used + used } else { @region.pinned() + pinned }
+}
+
+spec fn Totals.is_sum_of(self, earlier: Totals, released: Released) -> Bool {
+  @pages == earlier.pages + released.pages
+    and @whole == earlier.whole + released.whole
+    and @broken == earlier.broken + released.broken
+}
+
 // Limits the backed pages from now on, in place of any earlier limit, and releases any excess at
 // once. A failure changes nothing.
 pub fn Allocator.set_limit(edit self, pages: NonNegative, may_break: Bool = true) -> Released
     fails LimitTooLow {
+  spec was = old self
+
+  claim fails == (pages < if may_break { was.counts.used } else { was.region.pinned() })
+  claim if fails { identical(self, was) }
+  claim if succeeds {
+    @limit == Limit { pages, may_break }
+      and @is_within_limit()
+      and result.is_true(was.region.states, @region.states, @region.size)
+      and @totals.is_sum_of(was.totals, result)
+      and (may_break or result.broken == 0)
+  }
+
+  claim @region.has_only_released(was.region)
+    and identical(@runs, was.runs)
+    and @layout == was.layout
+  claim never allocates
+  claim terminates
+  claim never panics except [Totals.add]
+
   lowest = if may_break { @counts.used } else { @pinned() }
   if pages < lowest { fail LimitTooLow { lowest } }
   limit = Limit { pages, may_break }
@@ -48,6 +84,9 @@ pub fn Allocator.set_limit(edit self, pages: NonNegative, may_break: Bool = true
 pub fn Allocator.remove_limit(edit self) { @limit = none }
 
 fn Allocator.pinned(self) -> Size {
+  claim result == @region.pinned()
+
+  proof the_pinned_pages_add_up(@region, @counts)
   summary = @region.summary
   summary.intact * @region.size + @counts.used - summary.used_in_intact
 }
@@ -67,6 +106,28 @@ inline fn Allocator.may_open(self, huge_pages: Size, pages: Size) -> Bool {
 }
 
 simd fn Allocator.release_excess(edit self, limit: Limit) -> Released {
+  spec was = old self
+  spec excess = was.counts.used + was.counts.free - limit.pages
+
+  proved require limit.pages >= if limit.may_break { @counts.used } else { @region.pinned() }
+
+  // It's one release of just the excess, and with no excess it changes nothing.
+  claim before Allocator.release(allocator, pages, _) {
+    pages == excess and identical(allocator, was)
+  }
+
+  claim if excess <= 0 { identical(self, was) } else { result.pages >= excess }
+  claim limit.may_break or result.broken == 0
+  claim result.broken > 0 or rules.breaks_none(was.region.states, @region.states, @region.size)
+
+  claim @counts.used == was.counts.used and @counts.released == was.counts.released + result.pages
+  claim result.is_true(was.region.states, @region.states, @region.size)
+  claim @totals.is_sum_of(was.totals, result)
+  claim @region.has_only_released(was.region)
+    and rules.keeps_room(was.region.states, @region.states)
+  claim identical(@runs, was.runs) and @layout == was.layout
+
+  proof a_release_starts(@region.states, @region.size)
   if @counts.backed() <= limit.pages { return Released {} }
   max_broken = if limit.may_break { Size.largest() } else { 0 }
   released = @release(@counts.backed() - limit.pages, max_broken)
@@ -74,6 +135,7 @@ simd fn Allocator.release_excess(edit self, limit: Limit) -> Released {
   released
 }
 
+// This panics after 2^63 pages, which would take years of nothing but releasing.
 fn Totals.add(edit self, released: Released) {
   @pages += released.pages
   @whole += released.whole

@@ -56,10 +56,22 @@ internal spec fn lends_just_tails(states: [State], size: Int, runs: Runs) -> Boo
   }
 }
 
-// Whether each huge page that has changed was empty, and is now full or a lent tail.
-internal spec fn fills_or_lends_empty(was: [State], now: [State], size: Int) -> Bool {
+// Whether the same runs fit in both, on the same terms.
+internal spec fn has_same_room(was: State, now: State) -> Bool {
+  now.unused == was.unused and now.longest_run == was.longest_run and now.is_lent == was.is_lent
+}
+
+// Whether each huge page that has changed was empty, and is now full or a lent tail. If there was a
+// release too, the others need only keep their room.
+internal spec fn fills_or_lends_empty(
+  was: [State],
+  now: [State],
+  size: Int,
+  with_release: Bool,
+) -> Bool {
   now.size == was.size and every index, state in now {
     state == was[index]
+      or (with_release and has_same_room(was[index], state))
       or (is_empty(was[index], size) and (state.longest_run == 0 or state.is_lent))
   }
 }
@@ -102,7 +114,7 @@ internal spec fn breaks_none(was: [State], now: [State], size: Int) -> Bool {
 // The rest compares the states before a release with those after it.
 
 internal spec fn gave_all(was: State, now: State) -> Bool {
-  now.unused == was.unused and free_in(now) == 0
+  has_same_room(was, now) and free_in(now) == 0
 }
 
 // Whether any release at all could have led from the one to the other: each huge page gave none,
@@ -111,6 +123,10 @@ internal spec fn is_a_release(was: [State], now: [State]) -> Bool {
   now.size == was.size and every index in 0..was.size {
     now[index].unused == was[index].unused and 0 <= free_in(now[index]) <= free_in(was[index])
   }
+}
+
+internal spec fn keeps_room(was: [State], now: [State]) -> Bool {
+  now.size == was.size and every index in 0..was.size { has_same_room(was[index], now[index]) }
 }
 
 internal spec fn spares_partly_used(was: [State], now: [State], size: Int) -> Bool {

@@ -67,9 +67,21 @@ proof fn being_empty_is_being_idle(region: Region, first: Int, end: Int) {
   }
 }
 
+proof fn an_ordinary_fit_remains(was: [State], now: Allocator, pages: Int) {
+  spec size = now.region.size
+
+  require pages >= 1, any state in was { not state.is_lent and rules.fits(state, size, pages) }
+  require rules.fills_or_lends_empty(was, now.region.states, size, with_release: true)
+
+  claim any index in 0..now.layout.huge_pages { now.fits_among_runs(index, pages) }
+
+  fitting_is_having_room(now, pages)
+}
+
 proof fn a_new_tail_is_passed_over(was: [State], now: [State], size: Int, pages: Int, index: Int) {
   require pages >= 1, any state in was { not state.is_lent and rules.fits(state, size, pages) }
-  require rules.fills_or_lends_empty(was, now, size), rules.is_best_fit(now, size, pages, index)
+  require rules.fills_or_lends_empty(was, now, size, with_release: true),
+    rules.is_best_fit(now, size, pages, index)
   claim not rules.is_empty(was[index], size)
 }
 
