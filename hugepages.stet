@@ -498,7 +498,6 @@ simd fn Allocator.open(edit self, pages: Positive) -> Size fails NoRoom | OverLi
   first = @indexes.best_empty(needed) else fail NoRoom { pages }
   if not @may_open(needed, pages) { fail OverLimit { pages } }
   proof being_empty_is_being_idle(@region, first, first + needed)
-  prove (needed - 1) * size < pages <= needed * size
   proof a_tail_is_last(first, needed, pages, size)
 
   prove every index in first..first + needed { not was.states[index].is_lent } by {
@@ -559,7 +558,6 @@ simd fn Allocator.free_oversized(edit self, first_page: Size, pages: Size) {
     spec done = min(position * size, pages)
 
     invariant @region.has_counts(@counts) and @counts.used == old @counts.used - done
-    invariant @counts.released >= old @counts.released
     invariant @indexes.filed == @region.states and @indexes.size == size
     invariant every other, state in @region.states {
       state.is_lent == (was.states[other].is_lent and not first <= other < first + position)

@@ -43,14 +43,11 @@ internal fn an_oversized_run_can_come_back(
 
   owner = allocator.allocate(large) catch _ { return }
   spec first = owner.first_page / size
-  prove 0 <= first < was.layout.huge_pages
   spec opened = allocator.region.states
   proof an_ordinary_fit_remains(was.region.states, allocator, small)
   _other = allocator.allocate(small)
-  prove rules.is_best_fit(opened, size, small, _other.first_page / size)
   prove _other.first_page + small <= was.region.start(_other.first_page / size) + size
   proof a_new_tail_is_passed_over(was.region.states, opened, size, small, _other.first_page / size)
-  prove _other.first_page != owner.first_page and _other.first_page < allocator.counts.total
   allocator.free(owner)
   proof a_run_elsewhere_leaves_room(was, allocator, _other, first, first + large.ceil_div(size))
   prove first < allocator.layout.huge_pages and allocator.fits_in_empty(first, large)

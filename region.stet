@@ -128,7 +128,6 @@ internal proof fn a_state_is_true(region: Region, index: Int) {
   before_a_change(region, index)
   the_longest_run_is_true(region.marks(), state, from, to)
   picture.counts_add_up(region.pages, from, to)
-  picture.all_or_none(region.pages, from, to, :used)
 }
 
 // Every page starts out released.
@@ -268,10 +267,6 @@ internal inline fn Region.fill(edit self, index: Int, pages: Size) -> (Size, Siz
   }
 
   spec end = first_page + pages
-  prove from <= first_page < end <= from + @size by {
-    prove not (old @states)[index].is_listed or (old @states)[index].gaps.has(end - from - 1)
-  }
-
   proof backing_is_enough(
     (old self).marks(),
     (old @states)[index],

@@ -107,6 +107,8 @@ proof fn a_run_elsewhere_leaves_room(
   claim are_idle(now.region.pages, from, to)
 
   being_empty_is_being_idle(region, first, end)
+
+  // The new run lies to one side of them.
   prove run.first_page + run.pages <= from or to <= run.first_page
   prove every page in from..to { not was.runs.covers(page) }
   prove every page in from..to { not now.runs.covers(page) }

@@ -28,7 +28,6 @@ proof fn the_first_few_add_up(region: Region, end: Int) {
     a_state_is_true(region, end - 1)
     picture.count_splits(region.pages, 0, (end - 1) * size, end * size, :used)
     picture.count_splits(region.pages, 0, (end - 1) * size, end * size, :free)
-    prove states == region.states[..end - 1] + [region.states[end - 1]]
   }
 }
 
@@ -45,7 +44,6 @@ internal proof fn the_pinned_pages_add_up(region: Region, counts: Counts) {
   }
 
   the_first_few_add_up(region, region.states.size)
-  prove region.states[..region.states.size] == region.states
   picture.counts_add_up(region.pages, 0, region.pages.size)
 }
 
@@ -70,7 +68,6 @@ internal proof fn filling_pins_as_foreseen(
 
   (from, to) = (was.start(index), was.start(index) + was.size)
   the_pinned_pages_follow(was, now, index)
-  a_state_is_true(was, index)
   a_state_is_true(now, index)
   picture.all_or_none(was.pages, from, to, :released)
   picture.all_or_none(now.pages, from, to, :released)

@@ -158,6 +158,8 @@ proof fn after_a_change(region: Region, index: Int, state: State, after: Marks, 
     == count(region.pages, 0, total, :released) - region.states[index].released
 
   a_true_state_is_sound(after, state, from, to)
+
+  // No other huge page has changed its kind.
   summaries.a_change_is_counted(region.summary, summary, region.states, region.size, index, state)
 
   // The region's counts change by as much as this huge page's do.
