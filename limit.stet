@@ -81,7 +81,11 @@ pub fn Allocator.set_limit(edit self, pages: NonNegative, may_break: Bool = true
   @release_excess(limit)
 }
 
-pub fn Allocator.remove_limit(edit self) { @limit = none }
+pub fn Allocator.remove_limit(edit self) {
+  claim identical(self, Allocator { ..old self, limit: none })
+
+  @limit = none
+}
 
 fn Allocator.pinned(self) -> Size {
   claim result == @region.pinned()
