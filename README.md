@@ -31,12 +31,16 @@ fn main() {
 | Call | What it does |
 |-|-|
 | `Allocator(layout, id)` | Makes a region with every page released. `id` is any Int, and 0 if it's left out. `Layout` has `huge_pages`, `pages_per_huge_page` and `bytes_per_page`. It fails with `TooLarge` at 2^32 huge pages, or over 2^48 bytes. A smaller one that the machine has no memory for ends the program. |
-| `allocate(pages)` | Returns a `Span`, with `first_page`, `pages` and `allocator_id`, or fails with `NoRoom`. |
+| `allocate(pages)` | Returns a `Span`, with `first_page`, `pages` and `allocator_id`, or fails with `NoRoom` or `OverLimit`. |
 | `bytes(span)` | The run's bytes, to read or change in place. Reused free pages aren't cleared. |
 | `free(span)` | Makes the run's pages free. |
 | `release(pages, max_broken)` | Gives back at least that many free pages if it can, and returns how many, and how many huge pages went `whole` or were `broken`. `max_broken` has no limit if it's left out. |
+| `set_limit(pages, may_break)` | Limits the backed pages, releases any excess, and returns what `release` would. It fails with `LimitTooLow`, whose `lowest` is the least that it would accept. `may_break` is true if it's left out. |
+| `limit`, `remove_limit()` | The `Limit`, with `pages` and `may_break`, or none. A new allocator has none. |
+| `totals` | The `pages`, and the `whole` and `broken` huge pages, that limits have ever released. |
+| `summary()` | How many huge pages are `intact` and in use, `broken`, `empty_backed` and wholly `released`, and the pages that are `used_in_intact`. |
 | `id` | The id that it was made with, which each of its spans has as `allocator_id`. |
-| `counts` | The region's `used`, `free`, `released` and `total` pages. |
+| `counts` | The region's `used`, `free`, `released` and `total` pages. `backed()` is the used and the free. |
 | `huge_page(index)`, `page_state(page)` | The state of one huge page, or of one page. |
 | `holds(span)` | Whether the allocator has the span's id, and a run exactly where the span is. |
 
@@ -55,6 +59,53 @@ demo/main.stet draws a region through a burst of work. To build and run it:
 
     stet build demo/main.stet -o tmp/demo && tmp/demo
 
+## Staying under a memory limit
+Used and free pages are *backed*. With a limit, no call leaves more pages backed than that.
+
+```stet
+import local/hugepages { Allocator, Layout, OverLimit }
+
+fn main() {
+  var allocator = Allocator(Layout { huge_pages: 4, pages_per_huge_page: 8 })
+  _ = allocator.set_limit(12)
+
+  _ = allocator.allocate(3)  // This backs all 8 pages of a huge page.
+  _ = allocator.allocate(6)  // So does this, so the first is broken up for its 5 free pages.
+  Console.print("{allocator.totals.pages} released, {allocator.totals.broken} broken")  // 5 and 1
+  Console.print("{allocator.summary().used_in_intact} of {allocator.counts.used} intact")  // 6 of 9
+
+  _ = allocator.allocate(4) catch OverLimit(_) { Console.print("13 pages would be too many") }
+}
+```
+
+A run goes where it would with no limit, and the same call then releases any excess, just as
+`release` would. So the limit holds between calls, and not within one. If that release would fall
+short, the request fails with `OverLimit`, no other place is tried, and nothing changes. If there's
+no room either, it fails with `NoRoom`.
+
+Where breaking is allowed, only the used pages have to be within the limit. With `may_break: false`,
+so do the free pages of the intact huge pages that are in use. That includes one that the run would
+open, or would make intact by taking its last released pages. Your own `release` may still break
+them up. The totals leave out your own releases, and what goes when a broken huge page drains.
+
+**What it costs.** bench/limits.stet makes 20 million requests on 4,096 huge pages of 512 pages. Use
+swings four times between 30% and 70% of the region, runs are freed at random, and only the limit
+releases. With no limit, peak memory is 32.5% over peak use. With one, it's the limit.
+
+| Limit over peak use | May break | Used pages in intact huge pages | At the worst moment | Breaks | `OverLimit` | `NoRoom` |
+|-:|-|-:|-:|-:|-:|-:|
+| no limit | | 100% | 100% | 0 | 0 | 0 |
+| 20% (loose) | either | 100% | 100% | 0 | 0 | 0 |
+| 10% | yes | over 99.9% | 98.7% | 160 | 0 | 282 |
+| 5% | yes | 99.4% | 87.9% | 5,717 | 0 | 969 |
+| 1% (tight) | yes | 97.5% | 77.1% | 27,880 | 0 | 994 |
+| 10% | no | 100% | 100% | 0 | 42 | 217 |
+| 5% | no | 100% | 100% | 0 | 1,363 | 1,777 |
+| 1% (tight) | no | 100% | 100% | 0 | 24,815 | 3,723 |
+
+Like any release, a limit's changes which huge pages are broken or still backed, and later choices
+go by that. So under a tight limit, this load also has some requests refused for lack of room.
+
 ## How it chooses
 **A small run** goes to the partly used huge page whose longest free run is the shortest that fits,
 and there into the tightest gap. The one exception, to this and to SPEC.md, is that **a lent tail is
@@ -71,7 +122,8 @@ are broken already. Last it breaks up intact ones, starting with the one that ha
 pages. Each huge page gives all of its free pages, so a release can overshoot by less than one.
 
 None of these scans the huge pages. Partly used ones are kept in buckets, where a choice takes the
-same work however many there are, and empty ones in a tree, where it takes logarithmic work.
+same work however many there are, and empty ones in a tree, where it takes logarithmic work. The
+summary is kept as running counts, and a limit refuses from those, without trying the release.
 
 ## How often an oversized run is refused
 bench/refusals.stet keeps a share of the region in use by freeing runs at random. One request in 500
@@ -116,7 +168,7 @@ its lists of gaps, bitmaps, indexes and hints.
 **Runs**
 - No two runs overlap, and a page is used just when it's in a run.
 - A run keeps its place and its bytes while others are allocated, written to or freed, and through
-  any release.
+  any release or change of limit.
 - `bytes` gives the bytes of the run's own pages and no others. It and `free` accept every span that
   the allocator holds, and no other.
 
@@ -132,21 +184,21 @@ its lists of gaps, bitmaps, indexes and hints.
 - `allocate` adds just the pages asked for to the used count, and `free` takes just those off.
 
 **Allocating**
-- If a partly used huge page fits the run, it goes in one, and no empty one is opened. A lent tail
-  counts as partly used.
+- If a partly used huge page fits the run, it goes in one unless a limit refuses it, and no empty one
+  is opened. A lent tail counts as partly used.
 - It goes in a lent tail only if no other partly used huge page fits. Among the ordinary ones, or
   else among the tails, it goes in one whose longest free run is the shortest that fits.
 - A huge page is lent, for that choice and in `is_lent`, just while an oversized run ends partway
   through it.
 - Suppose that a small run fits in an ordinary partly used huge page. If an oversized run is
   allocated, then the small one, and the oversized one is freed, there's room for it again.
-- A request is refused just when no partly used huge page fits it and there aren't enough adjacent
-  empty ones.
+- A request is refused for lack of room just when no partly used huge page fits it and there aren't
+  enough adjacent empty ones. With no limit, no other is refused.
 - A refusal changes nothing but the hints that speed up a search. It never drops one that's needed,
   and no search's answer depends on them.
 
 **Releasing**
-- Only a release breaks up a huge page. `allocate` and `free` never do.
+- Only a release breaks up a huge page. `free` never does, nor `allocate` but for a limit.
 - A release only turns free pages into released ones, and its `pages`, `whole` and `broken` are what
   it really did.
 - It touches no partly used huge page while an empty one still has its memory.
@@ -155,12 +207,23 @@ its lists of gaps, bitmaps, indexes and hints.
 - It falls short only if no choice within the limit could give one more page, and it overshoots by
   less than one huge page.
 
-`allocate`, `free` and `release` always end, and never panic but for a span that isn't held. The
-compiler checks that they never use the heap. `holds` never panics, and nor do `huge_page` and
-`page_state` on a number that's in range.
+**The limit**
+- After every call, no more pages are backed than the limit. Only setting or removing it changes it.
+- A limit is refused just when no release on its terms could keep it, and then nothing changes.
+- A request that has room is refused just when the pages that such a release would have to leave,
+  with the run in place, exceed the limit. Where breaking is allowed, those are the used pages.
+- The limit releases only when there's an excess, and asks `release` for just that many pages, so
+  the rules above hold. If breaking is forbidden, it breaks none.
+- The totals grow by just what those releases really did, and nothing else changes them.
+- The summary is what a scan of the huge pages would find, and its four kinds total them.
 
-The claims are in hugepages.stet and laws.stet, in words that picture.stet and rules.stet define.
-To read a file without its proofs, run `stet doc FILE --code`.
+`allocate`, `free`, `release` and `set_limit` always end, and never panic but for a span that isn't
+held, or once limits have released 2^63 pages in all. The compiler checks that they never use the
+heap. `holds` and `summary` never panic, and nor do `huge_page` and `page_state` on a number that's
+in range.
+
+The claims are in hugepages.stet, limit.stet and laws.stet, in words that picture.stet, rules.stet
+and summary.stet define. To read a file without its proofs, run `stet doc FILE --code`.
 
 ## What's only tested
 - **Time and memory.** No proof limits a call's work, beyond that a change refiles just its own huge
@@ -173,10 +236,12 @@ To read a file without its proofs, run `stet doc FILE --code`.
 - **The bytes of idle pages:** that free ones keep theirs, and released ones become zeros.
 - A huge page's `is_empty`, `is_partly_used` and `is_broken`.
 - That an id has no effect on placing or releasing.
-- The defaults, such as an id of 0.
+- That a limit has no effect on those open choices, and that its release matches the caller's own
+  down to ties.
+- The defaults, such as an id of 0, and `LimitTooLow`'s `lowest`.
 
 For all but the first and the last, tests/plain.tests compares every answer with a plain
-allocator's, and tests/model.tests judges generated runs against a plain list of pages.
+allocator's, and tests/model.tests judges generated runs with no limit against a plain list of pages.
 
 ## What's checked at run time
 A span, a size, a page number or an index that's passed in is checked on every call, and a bad one
