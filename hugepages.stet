@@ -212,6 +212,11 @@ pub fn Allocator.allocate(edit self, pages: Positive) -> Span fails NoRoom | Ove
     }
   }
 
+  // The huge page that it asks about is the one that it fills.
+  claim before Allocator.fill(_, index, _) {
+    every Region.pinned_by_filling(_, foreseen, _) returned _ { foreseen == index }
+  }
+
   // It releases once at most, with the run in place, and nothing else changes the totals.
   claim before Allocator.release_excess(placed, limit) {
     was.limit == limit and placed.counts.used == was.counts.used + pages
