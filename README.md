@@ -184,8 +184,8 @@ its lists of gaps, bitmaps, indexes and hints.
 - `allocate` adds just the pages asked for to the used count, and `free` takes just those off.
 
 **Allocating**
-- If a partly used huge page fits the run, it goes in one unless a limit refuses it, and no empty one
-  is opened. A lent tail counts as partly used.
+- If a partly used huge page fits the run, it goes in one unless a limit refuses it, and no empty
+  one is opened. A lent tail counts as partly used.
 - It goes in a lent tail only if no other partly used huge page fits. Among the ordinary ones, or
   else among the tails, it goes in one whose longest free run is the shortest that fits.
 - A huge page is lent, for that choice and in `is_lent`, just while an oversized run ends partway
@@ -241,7 +241,8 @@ and summary.stet define. To read a file without its proofs, run `stet doc FILE -
 - The defaults, such as an id of 0, and `LimitTooLow`'s `lowest`.
 
 For all but the first and the last, tests/plain.tests compares every answer with a plain
-allocator's, and tests/model.tests judges generated runs with no limit against a plain list of pages.
+allocator's, and tests/model.tests judges generated runs with no limit against a plain list of
+pages.
 
 ## What's checked at run time
 A span, a size, a page number or an index that's passed in is checked on every call, and a bad one
