@@ -1,7 +1,8 @@
 # Notes
 
 ## Open questions about the spec
-None.
+The ticket for growing doesn't mention the memory limit. Rule 9 covers every call, so a growth is
+treated as a request is: it releases any excess, or is refused if that would fall short.
 
 ## Rules that must always hold
 1. My pages are mine alone: no other run overlaps them, and nothing but me changes their bytes.
@@ -16,17 +17,21 @@ None.
 8. An allocator never reads, changes or frees a run for a span from an allocator with a different
    id. Those with the same id can't tell their spans apart, so there rule 1 rests on the caller.
 9. After every call, no more pages are backed (used or free) than my limit.
-10. A refused request or limit changes nothing.
+10. A refused request, growth or limit changes nothing.
 11. The summary and the totals are always true.
-12. A release for the limit obeys every rule for a release. It's the only way that allocating may
-    break up a huge page or change an idle page's bytes. The limit never changes where a run goes.
+12. A release for the limit obeys every rule for a release. It's the only way that allocating or
+    growing may break up a huge page or change an idle page's bytes. The limit never changes where a
+    run goes.
+13. A run that grows keeps its place and its bytes, and takes no page of another run. Its new pages
+    are the ones just after it, in the huge page where it ends, so growing never opens a huge page.
 
 ## Other rules
 - A released page is part of a free run, and is backed again when it's used. A broken huge page
   only loses ties.
 - Between two ordinary huge pages, or two tails, whose longest runs are equal, an intact one beats a
   broken one, and then the fuller one wins, measured in eighths.
-- A tie that's still left, to fill or to release, goes to the huge page that changed last.
+- A tie that's still left, to fill or to release, goes to the huge page that changed last. A growth
+  counts as a change.
 - Opening a huge page backs all of its pages. Empty ones that still have their memory are opened
   before released ones, if enough of them are adjacent to hold the whole run. Otherwise the two
   kinds count alike.
@@ -35,13 +40,17 @@ None.
 - Empty huge pages are released from the highest down.
 - The release policy is how many huge pages the caller lets one call break up. For a memory limit
   that's any number or none, and it doesn't bind the caller's own releases.
-- A memory limit holds between calls. Within one, the run is placed before the excess is released.
+- A memory limit holds between calls. Within one, the run is placed or grown before the excess is
+  released.
 - A run that would take a broken huge page's last released pages makes it intact, so a limit that
   forbids breaking counts all of that huge page.
-- A request that has no room and is also over the limit is refused for lack of room.
+- A request or a growth that has no room and is also over the limit is refused for lack of room.
+- A growth that's over the limit reports the size that the run would have had.
 - The totals include a release's overshoot, and outlast the limit that caused them.
 - When a tail's owner is freed, its huge page is an ordinary one at once. The small runs in it stay
   where they are.
+- A small run in a lent tail may grow there, even if another huge page has room. The tail stays lent
+  until its owner is freed or grows to the end of it.
 - A huge page is broken while some of its pages are released and some aren't. It's intact again once
   runs have taken all of the released ones.
 - When a broken huge page drains, the rest of it is released at once, with no call of `release`.
