@@ -130,8 +130,28 @@ pub inline fn Gaps.take_tightest(edit self, pages: Pages) -> (Pages, Pages) {
   (entry, size) = @tightest_entry(pages)
   prove size >= pages and size_of(entry) == size
   prove lists(@entries, entry)
-  start = start_of(entry)
-  rest = entry_for(start + pages, size - pages)
+  @take_from(entry, size, pages)
+  (start_of(entry), @longest())
+}
+
+// Returns the size of the gap that starts at a page, or 0 if none does.
+pub fn Gaps.size_from(self, start: Pages) -> Pages {
+  size_of(starting_at(@entries, place_of(start)))
+}
+
+// Takes pages from the gap that starts at a page, which has to have enough.
+pub fn Gaps.take_at(edit self, start: Pages, pages: Pages) {
+  proved require 1 <= pages <= @size_from(start)
+
+  entry = starting_at(@entries, place_of(start))
+  @take_from(entry, size_of(entry), pages)
+}
+
+// Takes pages from the start of an entry's gap, which has this size.
+inline fn Gaps.take_from(edit self, entry: u32, size: Pages, pages: Pages) {
+  proved require lists(@entries, entry), size == size_of(entry), 1 <= pages <= size
+
+  rest = entry_for(start_of(entry) + pages, size - pages)
   @entries = with_entry(without(@entries, entry), if size == pages { 0 } else { rest })
   prove every other in @entries {
     other == 0
@@ -142,7 +162,6 @@ pub inline fn Gaps.take_tightest(edit self, pages: Pages) -> (Pages, Pages) {
   prove every other in old @entries { other == 0 or other == entry or lists(@entries, other) }
   prove size == pages or lists(@entries, rest)
   prove are_gaps(@entries)
-  (start, @longest())
 }
 
 // Returns the entry of the tightest gap that fits, and its size.

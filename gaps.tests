@@ -1,6 +1,6 @@
 type Few = Int where 1 <= it <= 6
 type Place = Int where 0 <= it < 60
-type Step = add(Place, Few) | take_tightest(Few)
+type Step = add(Place, Few) | take_tightest(Few) | take_at(u8, Few)
 
 // Each gap's size and start, which sort in the order that they're chosen in.
 fn plain_gaps(is_used: [Bool]) -> List<(Int, Int)> {
@@ -34,10 +34,22 @@ test "it agrees with a list of Bools, at both ends of the largest huge page" (st
         expect gaps.tightest(pages) == from + start
         expect gaps.take_tightest(pages) == (from + start, plain_longest(is_used))
       }
+      :take_at(pick, most) => {
+        all = plain_gaps(is_used)
+        if all.is_empty() { continue }
+        (size, start) = all[pick % all.size]
+        pages = min(most, size)
+        is_used[start..start + pages].fill(true)
+        gaps.take_at(from + start, pages)
+      }
     }
 
     expect gaps.longest() == plain_longest(is_used)
     for at in 0..60 { expect gaps.covers(from + at) != is_used[at] }
+    for at in 0..=60 {
+      size = plain_gaps(is_used).first_where(gap => gap.1 == at)?.0 else 0
+      expect gaps.size_from(from + at) == size
+    }
 
     var visited = List<(Int, Int)>()
     gaps.each((start, size) => visited.push((size, start - from)))
@@ -52,6 +64,14 @@ test "a full row gives up its gaps tightest first, and the lowest of a tie first
   for position in 1..capacity by 2 { expect gaps.take_tightest(1).0 == 4 * position }
   for position in 0..capacity by 2 { expect gaps.take_tightest(2).0 == 4 * position }
   expect gaps.longest() == 0
+}
+
+test "any gap of a full row can be shortened" {
+  var gaps = Gaps()
+  for position in 0..capacity { _ = gaps.add(4 * position, 3) }
+  start = 4 * each(0..capacity)
+  gaps.take_at(start, 1)
+  expect gaps.is_full() and gaps.size_from(start) == 0 and gaps.size_from(start + 1) == 2
 }
 
 test "one gap can be all of the largest huge page" {
