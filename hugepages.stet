@@ -42,6 +42,15 @@ NoRoom is Shown {
   }
 }
 
+// Fewer than this many pages are idle just after a run, in the huge page where it ends.
+pub data NoRoomToGrow { pages: Int }
+
+NoRoomToGrow is Shown {
+  fn text(self) -> Text {
+    "the run has no room to grow by {@pages.with_noun("page", "pages")}"
+  }
+}
+
 // What one call of `release` gave back.
 pub data Released {
   pages: Size = 0,
@@ -92,7 +101,7 @@ pub unique type Allocator {
     if (old self).is_within_limit() { @is_within_limit() }
   }
   claim every pub method except [set_limit, remove_limit, bytes] { @limit == old @limit }
-  claim every pub method except [allocate, set_limit, bytes] { @totals == old @totals }
+  claim every pub method except [allocate, grow, set_limit, bytes] { @totals == old @totals }
 
 // The size of the run that begins at a page, or 0 if none does.
 spec fn Allocator.run_at(self, first_page: Int) -> Int { @runs.size_at(first_page) }
@@ -258,6 +267,22 @@ pub fn Allocator.allocate(edit self, pages: Positive) -> Span fails NoRoom | Ove
 
   if @limit is some(limit) { _ = @release_excess(limit) }
   Span { first_page, pages, allocator_id: @id }
+}
+
+// Adds this many pages to a run, and to its span. They're the ones just after it, which have to be
+// idle, and in the huge page where it ends. So the run keeps its place and its bytes.
+//
+// It keeps a limit as `allocate` does. A failure changes nothing, and the span is as good as ever.
+pub fn Allocator.grow(edit self, edit span: Span, pages: Positive) fails NoRoomToGrow | OverLimit {
+  @check_holds(span)
+  end = span.first_page + span.pages
+  index = @region.index_of(end - 1)
+  if not @region.has_room_at(index, end, pages) { fail NoRoomToGrow { pages } }
+  if not @may_grow(index, end, pages) { fail OverLimit { pages: span.pages + pages } }
+
+  @extend(index, span.first_page, end, pages)
+  span.pages += pages
+  if @limit is some(limit) { _ = @release_excess(limit) }
 }
 
 // Makes a run's pages free. They keep their memory until they're released, unless this drains a
@@ -476,6 +501,19 @@ inline fn Allocator.fill(edit self, index: Int, pages: Size) -> Size {
   proof a_small_run_has_no_tail(index, first_page, pages, @region.size)
   @runs.add(first_page, pages)
   first_page
+}
+
+// Adds idle pages to the run in first_page..end, which ends in this huge page.
+fn Allocator.extend(edit self, index: Size, first_page: Size, end: Size, pages: Size) {
+  size = @region.size
+  @counts.back(@region.fill_at(index, end, pages))
+  @counts.occupy(pages)
+
+  // Only the tail's owner ends the loan by reaching the top, and not a run that has borrowed.
+  if end - first_page > size and end + pages == index * size + size { @region.stop_lending(index) }
+  @indexes.file(index, @region.states)
+  @runs.remove(first_page)
+  @runs.add(first_page, end + pages - first_page)
 }
 
 // Puts a run at the start of as many adjacent empty huge pages as it needs, and returns its first

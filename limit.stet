@@ -17,6 +17,7 @@ pub data Limit {
 pub data Totals { pages: NonNegative = 0, whole: NonNegative = 0, broken: NonNegative = 0 }
 
 // The region has room for a run of this many pages, but the limit couldn't be kept with it there.
+// For a growth, that's the size that the run would have had.
 pub data OverLimit { pages: Int }
 
 OverLimit is Shown {
@@ -107,6 +108,13 @@ inline fn Allocator.may_open(self, huge_pages: Size, pages: Size) -> Bool {
   limit = @limit else return true
   if limit.may_break { return @counts.used + pages <= limit.pages }
   @pinned() + huge_pages * @region.size <= limit.pages
+}
+
+// The same, for a run that ends at this page and grows by this many.
+fn Allocator.may_grow(self, index: Int, end: Size, pages: Size) -> Bool {
+  limit = @limit else return true
+  if limit.may_break { return @counts.used + pages <= limit.pages }
+  @pinned() + @region.pinned_by_filling_at(index, end, pages) <= limit.pages
 }
 
 simd fn Allocator.release_excess(edit self, limit: Limit) -> Released {

@@ -1,6 +1,6 @@
 // The region's bytes, and the state of each of its pages. This carries out what's been chosen, one
-// huge page at a time. `fill` and `vacate` leave the counts to their caller, since passing those in
-// and out is slower.
+// huge page at a time. `fill`, `fill_at` and `vacate` leave the counts to their caller, since
+// passing those in and out is slower.
 
 part proofs/pinned, proofs/region
 
@@ -213,9 +213,18 @@ internal fn Region.place_for(self, index: Int, pages: Size) -> Size {
   unlisted.tightest(@used, from, from + @size, pages).start
 }
 
+// Whether this many pages from `start` are idle, and all in this huge page. The page before `start`
+// has to be one of its used ones.
+internal fn Region.has_room_at(self, index: Int, start: Size, pages: Positive) -> Bool {
+  from = index * @size
+  if pages > from + @size - start { return false }
+  state = @states[index]
+  if state.is_listed { return state.gaps.size_from(start - from) >= pages }
+  @used.next_set(start, start + pages) == start + pages
+}
+
 // How many more pages could only be released by a break, or not at all, if `fill` placed a run
-// here. One that takes a broken huge page's last released pages makes it intact, and so pins all of
-// it.
+// here.
 internal simd fn Region.pinned_by_filling(self, index: Int, pages: Size) -> Size {
   proved require 0 <= index < @states.size
   proved require 1 <= pages <= @states[index].longest_run, @states[index].unused < @size
@@ -224,10 +233,16 @@ internal simd fn Region.pinned_by_filling(self, index: Int, pages: Size) -> Size
 
   proof before_a_change(self, index)
 
+  if @states[index].released == 0 { return 0 }
+  @pinned_by_filling_at(index, @place_for(index, pages), pages)
+}
+
+// The same, for the pages from `start`. Taking a broken huge page's last released pages makes it
+// intact, and so pins all of it.
+internal inline fn Region.pinned_by_filling_at(self, index: Int, start: Size, pages: Size) -> Size {
   state = @states[index]
   if state.released == 0 { return 0 }
   (from, to) = (index * @size, index * @size + @size)
-  start = @place_for(index, pages)
   stays_broken =
     @released.next_set(from, start) < start or @released.next_set(start + pages, to) < to
   if stays_broken { pages } else { state.unused }
@@ -276,14 +291,7 @@ internal inline fn Region.fill(edit self, index: Int, pages: Size) -> (Size, Siz
     from + @size,
   )
 
-  var backed: Size = 0
-  if state.released > 0 {
-    backed = back(edit state, edit @released, first_page, pages)
-    if state.released == 0 { @summary.mend(used: @size - state.unused) }
-  }
-
-  state.unused -= pages
-  @summary.occupy(state, pages)
+  backed = count_as_used(edit state, @size, edit @released, edit @summary, first_page, pages)
   @pages = proof_only(with_range(@pages, first_page, end, :used))
   proof {
     a_run_is_placed(
@@ -300,6 +308,42 @@ internal inline fn Region.fill(edit self, index: Int, pages: Size) -> (Size, Siz
   }
 
   (first_page, backed)
+}
+
+// Takes pages that `has_room_at` has found, and returns how many released ones it had to back.
+internal fn Region.fill_at(edit self, index: Int, start: Size, pages: Size) -> Size {
+  from = index * @size
+  edit state = @states[index]
+  if state.is_listed {
+    state.gaps.take_at(start - from, pages)
+    state.longest_run = state.gaps.longest()
+  } else {
+    unlisted.take_at(edit state, edit @used, from, from + @size, start, pages)
+  }
+
+  backed = count_as_used(edit state, @size, edit @released, edit @summary, start, pages)
+  @pages = proof_only(with_range(@pages, start, start + pages, :used))
+  backed
+}
+
+// Counts pages that have just been taken from a gap, and returns how many had to be backed.
+inline fn count_as_used(
+  edit state: State,
+  size: Pages,
+  edit released: Bitmap,
+  edit summary: Summary,
+  first_page: Size,
+  pages: Size,
+) -> Size {
+  var backed: Size = 0
+  if state.released > 0 {
+    backed = back(edit state, edit released, first_page, pages)
+    if state.released == 0 { summary.mend(used: size - state.unused) }
+  }
+
+  state.unused -= pages
+  summary.occupy(state, pages)
+  backed
 }
 
 // Gives memory to any released pages in a range within one huge page, and returns how many.

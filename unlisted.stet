@@ -14,8 +14,7 @@ internal inline fn tightest(used: Bitmap, from: Size, to: Size, pages: Size) -> 
   used.tightest_gap(from, to, pages) else panic("a huge page is chosen only if the run fits")
 }
 
-// Takes pages from the tightest gap, and returns the first. It lists the gaps again if there are
-// now few enough.
+// Takes pages from the tightest gap, and returns the first.
 internal simd fn take_tightest(
   edit state: State,
   edit used: Bitmap,
@@ -37,9 +36,35 @@ internal simd fn take_tightest(
   claim state.unused == old state.unused and state.released == old state.released
 
   gap = tightest(used, from, to, pages)
+  take_from(edit state, edit used, from, to, gap, pages)
+  gap.start
+}
+
+// Takes pages from the gap that starts at a page, which has to have enough.
+internal simd fn take_at(
+  edit state: State,
+  edit used: Bitmap,
+  from: Size,
+  to: Size,
+  start: Size,
+  pages: Size,
+) {
+  gap = Gap { start, size: used.next_set(start, to) - start }
+  take_from(edit state, edit used, from, to, gap, pages)
+}
+
+// Takes pages from the start of a gap. It lists the gaps again if there are now few enough.
+inline fn take_from(
+  edit state: State,
+  edit used: Bitmap,
+  from: Size,
+  to: Size,
+  gap: Gap,
+  pages: Size,
+) {
   used.set_range(gap.start, gap.start + pages)
 
-  if gap.size < state.longest_run { return gap.start }
+  if gap.size < state.longest_run { return }
 
   (longest, count) = measure_gaps(used, from, to)
   state.longest_run = longest
@@ -47,8 +72,6 @@ internal simd fn take_tightest(
     (state.gaps, state.is_listed) = (list_gaps(used, from, to), true)
     proof the_longest_is_the_same(used, state.gaps, from, to)
   }
-
-  gap.start
 }
 
 // Adds a gap. If the others were listed, they no longer are.

@@ -5,6 +5,10 @@ pub fn tiny(huge_pages: Int) -> Allocator {
   Allocator(Layout { huge_pages, pages_per_huge_page: 8, bytes_per_page: 2 })
 }
 
+pub fn counts(allocator: Allocator) -> (Int, Int, Int) {
+  (allocator.counts.used, allocator.counts.free, allocator.counts.released)
+}
+
 // Draws a used page as #, a free one as . and a released one as _, with a space between huge pages.
 pub fn picture(allocator: Allocator) -> Text {
   var text = ""

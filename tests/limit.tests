@@ -1,9 +1,5 @@
-import hugepages { Allocator, Limit, LimitTooLow, NoRoom, OverLimit, Released, Summary, Totals }
-import ./helpers { drawn, picture, tiny }
-
-fn counts(allocator: Allocator) -> (Int, Int, Int) {
-  (allocator.counts.used, allocator.counts.free, allocator.counts.released)
-}
+import hugepages { Limit, LimitTooLow, NoRoom, OverLimit, Released, Summary, Totals }
+import ./helpers { counts, drawn, picture, tiny }
 
 test "allocating breaks up huge pages to keep the limit, until the used pages alone exceed it" {
   var allocator = tiny(4)
