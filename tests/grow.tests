@@ -1,4 +1,4 @@
-import hugepages { NoRoomToGrow, Summary }
+import hugepages { NoRoomToGrow, OverLimit, Summary, Totals }
 import ./helpers { counts, picture, tiny }
 
 // The bytes of this many tiny pages.
@@ -100,6 +100,55 @@ test "the largest growth is just refused" {
   var allocator = tiny(4), run = allocator.allocate(each(1, 8, 9, 32))
   expect allocator.grow(edit run, Int.max_value()) fails NoRoomToGrow { .. }
   allocator.free(run)
+}
+
+test "growing breaks up huge pages to keep a limit, until the used pages alone exceed it" {
+  var allocator = tiny(2), run = allocator.allocate(3)
+  _ = allocator.allocate(6)
+  _ = allocator.set_limit(11)
+  expect picture(allocator) == "###_____ ######.."
+
+  expect allocator.grow(edit run, 6) fails NoRoomToGrow { pages: 6 }
+  expect allocator.grow(edit run, 3) fails OverLimit { pages: 6 }
+  expect run.pages == 3 and picture(allocator) == "###_____ ######.."
+
+  allocator.grow(edit run, 2)
+  expect picture(allocator) == "#####___ ######__"
+  expect allocator.totals == Totals { pages: 7, broken: 2 }
+}
+
+test "with no breaking, an empty huge page goes whole to let a run grow" {
+  var allocator = tiny(2), run = allocator.allocate(2)
+  _ = allocator.release(6)
+  allocator.free(allocator.allocate(8))
+  _ = allocator.set_limit(10, may_break: false)
+
+  allocator.grow(edit run, 1)
+  expect picture(allocator) == "###_____ ________"
+  expect allocator.totals == Totals { pages: 8, whole: 1 }
+}
+
+test "a growth that would mend a huge page needs room for all of it, or leave to break it again" {
+  var allocator = tiny(1)
+  first = allocator.allocate(2)
+  var run = allocator.allocate(3)
+  _ = allocator.release(3)
+  allocator.free(first)
+  _ = allocator.set_limit(7, may_break: false)
+  expect allocator.grow(edit run, 3) fails OverLimit { pages: 6 }
+  expect picture(allocator) == "..###___"
+
+  _ = allocator.set_limit(7)
+  allocator.grow(edit run, 3)
+  expect picture(allocator) == "__######" and allocator.totals == Totals { pages: 2, broken: 1 }
+}
+
+test "an oversized run whose growth is over the limit still lends its tail" {
+  var allocator = tiny(2)
+  _ = allocator.set_limit(15)
+  var owner = allocator.allocate(9)
+  expect allocator.grow(edit owner, 7) fails OverLimit { pages: 16 }
+  expect allocator.huge_page(1).is_lent and allocator.holds(owner)
 }
 
 expect "{NoRoomToGrow { pages: 1 }}" == "the run has no room to grow by 1 page"

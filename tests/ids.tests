@@ -4,7 +4,7 @@ import tasks
 
 const layout = Layout { huge_pages: 4, pages_per_huge_page: 8 }
 
-type Misuse = read_it | write_it | free_it
+type Misuse = read_it | write_it | grow_it | free_it
 
 test "allocators with different ids hold only their own spans, even in the same place" {
   (a, b) = each((1, 2), (-1, 1), (0, 1 << 32), (Int.min_value(), Int.max_value()))
@@ -28,11 +28,12 @@ test "using a span with a different id is a panic, although a run lies exactly t
   sim.allow_panics(1)
   expect tasks.isolated(() => {
     var first = Allocator(layout, id: 1), second = Allocator(layout, id: 2)
-    stray = first.allocate(pages)
+    var stray = first.allocate(pages)
     _ = second.allocate(pages)
     match misuse {
       :read_it => _ = second.bytes(stray)[0]
       :write_it => second.bytes(stray).fill(7)
+      :grow_it => second.grow(edit stray, 1)
       :free_it => second.free(stray)
     }
   }) fails tasks.StopReport { reason: :panic, .. }
