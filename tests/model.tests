@@ -62,6 +62,18 @@ fn Model.allocated(edit self, first: Int, pages: Int) {
   }
 }
 
+// Grows a run if it has room, and returns whether it did.
+fn Model.grow(edit self, first: Int, pages: Int, more: Int) -> Bool {
+  (end, index) = (first + pages, (first + pages - 1) / @size)
+  for page in end..end + more {
+    if page / @size != index or @rows[index][page % @size] == :used { return false }
+  }
+
+  for page in end..end + more { @rows[index][page % @size] = :used }
+  if pages > @size and (end + more) % @size == 0 { _ = @tails.swap_remove(index) }
+  true
+}
+
 fn Model.freed(edit self, first: Int, pages: Int) {
   for page in first..first + pages { @rows[page / @size][page % @size] = :free }
   if pages > @size { _ = @tails.swap_remove((first + pages - 1) / @size) }
@@ -134,6 +146,20 @@ fn Trial.allocate(edit self, pages: Int) {
   @held.push(Held { span, mark: @last_mark })
 }
 
+fn Trial.grow(edit self, pick: Int, more: Int) {
+  if @held.is_empty() { return }
+  edit held = @held[pick % @held.size]
+  pages = held.span.pages
+  has_room = @model.grow(held.span.first_page, pages, more)
+  @allocator.grow(edit held.span, more) catch _ {
+    expect not has_room and held.span.pages == pages
+    return
+  }
+
+  expect has_room and held.span.pages == pages + more
+  @allocator.bytes(held.span)[2 * pages..].fill(held.mark)
+}
+
 fn Trial.free(edit self, pick: Int) {
   if @held.is_empty() { return }
   Held { span, mark } = @held.swap_remove(pick % @held.size)
@@ -183,7 +209,7 @@ fn Trial.drain(edit self) {
 
 type Few = Int where 1 <= it <= 9
 type Many = Int where 0 <= it <= 30
-type Step = small(Few) | any_size(Many) | free(u8) | release(Many, Many)
+type Step = small(Few) | any_size(Many) | grow(u8, Few) | free(u8) | release(Many, Many)
 
 test "any steps on a tiny region keep the rules" (huge_pages: Few, size: Few, steps: List<Step>) {
   var trial = Trial(huge_pages, size)
@@ -191,6 +217,7 @@ test "any steps on a tiny region keep the rules" (huge_pages: Few, size: Few, st
     match step {
       :small(pages) => trial.allocate(pages)
       :any_size(extra) => trial.allocate(1 + extra)
+      :grow(pick, more) => trial.grow(pick, more)
       :free(pick) => trial.free(pick)
       :release(pages, max_broken) => trial.release(pages, max_broken)
     }

@@ -2,7 +2,9 @@
 // answers, down to ties and the bytes that are left in free pages. model.tests checks the spec's
 // rules, and this checks that tuning changes nothing else.
 
-import hugepages { Allocator, Layout, Limit, NoRoom, PageState, Released, Span, Summary, Totals }
+import hugepages {
+  Allocator, Layout, Limit, NoRoom, NoRoomToGrow, PageState, Released, Span, Summary, Totals,
+}
 import random
 
 type Gap { start: Int, size: Int }
@@ -91,6 +93,15 @@ fn Plain.allocate(edit self, pages: Int) -> Answer {
   answer
 }
 
+fn Plain.grow(edit self, first: Int, pages: Int, more: Int) -> Answer {
+  limit = @limit else return @grow_freely(first, pages, more)
+  var trial = copy self
+  answer = trial.grow_freely(first, pages, more)
+  if trial.keep(limit) is none { return :over_limit }
+  self = trial
+  answer
+}
+
 fn Plain.set_limit(edit self, limit: Limit) -> Released? {
   var trial = copy self
   released = try trial.keep(limit)
@@ -112,6 +123,16 @@ fn Plain.allocate_freely(edit self, pages: Int) -> Answer {
   first = @place(pages) else return :no_room
   for page in first..first + pages { @rows[page / @size].pages[page % @size] = :used }
   @touch((first + pages - 1) / @size)
+  :at(first)
+}
+
+fn Plain.grow_freely(edit self, first: Int, pages: Int, more: Int) -> Answer {
+  (index, start) = ((first + pages - 1) / @size, (first + pages - 1) % @size + 1)
+  edit row = @rows[index]
+  if start + more > @size or row.pages[start..start + more].has(:used) { return :no_room }
+  row.pages[start..start + more].fill(:used)
+  if index > first / @size and start + more == @size { row.is_lent = false }
+  @touch(index)
   :at(first)
 }
 
@@ -169,6 +190,37 @@ fn Pair.allocate(edit self, pages: Int) {
   }
 
   expect expected == :at(span.first_page)
+  @check_and_mark(span)
+  @spans.push(span)
+}
+
+fn Pair.grow(edit self, pick: Int, more: Int) {
+  var span = @spans.remove(pick)
+  (first, pages) = (span.first_page, span.pages)
+  answer = {
+    @real.grow(edit span, more)
+    Answer.at(span.first_page)
+  } catch e {
+    if e is NoRoomToGrow(_) { Answer.no_room } else { Answer.over_limit }
+  }
+
+  expect answer == @plain.grow(first, pages, more)
+  expect span.first_page == first and span.pages == pages + if answer is :at(_) { more } else { 0 }
+  @check_and_mark(span)
+  @spans.insert(pick, span)
+}
+
+// Mostly asks for the idle pages after a run, or one more, or fewer.
+fn Pair.grow_any(edit self, edit rng: random.Rng) {
+  if @spans.is_empty() { return }
+  pick = rng.below(@spans.size)
+  last = @spans[pick].first_page + @spans[pick].pages - 1
+  after = @plain.rows[last / @plain.size].pages[last % @plain.size + 1..]
+  room = max(after.find(:used) else after.size, 1)
+  @grow(pick, [1, room, room + 1, rng.between(1, room)][rng.below(4)])
+}
+
+fn Pair.check_and_mark(edit self, span: Span) {
   mark = u8(1 + @plain.now % 255)
   for at, byte in @real.bytes(span) {
     page = span.first_page + at
@@ -176,7 +228,6 @@ fn Pair.allocate(edit self, pages: Int) {
   }
 
   @real.bytes(span).fill(mark)
-  @spans.push(span)
 }
 
 fn Pair.free(edit self, pick: Int) {
@@ -227,17 +278,27 @@ fn Pair.compare(self) {
 }
 
 // Fills the region and then thins it out, twice. Runs are mostly up to `usual` pages.
-fn churn(huge_pages: Int, size: Int, usual: Int, steps: Int, seed: Int, has_limits: Bool = false) {
+fn churn(
+  huge_pages: Int,
+  size: Int,
+  usual: Int,
+  steps: Int,
+  seed: Int,
+  has_limits: Bool = false,
+  has_growth: Bool = false,
+) {
   // The plain allocator has no id, so no answer may depend on it.
   var pair = Pair(huge_pages, size, id: seed), rng = random.new(seed)
   for step in 0..steps {
-    is_growing = step * 4 / steps % 2 == 0
+    is_filling = step * 4 / steps % 2 == 0
     roll = rng.below(100)
     if has_limits and rng.below(10) == 0 {
       pair.change_limit(edit rng)
+    } else if has_growth and rng.below(4) == 0 {
+      pair.grow_any(edit rng)
     } else if roll < 3 {
       pair.release(rng.below(2 * size), [0, 1, huge_pages][rng.below(3)])
-    } else if roll < (if is_growing { 20 } else { 75 }) {
+    } else if roll < (if is_filling { 20 } else { 75 }) {
       pair.free(rng.below(1 << 20))
     } else if rng.below(16) > 0 {
       pair.allocate(1 + rng.below(usual))
@@ -302,5 +363,44 @@ test "a limit foresees whether a run mends its huge page, however the gaps are k
   limit = Limit { pages: size - each(0, 1), may_break: false }
   expect pair.real.set_limit(limit.pages, limit.may_break) == pair.plain.set_limit(limit)
   pair.allocate(3)
+  pair.compare()
+}
+
+test "any small region gives the plain answers as runs grow" (
+  huge_pages: Few,
+  size: Width,
+  seed: u32,
+  has_limits: Bool,
+) {
+  churn(huge_pages, size, usual: 1 + seed % 8, steps: 300, seed, has_limits, has_growth: true)
+}
+
+test "larger regions give the plain answers as runs grow" {
+  set_time_limit(120s)
+  (huge_pages, size) = each((5, 512), (12, 64), (140, 7))
+  has_limits = each(false, true)
+  churn(huge_pages, size, usual: each(2, 16), steps: 1500, seed: 1, has_limits, has_growth: true)
+}
+
+test "huge pages of about 2^16 pages give the plain answers as runs grow" {
+  set_time_limit(120s)
+  churn(3, each(65_535, 65_536), usual: 9000, steps: 100, seed: 1, has_growth: true)
+}
+
+test "a limit foresees whether a growth mends its huge page, however the gaps are kept" {
+  set_time_limit(120s)
+  size = each(64, 65_535, 65_536)
+  var pair = Pair(2, size, id: 0)
+  for _ in 0..30 { pair.allocate(1) }
+  pair.allocate(size - 33)
+  pair.release(3, max_broken: 1)
+
+  // The last three pages are released, and follow the long run. Below it are few gaps or many.
+  for gap in 0..each(1, 11) { pair.free(28 - 2 * gap) }
+  long = pair.spans.find_where(span => span.pages > 1) else panic("it wasn't freed")
+
+  limit = Limit { pages: size - each(0, 1), may_break: false }
+  expect pair.real.set_limit(limit.pages, limit.may_break) == pair.plain.set_limit(limit)
+  pair.grow(long, each(2, 3))
   pair.compare()
 }
