@@ -33,6 +33,9 @@ type Kind =
   | lower_limit
   | refused_limit
   | figures
+  | grow
+  | limited_growth
+  | refused_growth
 
 type Call { kind: Kind, nanos: Int }
 
@@ -57,6 +60,16 @@ fn Trial.allocate(edit self, kind: Kind, pages: Int, times: Int) -> List<Span> {
   }
 
   spans
+}
+
+fn Trial.grow(edit self, kind: Kind, edit spans: [Span], pages: Int) {
+  for edit span in spans {
+    wanted = span.pages + if kind == :refused_growth { 0 } else { pages }
+    start = FineClock.nanos()
+    @allocator.grow(edit span, pages) catch _ {}
+    @stop_clock(kind, start)
+    if span.pages != wanted { fail Wrong { what: "a wrong answer to {kind}" } }
+  }
 }
 
 fn Trial.free(edit self, take spans: List<Span>) {
@@ -119,6 +132,25 @@ fn Trial.run_under_limits(edit self) {
   @allocator.remove_limit()
 }
 
+// Oversized runs grow through their tails, which are backed at first and then released.
+fn Trial.run_growth(edit self) {
+  quarter = @allocator.layout.huge_pages / 4
+  var owners = @allocate(:oversized, size + 1, quarter)
+  @grow(:grow, edit owners, 2)
+  @grow(:refused_growth, edit owners, size)
+  @release_one_by_one()
+
+  // The limit is reached, so growing has to release empty huge pages, and is refused without them.
+  spare = @allocate(:open_released, size, quarter)
+  _ = @allocator.set_limit(@allocator.counts.used)
+  @grow(:refused_growth, edit owners, 1)
+  @free(spare)
+  @grow(:limited_growth, edit owners, size - 3)
+  @allocator.remove_limit()
+  @free(owners)
+  @release_one_by_one()
+}
+
 // This begins and ends with every page released.
 fn Trial.run_round(edit self) {
   all = @allocator.layout.huge_pages
@@ -141,6 +173,7 @@ fn Trial.run_round(edit self) {
   @free(tenants)
   @free(@allocate(:open_cached, size, all))
   @release_one_by_one()
+  @run_growth()
   @run_under_limits()
 }
 
