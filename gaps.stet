@@ -136,12 +136,18 @@ pub inline fn Gaps.take_tightest(edit self, pages: Pages) -> (Pages, Pages) {
 
 // Returns the size of the gap that starts at a page, or 0 if none does.
 pub fn Gaps.size_from(self, start: Pages) -> Pages {
+  claim every page in start..start + result { @has(page) }
+  claim if not @has(start - 1) { not @has(start + result) }
+
   size_of(starting_at(@entries, place_of(start)))
 }
 
 // Takes pages from the gap that starts at a page, which has to have enough.
 pub fn Gaps.take_at(edit self, start: Pages, pages: Pages) {
   proved require 1 <= pages <= @size_from(start)
+  claim every page: Int {
+    @has(page) == ((old self).has(page) and not start <= page < start + pages)
+  }
 
   entry = starting_at(@entries, place_of(start))
   @take_from(entry, size_of(entry), pages)
@@ -150,6 +156,9 @@ pub fn Gaps.take_at(edit self, start: Pages, pages: Pages) {
 // Takes pages from the start of an entry's gap, which has this size.
 inline fn Gaps.take_from(edit self, entry: u32, size: Pages, pages: Pages) {
   proved require lists(@entries, entry), size == size_of(entry), 1 <= pages <= size
+  claim every page: Int {
+    @has(page) == ((old self).has(page) and not start_of(entry) <= page < start_of(entry) + pages)
+  }
 
   rest = entry_for(start_of(entry) + pages, size - pages)
   @entries = with_entry(without(@entries, entry), if size == pages { 0 } else { rest })

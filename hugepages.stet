@@ -274,6 +274,55 @@ pub fn Allocator.allocate(edit self, pages: Positive) -> Span fails NoRoom | Ove
 //
 // It keeps a limit as `allocate` does. A failure changes nothing, and the span is as good as ever.
 pub fn Allocator.grow(edit self, edit span: Span, pages: Positive) fails NoRoomToGrow | OverLimit {
+  spec was = old self
+  spec from = old span.first_page + old span.pages
+  spec last_index = (from - 1) / was.region.size
+  spec has_room_after = was.region.is_idle_from(last_index, from, pages)
+
+  // It only returns if the span is one of its runs, and that keeps its place.
+  claim old span.allocator_id == @id and was.run_at(old span.first_page) == old span.pages
+  claim span.first_page == old span.first_page and span.allocator_id == @id
+  claim if succeeds {
+    span.pages == old span.pages + pages and @counts.used == was.counts.used + pages
+  }
+
+  // The span is still its run's, and no other run changes. Nor does any byte, but for those of idle
+  // pages in a release.
+  claim @run_at(span.first_page) == span.pages and @has_runs_of(was, except_at: span.first_page)
+  claim @region.keeps_used_bytes(was.region) and @layout == was.layout
+  claim if @totals == was.totals { @region.bytes == was.region.bytes }
+
+  // No huge page is opened, since no other page changes, but for a release.
+  claim @region.pages.size == was.region.pages.size and every page, state in @region.pages {
+    from <= page < from + pages
+      or state == was.region.pages[page]
+      or (state == :released and @totals != was.totals)
+  }
+
+  // It's refused just when there's no room, or a release would have to leave too many pages backed.
+  claim (fails NoRoomToGrow) == not has_room_after
+  claim if has_room_after {
+    succeeds == was.has_limit_for(pages, was.region.pinned_by_run(last_index, from, pages))
+  }
+
+  claim if fails { identical(self, was) and identical(span, old span) }
+
+  // It releases once at most, with the run grown, and nothing else changes the totals.
+  claim before Allocator.release_excess(grown, limit) {
+    was.limit == limit and grown.counts.used == was.counts.used + pages
+  }
+
+  claim Allocator.release_excess.calls.size <= 1
+  claim every Allocator.release_excess(_, _) returned released {
+    @totals.is_sum_of(was.totals, released)
+  }
+
+  claim if was.limit is some(limit) and not limit.may_break { @totals.broken == was.totals.broken }
+  claim Allocator.release_excess called or @totals == was.totals
+  claim never allocates
+  claim terminates
+  claim never panics except [Allocator.check_holds, Totals.add]
+
   @check_holds(span)
   end = span.first_page + span.pages
   index = @region.index_of(end - 1)
@@ -505,12 +554,28 @@ inline fn Allocator.fill(edit self, index: Int, pages: Size) -> Size {
 
 // Adds idle pages to the run in first_page..end, which ends in this huge page.
 fn Allocator.extend(edit self, index: Size, first_page: Size, end: Size, pages: Size) {
+  spec was = old self
+  proved require first_page < end, @run_at(first_page) == end - first_page, pages >= 1
+  proved require @region.follows_a_run(index, end), @region.is_idle_from(index, end, pages)
+  claim @run_at(first_page) == end + pages - first_page and @has_runs_of(was, except_at: first_page)
+  claim @counts.used == was.counts.used + pages and @region.bytes == was.region.bytes
+  claim picture.differ_only_in(@region.pages, was.region.pages, end, end + pages)
+  claim rules.breaks_none(was.region.states, @region.states, @region.size)
+  claim @region.pinned() == was.region.pinned() + was.region.pinned_by_run(index, end, pages)
+  claim never panics
+
   size = @region.size
-  @counts.back(@region.fill_at(index, end, pages))
+  proof a_state_is_true(@region, index)
+  proof growing_keeps_its_place(index, first_page, end, pages, size)
+  proof only_one_run_has_a_tail(self, index, first_page)
+  backed = @region.fill_at(index, end, pages)
+  proof picture.counts_add_up(@region.pages, 0, @counts.total)
+  @counts.back(backed)
   @counts.occupy(pages)
 
   // Only the tail's owner ends the loan by reaching the top, and not a run that has borrowed.
   if end - first_page > size and end + pages == index * size + size { @region.stop_lending(index) }
+  proof filling_pins_as_foreseen(was.region, @region, index, end, pages)
   @indexes.file(index, @region.states)
   @runs.remove(first_page)
   @runs.add(first_page, end + pages - first_page)

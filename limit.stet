@@ -112,6 +112,10 @@ inline fn Allocator.may_open(self, huge_pages: Size, pages: Size) -> Bool {
 
 // The same, for a run that ends at this page and grows by this many.
 fn Allocator.may_grow(self, index: Int, end: Size, pages: Size) -> Bool {
+  proved require @region.follows_a_run(index, end), @region.is_idle_from(index, end, pages)
+  claim result == @has_limit_for(pages, @region.pinned_by_run(index, end, pages))
+
+  proof a_state_is_true(@region, index)
   limit = @limit else return true
   if limit.may_break { return @counts.used + pages <= limit.pages }
   @pinned() + @region.pinned_by_filling_at(index, end, pages) <= limit.pages

@@ -75,6 +75,18 @@ internal spec fn Region.pinned_by_run(self, index: Int, start: Int, pages: Int) 
   }
 }
 
+// Whether the page before this one is a used page of this huge page.
+internal spec fn Region.follows_a_run(self, index: Int, page: Int) -> Bool {
+  0 <= index < @states.size
+    and @start(index) < page <= @start(index) + @size
+    and @pages.get(page - 1) == :used
+}
+
+// Whether this many pages from `start` are idle, and end within this huge page.
+internal spec fn Region.is_idle_from(self, index: Int, start: Int, pages: Int) -> Bool {
+  start + pages <= @start(index) + @size and are_idle(@pages, start, start + pages)
+}
+
 internal spec fn Region.has_shape_of(self, other: Region) -> Bool {
   @size == other.size
     and @bytes_per_page == other.bytes_per_page
@@ -213,9 +225,14 @@ internal fn Region.place_for(self, index: Int, pages: Size) -> Size {
   unlisted.tightest(@used, from, from + @size, pages).start
 }
 
-// Whether this many pages from `start` are idle, and all in this huge page. The page before `start`
-// has to be one of its used ones.
+// Whether a run that ends at `start`, in this huge page, has room to grow by this many pages.
 internal fn Region.has_room_at(self, index: Int, start: Size, pages: Positive) -> Bool {
+  proved require @follows_a_run(index, start)
+  claim result == @is_idle_from(index, start, pages)
+  claim never panics
+
+  proof before_a_change(self, index)
+
   from = index * @size
   if pages > from + @size - start { return false }
   state = @states[index]
@@ -240,6 +257,13 @@ internal simd fn Region.pinned_by_filling(self, index: Int, pages: Size) -> Size
 // The same, for the pages from `start`. Taking a broken huge page's last released pages makes it
 // intact, and so pins all of it.
 internal inline fn Region.pinned_by_filling_at(self, index: Int, start: Size, pages: Size) -> Size {
+  proved require 0 <= index < @states.size, @states[index].unused < @size
+  proved require @start(index) <= start <= @start(index) + @size - pages
+  claim result == @pinned_by_run(index, start, pages)
+  claim never panics
+
+  proof before_a_change(self, index)
+
   state = @states[index]
   if state.released == 0 { return 0 }
   (from, to) = (index * @size, index * @size + @size)
@@ -312,6 +336,23 @@ internal inline fn Region.fill(edit self, index: Int, pages: Size) -> (Size, Siz
 
 // Takes pages that `has_room_at` has found, and returns how many released ones it had to back.
 internal fn Region.fill_at(edit self, index: Int, start: Size, pages: Size) -> Size {
+  proved require pages >= 1, @follows_a_run(index, start), @is_idle_from(index, start, pages)
+  claim never panics
+  claim @differs_only_at(old self, index)
+  claim @pages == with_range(old @pages, start, start + pages, :used) and @bytes == old @bytes
+  claim @states[index].unused == (old @states)[index].unused - pages
+  claim @states[index].released <= (old @states)[index].released
+  claim @states[index].is_lent == (old @states)[index].is_lent
+  claim @count_of(:used) == (old self).count_of(:used) + pages
+  claim @count_of(:released) == (old self).count_of(:released) - result
+
+  spec (marks, was, end) = (@marks(), @states[index], start + pages)
+  proof {
+    before_a_change(self, index)
+    a_state_is_true(self, index)
+    backing_is_enough(marks, was, @start(index), start, end, @start(index) + @size)
+  }
+
   from = index * @size
   edit state = @states[index]
   if state.is_listed {
@@ -323,6 +364,11 @@ internal fn Region.fill_at(edit self, index: Int, start: Size, pages: Size) -> S
 
   backed = count_as_used(edit state, @size, edit @released, edit @summary, start, pages)
   @pages = proof_only(with_range(@pages, start, start + pages, :used))
+  proof {
+    a_run_is_placed(marks, @marks(), was, @states[index], from, start, end, from + @size)
+    after_a_change(old self, index, @states[index], @marks(), @summary)
+  }
+
   backed
 }
 

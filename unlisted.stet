@@ -49,6 +49,19 @@ internal simd fn take_at(
   start: Size,
   pages: Size,
 ) {
+  proved require from < to <= used.size(), not state.is_listed, state.knows_gaps(used, from, to)
+  proved require from < start < start + pages <= to
+  proved require used.is_set(start - 1), used.is_clear(start, start + pages)
+  claim state.knows_gaps(used, from, to)
+  claim every page in from..to {
+    state.has_in_gap(used, from, page)
+      == (not (old used).is_set(page) and not start <= page < start + pages)
+  }
+
+  claim used.differs_only_in(old used, from, to)
+  claim state.unused == old state.unused and state.released == old state.released
+  claim state.is_lent == old state.is_lent
+
   gap = Gap { start, size: used.next_set(start, to) - start }
   take_from(edit state, edit used, from, to, gap, pages)
 }
@@ -62,6 +75,18 @@ inline fn take_from(
   gap: Gap,
   pages: Size,
 ) {
+  proved require from < to <= used.size(), not state.is_listed, state.knows_gaps(used, from, to)
+  proved require is_gap(used, from, to, gap.start, gap.start + gap.size), 1 <= pages <= gap.size
+  claim state.knows_gaps(used, from, to)
+  claim every page in from..to {
+    state.has_in_gap(used, from, page)
+      == (not (old used).is_set(page) and not gap.start <= page < gap.start + pages)
+  }
+
+  claim used.differs_only_in(old used, from, to)
+  claim state.unused == old state.unused and state.released == old state.released
+  claim state.is_lent == old state.is_lent
+
   used.set_range(gap.start, gap.start + pages)
 
   if gap.size < state.longest_run { return }

@@ -28,6 +28,39 @@ proof fn a_tail_is_last(first: Int, spanned: Int, pages: Int, size: Int) {
   }
 }
 
+// A run that grows within its last huge page has a tail there or nowhere, before and after.
+proof fn growing_keeps_its_place(index: Int, first_page: Int, end: Int, more: Int, size: Int) {
+  spec pages = end - first_page
+  spec top = index * size + size
+
+  require 0 <= first_page < end, is_placed(first_page, pages, size)
+  require index >= 0, index * size < end < end + more <= top
+
+  claim is_placed(first_page, pages + more, size)
+  claim (pages > size) == (first_page < index * size)
+  claim every other: Int {
+    rules.is_tail_of(other, size, first_page, pages) == (other == index and pages > size)
+  }
+
+  claim every other: Int {
+    rules.is_tail_of(other, size, first_page, pages + more)
+      == (other == index and pages > size and end + more < top)
+  }
+
+  first = first_page / size
+  placed_in(first, first_page, pages, size)
+  placed_in(first, first_page, pages + more, size)
+}
+
+proof fn only_one_run_has_a_tail(allocator: Allocator, index: Int, owner: Int) {
+  spec size = allocator.region.size
+  claim if rules.is_tail_of(index, size, owner, allocator.run_at(owner)) {
+    every first in 0..allocator.runs.limit() {
+      first == owner or not rules.is_tail_of(index, size, first, allocator.run_at(first))
+    }
+  }
+}
+
 proof fn an_empty_one_is_not_lent(allocator: Allocator, index: Int) {
   spec region = allocator.region
 
