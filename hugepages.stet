@@ -273,7 +273,8 @@ pub fn Allocator.allocate(edit self, pages: Positive) -> Span fails NoRoom | Ove
 // idle, and in the huge page where it ends. So the run keeps its place and its bytes.
 //
 // It keeps a limit as `allocate` does. A failure changes nothing, and the span is as good as ever.
-pub fn Allocator.grow(edit self, edit span: Span, pages: Positive) fails NoRoomToGrow | OverLimit {
+pub inline fn Allocator.grow(edit self, edit span: Span, pages: Positive)
+    fails NoRoomToGrow | OverLimit {
   spec was = old self
   spec from = old span.first_page + old span.pages
   spec last_index = (from - 1) / was.region.size

@@ -72,7 +72,7 @@ internal fn a_refused_limit_is_out_of_reach(
   allocator.counts.backed() <= limit.pages
 }
 
-internal type Use = read_it | write_it | free_it
+internal type Use = read_it | write_it | grow_it | free_it
 
 // Whatever is done with a span from an allocator with a different id, it doesn't go through.
 internal fn a_stray_span_is_refused(
@@ -83,10 +83,11 @@ internal fn a_stray_span_is_refused(
 ) {
   claim if succeeds { old mine.id == old other.id }
 
-  stray = other.allocate(pages)
+  var stray = other.allocate(pages)
   match use {
     :read_it => _ = mine.bytes(stray).size
     :write_it => mine.bytes(stray).fill(1)
+    :grow_it => mine.grow(edit stray, 1) catch _ {}
     :free_it => mine.free(stray)
   }
 }
@@ -96,6 +97,7 @@ internal type Call =
   | release(Size, Size)
   | set_limit(Limit)
   | remove_limit
+  | grow_theirs(Positive)
   | free_theirs
   | write_theirs(Size, u8)
 
@@ -119,6 +121,7 @@ internal fn only_i_change_my_bytes(
     :release(pages, max_broken) => _ = allocator.release(pages, max_broken)
     :set_limit(limit) => _ = allocator.set_limit(limit.pages, limit.may_break) catch _ {}
     :remove_limit => allocator.remove_limit()
+    :grow_theirs(pages) => allocator.grow(edit theirs, pages) catch _ {}
     :free_theirs => allocator.free(theirs)
     :write_theirs(their_at, value) => {
       allocator.bytes(theirs)[their_at] = value
@@ -128,4 +131,33 @@ internal fn only_i_change_my_bytes(
 
   proof a_byte_is_in_its_run(allocator, mine, at)
   allocator.holds(mine) and allocator.bytes(mine)[at] == byte
+}
+
+// Whether or not my run grows, it's where it was, its span is good, and each of its bytes is as I
+// left it.
+internal fn growing_keeps_my_bytes(
+  edit allocator: Allocator,
+  edit mine: Span,
+  at: Size,
+  pages: Positive,
+) -> Bool {
+  claim result
+
+  (first_page, byte) = (mine.first_page, allocator.bytes(mine)[at])
+  allocator.grow(edit mine, pages) catch _ {}
+  proof a_byte_is_in_its_run(allocator, mine, at)
+  allocator.holds(mine) and mine.first_page == first_page and allocator.bytes(mine)[at] == byte
+}
+
+// Asking to grow a span that the allocator holds is never taken for a misuse.
+internal fn a_held_span_may_ask_to_grow(
+  edit allocator: Allocator,
+  edit span: Span,
+  pages: Positive,
+) {
+  claim never panics except [Totals.add]
+
+  if allocator.holds(span) {
+    allocator.grow(edit span, pages) catch _ {}
+  }
 }
