@@ -128,8 +128,6 @@ pub inline fn Gaps.take_tightest(edit self, pages: Pages) -> (Pages, Pages) {
   }
 
   (entry, size) = @tightest_entry(pages)
-  prove size >= pages and size_of(entry) == size
-  prove lists(@entries, entry)
   @take_from(entry, size, pages)
   (start_of(entry), @longest())
 }

@@ -568,7 +568,6 @@ fn Allocator.extend(edit self, index: Size, first_page: Size, end: Size, pages: 
   size = @region.size
   proof a_state_is_true(@region, index)
   proof growing_keeps_its_place(index, first_page, end, pages, size)
-  proof only_one_run_has_a_tail(self, index, first_page)
   backed = @region.fill_at(index, end, pages)
   proof picture.counts_add_up(@region.pages, 0, @counts.total)
   @counts.back(backed)

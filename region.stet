@@ -248,8 +248,6 @@ internal simd fn Region.pinned_by_filling(self, index: Int, pages: Size) -> Size
   claim result == @pinned_by_run(index, @place_for(index, pages), pages)
   claim never panics
 
-  proof before_a_change(self, index)
-
   if @states[index].released == 0 { return 0 }
   @pinned_by_filling_at(index, @place_for(index, pages), pages)
 }

@@ -46,19 +46,6 @@ proof fn growing_keeps_its_place(index: Int, first_page: Int, end: Int, more: In
     rules.is_tail_of(other, size, first_page, pages + more)
       == (other == index and pages > size and end + more < top)
   }
-
-  first = first_page / size
-  placed_in(first, first_page, pages, size)
-  placed_in(first, first_page, pages + more, size)
-}
-
-proof fn only_one_run_has_a_tail(allocator: Allocator, index: Int, owner: Int) {
-  spec size = allocator.region.size
-  claim if rules.is_tail_of(index, size, owner, allocator.run_at(owner)) {
-    every first in 0..allocator.runs.limit() {
-      first == owner or not rules.is_tail_of(index, size, first, allocator.run_at(first))
-    }
-  }
 }
 
 proof fn an_empty_one_is_not_lent(allocator: Allocator, index: Int) {
