@@ -33,6 +33,7 @@ fn main() {
 | `Allocator(layout, id)` | Makes a region with every page released. `id` is any Int, and 0 if it's left out. `Layout` has `huge_pages`, `pages_per_huge_page` and `bytes_per_page`. It fails with `TooLarge` at 2^32 huge pages, or over 2^48 bytes. A smaller one that the machine has no memory for ends the program. |
 | `allocate(pages)` | Returns a `Span`, with `first_page`, `pages` and `allocator_id`, or fails with `NoRoom` or `OverLimit`. |
 | `bytes(span)` | The run's bytes, to read or change in place. Reused free pages aren't cleared. |
+| `grow(edit span, pages)` | Adds that many pages to the run where it is, or fails with `NoRoomToGrow` or `OverLimit`. |
 | `free(span)` | Makes the run's pages free. |
 | `release(pages, max_broken)` | Gives back at least that many free pages if it can, and returns how many, and how many huge pages went `whole` or were `broken`. `max_broken` has no limit if it's left out. |
 | `set_limit(pages, may_break)` | Limits the backed pages, releases any excess, and returns what `release` would. It fails with `LimitTooLow`, whose `lowest` is the least that it would accept. `may_break` is true if it's left out. |
@@ -49,7 +50,7 @@ Dropping a span doesn't free its run.
 
 **If you have several allocators, give each its own id,** as in `Allocator(layout, id: socket)`. A
 span's `allocator_id` then says where to return it. In any other allocator `holds` is false, and
-`bytes` and `free` panic.
+`bytes`, `grow` and `free` panic.
 
 Allocators with the same id, such as two that were given none, can't tell their spans apart. If one
 has a run exactly where the other's span is, it reads, changes or frees that run with no panic.
@@ -58,6 +59,40 @@ That's likely, since all allocators choose alike.
 demo/main.stet draws a region through a burst of work. To build and run it:
 
     stet build demo/main.stet -o tmp/demo && tmp/demo
+
+## Growing a run
+`grow` takes the pages just after a run. They have to be free or released, and in the huge page
+where the run ends, so it never moves a run or opens a huge page. If it's refused, nothing changes,
+and you can fall back to allocating and copying:
+
+```stet
+import local/hugepages { Allocator, Layout, Span }
+
+// If this fails too, the buffer is as it was.
+fn enlarge(edit allocator: Allocator, edit buffer: Span, more: Int) {
+  allocator.grow(edit buffer, more) catch _ {
+    larger = allocator.allocate(buffer.pages + more)
+    contents = copy allocator.bytes(buffer)
+    allocator.bytes(larger)[..contents.size].copy_from(contents)
+    allocator.free(replace(edit buffer, larger))
+  }
+}
+
+fn main() {
+  var allocator = Allocator(Layout { huge_pages: 4, pages_per_huge_page: 8 })
+  var buffer = allocator.allocate(3)
+  allocator.bytes(buffer).fill(7)
+
+  enlarge(edit allocator, edit buffer, 2)
+  Console.print("{buffer.pages} pages at {buffer.first_page}")  // 5 pages at 0
+  enlarge(edit allocator, edit buffer, 4)  // Its huge page has only 3 left, so it moves.
+  Console.print("{buffer.pages} pages at {buffer.first_page}")  // 9 pages at 16
+}
+```
+
+New pages that were free hold what was last written there, and released ones hold zeros. An
+oversized run can grow into its own tail, as far as the first run that has borrowed from it. Once it
+reaches the end, that huge page is no longer lent.
 
 ## Staying under a memory limit
 Used and free pages are *backed*. With a limit, no call leaves more pages backed than that.
@@ -81,7 +116,8 @@ fn main() {
 A run goes where it would with no limit, and the same call then releases any excess, just as
 `release` would. So the limit holds between calls, and not within one. If that release would fall
 short, the request fails with `OverLimit`, no other place is tried, and nothing changes. If there's
-no room either, it fails with `NoRoom`.
+no room either, it fails with `NoRoom`. A growth is treated in the same way, and its `OverLimit` has
+the size that the run would have had.
 
 Where breaking is allowed, only the used pages have to be within the limit. With `may_break: false`,
 so do the free pages of the intact huge pages that are in use. That includes one that the run would
@@ -159,7 +195,9 @@ A span takes 24 bytes.
 
 A huge page that has over eight gaps, or over 65,535 pages, is searched gap by gap. That's slow if
 it has thousands of them. With every other page free, refilling one huge page takes 0.3 ms if it has
-512 pages, 4.5 s if it has 65,536, and 75 s if it has 262,144.
+512 pages, 4.5 s if it has 65,536, and 75 s if it has 262,144. Growing a run
+a page at a time through a whole huge page takes 0.01 ms for 512 pages, 74 ms for 65,536, and 19 s
+for 1,048,576.
 
 ## What's proved
 These hold for every layout and every sequence of calls. The proofs cover the code that runs, with
@@ -167,21 +205,22 @@ its lists of gaps, bitmaps, indexes and hints.
 
 **Runs**
 - No two runs overlap, and a page is used just when it's in a run.
-- A run keeps its place and its bytes while others are allocated, written to or freed, and through
-  any release or change of limit.
-- `bytes` gives the bytes of the run's own pages and no others. It and `free` accept every span that
-  the allocator holds, and no other.
+- A run keeps its place and its bytes while others are allocated, grown, written to or freed, and
+  through any release or change of limit.
+- `bytes` gives the bytes of the run's own pages and no others. It, `grow` and `free` accept every
+  span that the allocator holds, and no other.
 
 **Ids**
 - An allocator keeps the id that it was made with, and each span that it returns has that id.
-- For a span with a different id, `holds` is false, and `bytes` and `free` never return. That's
-  checked on every call.
+- For a span with a different id, `holds` is false, and `bytes`, `grow` and `free` never return.
+  That's checked on every call.
 
 **Counts**
 - The used, free and released counts total the region. Each is the number of pages that
   `page_state` puts in that state, lent tails included. The counts and the longest run that
   `huge_page` gives are true of its pages too.
-- `allocate` adds just the pages asked for to the used count, and `free` takes just those off.
+- `allocate` and `grow` add just the pages asked for to the used count, and `free` takes just the
+  run's pages off.
 
 **Allocating**
 - If a partly used huge page fits the run, it goes in one unless a limit refuses it, and no empty
@@ -197,8 +236,15 @@ its lists of gaps, bitmaps, indexes and hints.
 - A refusal changes nothing but the hints that speed up a search. It never drops one that's needed,
   and no search's answer depends on them.
 
+**Growing**
+- A run that grows keeps its place and its bytes. It and its span gain just the pages asked for, and
+  no other run changes. Nor does any other page, but in a release for the limit.
+- A growth is refused for lack of room just when one of those pages is used, or lies past the huge
+  page where the run ends. With no limit, no other is refused.
+- A refusal changes nothing, in the allocator or in the span.
+
 **Releasing**
-- Only a release breaks up a huge page. `free` never does, nor `allocate` but for a limit.
+- Only a release breaks up a huge page. `free` never does, nor `allocate` or `grow` but for a limit.
 - A release only turns free pages into released ones, and its `pages`, `whole` and `broken` are what
   it really did.
 - It touches no partly used huge page while an empty one still has its memory.
@@ -210,17 +256,18 @@ its lists of gaps, bitmaps, indexes and hints.
 **The limit**
 - After every call, no more pages are backed than the limit. Only setting or removing it changes it.
 - A limit is refused just when no release on its terms could keep it, and then nothing changes.
-- A request that has room is refused just when the pages that such a release would have to leave,
-  with the run in place, exceed the limit. Where breaking is allowed, those are the used pages.
+- A request or a growth that has room is refused just when the pages that such a release would have
+  to leave, with the run in place, exceed the limit. Where breaking is allowed, those are the used
+  pages.
 - The limit releases only when there's an excess, and asks `release` for just that many pages, so
   the rules above hold. If breaking is forbidden, it breaks none.
 - The totals grow by just what those releases really did, and nothing else changes them.
 - The summary is what a scan of the huge pages would find, and its four kinds total them.
 
-`allocate`, `free`, `release` and `set_limit` always end, and never panic but for a span that isn't
-held, or once limits have released 2^63 pages in all. The compiler checks that they never use the
-heap. `holds` and `summary` never panic, and nor do `huge_page` and `page_state` on a number that's
-in range.
+`allocate`, `grow`, `free`, `release` and `set_limit` always end, and never panic but for a span
+that isn't held, or once limits have released 2^63 pages in all. The compiler checks that they never
+use the heap. `holds` and `summary` never panic, and nor do `huge_page` and `page_state` on a number
+that's in range.
 
 The claims are in hugepages.stet, limit.stet and laws.stet, in words that picture.stet, rules.stet
 and summary.stet define. To read a file without its proofs, run `stet doc FILE --code`.
@@ -238,7 +285,7 @@ and summary.stet define. To read a file without its proofs, run `stet doc FILE -
 - That an id has no effect on placing or releasing.
 - That a limit has no effect on those open choices, and that its release matches the caller's own
   down to ties.
-- The defaults, such as an id of 0, and `LimitTooLow`'s `lowest`.
+- The defaults, such as an id of 0, and the numbers in failures, such as `LimitTooLow`'s `lowest`.
 
 For all but the first and the last, tests/plain.tests compares every answer with a plain
 allocator's, and tests/model.tests judges generated runs with no limit against a plain list of

@@ -272,7 +272,7 @@ pub fn Allocator.allocate(edit self, pages: Positive) -> Span fails NoRoom | Ove
 // Adds this many pages to a run, and to its span. They're the ones just after it, which have to be
 // idle, and in the huge page where it ends. So the run keeps its place and its bytes.
 //
-// It keeps a limit as `allocate` does. A failure changes nothing, and the span is as good as ever.
+// It keeps a limit as `allocate` does. A failure changes nothing, and leaves the span as it was.
 pub inline fn Allocator.grow(edit self, edit span: Span, pages: Positive)
     fails NoRoomToGrow | OverLimit {
   spec was = old self
