@@ -200,20 +200,21 @@ a page at a time through a whole huge page takes 0.01 ms for 512 pages, 74 ms fo
 for 1,048,576.
 
 ## What's proved
-These hold for every layout and every sequence of calls. The proofs cover the code that runs, with
-its lists of gaps, bitmaps, indexes and hints.
+These hold of the code that runs, for every layout and every sequence of calls. They share one gap:
+a span is known only by its id, place and size. So one from another allocator with the same id, if
+it matches a run here exactly, can read, change, grow or free that run.
 
 **Runs**
 - No two runs overlap, and a page is used just when it's in a run.
 - A run keeps its place and its bytes while others are allocated, grown, written to or freed, and
   through any release or change of limit.
-- `bytes` gives the bytes of the run's own pages and no others. It, `grow` and `free` accept every
-  span that the allocator holds, and no other.
+- `bytes` gives the bytes of the run's own pages and no others.
+- `bytes`, `grow` and `free` accept every span that the allocator holds, and no other.
 
 **Ids**
 - An allocator keeps the id that it was made with, and each span that it returns has that id.
-- For a span with a different id, `holds` is false, and `bytes`, `grow` and `free` never return.
-  That's checked on every call.
+- For a span with a different id, `holds` is false, and `bytes`, `grow` and `free` panic. That's
+  checked on every call.
 
 **Counts**
 - The used, free and released counts total the region. Each is the number of pages that
@@ -229,45 +230,46 @@ its lists of gaps, bitmaps, indexes and hints.
   else among the tails, it goes in one whose longest free run is the shortest that fits.
 - A huge page is lent, for that choice and in `is_lent`, just while an oversized run ends partway
   through it.
-- Suppose that a small run fits in an ordinary partly used huge page. If an oversized run is
-  allocated, then the small one, and the oversized one is freed, there's room for it again.
+- A small run that fits in an ordinary partly used huge page never shuts out an oversized one:
+  allocate the oversized run, then the small one, and free the oversized run, and it fits again.
 - A request is refused for lack of room just when no partly used huge page fits it and there aren't
   enough adjacent empty ones. With no limit, no other is refused.
-- A refusal changes nothing but the hints that speed up a search. It never drops one that's needed,
-  and no search's answer depends on them.
+- A refusal changes nothing that a caller can see.
 
 **Growing**
-- A run that grows keeps its place and its bytes. It and its span gain just the pages asked for, and
-  no other run changes. Nor does any other page, but in a release for the limit.
-- A growth is refused for lack of room just when one of those pages is used, or lies past the huge
+- A run that grows keeps its place and its bytes. It and its span gain just the pages asked for.
+- No other run changes. Nor does any other page, unless the limit releases it.
+- A growth is refused for lack of room just when one of the new pages is used, or lies past the huge
   page where the run ends. With no limit, no other is refused.
 - A refusal changes nothing, in the allocator or in the span.
 
 **Releasing**
-- Only a release breaks up a huge page. `free` never does, nor `allocate` or `grow` but for a limit.
+- Only a release breaks up a huge page, whether it's yours or the limit's. `free` never does.
 - A release only turns free pages into released ones, and its `pages`, `whole` and `broken` are what
   it really did.
 - It touches no partly used huge page while an empty one still has its memory.
-- It breaks up no more huge pages than were allowed, and no other choice of free pages could give
-  what was asked for, or as much as it gave, by breaking up fewer.
-- It falls short only if no choice within the limit could give one more page, and it overshoots by
-  less than one huge page.
+- It breaks up no more huge pages than `max_broken`. No other choice of free pages could give what
+  was asked for, or as much as it gave, by breaking up fewer.
+- It falls short only if no choice within `max_broken` could give one more page, and it overshoots
+  by less than one huge page.
 
 **The limit**
 - After every call, no more pages are backed than the limit. Only setting or removing it changes it.
 - A limit is refused just when no release on its terms could keep it, and then nothing changes.
-- A request or a growth that has room is refused just when the pages that such a release would have
-  to leave, with the run in place, exceed the limit. Where breaking is allowed, those are the used
-  pages.
+- A request or a growth that has room is refused just when, with the run in its chosen place, no
+  release on the limit's terms could keep the limit. Where breaking is allowed, that's when the used
+  pages alone would exceed it.
 - The limit releases only when there's an excess, and asks `release` for just that many pages, so
-  the rules above hold. If breaking is forbidden, it breaks none.
-- The totals grow by just what those releases really did, and nothing else changes them.
+  the rules for releasing hold. That's proved for `allocate` and `grow`, and only tested for
+  `set_limit`.
+- A limit that forbids breaking never breaks up a huge page.
+- The totals grow by just what the limit's releases really did, and nothing else changes them.
 - The summary is what a scan of the huge pages would find, and its four kinds total them.
 
-`allocate`, `grow`, `free`, `release` and `set_limit` always end, and never panic but for a span
-that isn't held, or once limits have released 2^63 pages in all. The compiler checks that they never
-use the heap. `holds` and `summary` never panic, and nor do `huge_page` and `page_state` on a number
-that's in range.
+**Ending and panics**
+- `allocate`, `grow`, `free`, `release` and `set_limit` always end, and never use the heap.
+- Those, `holds`, `summary`, `huge_page` and `page_state` panic only for a bad argument, as listed
+  below, or once limits have released 2^63 pages in all.
 
 The claims are in hugepages.stet, limit.stet and laws.stet, in words that picture.stet, rules.stet
 and summary.stet define. To read a file without its proofs, run `stet doc FILE --code`.
@@ -277,14 +279,14 @@ and summary.stet define. To read a file without its proofs, run `stet doc FILE -
   page. To test that nothing scans, test/scale.stet uses a million huge pages under a deadline, and
   test/pauses.stet times each call in small regions and in large ones.
 - **The choices that the rules above leave open:** how ties are broken, which gap of a huge page is
-  filled, and which empty huge pages are opened or released.
+  filled, and which huge pages are opened or released.
 - **What becomes of idle pages in `allocate` and `free`:** that opening a huge page backs all of it,
   and that freed pages keep their memory unless a broken huge page drains.
 - **The bytes of idle pages:** that free ones keep theirs, and released ones become zeros.
 - A huge page's `is_empty`, `is_partly_used` and `is_broken`.
 - That an id has no effect on placing or releasing.
-- That a limit has no effect on those open choices, and that its release matches the caller's own
-  down to ties.
+- That a limit has no effect on those open choices, that its release matches the caller's own down
+  to ties, and that `set_limit` releases only for an excess.
 - The defaults, such as an id of 0, and the numbers in failures, such as `LimitTooLow`'s `lowest`.
 
 For all but the first and the last, tests/plain.tests compares every answer with a plain
@@ -292,6 +294,8 @@ allocator's, and tests/model.tests judges generated runs with no limit against a
 pages.
 
 ## What's checked at run time
-A span, a size, a page number or an index that's passed in is checked on every call, and a bad one
-is a panic. A span is only checked by its id, place and size. So the proofs take one from another
-allocator with the same id, if it matches a run here exactly, to be that run's own.
+Arguments are checked on every call. Each of these is a panic, and not a refusal:
+- A span that the allocator doesn't hold, in `bytes`, `grow` or `free`.
+- Fewer than 1 page, in `allocate` or `grow`.
+- A negative number in `release` or `set_limit`, or one over 2^56 in `release`.
+- A page number or a huge page's index that's outside the region.
