@@ -51,3 +51,45 @@ README.md called it proved that a limit releases only its excess. That's claimed
 `grow`, but not of `set_limit`. In a scratch copy where `set_limit` releases all that it can, its
 claims and the two laws that call it are still proved, and tests/limit.tests fails. The code as it's
 committed is right.
+
+## 2027-01-08, a second review, at b76b863
+**No bug found.** This one looked where the first didn't, and didn't check what's called proved.
+
+### What was tried
+All of it ran in a separate program that adds the package.
+- **A full search of eight tiny layouts,** of up to 9 pages. From each of 394,501 arrangements of
+  pages, runs and limit, it made each call with each size that matters: 23.6 million calls. A judge
+  in Python held them to the written rules, and tried every subset of the free pages to find the
+  fewest breaks and the lowest limit. All passed, as did every run's bytes. It left out which huge
+  page changed last, so it accepted either side of that tie.
+- **Known answers at the edges of the packed sizes.** 1,936 cases had 1 to 11 shuffled gaps, in huge
+  pages of 127 to 65,537 pages, lent or not, broken or not, and grown into or not. Each run went
+  back to its own gap, with the right bytes.
+- **Page numbers past 2^32,** in a region of 4.6 billion pages: lending, growing, limits, and one run
+  that takes all of it.
+- **Four cores sharing one allocator** behind a lock and under a limit, for a million requests. No
+  run's bytes changed, and every page came back.
+- **Other builds.** Development, JavaScript and Wasm builds gave the same answers as a plain one, for
+  one layout's search, the edge cases and 2 million calls of bench/day.stet. So did a release, for
+  the search. Node 22 crashed after the Wasm day had printed its answer, but not with
+  `--no-turbo-fast-api-calls`, so that looks like Node's fault. `stet prove deps` passes.
+- **Getting around the interface:** changing `counts`, `layout` or `limit`, replacing a run's slice,
+  keeping it across a growth, and decoding a span from JSON. None compiles. A write past a run's
+  end panics.
+
+### For the owner to decide
+Each was seen, and none breaks a rule. The numbers go on from the list above.
+
+7. **One growing buffer runs out of room at about a third of the region.** With 256 huge pages of
+   512 pages and no other run, allocate 1 and keep calling README.md's `enlarge` with 1. It fails
+   with `NoRoom` at 44,544 of 131,072 pages. Each copy takes the highest place that fits, which
+   leaves the buffer in the middle, with too little on either side. Its bytes are unharmed.
+8. **README.md's `enlarge` puts a third copy of the buffer on the heap,** which `counts` and a limit
+   don't see. Moving a run of 256 MiB peaked at 768 MiB of real memory, with 514 MiB backed. Copying
+   straight from one run's bytes to another's doesn't compile. Should there be a call for that?
+9. **Near a limit, every small request can break up a huge page.** With 8 huge pages of 512 pages of
+   4,096 bytes, allocate 512 and set a limit of 1,000. Then allocate 1 and free it, 100,000 times.
+   That makes 100,000 breaks and takes 4.2 s, against 12 ms with no limit.
+10. **The same-id gap needs only one allocator at a time.** Allocate 2, start afresh with
+    `allocator = Allocator(allocator.layout)`, and allocate 2 again. A write through the old span
+    changes the new run, with no panic. README.md advises ids only "if you have several allocators".
