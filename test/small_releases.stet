@@ -66,6 +66,8 @@ fn time_releasing_beside(used: Int) -> Int {
 
 fn main() {
   usual = time_releasing_beside(510)
+  alone = time_releasing_beside(1)
+  check(alone <= 2 * usual, "among released pages, a round takes {alone} ns, against {usual}")
 
   // Such a round opens a huge page, and releases twice.
   limited = time_requests_near_a_limit()
