@@ -24,6 +24,10 @@ treated as a request is: it releases any excess, or is refused if that would fal
     run goes.
 13. A run that grows keeps its place and its bytes, and takes no page of another run. Its new pages
     are the ones just after it, in the huge page where it ends, so growing never opens a huge page.
+14. A page that was released holds zeros when a run next takes it, and one that was free holds what
+    was last written there.
+15. Releasing takes no time for the bytes of a page that no run has had since that page was last
+    released. That goes for my releases, the limit's, and the draining of a broken huge page.
 
 ## Other rules
 - A released page is part of a free run, and is backed again when it's used. A broken huge page
