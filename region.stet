@@ -28,9 +28,14 @@ internal type Region {
   used: Bitmap,      // It's only kept up for huge pages whose gaps aren't listed.
   released: Bitmap,  // It's clear for all but broken huge pages.
 
+  // For each huge page, the page after the highest that a run has had since all of it was last
+  // released, or 0 if there's none. Runs take pages only from the start of a gap, so they've had
+  // all of the lower ones too.
+  reach: List<Size>,
+
   internal readonly pages: ProofOnly<List<PageState>>,
 }
-  claim @by_size.by == @size and @pages.size == @states.size * @size
+  claim @by_size.by == @size and @pages.size == @states.size * @size and @reach.size == @states.size
   claim @bytes.size == @pages.size * @bytes_per_page and @pages.size <= max_bytes
   claim every index in 0..@states.size {
     @marks().bear_out(@states[index], @start(index), @start(index) + @size)
@@ -164,6 +169,7 @@ internal fn Region.new(layout: Layout, total: Size) -> Region {
     summary: Summary { released: layout.huge_pages },
     used: Bitmap(total),
     released: Bitmap(total),
+    reach: List.filled(layout.huge_pages, 0),
     pages: proof_only(range_list(0, total).map(_ => PageState.released)),
   }
 
@@ -314,6 +320,7 @@ internal inline fn Region.fill(edit self, index: Int, pages: Size) -> (Size, Siz
   )
 
   backed = count_as_used(edit state, @size, edit @released, edit @summary, first_page, pages)
+  @reach[index] = max(@reach[index], first_page + pages)
   @pages = proof_only(with_range(@pages, first_page, end, :used))
   proof {
     a_run_is_placed(
@@ -361,6 +368,7 @@ internal fn Region.fill_at(edit self, index: Int, start: Size, pages: Size) -> S
   }
 
   backed = count_as_used(edit state, @size, edit @released, edit @summary, start, pages)
+  @reach[index] = max(@reach[index], start + pages)
   @pages = proof_only(with_range(@pages, start, start + pages, :used))
   proof {
     a_run_is_placed(marks, @marks(), was, @states[index], from, start, end, from + @size)
@@ -435,6 +443,7 @@ internal inline fn Region.open(
   // All of it is backed at once, or it wouldn't be a huge page.
   counts.back(@states[index].released)
   counts.occupy(taken)
+  @reach[index] = max(@reach[index], from + taken)
 
   rest = @size - taken
   is_listed = @size <= gaps.max_pages
@@ -555,7 +564,8 @@ internal fn Region.release_whole(edit self, index: Size, edit counts: Counts) ->
 
   from = index * @size
   if @states[index].released > 0 { _ = @released.clear_range(from, from + @size) }
-  wipe_pages(edit @bytes, @bytes_per_page, from, from + @size)
+  wipe_idle(edit @bytes, @bytes_per_page, @reach[index], from, from + @size)
+  @reach[index] = 0
   pages = count_as_released(edit @states[index], @size, edit @summary, edit counts)
   proof counts_with_release(@pages, from, from + @size)
   @pages = proof_only(with_release(@pages, from, from + @size))
@@ -588,6 +598,7 @@ internal fn Region.release_around_runs(edit self, index: Size, edit counts: Coun
   release_gaps(
     @states[index],
     @used,
+    @reach[index],
     from,
     from + @size,
     edit @released,
@@ -606,6 +617,7 @@ internal fn Region.release_around_runs(edit self, index: Size, edit counts: Coun
 inline fn release_gaps(
   state: State,
   used: Bitmap,
+  reach: Size,
   from: Size,
   to: Size,
   edit released: Bitmap,
@@ -630,7 +642,7 @@ inline fn release_gaps(
 
       spec done += 1
       released.set_range(from + start, from + start + size)
-      wipe_pages(edit bytes, bytes_per_page, from + start, from + start + size)
+      wipe_idle(edit bytes, bytes_per_page, reach, from + start, from + start + size)
     })
   } else {
     var at = from
@@ -642,7 +654,7 @@ inline fn release_gaps(
 
       at = gap.start + gap.size
       released.set_range(gap.start, at)
-      wipe_pages(edit bytes, bytes_per_page, gap.start, at)
+      wipe_idle(edit bytes, bytes_per_page, reach, gap.start, at)
     }
   }
 }
@@ -659,6 +671,16 @@ fn count_as_released(
   summary.add(state, size)
   counts.release(pages)
   pages
+}
+
+// Wipes those of some idle pages that a run has had. The others hold zeros already.
+fn wipe_idle(edit bytes: [u8], bytes_per_page: Positive, reach: Size, from: Size, to: Size) {
+  proved require from <= to, to * bytes_per_page <= bytes.size
+  claim every at in 0..bytes.size {
+    from <= page_of(at, bytes_per_page) < to or bytes[at] == (old bytes)[at]
+  }
+
+  if from < reach { wipe_pages(edit bytes, bytes_per_page, from, min(to, reach)) }
 }
 
 fn wipe_pages(edit bytes: [u8], bytes_per_page: Positive, from: Size, to: Size) {
