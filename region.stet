@@ -563,8 +563,8 @@ internal fn Region.release_whole(edit self, index: Size, edit counts: Counts) ->
   }
 
   from = index * @size
+  wipe_idle(edit @bytes, @bytes_per_page, @released, @reach[index], from, from + @size)
   if @states[index].released > 0 { _ = @released.clear_range(from, from + @size) }
-  wipe_idle(edit @bytes, @bytes_per_page, @reach[index], from, from + @size)
   @reach[index] = 0
   pages = count_as_released(edit @states[index], @size, edit @summary, edit counts)
   proof counts_with_release(@pages, from, from + @size)
@@ -641,8 +641,8 @@ inline fn release_gaps(
       prove state.gaps.has(start + size - 1)
 
       spec done += 1
+      wipe_idle(edit bytes, bytes_per_page, released, reach, from + start, from + start + size)
       released.set_range(from + start, from + start + size)
-      wipe_idle(edit bytes, bytes_per_page, reach, from + start, from + start + size)
     })
   } else {
     var at = from
@@ -653,8 +653,8 @@ inline fn release_gaps(
       }
 
       at = gap.start + gap.size
+      wipe_idle(edit bytes, bytes_per_page, released, reach, gap.start, at)
       released.set_range(gap.start, at)
-      wipe_idle(edit bytes, bytes_per_page, reach, gap.start, at)
     }
   }
 }
@@ -673,14 +673,32 @@ fn count_as_released(
   pages
 }
 
-// Wipes those of some idle pages that a run has had. The others hold zeros already.
-fn wipe_idle(edit bytes: [u8], bytes_per_page: Positive, reach: Size, from: Size, to: Size) {
-  proved require from <= to, to * bytes_per_page <= bytes.size
+// Wipes those of the idle pages in from..to that a run has had since they were last released. The
+// others hold zeros already, and aren't even read.
+fn wipe_idle(
+  edit bytes: [u8],
+  bytes_per_page: Positive,
+  released: Bitmap,
+  reach: Size,
+  from: Size,
+  to: Size,
+) {
+  proved require from <= to <= released.size(), to * bytes_per_page <= bytes.size
   claim every at in 0..bytes.size {
     from <= page_of(at, bytes_per_page) < to or bytes[at] == (old bytes)[at]
   }
 
-  if from < reach { wipe_pages(edit bytes, bytes_per_page, from, min(to, reach)) }
+  if reach <= from { return }
+  var done = from
+  while released.next_gap(done, min(to, reach)) is some(backed) {
+    invariant from <= done <= min(to, reach)
+    invariant every at in 0..bytes.size {
+      from <= page_of(at, bytes_per_page) < done or bytes[at] == (old bytes)[at]
+    }
+
+    done = backed.start + backed.size
+    wipe_pages(edit bytes, bytes_per_page, backed.start, done)
+  }
 }
 
 fn wipe_pages(edit bytes: [u8], bytes_per_page: Positive, from: Size, to: Size) {
