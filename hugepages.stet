@@ -177,7 +177,7 @@ pub fn Allocator.allocate(edit self, pages: Positive) -> Span fails NoRoom | Ove
       and @has_runs_of(was, except_at: result.first_page)
   }
 
-  claim @region.keeps_used_bytes(was.region) and @layout == was.layout
+  claim @region.keeps_backed_bytes(was.region) and @layout == was.layout
   claim if @totals == was.totals { @region.bytes == was.region.bytes }
 
   // If a partly used huge page fits, the run lies in the one whose longest free run is the
@@ -290,7 +290,7 @@ pub inline fn Allocator.grow(edit self, edit span: Span, pages: Positive)
   // The span is still its run's, and no other run changes. Nor does any byte, but for those of idle
   // pages in a release.
   claim @run_at(span.first_page) == span.pages and @has_runs_of(was, except_at: span.first_page)
-  claim @region.keeps_used_bytes(was.region) and @layout == was.layout
+  claim @region.keeps_backed_bytes(was.region) and @layout == was.layout
   claim if @totals == was.totals { @region.bytes == was.region.bytes }
 
   // No huge page is opened, since no other page changes, but for a release.
@@ -348,7 +348,7 @@ pub fn Allocator.free(edit self, take span: Span) {
   claim (old self).run_at(old span.first_page) == old span.pages
     and @run_at(old span.first_page) == 0
   claim @has_runs_of(old self, except_at: old span.first_page)
-  claim @region.keeps_used_bytes(old @region) and @layout == old @layout
+  claim @region.keeps_backed_bytes(old @region) and @layout == old @layout
   claim never allocates
   claim terminates
   claim never panics except [Allocator.check_holds]
@@ -646,7 +646,7 @@ simd fn Allocator.open(edit self, pages: Positive) -> Size fails NoRoom | OverLi
 simd fn Allocator.free_oversized(edit self, first_page: Size, pages: Size) {
   spec was = old @region
   proved require pages > @region.size, @run_at(first_page) == pages
-  claim @counts.used == old @counts.used - pages and @region.keeps_used_bytes(was)
+  claim @counts.used == old @counts.used - pages and @region.keeps_backed_bytes(was)
   claim @counts.released >= old @counts.released
   claim @run_at(first_page) == 0 and @has_runs_of(old self, except_at: first_page)
   claim rules.breaks_none(was.states, @region.states, @region.size)
@@ -701,15 +701,12 @@ fn retire(edit region: Region, edit indexes: Indexes, edit counts: Counts, index
     indexes.lacks_only(index, region.states)
   proved require indexes.filed[index].unused < region.size,
     region.states[index].unused == region.size
-  claim region.has_shape_of(old region) and region.keeps_used_bytes(old region)
+  claim region.has_only_released(old region)
   claim region.has_counts(counts) and counts.used == old counts.used
   claim counts.released >= old counts.released
   claim indexes.filed == region.states and indexes.size == region.size
   claim rules.breaks_none(old region.states, region.states, region.size)
   claim every other, state in region.states { state.is_lent == (old region).states[other].is_lent }
-  claim every page, state in region.pages {
-    (state == :used) == ((old region).pages[page] == :used)
-  }
 
   if region.states[index].released > 0 { _ = region.release_whole(index, edit counts) }
   indexes.file_drained(index, region.states)
@@ -725,7 +722,7 @@ spec fn Allocator.has_released(self, was: Allocator, index: Int, pages: Int) -> 
     and @counts.used == was.counts.used
     and @counts.released == was.counts.released + pages
     and @region.pages == picture.with_release(was.region.pages, from, from + was.region.size)
-    and @region.keeps_used_bytes(was.region)
+    and @region.keeps_backed_bytes(was.region)
 }
 
 // These two give back the free pages of one huge page, and return how many there were.
