@@ -100,6 +100,10 @@ pub unique type Allocator {
   claim every pub method except [bytes] {
     if (old self).is_within_limit() { @is_within_limit() }
   }
+  // A new allocator knows its dirty pages too, so after every call the released ones hold zeros.
+  claim every method except [bytes] {
+    if (old @region).knows_dirty_pages() { @region.knows_dirty_pages() }
+  }
   claim every pub method except [set_limit, remove_limit, bytes] { @limit == old @limit }
   claim every pub method except [allocate, grow, set_limit, bytes] { @totals == old @totals }
 
@@ -133,6 +137,7 @@ pub fn Allocator.new(layout: Layout, id: Int = 0) -> Allocator fails TooLarge {
   }
 
   claim if succeeds { result.limit is none and result.totals == Totals {} }
+  claim if succeeds { result.region.knows_dirty_pages() }
 
   total = layout.total_pages()
   region = Region(layout, total)
@@ -702,6 +707,7 @@ fn retire(edit region: Region, edit indexes: Indexes, edit counts: Counts, index
   proved require indexes.filed[index].unused < region.size,
     region.states[index].unused == region.size
   claim region.has_only_released(old region)
+  claim if (old region).knows_dirty_pages() { region.knows_dirty_pages() }
   claim region.has_counts(counts) and counts.used == old counts.used
   claim counts.released >= old counts.released
   claim indexes.filed == region.states and indexes.size == region.size

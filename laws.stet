@@ -161,3 +161,38 @@ internal fn a_held_span_may_ask_to_grow(
     allocator.grow(edit span, pages) catch _ {}
   }
 }
+
+// Whatever is written to a run, no idle page changes, and no page becomes dirty unnoticed.
+internal fn writing_leaves_idle_pages_alone(edit allocator: Allocator, span: Span, contents: [u8]) {
+  spec was = old allocator.region
+  claim every at, byte in allocator.region.bytes {
+    byte == was.bytes[at] or was.pages.get(page_of(at, was.bytes_per_page)) == :used
+  }
+
+  claim if was.knows_dirty_pages() { allocator.region.knows_dirty_pages() }
+
+  allocator.bytes(span).copy_from(contents)
+}
+
+// A new run, or one that grows, finds zeros in each page that was released, and in any other page
+// the bytes that were left there.
+internal fn a_run_finds_zeros_or_what_was_left(
+  edit allocator: Allocator,
+  edit span: Span,
+  is_growth: Bool,
+  pages: Positive,
+  at: Size,
+) -> u8 {
+  spec was = old allocator.region
+  proved require allocator.region.knows_dirty_pages()  // Every allocator does, after any calls.
+  claim if succeeds {
+    place = span.first_page * was.bytes_per_page + at
+    is_released = was.pages.get(page_of(place, was.bytes_per_page)) == :released
+    result == if is_released { 0 } else { was.bytes[place] }
+  }
+
+  if is_growth { allocator.grow(edit span, pages) } else { span = allocator.allocate(pages) }
+  byte = allocator.bytes(span)[at]
+  proof a_byte_is_in_its_run(allocator, span, at)
+  byte
+}

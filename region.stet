@@ -2,7 +2,7 @@
 // huge page at a time. `fill`, `fill_at` and `vacate` leave the counts to their caller, since
 // passing those in and out is slower.
 
-part proofs/pinned, proofs/region
+part proofs/pinned, proofs/region, proofs/zeros
 
 import ./bitmap { Bitmap }
 import ./gaps { Gaps }
@@ -41,6 +41,9 @@ internal type Region {
     @marks().bear_out(@states[index], @start(index), @start(index) + @size)
   }
   claim @summary.is_true(@states, @size)
+  claim every method except [bytes_of] {
+    if (old self).knows_dirty_pages() { @knows_dirty_pages() }
+  }
 
 spec fn Region.marks(self) -> Marks { Marks { pages: @pages, used: @used, released: @released } }
 
@@ -120,6 +123,19 @@ internal spec fn Region.keeps_backed_bytes(self, then: Region) -> Bool {
   }
 }
 
+// Whether a page is backed and below its huge page's reach, so that a release would wipe it.
+internal spec fn Region.is_dirty(self, page: Int) -> Bool {
+  @pages.get(page) != :released and page < (@reach.get(huge_page_of(page, @size)) else 0)
+}
+
+// Whether every page that a run has is dirty, and every page that isn't dirty holds zeros. It isn't
+// a claim of the type, or whoever wrote to a run's bytes would have to prove it.
+internal spec fn Region.knows_dirty_pages(self) -> Bool {
+  opaque
+  (every page, state in @pages { state != :used or @is_dirty(page) })
+    and every at, byte in @bytes { byte == 0 or @is_dirty(page_of(at, @bytes_per_page)) }
+}
+
 // Whether free pages have been released since then, and no page has changed in any other way.
 internal spec fn Region.has_only_released(self, then: Region) -> Bool {
   @has_shape_of(then) and @keeps_backed_bytes(then) and every page, state in @pages {
@@ -154,6 +170,7 @@ internal fn Region.new(layout: Layout, total: Size) -> Region {
   claim result.size == layout.pages_per_huge_page and result.bytes_per_page == layout.bytes_per_page
   claim result.states.size == layout.huge_pages and result.pages.size == total
   claim every page in result.pages { page == :released }
+  claim result.knows_dirty_pages()
   claim every state in result.states {
     state.is_sound(result.size) and state.released == result.size
   }
@@ -634,10 +651,20 @@ inline fn release_gaps(
   }
 
   claim only_gaps_differ(bytes, old bytes, bytes_per_page, state, used, from, to)
+  claim newly_released_are_wiped(bytes, old bytes, bytes_per_page, released, old released, reach)
 
   if state.is_listed {
     spec var done = 0
     state.gaps.each((start, size) => {
+      invariant newly_released_are_wiped(
+        bytes,
+        old bytes,
+        bytes_per_page,
+        released,
+        old released,
+        reach,
+      )
+
       prove state.gaps.has(start + size - 1)
 
       spec done += 1
@@ -648,6 +675,14 @@ inline fn release_gaps(
     var at = from
     while used.next_gap(at, to) is some(gap) {
       invariant from <= at <= to and released.differs_only_in(old released, from, at)
+      invariant newly_released_are_wiped(
+        bytes,
+        old bytes,
+        bytes_per_page,
+        released,
+        old released,
+        reach,
+      )
       invariant every page in from..at {
         released.is_set(page) == ((old released).is_set(page) or not used.is_set(page))
       }
@@ -684,17 +719,13 @@ fn wipe_idle(
   to: Size,
 ) {
   proved require from <= to <= released.size(), to * bytes_per_page <= bytes.size
-  claim every at in 0..bytes.size {
-    from <= page_of(at, bytes_per_page) < to or bytes[at] == (old bytes)[at]
-  }
+  claim are_wiped(bytes, old bytes, bytes_per_page, released, from, min(to, reach))
 
   if reach <= from { return }
   var done = from
   while released.next_gap(done, min(to, reach)) is some(backed) {
     invariant from <= done <= min(to, reach)
-    invariant every at in 0..bytes.size {
-      from <= page_of(at, bytes_per_page) < done or bytes[at] == (old bytes)[at]
-    }
+    invariant are_wiped(bytes, old bytes, bytes_per_page, released, from, done)
 
     done = backed.start + backed.size
     wipe_pages(edit bytes, bytes_per_page, backed.start, done)
@@ -704,7 +735,7 @@ fn wipe_idle(
 fn wipe_pages(edit bytes: [u8], bytes_per_page: Positive, from: Size, to: Size) {
   proved require from <= to, to * bytes_per_page <= bytes.size
   claim every at in 0..bytes.size {
-    from <= page_of(at, bytes_per_page) < to or bytes[at] == (old bytes)[at]
+    bytes[at] == if from <= page_of(at, bytes_per_page) < to { 0 } else { (old bytes)[at] }
   }
 
   wipe(edit bytes[from * bytes_per_page..to * bytes_per_page])
@@ -713,6 +744,8 @@ fn wipe_pages(edit bytes: [u8], bytes_per_page: Positive, from: Size, to: Size) 
 // Zeroes some bytes. Those that are zeros already aren't written, since the operating system gives
 // the region real memory only where it's been written.
 simd fn wipe(edit bytes: [u8]) {
+  claim every byte in bytes { byte == 0 }
+
   for at in 0..bytes.size by wipe_step {
     edit part = bytes[at..min(at + wipe_step, bytes.size)]
     var bits: u8 = 0
