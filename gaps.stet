@@ -114,6 +114,7 @@ pub fn Gaps.tightest(self, pages: Pages) -> Pages {
 pub inline fn Gaps.take_tightest(edit self, pages: Pages) -> (Pages, Pages) {
   proved require 1 <= pages <= @longest()
   claim every page in result.0..result.0 + pages { (old self).has(page) }
+  claim not (old self).has(result.0 - 1)
   claim every page: Int {
     @has(page) == ((old self).has(page) and not result.0 <= page < result.0 + pages)
   }

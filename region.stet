@@ -41,8 +41,17 @@ internal type Region {
     @marks().bear_out(@states[index], @start(index), @start(index) + @size)
   }
   claim @summary.is_true(@states, @size)
+  claim every index, state in @states { state.released < @size or @reach[index] == 0 }
   claim every method except [bytes_of] {
     if (old self).knows_dirty_pages() { @knows_dirty_pages() }
+  }
+  // Only a run makes a page dirty, so one has had each dirty page since it was last released.
+  claim every method except [bytes_of] {
+    if (old self).knows_dirty_pages() {
+      every page, state in @pages {
+        if @is_dirty(page) { state == :used or (old self).is_dirty(page) }
+      }
+    }
   }
 
 spec fn Region.marks(self) -> Marks { Marks { pages: @pages, used: @used, released: @released } }
@@ -303,6 +312,7 @@ internal inline fn Region.fill(edit self, index: Int, pages: Size) -> (Size, Siz
   claim result.0 == (old self).place_for(index, pages)
   claim @start(index) <= result.0 <= @start(index) + @size - pages
     and are_idle(old @pages, result.0, result.0 + pages)
+  claim result.0 == @start(index) or (old self).follows_a_run(index, result.0)
   claim @pages == with_range(old @pages, result.0, result.0 + pages, :used) and @bytes == old @bytes
   claim @states[index].unused == (old @states)[index].unused - pages
   claim @states[index].released <= (old @states)[index].released
@@ -338,6 +348,7 @@ internal inline fn Region.fill(edit self, index: Int, pages: Size) -> (Size, Siz
 
   backed = count_as_used(edit state, @size, edit @released, edit @summary, first_page, pages)
   @reach[index] = max(@reach[index], first_page + pages)
+  proof the_pages_of(index, @size)
   @pages = proof_only(with_range(@pages, first_page, end, :used))
   proof {
     a_run_is_placed(
@@ -386,6 +397,7 @@ internal fn Region.fill_at(edit self, index: Int, start: Size, pages: Size) -> S
 
   backed = count_as_used(edit state, @size, edit @released, edit @summary, start, pages)
   @reach[index] = max(@reach[index], start + pages)
+  proof the_pages_of(index, @size)
   @pages = proof_only(with_range(@pages, start, start + pages, :used))
   proof {
     a_run_is_placed(marks, @marks(), was, @states[index], from, start, end, from + @size)
@@ -461,6 +473,7 @@ internal inline fn Region.open(
   counts.back(@states[index].released)
   counts.occupy(taken)
   @reach[index] = max(@reach[index], from + taken)
+  proof the_pages_of(index, @size)
 
   rest = @size - taken
   is_listed = @size <= gaps.max_pages
@@ -562,6 +575,10 @@ internal fn Region.release_whole(edit self, index: Size, edit counts: Counts) ->
   proved require 0 <= index < @states.size, @has_counts(counts)
   proved require @states[index].unused == @size
   claim never panics
+  claim before wipe_pages(_, _, start, end) {
+    every page in start..end { (old self).is_dirty(page) }
+  }
+
   claim @has_counts(counts) and @differs_only_at(old self, index)
   claim @pages == with_release(old @pages, @start(index), @start(index) + @size)
     and @keeps_backed_bytes(old self)
@@ -596,6 +613,10 @@ internal fn Region.release_around_runs(edit self, index: Size, edit counts: Coun
   proved require 0 <= index < @states.size, @has_counts(counts)
   proved require @states[index].unused < @size
   claim never panics
+  claim before wipe_pages(_, _, start, end) {
+    every page in start..end { (old self).is_dirty(page) }
+  }
+
   claim @has_counts(counts) and @differs_only_at(old self, index)
   claim @pages == with_release(old @pages, @start(index), @start(index) + @size)
     and @keeps_backed_bytes(old self)
@@ -656,6 +677,7 @@ inline fn release_gaps(
   if state.is_listed {
     spec var done = 0
     state.gaps.each((start, size) => {
+      invariant every page in from..to { released.is_set(page) or not (old released).is_set(page) }
       invariant newly_released_are_wiped(
         bytes,
         old bytes,
