@@ -69,7 +69,7 @@ and you can fall back to allocating and copying:
 import local/hugepages { Allocator, Layout, Span }
 
 // If this fails too, the buffer is as it was.
-fn enlarge(edit allocator: Allocator, edit buffer: Span, more: Int) {
+pub fn enlarge(edit allocator: Allocator, edit buffer: Span, more: Int) {
   allocator.grow(edit buffer, more) catch _ {
     larger = allocator.allocate(buffer.pages + more)
     contents = copy allocator.bytes(buffer)
