@@ -70,6 +70,8 @@ import local/hugepages { Allocator, Layout, Span }
 
 // If this fails too, the buffer is as it was.
 pub fn enlarge(edit allocator: Allocator, edit buffer: Span, more: Int) {
+  claim never allocates  // A limit wouldn't count memory on the heap.
+
   allocator.grow(edit buffer, more) catch _ {
     larger = allocator.allocate(buffer.pages + more)
     contents = copy allocator.bytes(buffer)
