@@ -68,14 +68,24 @@ and you can fall back to allocating and copying:
 ```stet
 import local/hugepages { Allocator, Layout, Span }
 
+const piece_size = 4096
+
 // If this fails too, the buffer is as it was.
 pub fn enlarge(edit allocator: Allocator, edit buffer: Span, more: Int) {
   claim never allocates  // A limit wouldn't count memory on the heap.
 
   allocator.grow(edit buffer, more) catch _ {
     larger = allocator.allocate(buffer.pages + more)
-    contents = copy allocator.bytes(buffer)
-    allocator.bytes(larger)[..contents.size].copy_from(contents)
+
+    // One run can't be read while another is written, so the bytes go through a small array.
+    var piece = [u8(0); piece_size]
+    size = allocator.bytes(buffer).size
+    for from in 0..size by piece_size {
+      to = min(from + piece_size, size)
+      piece[..to - from].copy_from(allocator.bytes(buffer)[from..to])
+      allocator.bytes(larger)[from..to].copy_from(piece[..to - from])
+    }
+
     allocator.free(replace(edit buffer, larger))
   }
 }
@@ -91,6 +101,8 @@ fn main() {
   Console.print("{buffer.pages} pages at {buffer.first_page}")  // 9 pages at 16
 }
 ```
+
+While a buffer moves, both runs count toward a limit. Beyond them, it takes only the 4 KiB array.
 
 New pages that were free hold what was last written there, and released ones hold zeros. An
 oversized run can grow into its own tail, as far as the first run that has borrowed from it. Once it

@@ -2,14 +2,24 @@
 
 import hugepages { Allocator, Layout, Span }
 
+const piece_size = 4096
+
 // If this fails too, the buffer is as it was.
 pub fn enlarge(edit allocator: Allocator, edit buffer: Span, more: Int) {
   claim never allocates  // A limit wouldn't count memory on the heap.
 
   allocator.grow(edit buffer, more) catch _ {
     larger = allocator.allocate(buffer.pages + more)
-    contents = copy allocator.bytes(buffer)
-    allocator.bytes(larger)[..contents.size].copy_from(contents)
+
+    // One run can't be read while another is written, so the bytes go through a small array.
+    var piece = [u8(0); piece_size]
+    size = allocator.bytes(buffer).size
+    for from in 0..size by piece_size {
+      to = min(from + piece_size, size)
+      piece[..to - from].copy_from(allocator.bytes(buffer)[from..to])
+      allocator.bytes(larger)[from..to].copy_from(piece[..to - from])
+    }
+
     allocator.free(replace(edit buffer, larger))
   }
 }

@@ -14,3 +14,17 @@ test "the example prints what its comments say" {
   expect code == 0
   expect stdout.out.utf8_lossy().lines() == ["5 pages at 0", "9 pages at 16"]
 }
+
+test "a buffer that moves keeps each byte, whether or not it's a whole number of pieces" {
+  bytes_per_page = each(1, piece_size - 1, piece_size, piece_size + 1, 10_000)
+  pages = each(1, 3)
+  var allocator = Allocator(Layout { huge_pages: 1, pages_per_huge_page: 8, bytes_per_page })
+  var buffer = allocator.allocate(pages)
+  _ = allocator.allocate(1)
+  contents = List.filled_by(pages * bytes_per_page, at => u8(1 + at % 251))
+  allocator.bytes(buffer).copy_from(contents)
+
+  enlarge(edit allocator, edit buffer, 1)
+  expect buffer.first_page == pages + 1 and allocator.counts.used == pages + 2
+  expect allocator.bytes(buffer) == contents + List.filled(bytes_per_page, u8(0))
+}
