@@ -52,9 +52,14 @@ Dropping a span doesn't free its run.
 span's `allocator_id` then says where to return it. In any other allocator `holds` is false, and
 `bytes`, `grow` and `free` panic.
 
+**An allocator that replaces another needs a different id too,** even if you only ever have one at a
+time, since a span can outlive its allocator. To start afresh, write
+`allocator = Allocator(layout, id: allocator.id + 1)`.
+
 Allocators with the same id, such as two that were given none, can't tell their spans apart. If one
 has a run exactly where the other's span is, it reads, changes or frees that run with no panic.
-That's likely, since all allocators choose alike.
+That's likely, since all allocators choose alike. Growing a span in the wrong one also leaves a run
+that can never be freed, because the span no longer has the size of its own run.
 
 demo/main.stet draws a region through a burst of work. To build and run it:
 

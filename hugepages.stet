@@ -129,6 +129,7 @@ spec fn Allocator.fits_in_empty(self, index: Int, pages: Int) -> Bool {
 // Every page starts out released, as in address space that's been reserved but never touched.
 //
 // Give each of several allocators its own id, or one may take another's span for a run of its own.
+// That goes for one that replaces another too, since a span can outlive its allocator.
 pub fn Allocator.new(layout: Layout, id: Int = 0) -> Allocator fails TooLarge {
   spec bytes = layout.huge_pages * layout.pages_per_huge_page * layout.bytes_per_page
   claim fails == (layout.huge_pages >= 1 << 32 or bytes > 1 << 48)

@@ -51,3 +51,35 @@ test "an id that's left out is 0, and allocators with the same id take each othe
   unnamed.free(from_zero)
   expect not unnamed.holds(own)
 }
+
+test "a replacement holds an old span, unless it has a different id" {
+  var allocator = Allocator(layout)
+  stale = allocator.allocate(2)
+  expect stale.first_page == 0
+
+  allocator = Allocator(layout)
+  expect allocator.allocate(2).first_page == 0 and allocator.holds(stale)
+
+  allocator = Allocator(layout, id: allocator.id + 1)
+  expect allocator.allocate(2).first_page == 0 and not allocator.holds(stale)
+}
+
+test "asking a replacement with a different id for an old span's bytes is a panic" {
+  sim.allow_panics(1)
+  expect tasks.isolated(() => {
+    var allocator = Allocator(layout)
+    stale = allocator.allocate(2)
+    allocator = Allocator(layout, id: 1)
+    _ = allocator.allocate(2)
+    _ = allocator.bytes(stale).size
+  }) fails tasks.StopReport { reason: :panic, .. }
+}
+
+test "growing a span in another allocator with the same id strands its run" {
+  var first = Allocator(layout), second = Allocator(layout)
+  var stray = first.allocate(2)
+  own = second.allocate(2)
+  second.grow(edit stray, 1)
+  expect second.holds(stray) and not second.holds(own)
+  expect first.counts.used == 2 and not first.holds(stray)
+}
