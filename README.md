@@ -109,6 +109,12 @@ fn main() {
 
 While a buffer moves, both runs count toward a limit. Beyond them, it takes only the 4 KiB array.
 
+**Even a lone buffer can run out of room at about a third of the region.** A move needs adjacent
+empty huge pages beside the old run, and earlier moves can leave that in the middle. With 256 huge
+pages of 512 pages, a buffer that's enlarged a page at a time gets `NoRoom` once it has 44,544 of
+the 131,072. So make the region three times as many huge pages as the buffer will need, or allocate
+its full size at the start.
+
 New pages that were free hold what was last written there, and released ones hold zeros. An
 oversized run can grow into its own tail, as far as the first run that has borrowed from it. Once it
 reaches the end, that huge page is no longer lent.
