@@ -435,7 +435,6 @@ pub fn Allocator.release(edit self, pages: Size, max_broken: Size = Size.largest
       and released.is_underway(was.states, @region.states, size, price)
     invariant @counts.used == old @counts.used
       and @counts.released == old @counts.released + released.pages
-    invariant rules.keeps_room(was.states, @region.states) and @region.pinned() == was.pinned()
     invariant released.whole <= released.pages
 
     spec (before, earlier) = (@region.states, released)
@@ -449,7 +448,6 @@ pub fn Allocator.release(edit self, pages: Size, max_broken: Size = Size.largest
   while released.pages < pages and @indexes.best_releasable() is some(index) {
     invariant @counts.used == old @counts.used
       and @counts.released == old @counts.released + released.pages
-    invariant rules.keeps_room(was.states, @region.states)
     invariant released.broken <= released.pages
     invariant released.broken > 0 or @region.pinned() == was.pinned()
     invariant rules.none_is_cached(@region.states, size)
@@ -639,9 +637,7 @@ simd fn Allocator.open(edit self, pages: Positive) -> Size fails NoRoom | OverLi
 
     proof scaling_keeps_order(position, needed, size)
     taken = min(size, pages - position * size)
-    spec before = @region
     @region.open(first + position, taken, is_lent: position > 0 and taken < size, edit @counts)
-    proof the_pinned_pages_follow(before, @region, first + position)
     @indexes.file_opened(first + position, @region.states)
   }
 

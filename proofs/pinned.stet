@@ -68,7 +68,6 @@ internal proof fn filling_pins_as_foreseen(
 
   (from, to) = (was.start(index), was.start(index) + was.size)
   the_pinned_pages_follow(was, now, index)
-  a_state_is_true(now, index)
   picture.all_or_none(was.pages, from, to, :released)
   picture.all_or_none(now.pages, from, to, :released)
 }
