@@ -664,6 +664,17 @@ simd fn Allocator.free_oversized(edit self, first_page: Size, pages: Size) {
   proof a_tail_is_last(first, spanned, pages, size)
 
   @runs.remove(first_page)
+
+  // It had the first page of each of its huge pages, so no other run has its tail in one.
+  prove every index in first..first + spanned {
+    every other in 0..@runs.limit() {
+      not rules.is_tail_of(index, size, other, @runs.size_at(other))
+    }
+  } by {
+    prove first_page <= index * size < first_page + pages
+    prove not @runs.covers(index * size)
+  }
+
   for position in 0..spanned {
     spec done = min(position * size, pages)
 
