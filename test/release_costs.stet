@@ -86,6 +86,12 @@ fn Trial.run_round(edit self, seed: Int) {
   var rng = random.new(seed)
   has_limits = seed % 2 == 0
   @done = 0
+
+  // Random calls seldom leave many gaps in a huge page that runs haven't yet filled.
+  for _ in 0..rng.between(1, size) { @allocate(1) }
+  for pair in reverse 0..@spans.size / 2 { @free(2 * pair) }
+  @release(1)
+
   for step in 0..steps {
     is_filling = step / 100 % 2 == 0
     roll = rng.below(100)
