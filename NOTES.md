@@ -1,8 +1,7 @@
 # Notes
 
 ## Open questions about the spec
-The ticket for growing doesn't mention the memory limit. Rule 9 covers every call, so a growth is
-treated as a request is: it releases any excess, or is refused if that would fall short.
+None.
 
 ## Rules that must always hold
 1. My pages are mine alone: no other run overlaps them, and nothing but me changes their bytes.
@@ -16,7 +15,9 @@ treated as a request is: it releases any excess, or is refused if that would fal
 7. No single call scans the huge pages, however rarely, even if that would save time on average.
 8. An allocator never reads, changes or frees a run for a span from an allocator with a different
    id. Those with the same id can't tell their spans apart, so there rule 1 rests on the caller.
-9. After every call, no more pages are backed (used or free) than my limit.
+   That goes for an allocator and its replacement too.
+9. After every call, no more pages are backed (used or free) than my limit. A growth, like a
+   request, releases any excess, or is refused if that would fall short.
 10. A refused request, growth or limit changes nothing.
 11. The summary and the totals are always true.
 12. A release for the limit obeys every rule for a release. It's the only way that allocating or
