@@ -149,6 +149,10 @@ so do the free pages of the intact huge pages that are in use. That includes one
 open, or would make intact by taking its last released pages. Your own `release` may still break
 them up. The totals leave out your own releases, and what goes when a broken huge page drains.
 
+**With less than one huge page to spare under a limit, every request can break one up.** Even a run
+of one page backs all of a huge page that it opens, and the excess has to go at once. Freeing that
+run releases the rest, so the next request does the same. `totals.broken` shows when that happens.
+
 **What it costs.** bench/limits.stet makes 20 million requests on 4,096 huge pages of 512 pages. Use
 swings four times between 30% and 70% of the region, runs are freed at random, and only the limit
 releases. With no limit, peak memory is 32.5% over peak use. With one, it's the limit.
@@ -207,14 +211,17 @@ at random with half of the region in use. On the same machine, it takes:
 
 | Huge pages of 512 pages | To allocate or free | To release one huge page |
 |-:|-:|-:|
-| 256 | 50 ns | 690 ns |
-| 4,096 | 30 ns | 400 ns |
-| 524,288 | 230 ns | 750 ns |
+| 256 | 60 ns | 710 ns |
+| 4,096 | 40 ns | 570 ns |
+| 524,288 | 150 ns | 880 ns |
 
-Its pages have one byte each. A release reads every byte that it gives back, so it takes longer with
-larger ones.
+Its pages have one byte each. Larger ones take longer, since a release reads and clears each page
+that it gives back, if a run has had that page since it was last released. It takes no time for the
+bytes of any other page. That goes for your own releases, a limit's, and the draining of a broken
+huge page. With pages of 4,096 bytes, it takes about 0.3 µs to allocate one, write to it, free it
+and release it, whether the rest of its huge page is in use, released or just opened.
 
-The allocator's own records take a little over a byte for each page, and about 100 bytes for each
+The allocator's own records take a little over a byte for each page, and about 110 bytes for each
 huge page. Its buckets add up to 280 bytes for each page of one huge page, or 140 KB by default.
 A span takes 24 bytes.
 
@@ -235,6 +242,12 @@ it matches a run here exactly, can read, change, grow or free that run.
   through any release or change of limit.
 - `bytes` gives the bytes of the run's own pages and no others.
 - `bytes`, `grow` and `free` accept every span that the allocator holds, and no other.
+
+**Idle pages**
+- A page that was released holds zeros when a run next takes it, and one that was free holds what
+  was last written there.
+- Releasing clears a page only if a run has had it since it was last released. That it spends no
+  time on the bytes of the others is only tested.
 
 **Ids**
 - An allocator keeps the id that it was made with, and each span that it returns has that id.
@@ -293,28 +306,30 @@ it matches a run here exactly, can read, change, grow or free that run.
 
 **Ending and panics**
 - `allocate`, `grow`, `free`, `release` and `set_limit` always end, and never use the heap.
+- The example's `enlarge` never uses the heap either.
 - Those, `holds`, `summary`, `huge_page` and `page_state` panic only for a bad argument, as listed
   below, or once limits have released 2^63 pages in all.
 
-The claims are in hugepages.stet, limit.stet and laws.stet, in words that picture.stet, rules.stet
-and summary.stet define. To read a file without its proofs, run `stet doc FILE --code`.
+The claims are in hugepages.stet, limit.stet, region.stet and laws.stet, in words that picture.stet,
+rules.stet and summary.stet define. To read a file without its proofs, run `stet doc FILE --code`.
 
 ## What's only tested
 - **Time and memory.** No proof limits a call's work, beyond that a change refiles just its own huge
   page. To test that nothing scans, test/scale.stet uses a million huge pages under a deadline, and
-  test/pauses.stet times each call in small regions and in large ones.
+  test/pauses.stet times each call in small regions and in large ones. test/small_releases.stet and
+  test/release_costs.stet time releasing, and test/moving.stet measures the memory of `enlarge`.
+- That `enlarge` keeps a buffer's bytes, and how much room it needs. Its tests are in demo/.
 - **The choices that the rules above leave open:** how ties are broken, which gap of a huge page is
   filled, and which huge pages are opened or released.
 - **What becomes of idle pages in `allocate` and `free`:** that opening a huge page backs all of it,
   and that freed pages keep their memory unless a broken huge page drains.
-- **The bytes of idle pages:** that free ones keep theirs, and released ones become zeros.
 - A huge page's `is_empty`, `is_partly_used` and `is_broken`.
 - That an id has no effect on placing or releasing.
 - That a limit has no effect on those open choices, that its release matches the caller's own down
   to ties, and that `set_limit` releases only for an excess.
 - The defaults, such as an id of 0, and the numbers in failures, such as `LimitTooLow`'s `lowest`.
 
-For all but the first and the last, tests/plain.tests compares every answer with a plain
+For all but the first two and the last, tests/plain.tests compares every answer with a plain
 allocator's, and tests/model.tests judges generated runs with no limit against a plain list of
 pages.
 
