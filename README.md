@@ -6,7 +6,10 @@ completely and can be returned intact.
 It manages a scaled-down region of bytes, which is divided into huge pages and those into pages.
 Each page is *used* (in a run), *free* (idle, but with memory behind it) or *released*. Releasing is
 simulated: the pages are counted as given back and their bytes become zeros, but the process keeps
-the memory.
+the memory. A released page is part of a free run, and is backed again when a run takes it.
+
+A huge page is *broken* while some of its pages are released and some aren't. It's intact again once
+runs have taken all of the released ones. If it drains first, the rest of it is released at once.
 
 ## Using it
 Add the package with `stet add PATH_TO_THIS_FOLDER local/hugepages`.
@@ -225,6 +228,7 @@ The allocator's own records take a little over a byte for each page, and about 1
 huge page. Its buckets add up to 280 bytes for each page of one huge page, or 140 KB by default.
 A span takes 24 bytes.
 
+Huge pages of many thousands of pages give the right answers, but aren't meant to be fast.
 A huge page that has over eight gaps, or over 65,535 pages, is searched gap by gap. That's slow if
 it has thousands of them. With every other page free, refilling one huge page takes 0.3 ms if it has
 512 pages, 4.5 s if it has 65,536, and 75 s if it has 262,144. Growing a run
