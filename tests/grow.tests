@@ -1,5 +1,5 @@
-import hugepages { NoRoomToGrow, OverLimit, Summary, Totals }
-import ./helpers { counts, picture, tiny }
+import hugepages { NoRoomToGrow, OverLimit, Released, Summary, Totals }
+import ./helpers { counts, picture, place, tiny }
 
 // The bytes of this many tiny pages.
 fn pages_of(byte: u8, pages: Int) -> List<u8> { List.filled(2 * pages, byte) }
@@ -86,6 +86,30 @@ test "later choices go by the pages as they are after growing" {
   expect run.first_page == 8
   allocator.grow(edit run, 2)
   expect allocator.allocate(2).first_page == 14
+}
+
+test "a growth counts as a change when two huge pages tie for a run" {
+  var allocator = tiny(4), run = allocator.allocate(5)
+  expect run.first_page == 0 and allocator.allocate(6).first_page == 8
+  allocator.grow(edit run, 1)
+  expect allocator.allocate(1).first_page == 6
+}
+
+test "a refused growth doesn't count as a change" {
+  var allocator = tiny(4), run = allocator.allocate(6)
+  expect run.first_page == 0 and allocator.allocate(6).first_page == 8
+  expect allocator.grow(edit run, 3) fails NoRoomToGrow { pages: 3 }
+  expect allocator.allocate(1).first_page == 14
+}
+
+test "a growth counts as a change when huge pages tie for a release" {
+  var allocator = tiny(4), run = allocator.allocate(5)
+  expect run.first_page == 0
+  expect place(edit allocator, [6, 6]) == [8, 16]
+  allocator.grow(edit run, 1)
+  expect allocator.release(3) == Released { pages: 4, broken: 2 }
+  expect picture(allocator) == "######__ ######.. ######__ ________"
+  expect counts(allocator) == (18, 2, 12)
 }
 
 test "a borrower that grows to the top of a tail leaves it lent" {

@@ -9,6 +9,11 @@ pub fn counts(allocator: Allocator) -> (Int, Int, Int) {
   (allocator.counts.used, allocator.counts.free, allocator.counts.released)
 }
 
+// Allocates runs of these sizes, and returns their first pages.
+pub fn place(edit allocator: Allocator, sizes: [Int]) -> List<Int> {
+  sizes.map(pages => allocator.allocate(pages).first_page)
+}
+
 // Draws a used page as #, a free one as . and a released one as _, with a space between huge pages.
 pub fn picture(allocator: Allocator) -> Text {
   var text = ""

@@ -110,6 +110,19 @@ test "a run that would mend a huge page needs room for all of it, or leave to br
   expect counts(allocator) == (6, 0, 26) and allocator.totals == Totals { pages: 2, broken: 1 }
 }
 
+test "a request that's over the limit in its chosen place isn't tried in another" {
+  var allocator = tiny(4)
+  expect allocator.allocate(5).first_page == 0
+  _ = allocator.release(3)
+  expect allocator.allocate(4).first_page == 8
+  _ = allocator.set_limit(13, may_break: false)
+  expect allocator.allocate(3) fails OverLimit { pages: 3 }
+  expect picture(allocator) == "#####___ ####.... ________ ________"
+
+  expect allocator.allocate(4).first_page == 12
+  expect counts(allocator) == (13, 0, 19) and allocator.totals == Totals {}
+}
+
 test "the caller's own release may break what the limit may not, and isn't in the totals" {
   var allocator = drawn("###.....")
   _ = allocator.set_limit(8, may_break: false)

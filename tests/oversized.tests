@@ -1,10 +1,5 @@
-import hugepages { Allocator, NoRoom, Released }
-import ./helpers { drawn, picture, tiny }
-
-// Allocates runs of these sizes, and returns their first pages.
-fn place(edit allocator: Allocator, sizes: [Int]) -> List<Int> {
-  sizes.map(pages => allocator.allocate(pages).first_page)
-}
+import hugepages { Allocator, Layout, NoRoom, Released }
+import ./helpers { counts, drawn, picture, place, tiny }
 
 fn used_free_released(allocator: Allocator) -> (Int, Int, Int) {
   (allocator.counts.used, allocator.counts.free, allocator.counts.released)
@@ -45,6 +40,21 @@ test "a whole number of huge pages has no tail" {
   _ = allocator.allocate(16)
   expect not allocator.huge_page(2).is_lent
   expect allocator.allocate(1).first_page == 0
+}
+
+test "huge pages of one page have no tails, and are released whole" {
+  var allocator = Allocator(Layout { huge_pages: 4, pages_per_huge_page: 1 })
+  expect allocator.allocate(1).first_page == 0
+  pair = allocator.allocate(2)
+  expect pair.first_page == 2
+  for index in 0..4 { expect not allocator.huge_page(index).is_lent }
+  expect allocator.allocate(2) fails NoRoom { pages: 2 }
+
+  allocator.free(pair)
+  expect allocator.release(1) == Released { pages: 1, whole: 1 }
+  expect picture(allocator) == "# _ . _"
+  expect allocator.allocate(1).first_page == 2
+  expect counts(allocator) == (2, 0, 2)
 }
 
 test "a tail loses to an ordinary huge page, in a tie and with a shorter run" {

@@ -1,7 +1,7 @@
 import hugepages { Allocator, Layout, NoRoom, Span, TooLarge }
 import sim
 import tasks
-import ./helpers { drawn, picture, tiny }
+import ./helpers { drawn, picture, place, tiny }
 
 // Returns what a region looks like after one more run.
 fn after_allocating(before: Str, pages: Int) -> Text {
@@ -34,6 +34,16 @@ test "a region starts out released, and is backed a whole huge page at a time" {
   expect picture(allocator) == "###..... ________"
   counts = allocator.counts
   expect (counts.used, counts.free, counts.released, counts.total) == (3, 5, 8, 16)
+}
+
+test "fullness breaks a tie by eighths, and then the huge page that changed last wins" {
+  (brief_pages, winner_at) = each((3, 60), (4, 124))
+  var allocator = Allocator(Layout { huge_pages: 2, pages_per_huge_page: 64 })
+  brief = allocator.allocate(brief_pages)
+  expect brief.first_page == 0
+  expect place(edit allocator, [60 - brief_pages, 60]) == [brief_pages, 64]
+  allocator.free(brief)
+  expect allocator.allocate(4).first_page == winner_at
 }
 
 test "a freed run joins the gaps on both sides" {

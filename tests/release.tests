@@ -1,5 +1,5 @@
 import hugepages { Allocator, Layout, Released }
-import ./helpers { drawn, picture, tiny }
+import ./helpers { counts, drawn, picture, place, tiny }
 
 test "empty huge pages are released whole, from the highest down" {
   var allocator = drawn("........ #....... ........ ........")
@@ -119,6 +119,21 @@ test "a huge page that's broken already gives its free pages before another is b
   expect picture(allocator) == "#####.._ ##......"
   expect allocator.release(2, max_broken: each(0, 1)) == Released { pages: 2 }
   expect picture(allocator) == "#####___ ##......"
+}
+
+test "of two broken huge pages, the one with more free pages gives them first" {
+  var allocator = tiny(4)
+  expect allocator.allocate(2).first_page == 0
+  longer = allocator.allocate(5)
+  expect allocator.allocate(5).first_page == 8
+  shorter = allocator.allocate(2)
+  expect (longer.first_page, shorter.first_page) == (2, 13)
+  expect allocator.release(2) == Released { pages: 2, broken: 2 }
+
+  allocator.free(longer)
+  allocator.free(shorter)
+  expect allocator.release(1, max_broken: 0) == Released { pages: 5 }
+  expect counts(allocator) == (7, 2, 23)
 }
 
 test "a broken huge page is filled before an empty one is opened, and can become whole again" {
