@@ -1,3 +1,5 @@
+// The numbers that each call accepts, and those that are a panic.
+
 import hugepages { Released }
 import sim
 import tasks

@@ -1,6 +1,6 @@
-import hugepages { Released }
-import sim
-import tasks
+// A run's bytes, and what becomes of them once its pages are free or released.
+
+import hugepages { Allocator, Layout, Released }
 import ./helpers { counts, tiny }
 
 test "neighboring runs have their own bytes" {
@@ -70,20 +70,49 @@ test "a broken huge page's free pages keep their bytes until it drains" {
   expect whole.first_page == 0 and allocator.bytes(whole).all(byte => byte == 0)
 }
 
-test "asking for the bytes of a span that isn't held is a panic" {
-  // These are part of a run, the end of one, two runs at once, a freed run, and pages never used.
-  // All lie inside the region, so only the check of the span can refuse them.
-  (first, pages) = each((0, 2), (1, 2), (0, 5), (5, 1), (8, 8))
-  is_write = each(false, true)
-  sim.allow_panics(1)
-  expect tasks.isolated(() => {
-    var mine = tiny(2), other = tiny(2)
-    _ = mine.allocate(3)
-    _ = mine.allocate(2)
-    mine.free(mine.allocate(1))
+test "a free page keeps its bytes, and a released one loses them" {
+  var allocator = tiny(1)
+  first = allocator.allocate(1)
+  allocator.bytes(first).fill(7)
+  allocator.free(first)
 
-    if first > 0 { _ = other.allocate(first) }
-    stray = other.allocate(pages)
-    if is_write { mine.bytes(stray).fill(7) } else { _ = mine.bytes(stray)[0] }
-  }) fails tasks.StopReport { reason: :panic, .. }
+  second = allocator.allocate(1)
+  expect allocator.bytes(second) == [7, 7]
+  allocator.free(second)
+
+  _ = allocator.release(1)
+  third = allocator.allocate(1)
+  expect allocator.bytes(third) == [0, 0]
+}
+
+test "a release finds a single byte anywhere in a gap, and spares the runs on both sides" {
+  var allocator = Allocator(Layout { huge_pages: 1, pages_per_huge_page: 5, bytes_per_page: 1000 })
+  below = allocator.allocate(1)
+  middle = allocator.allocate(3)
+  above = allocator.allocate(1)
+  allocator.bytes(below).fill(1)
+  allocator.bytes(above).fill(2)
+  allocator.bytes(middle)[each(0, 255, 256, 2815, 2816, 2999)] = 128
+  allocator.free(middle)
+
+  expect allocator.release(1).pages == 3
+  again = allocator.allocate(3)
+  expect allocator.bytes(again).all(byte => byte == 0)
+  expect allocator.bytes(below).all(byte => byte == 1)
+    and allocator.bytes(above).all(byte => byte == 2)
+}
+
+type PageBytes = Int where 1 <= it <= 4096
+
+test "no byte survives the release of a whole huge page" (bytes_per_page: PageBytes, at: u16) {
+  var allocator = Allocator(Layout { huge_pages: 2, pages_per_huge_page: 4, bytes_per_page })
+  span = allocator.allocate(7)
+  allocator.bytes(span)[at % (7 * bytes_per_page)] = 128
+
+  // If the tail is broken, then it's `free` that releases it.
+  _ = allocator.release(1, max_broken: each(0, 1))
+  allocator.free(span)
+  _ = allocator.release(8)
+  again = allocator.allocate(8)
+  expect allocator.bytes(again).all(byte => byte == 0)
 }

@@ -1,3 +1,5 @@
+// Growing a run where it is, with a limit and without.
+
 import hugepages { NoRoomToGrow, OverLimit, Released, Summary, Totals }
 import ./helpers { counts, picture, place, tiny }
 

@@ -1,3 +1,5 @@
+// What the other tests in this folder share.
+
 import hugepages { Allocator, Layout, Span }
 
 // Huge pages of eight pages are small enough to draw.

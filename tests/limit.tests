@@ -1,3 +1,5 @@
+// Setting a memory limit, and allocating under one.
+
 import hugepages { Limit, LimitTooLow, NoRoom, OverLimit, Released, Summary, Totals }
 import ./helpers { counts, drawn, picture, tiny }
 

@@ -1,3 +1,5 @@
+// Runs that are larger than a huge page, and the tails that they lend.
+
 import hugepages { Allocator, Layout, NoRoom, Released }
 import ./helpers { counts, drawn, picture, place, tiny }
 

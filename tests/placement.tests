@@ -1,6 +1,6 @@
-import hugepages { Allocator, Layout, NoRoom, Span, TooLarge }
-import sim
-import tasks
+// Where a small run goes, and when it's refused.
+
+import hugepages { Allocator, Layout, NoRoom, Span }
 import ./helpers { drawn, picture, place, tiny }
 
 // Returns what a region looks like after one more run.
@@ -72,47 +72,6 @@ test "a refusal hides no huge page from later requests" {
   pages = each(4..=8)
   expect allocator.allocate(pages) fails NoRoom { pages }
   for first_page in [17, 14, 15, 1, 2, 3] { expect allocator.allocate(1).first_page == first_page }
-}
-
-test "a span from another allocator with the same id isn't held, unless a run lies exactly there" {
-  var mine = tiny(1), other = tiny(2)
-  _ = mine.allocate(3)
-  gap = mine.allocate(1)
-  _ = mine.allocate(1)
-  _ = mine.allocate(2)
-  mine.free(gap)
-
-  first = each(0..9)
-  pages = each(1..9)
-  if first > 0 { _ = other.allocate(first) }
-  stray = other.allocate(pages)
-  expect other.holds(stray)
-  expect mine.holds(stray) == [(0, 3), (4, 1), (5, 2)].has((stray.first_page, pages))
-}
-
-test "freeing a span that isn't held is a panic" {
-  sim.allow_panics(1)
-  expect tasks.isolated(() => {
-    var mine = tiny(1), other = tiny(1)
-    _ = mine.allocate(3)
-    mine.free(other.allocate(2))
-  }) fails tasks.StopReport { reason: :panic, .. }
-}
-
-test "a huge page is 512 pages of 64 bytes, unless the layout says otherwise" {
-  layout = Layout { huge_pages: 1 }
-  expect layout.pages_per_huge_page == 512 and layout.bytes_per_page == 64
-}
-
-test "a layout that's too large is refused before any memory is taken" {
-  layout = each(
-    Layout { huge_pages: 1 << 32, pages_per_huge_page: 1, bytes_per_page: 1 },
-    Layout { huge_pages: Int.max_value() },
-    Layout { huge_pages: 1, bytes_per_page: 1 << 50 },
-    Layout { huge_pages: 1, bytes_per_page: Int.max_value() },
-  )
-
-  expect Allocator(layout) fails TooLarge {}
 }
 
 test "a huge page with more gaps than can be listed is filled, released and drained" {

@@ -1,4 +1,6 @@
-import hugepages { Allocator, Layout, Released }
+// Which pages a release gives back, and what becomes of a huge page that it breaks up.
+
+import hugepages { Released }
 import ./helpers { counts, drawn, picture, place, tiny }
 
 test "empty huge pages are released whole, from the highest down" {
@@ -13,53 +15,6 @@ test "empty huge pages are released whole, from the highest down" {
 test "a region that's all released has no more to give" {
   var allocator = tiny(2)
   expect allocator.release(100) == Released {}
-}
-
-test "a free page keeps its bytes, and a released one loses them" {
-  var allocator = tiny(1)
-  first = allocator.allocate(1)
-  allocator.bytes(first).fill(7)
-  allocator.free(first)
-
-  second = allocator.allocate(1)
-  expect allocator.bytes(second) == [7, 7]
-  allocator.free(second)
-
-  _ = allocator.release(1)
-  third = allocator.allocate(1)
-  expect allocator.bytes(third) == [0, 0]
-}
-
-test "a release finds a single byte anywhere in a gap, and spares the runs on both sides" {
-  var allocator = Allocator(Layout { huge_pages: 1, pages_per_huge_page: 5, bytes_per_page: 1000 })
-  below = allocator.allocate(1)
-  middle = allocator.allocate(3)
-  above = allocator.allocate(1)
-  allocator.bytes(below).fill(1)
-  allocator.bytes(above).fill(2)
-  allocator.bytes(middle)[each(0, 255, 256, 2815, 2816, 2999)] = 128
-  allocator.free(middle)
-
-  expect allocator.release(1).pages == 3
-  again = allocator.allocate(3)
-  expect allocator.bytes(again).all(byte => byte == 0)
-  expect allocator.bytes(below).all(byte => byte == 1)
-    and allocator.bytes(above).all(byte => byte == 2)
-}
-
-type PageBytes = Int where 1 <= it <= 4096
-
-test "no byte survives the release of a whole huge page" (bytes_per_page: PageBytes, at: u16) {
-  var allocator = Allocator(Layout { huge_pages: 2, pages_per_huge_page: 4, bytes_per_page })
-  span = allocator.allocate(7)
-  allocator.bytes(span)[at % (7 * bytes_per_page)] = 128
-
-  // If the tail is broken, then it's `free` that releases it.
-  _ = allocator.release(1, max_broken: each(0, 1))
-  allocator.free(span)
-  _ = allocator.release(8)
-  again = allocator.allocate(8)
-  expect allocator.bytes(again).all(byte => byte == 0)
 }
 
 test "an empty huge page that still has its memory is opened before a released one" {

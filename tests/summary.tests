@@ -1,3 +1,5 @@
+// The summary's count of each kind of huge page.
+
 import hugepages { Summary }
 import ./helpers { drawn, picture, tiny }
 

@@ -1,6 +1,9 @@
+// Ids, and spans that are given to an allocator that didn't make them.
+
 import hugepages { Allocator, Layout }
 import sim
 import tasks
+import ./helpers { tiny }
 
 const layout = Layout { huge_pages: 4, pages_per_huge_page: 8 }
 
@@ -82,4 +85,47 @@ test "growing a span in another allocator with the same id strands its run" {
   second.grow(edit stray, 1)
   expect second.holds(stray) and not second.holds(own)
   expect first.counts.used == 2 and not first.holds(stray)
+}
+
+test "a span from another allocator with the same id isn't held, unless a run lies exactly there" {
+  var mine = tiny(1), other = tiny(2)
+  _ = mine.allocate(3)
+  gap = mine.allocate(1)
+  _ = mine.allocate(1)
+  _ = mine.allocate(2)
+  mine.free(gap)
+
+  first = each(0..9)
+  pages = each(1..9)
+  if first > 0 { _ = other.allocate(first) }
+  stray = other.allocate(pages)
+  expect other.holds(stray)
+  expect mine.holds(stray) == [(0, 3), (4, 1), (5, 2)].has((stray.first_page, pages))
+}
+
+test "freeing a span that isn't held is a panic" {
+  sim.allow_panics(1)
+  expect tasks.isolated(() => {
+    var mine = tiny(1), other = tiny(1)
+    _ = mine.allocate(3)
+    mine.free(other.allocate(2))
+  }) fails tasks.StopReport { reason: :panic, .. }
+}
+
+test "asking for the bytes of a span that isn't held is a panic" {
+  // These are part of a run, the end of one, two runs at once, a freed run, and pages never used.
+  // All lie inside the region, so only the check of the span can refuse them.
+  (first, pages) = each((0, 2), (1, 2), (0, 5), (5, 1), (8, 8))
+  is_write = each(false, true)
+  sim.allow_panics(1)
+  expect tasks.isolated(() => {
+    var mine = tiny(2), other = tiny(2)
+    _ = mine.allocate(3)
+    _ = mine.allocate(2)
+    mine.free(mine.allocate(1))
+
+    if first > 0 { _ = other.allocate(first) }
+    stray = other.allocate(pages)
+    if is_write { mine.bytes(stray).fill(7) } else { _ = mine.bytes(stray)[0] }
+  }) fails tasks.StopReport { reason: :panic, .. }
 }
