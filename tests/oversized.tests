@@ -3,10 +3,6 @@
 import hugepages { Allocator, Layout, NoRoom, Released }
 import ./helpers { counts, drawn, picture, place, tiny }
 
-fn used_free_released(allocator: Allocator) -> (Int, Int, Int) {
-  (allocator.counts.used, allocator.counts.free, allocator.counts.released)
-}
-
 test "an oversized run lends its tail to small ones" {
   var allocator = tiny(4)
   _ = allocator.allocate(19)
@@ -14,7 +10,7 @@ test "an oversized run lends its tail to small ones" {
   expect allocator.huge_page(3).is_lent and not allocator.huge_page(2).is_lent
 
   expect allocator.allocate(4).first_page == 27
-  expect used_free_released(allocator) == (23, 1, 8)
+  expect counts(allocator) == (23, 1, 8)
 }
 
 test "a run in a tail outlives the tail's owner" {
@@ -74,18 +70,18 @@ test "a tail loses to an ordinary huge page, in a tie and with a shorter run" {
 test "a tail is borrowed when no ordinary huge page fits, and before an empty one is opened" {
   var allocator = tiny(4)
   expect place(edit allocator, [2, 13, 3]) == [0, 16, 2]
-  expect used_free_released(allocator) == (18, 6, 8)
+  expect counts(allocator) == (18, 6, 8)
 
   expect place(edit allocator, [3, 3]) == [5, 29]
   expect allocator.huge_page(1).is_empty()
   expect place(edit allocator, [1]) == [8]
-  expect used_free_released(allocator) == (25, 7, 0)
+  expect counts(allocator) == (25, 7, 0)
 }
 
 test "among tails, the shortest that fits wins" {
   var allocator = tiny(6)
   expect place(edit allocator, [10, 13, 2, 2]) == [32, 16, 29, 42]
-  expect used_free_released(allocator) == (27, 5, 16)
+  expect counts(allocator) == (27, 5, 16)
 }
 
 test "a broken tail loses a tie with an intact one, but wins with a shorter run" {
@@ -103,7 +99,7 @@ test "a tail is an ordinary huge page as soon as its owner is freed" {
   expect place(edit allocator, [5, 3, 1]) == [25, 0, 3]
   allocator.free(owner)
   expect place(edit allocator, [2]) == [30]
-  expect used_free_released(allocator) == (11, 13, 8)
+  expect counts(allocator) == (11, 13, 8)
 }
 
 test "a broken huge page is filled before an intact tail" {
@@ -112,7 +108,7 @@ test "a broken huge page is filled before an intact tail" {
   expect allocator.release(6) == Released { pages: 6, broken: 1 }
   expect allocator.huge_page(0).is_broken()
   expect place(edit allocator, [13, 3]) == [16, 2]
-  expect used_free_released(allocator) == (18, 3, 11)
+  expect counts(allocator) == (18, 3, 11)
 }
 
 test "an oversized run needs empty huge pages that are adjacent" {

@@ -347,25 +347,6 @@ test "larger regions give the plain answers under limits" {
   churn(huge_pages, size, usual: each(2, 16), steps: 1500, seed: 1, has_limits: true)
 }
 
-// Random runs seldom take just the last released pages, least of all in a huge page of many gaps.
-test "a limit foresees whether a run mends its huge page, however the gaps are kept" {
-  set_time_limit(120s)
-  size = each(64, 130, 65_536)
-  var pair = Pair(2, size, id: 0)
-  for _ in 0..30 { pair.allocate(1) }
-  pair.allocate(size - 33)
-  pair.release(3, max_broken: 1)
-
-  // The last three pages are released. Below them are few gaps or many, and the first is a rival.
-  for gap in 0..each(1, 11) { pair.free(28 - 2 * gap) }
-  for page in reverse 0..each(2, 3, 4) { pair.free(page) }
-
-  limit = Limit { pages: size - each(0, 1), may_break: false }
-  expect pair.real.set_limit(limit.pages, limit.may_break) == pair.plain.set_limit(limit)
-  pair.allocate(3)
-  pair.compare()
-}
-
 test "any small region gives the plain answers as runs grow" (
   huge_pages: Few,
   size: Width,
@@ -387,20 +368,43 @@ test "huge pages of about 2^16 pages give the plain answers as runs grow" {
   churn(3, each(65_535, 65_536), usual: 9000, steps: 100, seed: 1, has_growth: true)
 }
 
-test "a limit foresees whether a growth mends its huge page, however the gaps are kept" {
-  set_time_limit(120s)
-  size = each(64, 65_535, 65_536)
+// Random runs seldom take just the last released pages, least of all in a huge page of many gaps.
+// So this makes a huge page of 30 runs of one page, a long run and three released pages, in that
+// order. Then it frees every other short run from the top, until that has made this many gaps.
+fn nearly_mended(size: Int, gaps: Int) -> Pair {
   var pair = Pair(2, size, id: 0)
   for _ in 0..30 { pair.allocate(1) }
   pair.allocate(size - 33)
   pair.release(3, max_broken: 1)
+  for gap in 0..gaps { pair.free(28 - 2 * gap) }
+  pair
+}
 
-  // The last three pages are released, and follow the long run. Below it are few gaps or many.
-  for gap in 0..each(1, 11) { pair.free(28 - 2 * gap) }
+fn Pair.limit_without_breaking(edit self, pages: Int) {
+  limit = Limit { pages, may_break: false }
+  expect @real.set_limit(limit.pages, limit.may_break) == @plain.set_limit(limit)
+}
+
+test "a limit foresees whether a run mends its huge page, however the gaps are kept" {
+  set_time_limit(120s)
+  size = each(64, 130, 65_536)
+  var pair = nearly_mended(size, gaps: each(1, 11))
+
+  // A gap at the start is a rival for the released pages.
+  for page in reverse 0..each(2, 3, 4) { pair.free(page) }
+
+  pair.limit_without_breaking(size - each(0, 1))
+  pair.allocate(3)
+  pair.compare()
+}
+
+test "a limit foresees whether a growth mends its huge page, however the gaps are kept" {
+  set_time_limit(120s)
+  size = each(64, 65_535, 65_536)
+  var pair = nearly_mended(size, gaps: each(1, 11))
   long = pair.spans.find_where(span => span.pages > 1) else panic("it wasn't freed")
 
-  limit = Limit { pages: size - each(0, 1), may_break: false }
-  expect pair.real.set_limit(limit.pages, limit.may_break) == pair.plain.set_limit(limit)
+  pair.limit_without_breaking(size - each(0, 1))
   pair.grow(long, each(2, 3))
   pair.compare()
 }

@@ -8,8 +8,7 @@ test "empty huge pages are released whole, from the highest down" {
   expect allocator.release(0) == Released {}
   expect allocator.release(9) == Released { pages: 16, whole: 2 }
   expect picture(allocator) == "........ #....... ________ ________"
-  counts = allocator.counts
-  expect (counts.used, counts.free, counts.released) == (1, 15, 16)
+  expect counts(allocator) == (1, 15, 16)
 }
 
 test "a region that's all released has no more to give" {
@@ -129,8 +128,7 @@ test "breaking up a lent tail counts its pages once, and spares its owner and it
 
   allocator.free(owner)
   expect picture(allocator) == "........ ...##___"
-  counts = allocator.counts
-  expect (counts.used, counts.free, counts.released) == (2, 11, 3)
+  expect counts(allocator) == (2, 11, 3)
 }
 
 test "a broken huge page loses a tie even if it's as full, and was the last to change" {
