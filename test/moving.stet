@@ -4,17 +4,12 @@
 import hugepages { Allocator, Layout }
 import unix
 import /demo/growing { enlarge }
+import ./checks { Wrong, check }
 
 const bytes_per_page = 4096
 
 // For the program itself, and the allocator's records.
 const spare_bytes = 16 << 20
-
-data Wrong { what: Text }
-
-fn check(is_right: Bool, what: Str) {
-  if not is_right { fail Wrong { what } }
-}
 
 fn main() {
   var allocator = Allocator(Layout { huge_pages: 512, bytes_per_page })

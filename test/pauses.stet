@@ -1,12 +1,10 @@
 // Times each call by itself, since a scan that's only made now and then is lost in a total. It also
 // compares small regions with large ones, since a scan of 64 huge pages at a step is too quick for
 // a deadline to catch.
-//
-// The same calls are made in several rounds, and each counts at its quickest. That leaves out the
-// times when the machine was busy with something else.
 
-import clock { FineClock }
 import hugepages { Allocator, Layout, Span }
+import ./checks { Wrong }
+import ./timing { Stopwatch }
 
 const size = 8
 const rounds = 4
@@ -16,8 +14,6 @@ const scanned = 4096
 
 // How many times slower a kind of call may be in a large region, which outgrows the caches.
 const max_slowdown = 10
-
-data Wrong { what: Text }
 
 type Kind =
   | open_released
@@ -39,21 +35,16 @@ type Kind =
 
 type Call { kind: Kind, nanos: Int }
 
-type Trial { allocator: Allocator, calls: List<Call> = [], done: Size = 0 }
+type Trial { allocator: Allocator, stopwatch: Stopwatch = Stopwatch(), calls: List<Call> = [] }
 
-fn Trial.stop_clock(edit self, kind: Kind, start: Int) {
-  nanos = FineClock.nanos() - start
-  if @done == @calls.size { @calls.push(Call { kind, nanos }) }
-  @calls[@done].nanos = min(@calls[@done].nanos, nanos)
-  @done += 1
-}
+fn Trial.stop_clock(edit self, kind: Kind) { @calls.push(Call { kind, nanos: @stopwatch.stop() }) }
 
 fn Trial.allocate(edit self, kind: Kind, pages: Int, times: Int) -> List<Span> {
   var spans = List<Span>()
   for _ in 0..times {
-    start = FineClock.nanos()
+    @stopwatch.start()
     placed = some(@allocator.allocate(pages)) catch _ { none }
-    @stop_clock(kind, start)
+    @stop_clock(kind)
     is_refusal = kind is :refusal | :over_limit
     if (placed is none) != is_refusal { fail Wrong { what: "a wrong answer to {kind}" } }
     if take placed is some(span) { spans.push(span) }
@@ -65,33 +56,33 @@ fn Trial.allocate(edit self, kind: Kind, pages: Int, times: Int) -> List<Span> {
 fn Trial.grow(edit self, kind: Kind, edit spans: [Span], pages: Int) {
   for edit span in spans {
     wanted = span.pages + if kind == :refused_growth { 0 } else { pages }
-    start = FineClock.nanos()
+    @stopwatch.start()
     @allocator.grow(edit span, pages) catch _ {}
-    @stop_clock(kind, start)
+    @stop_clock(kind)
     if span.pages != wanted { fail Wrong { what: "a wrong answer to {kind}" } }
   }
 }
 
 fn Trial.free(edit self, take spans: List<Span>) {
   for span in take spans {
-    start = FineClock.nanos()
+    @stopwatch.start()
     @allocator.free(span)
-    @stop_clock(:free, start)
+    @stop_clock(:free)
   }
 }
 
 fn Trial.release_one_by_one(edit self) {
   while @allocator.counts.free > 0 {
-    start = FineClock.nanos()
+    @stopwatch.start()
     _ = @allocator.release(1)
-    @stop_clock(:release, start)
+    @stop_clock(:release)
   }
 }
 
 fn Trial.set_limit(edit self, kind: Kind, pages: Int, may_break: Bool) {
-  start = FineClock.nanos()
+  @stopwatch.start()
   released = some(@allocator.set_limit(pages, may_break)) catch _ { none }
-  @stop_clock(kind, start)
+  @stop_clock(kind)
   if (released is none) != (kind == :refused_limit) {
     fail Wrong { what: "a wrong answer to {kind}" }
   }
@@ -104,9 +95,9 @@ fn Trial.ask_too_much(edit self, limit: Int, may_break: Bool) {
     _ = @allocate(:over_limit, limit - used + 1, 1)
     @set_limit(:refused_limit, used - 1, may_break)
 
-    start = FineClock.nanos()
+    @stopwatch.start()
     is_same = @allocator.summary() == summary and @allocator.totals == totals
-    @stop_clock(:figures, start)
+    @stop_clock(:figures)
     if not is_same { fail Wrong { what: "a refusal changed the figures" } }
   }
 }
@@ -154,7 +145,8 @@ fn Trial.run_growth(edit self) {
 // This begins and ends with every page released.
 fn Trial.run_round(edit self) {
   all = @allocator.layout.huge_pages
-  @done = 0
+  @stopwatch.begin_round()
+  @calls.clear()
 
   // Every huge page changes before the first release. Each is broken, and then gives a second time.
   kept = @allocate(:open_released, size - 3, all)
@@ -186,12 +178,13 @@ fn time_calls(huge_pages: Int) -> List<Call> {
 
 fn time_a_scan() -> Int {
   allocator = Allocator(Layout { huge_pages: scanned, pages_per_huge_page: size })
-  start = FineClock.nanos()
+  var stopwatch = Stopwatch()
+  stopwatch.start()
   for index in 0..scanned {
     if not allocator.huge_page(index).is_empty() { fail Wrong { what: "a new region is in use" } }
   }
 
-  FineClock.nanos() - start
+  stopwatch.stop()
 }
 
 fn mean_nanos(calls: [Call], kind: Kind) -> Int {

@@ -2,12 +2,11 @@
 // releases and that a run has had since they were last released. The pages are so large that
 // reading one takes far longer than all the rest of a call.
 //
-// The same calls are made again while any seems too slow, and each counts at its quickest. That
-// leaves out the times when the machine was busy with something else.
+// The same calls are made again while any seems too slow.
 
-import clock { FineClock }
 import hugepages { Allocator, Layout, Span }
 import random
+import ./timing { Stopwatch }
 
 const bytes_per_page = 1 << 19
 const steps = 1200
@@ -30,11 +29,11 @@ type Trial {
   had: List<Bool>,  // Whether a run has had each page since it was last released.
   spans: List<Span> = [],
   calls: List<Call> = [],
-  done: Size = 0,
+  stopwatch: Stopwatch = Stopwatch(),
 }
 
-fn Trial.stop_clock(edit self, kind: Kind, start: Int) {
-  nanos = FineClock.nanos() - start
+fn Trial.stop_clock(edit self, kind: Kind) {
+  nanos = @stopwatch.stop()
   var pages = 0
   for page in 0..@had.size {
     match @allocator.page_state(page) {
@@ -44,40 +43,38 @@ fn Trial.stop_clock(edit self, kind: Kind, start: Int) {
     }
   }
 
-  if @done == @calls.size { @calls.push(Call { kind, pages, nanos }) }
-  @calls[@done].nanos = min(@calls[@done].nanos, nanos)
-  @done += 1
+  @calls.push(Call { kind, pages, nanos })
 }
 
 fn Trial.allocate(edit self, pages: Int) {
-  start = FineClock.nanos()
+  @stopwatch.start()
   placed = some(@allocator.allocate(pages)) catch _ { none }
-  @stop_clock(:allocate, start)
+  @stop_clock(:allocate)
   if take placed is some(span) { @spans.push(span) }
 }
 
 fn Trial.grow(edit self, pick: Int, pages: Int) {
-  start = FineClock.nanos()
+  @stopwatch.start()
   @allocator.grow(edit @spans[pick], pages) catch _ {}
-  @stop_clock(:grow, start)
+  @stop_clock(:grow)
 }
 
 fn Trial.free(edit self, pick: Int) {
-  start = FineClock.nanos()
+  @stopwatch.start()
   @allocator.free(@spans.swap_remove(pick))
-  @stop_clock(:free, start)
+  @stop_clock(:free)
 }
 
 fn Trial.release(edit self, pages: Int) {
-  start = FineClock.nanos()
+  @stopwatch.start()
   _ = @allocator.release(pages)
-  @stop_clock(:release, start)
+  @stop_clock(:release)
 }
 
 fn Trial.set_limit(edit self, pages: Int, may_break: Bool) {
-  start = FineClock.nanos()
+  @stopwatch.start()
   _ = @allocator.set_limit(pages, may_break) catch _ {}
-  @stop_clock(:set_limit, start)
+  @stop_clock(:set_limit)
 }
 
 // Fills the region and thins it out, several times. This begins and ends with every page released.
@@ -85,7 +82,8 @@ fn Trial.run_round(edit self, seed: Int) {
   size = @allocator.layout.pages_per_huge_page
   var rng = random.new(seed)
   has_limits = seed % 2 == 0
-  @done = 0
+  @stopwatch.begin_round()
+  @calls.clear()
 
   // Random calls seldom leave many gaps in a huge page that runs haven't yet filled.
   for _ in 0..rng.between(1, size) { @allocate(1) }
@@ -117,18 +115,19 @@ fn Trial.run_round(edit self, seed: Int) {
 fn time_a_page() -> Int {
   size = 16
   var allocator = Allocator(Layout { huge_pages: 1, pages_per_huge_page: size, bytes_per_page })
-  var quickest = Int.max_value()
+  var stopwatch = Stopwatch(), quickest = 0
   for _ in 0..max_rounds {
+    stopwatch.begin_round()
     allocator.free(allocator.allocate(size))
-    start = FineClock.nanos()
+    stopwatch.start()
     _ = allocator.release(size)
-    quickest = min(quickest, FineClock.nanos() - start)
+    quickest = stopwatch.stop()
   }
 
   quickest / size
 }
 
-fn check(size: Int, seed: Int) {
+fn judge_calls(size: Int, seed: Int) {
   allocator = Allocator(Layout { huge_pages: 4, pages_per_huge_page: size, bytes_per_page })
   var trial = Trial { had: List.filled(allocator.counts.total, false), allocator }
   for round in 1..=max_rounds {
@@ -141,6 +140,6 @@ fn check(size: Int, seed: Int) {
 
 fn main() {
   for size in [3, 8, 64, 150] {
-    for seed in 1..=4 { check(size, seed) }
+    for seed in 1..=4 { judge_calls(size, seed) }
   }
 }

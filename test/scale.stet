@@ -3,15 +3,14 @@
 // loose enough for a slow machine.
 
 import hugepages { Allocator, Layout, Released, Span }
+import ./checks { Wrong, check }
 
 const huge_pages = 1 << 20
 const size = 256
 const time_limit = 120s
 
-data Wrong { what: Text }
-
-fn check(is_right: Bool, what: Str, deadline: MonotonicTime) {
-  if not is_right { fail Wrong { what } }
+fn check_by(deadline: MonotonicTime, is_right: Bool, what: Str) {
+  check(is_right, what)
   if Clock.monotonic() > deadline { fail Wrong { what: "out of time at: {what}" } }
 }
 
@@ -23,7 +22,7 @@ fn main() {
   var kept = List<Span>()
   for index in 0..huge_pages / 2 {
     span = allocator.allocate(200)
-    check(span.first_page == index * size, "a small run opens the next huge page", deadline)
+    check_by(deadline, span.first_page == index * size, "a small run opens the next huge page")
     kept.push(span)
   }
 
@@ -31,7 +30,7 @@ fn main() {
   for _ in 0..huge_pages / 4 {
     owner = allocator.allocate(size + 100)
     tenant = allocator.allocate(150)
-    check(tenant.first_page == owner.first_page + owner.pages, "a tail is lent", deadline)
+    check_by(deadline, tenant.first_page == owner.first_page + owner.pages, "a tail is lent")
     owners.push(owner)
     kept.push(tenant)
   }
@@ -46,24 +45,24 @@ fn main() {
       true
     }
 
-    check(refused, "an oversized run is refused", deadline)
+    check_by(deadline, refused, "an oversized run is refused")
   }
 
   for _ in 0..huge_pages / 4 {
     released = allocator.release(1)
-    check(released == Released { pages: size, whole: 1 }, "empty ones go first", deadline)
+    check_by(deadline, released == Released { pages: size, whole: 1 }, "empty ones go first")
   }
 
   for _ in 0..huge_pages / 4 {
     released = allocator.release(1)
-    check(released == Released { pages: 106, broken: 1 }, "the emptiest is broken", deadline)
+    check_by(deadline, released == Released { pages: 106, broken: 1 }, "the emptiest is broken")
   }
 
   for span in take kept { allocator.free(span) }
   total = allocator.counts.total
-  check(allocator.release(total).broken == 0, "a drained region is released whole", deadline)
-  check(allocator.counts.released == total, "every page comes back", deadline)
+  check_by(deadline, allocator.release(total).broken == 0, "a drained region is released whole")
+  check_by(deadline, allocator.counts.released == total, "every page comes back")
 
   everything = allocator.allocate(total)
-  check(allocator.bytes(everything).size == total, "one run can take the region", deadline)
+  check_by(deadline, allocator.bytes(everything).size == total, "one run can take the region")
 }

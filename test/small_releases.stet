@@ -1,30 +1,26 @@
 // Times a million releases that each give back one page that a run has had, among many that none
-// has. Only the quickest batch of rounds counts, since the machine may be busy with something else.
+// has. Only the quickest batch of rounds counts.
 
-import clock { FineClock }
 import hugepages { Allocator, Layout, Released, Totals }
+import ./checks { Wrong, check }
+import ./timing { Stopwatch }
 
 const layout = Layout { huge_pages: 8, pages_per_huge_page: 512, bytes_per_page: 4096 }
 const zeros = List.filled(layout.bytes_per_page, u8(0))
 const batches = 1000
 const rounds_per_batch = 1000
 
-data Wrong { what: Text }
-
-fn check(is_right: Bool, what: Str) {
-  if not is_right { fail Wrong { what } }
-}
-
 fn counts(allocator: Allocator) -> (Int, Int, Int) {
   (allocator.counts.used, allocator.counts.free, allocator.counts.released)
 }
 
 fn nanos_per_round(round: fn() fails Wrong) -> Int {
-  var quickest = Int.max_value()
+  var stopwatch = Stopwatch(), quickest = 0
   for _ in 0..batches {
-    start = FineClock.nanos()
+    stopwatch.begin_round()
+    stopwatch.start()
     for _ in 0..rounds_per_batch { round() }
-    quickest = min(quickest, FineClock.nanos() - start)
+    quickest = stopwatch.stop()
   }
 
   quickest / rounds_per_batch

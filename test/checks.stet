@@ -1,0 +1,7 @@
+// How the scripts in this folder fail.
+
+pub data Wrong { what: Text }
+
+pub fn check(is_right: Bool, what: Str) {
+  if not is_right { fail Wrong { what } }
+}
