@@ -6,6 +6,7 @@
 
 import hugepages { Allocator, Layout, Span }
 import random
+import ./load { run_size }
 
 const region_pages = 16_384 * 512
 const swings = 4
@@ -24,14 +25,6 @@ type Server {
   calls: Int = 0,
   refused: Int = 0,
   digest: u64 = 0,
-}
-
-fn run_size(edit rng: random.Rng) -> Int {
-  match rng.below(500) {
-    0 => rng.between(513, 4096)
-    1..=24 => rng.between(17, 512)
-    else => 1 + rng.below(1 + rng.below(16))
-  }
 }
 
 // The pages that should be in use, which rise from 30% of the region to 70% and fall again.

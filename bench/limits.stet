@@ -3,20 +3,12 @@
 
 import hugepages { Allocator, Layout, Limit, OverLimit, Span }
 import random
+import ./load { run_size }
 
 const layout = Layout { huge_pages: 4096, bytes_per_page: 1 }
 const peak_use = layout.huge_pages * layout.pages_per_huge_page * 7 / 10
 const requests = 20_000_000
 const swings = 4
-
-// These are the sizes in day.stet.
-fn run_size(edit rng: random.Rng) -> Int {
-  match rng.below(500) {
-    0 => rng.between(513, 4096)
-    1..=24 => rng.between(17, 512)
-    else => 1 + rng.below(1 + rng.below(16))
-  }
-}
 
 fn wanted_pages(request: Int) -> Int {
   phase = request * swings * 2000 / requests % 2000

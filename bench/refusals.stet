@@ -3,18 +3,10 @@
 
 import hugepages { Allocator, Layout, Span }
 import random
+import ./load { run_size }
 
 // The first half of these only age the region, and aren't counted.
 const requests = 20_000_000
-
-// These are the sizes in day.stet.
-fn run_size(edit rng: random.Rng) -> Int {
-  match rng.below(500) {
-    0 => rng.between(513, 4096)
-    1..=24 => rng.between(17, 512)
-    else => 1 + rng.below(1 + rng.below(16))
-  }
-}
 
 fn measure(huge_pages: Int, used_percent: Int) {
   var allocator = Allocator(Layout { huge_pages, bytes_per_page: 1 })
