@@ -333,10 +333,10 @@ pub inline fn Allocator.grow(edit self, edit span: Span, pages: Positive)
   @check_holds(span)
   end = span.first_page + span.pages
   index = @region.index_of(end - 1)
-  if not @region.has_room_at(index, end, pages) { fail NoRoomToGrow { pages } }
+  if not @region.has_room_to_grow(index, end, pages) { fail NoRoomToGrow { pages } }
   if not @may_grow(index, end, pages) { fail OverLimit { pages: span.pages + pages } }
 
-  @extend(index, span.first_page, end, pages)
+  @grow_run(index, span.first_page, end, pages)
   span.pages += pages
   if @limit is some(limit) { _ = @release_excess(limit) }
 }
@@ -370,7 +370,7 @@ pub fn Allocator.free(edit self, take span: Span) {
 
   @region.vacate(index, span.first_page, span.pages)
   @counts.vacate(span.pages)
-  if @region.states[index].unused == @region.size {
+  if @region.states[index].idle == @region.size {
     retire(edit @region, edit @indexes, edit @counts, index)
   } else {
     @indexes.file(index, @region.states)
@@ -399,10 +399,10 @@ pub fn Allocator.release(edit self, pages: Size, max_broken: Size = Size.largest
 
   // It doesn't touch a partly used huge page while an empty one still has its memory.
   claim before Allocator.release_around_runs(allocator, _) {
-    rules.none_is_cached(allocator.region.states, size)
+    rules.none_is_empty_backed(allocator.region.states, size)
   }
 
-  claim rules.none_is_cached(@region.states, size)
+  claim rules.none_is_empty_backed(@region.states, size)
     or rules.spares_partly_used(was.states, @region.states, size)
 
   // No other release could give what was asked for, or as much as this one, with fewer breaks.
@@ -410,7 +410,7 @@ pub fn Allocator.release(edit self, pages: Size, max_broken: Size = Size.largest
 
   // It falls short only if no release could give one more page within the limit.
   claim result.pages >= pages
-    or (rules.none_is_cached(@region.states, size)
+    or (rules.none_is_empty_backed(@region.states, size)
       and rules.needs_breaking(was.states, size, result.pages + 1, max_broken + 1))
   claim result.pages < pages + size
 
@@ -430,7 +430,7 @@ pub fn Allocator.release(edit self, pages: Size, max_broken: Size = Size.largest
   spec var price: Int = size
   proof a_release_starts(was.states, size)
 
-  while released.pages < pages and @indexes.last_cached() is some(index) {
+  while released.pages < pages and @indexes.last_empty_backed() is some(index) {
     invariant @region.has_only_released(was)
       and released.is_underway(was.states, @region.states, size, price)
     invariant @counts.used == old @counts.used
@@ -450,7 +450,7 @@ pub fn Allocator.release(edit self, pages: Size, max_broken: Size = Size.largest
       and @counts.released == old @counts.released + released.pages
     invariant released.broken <= released.pages
     invariant released.broken > 0 or @region.pinned() == was.pinned()
-    invariant rules.none_is_cached(@region.states, size)
+    invariant rules.none_is_empty_backed(@region.states, size)
       or (released.pages >= pages and rules.spares_partly_used(was.states, @region.states, size))
 
     spec (before, earlier) = (@region.states, released)
@@ -558,7 +558,7 @@ inline fn Allocator.fill(edit self, index: Int, pages: Size) -> Size {
 }
 
 // Adds idle pages to the run in first_page..end, which ends in this huge page.
-fn Allocator.extend(edit self, index: Size, first_page: Size, end: Size, pages: Size) {
+fn Allocator.grow_run(edit self, index: Size, first_page: Size, end: Size, pages: Size) {
   spec was = old self
   proved require first_page < end, @run_at(first_page) == end - first_page, pages >= 1
   proved require @region.follows_a_run(index, end), @region.is_idle_from(index, end, pages)
@@ -698,7 +698,7 @@ simd fn Allocator.free_oversized(edit self, first_page: Size, pages: Size) {
     taken = min(size, pages - position * size)
     @region.vacate(index, index * size, taken)
     @counts.vacate(taken)
-    if @region.states[index].unused == @region.size {
+    if @region.states[index].idle == @region.size {
       retire(edit @region, edit @indexes, edit @counts, index)
     } else {
       @indexes.file(index, @region.states)
@@ -712,8 +712,7 @@ fn retire(edit region: Region, edit indexes: Indexes, edit counts: Counts, index
   proved require region.has_counts(counts),
     indexes.size == region.size,
     indexes.lacks_only(index, region.states)
-  proved require indexes.filed[index].unused < region.size,
-    region.states[index].unused == region.size
+  proved require indexes.filed[index].idle < region.size, region.states[index].idle == region.size
   claim region.has_only_released(old region)
   claim if (old region).knows_dirty_pages() { region.knows_dirty_pages() }
   claim region.has_counts(counts) and counts.used == old counts.used

@@ -4,7 +4,8 @@ import ./buckets { Buckets }
 import ./layout { Divisor, Positive }
 import ./policy { Pages, State }
 import ./rules {
-  are_empty, can_give, fits, free_in, is_best_fit, is_broken, is_cached, is_cheapest, is_empty,
+  are_empty, can_give, fits, free_in, is_best_fit, is_broken, is_empty_backed, is_cheapest,
+  is_empty,
 }
 import ./stretches { Stretches }
 
@@ -14,7 +15,7 @@ internal type Indexes {
   partly_used: Buckets,  // By placement key.
   releasable: Buckets,   // The partly used ones that have free pages, by release key.
   empty: Stretches,
-  cached: Stretches,  // Those of the empty ones that haven't been released.
+  empty_backed: Stretches,  // Those of the empty ones that haven't been released.
 
   // The state that each huge page had when it was last filed.
   internal readonly filed: ProofOnly<List<State>>,
@@ -31,12 +32,12 @@ internal type Indexes {
   }
   claim @releasable.items() == @filed.size and @releasable.keys() >= 2 * @size
   claim every index, state in @filed { is_release_key(@releasable.key_of(index), state, @size) }
-  claim @empty.limit() >= @filed.size and @cached.limit() >= @filed.size
+  claim @empty.limit() >= @filed.size and @empty_backed.limit() >= @filed.size
   claim every index in 0..@empty.limit() {
     @empty.has(index) == (index < @filed.size and is_empty(@filed[index], @size))
   }
-  claim every index in 0..@cached.limit() {
-    @cached.has(index) == (index < @filed.size and is_cached(@filed[index], @size))
+  claim every index in 0..@empty_backed.limit() {
+    @empty_backed.has(index) == (index < @filed.size and is_empty_backed(@filed[index], @size))
   }
   // No work piles up: a call files one huge page at most, once in each set of buckets.
   claim every method {
@@ -76,7 +77,7 @@ internal fn Indexes.new(states: [State], size: Pages) -> Indexes {
     partly_used: Buckets(states.size, policy.placement_keys(size)),
     releasable: Buckets(states.size, policy.release_keys(size)),
     empty,
-    cached: Stretches(states.size),
+    empty_backed: Stretches(states.size),
     filed: proof_only(states),
   }
 }
@@ -112,25 +113,25 @@ internal fn Indexes.best_empty(self, needed: Int) -> Size? {
   }
 
   prove every first: Size {
-    if @empty.has_all(first, first + needed) or @cached.has_all(first, first + needed) {
+    if @empty.has_all(first, first + needed) or @empty_backed.has_all(first, first + needed) {
       are_empty(@filed, @size, first, first + needed)
     }
   }
 
-  if needed == 1 { return @cached.first() else @empty.first() }
-  @cached.last(needed) else @empty.last(needed)
+  if needed == 1 { return @empty_backed.first() else @empty.first() }
+  @empty_backed.last(needed) else @empty.last(needed)
 }
 
 // Returns the empty huge page to release next. That's the highest, since a small run opens the
 // lowest.
-internal fn Indexes.last_cached(self) -> Size? {
+internal fn Indexes.last_empty_backed(self) -> Size? {
   claim if result is some(index) {
-    index < @filed.size and is_cached(@filed[index], @size)
+    index < @filed.size and is_empty_backed(@filed[index], @size)
   } else {
-    every state in @filed { not is_cached(state, @size) }
+    every state in @filed { not is_empty_backed(state, @size) }
   }
 
-  @cached.last(1)
+  @empty_backed.last(1)
 }
 
 internal fn Indexes.best_releasable(edit self) -> Size? {
@@ -166,7 +167,7 @@ internal fn Indexes.file_opened(edit self, index: Size, states: [State]) {
   claim @filed == states
 
   @empty.remove(index)
-  @cached.remove(index)
+  @empty_backed.remove(index)
   @partly_used.file(index, states[index].placement_key(@by_size))
   file_for_release(edit @releasable, index, states[index], @size)
   @filed = proof_only(states)
@@ -185,7 +186,7 @@ internal fn Indexes.file_drained(edit self, index: Size, states: [State]) {
   @releasable.remove(index)
   @filed = proof_only(states)
   @empty.add(index)
-  if states[index].released == 0 { @cached.add(index) }
+  if states[index].released == 0 { @empty_backed.add(index) }
 }
 
 // Files an empty one that has just been released.
@@ -194,7 +195,7 @@ internal fn Indexes.file_released(edit self, index: Size, _states: [State]) {
   proved require is_empty(@filed[index], @size), _states[index].released == @size
   claim @filed == _states
 
-  @cached.remove(index)
+  @empty_backed.remove(index)
   @filed = proof_only(_states)
 }
 

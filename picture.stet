@@ -136,7 +136,7 @@ internal proof fn less_fits_too(pages: [PageState], from: Int, to: Int, more: In
   claim if has_room(pages, from, to, more) { has_room(pages, from, to, less) }
 }
 
-internal proof fn room_is_unused(pages: [PageState], from: Int, to: Int, size: Int) {
+internal proof fn room_is_idle(pages: [PageState], from: Int, to: Int, size: Int) {
   require size >= 0, has_room(pages, from, to, size)
   claim count(pages, from, to, :used) + size <= to - from
 }

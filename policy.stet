@@ -25,18 +25,18 @@ internal data State {
   gaps: Gaps = Gaps(),
   is_listed: Bool = false,  // If not, `gaps` means nothing.
   is_lent: Bool = false,
-  unused: Int,  // The pages that are free or released.
+  idle: Int,  // The pages that are free or released.
   released: Pages,
   longest_run: Pages,
 }
 
 internal type Pages = Int where 0 <= it <= max_bytes
 
-internal fn State.free(self) -> Int { @unused - @released }
+internal fn State.free(self) -> Int { @idle - @released }
 
 // Whether its numbers could be those of a huge page of this size.
 internal spec fn State.is_sound(self, size: Int) -> Bool {
-  @released <= @unused <= size and @longest_run <= @unused
+  @released <= @idle <= size and @longest_run <= @idle
 }
 
 // Whether a page is in one of the gaps, for a huge page that begins at `from`.
@@ -56,7 +56,7 @@ internal spec fn State.knows_gaps(self, used: Bitmap, from: Int, to: Int) -> Boo
 internal fn State.to_huge_page(self, size: Pages) -> HugePage {
   var counts = Counts.all_released(size)
   counts.back(size - @released)
-  counts.occupy(size - @unused)
+  counts.occupy(size - @idle)
   HugePage { counts, longest_run: @longest_run, is_lent: @is_lent }
 }
 
@@ -69,9 +69,9 @@ const tie_ranks = 16
 //
 // Both keys are for a huge page that isn't empty, so it's broken if any of it is released.
 internal inline fn State.placement_key(self, size: Divisor) -> Int {
-  claim if 0 <= @unused < size.by { @can_have_key(result, size.by) }
+  claim if 0 <= @idle < size.by { @can_have_key(result, size.by) }
 
-  emptiness = size.divide(@unused * 8)
+  emptiness = size.divide(@idle * 8)
   lowest_placement_key(@longest_run, @is_lent, size.by) + 8 * Int(@released > 0) + emptiness
 }
 
@@ -101,27 +101,27 @@ internal fn release_keys(pages_per_huge_page: Size) -> Size { 2 * pages_per_huge
 // These laws say what the keys mean.
 
 pub proof fn a_search_sees_exactly_those_that_fit(state: State, size: Pages, pages: Pages) {
-  require 0 <= state.unused < size
+  require 0 <= state.idle < size
   claim (state.placement_key(Divisor(size)) >= lowest_placement_key(pages, state.is_lent, size))
     == (state.longest_run >= pages)
 }
 
 pub proof fn a_tail_is_filled_last(a: State, b: State, size: Pages) {
-  require 0 <= a.unused < size, 0 <= b.unused < size, a.is_sound(size)
+  require 0 <= a.idle < size, 0 <= b.idle < size, a.is_sound(size)
   claim if not a.is_lent and b.is_lent {
     a.placement_key(Divisor(size)) < b.placement_key(Divisor(size))
   }
 }
 
 pub proof fn a_shorter_run_is_filled_first(a: State, b: State, size: Pages) {
-  require 0 <= a.unused < size, 0 <= b.unused < size
+  require 0 <= a.idle < size, 0 <= b.idle < size
   claim if a.is_lent == b.is_lent and a.longest_run < b.longest_run {
     a.placement_key(Divisor(size)) < b.placement_key(Divisor(size))
   }
 }
 
 pub proof fn the_cheapest_break_comes_first(a: State, b: State, size: Pages) {
-  require 0 <= a.unused < size, 0 <= b.unused < size, a.free() > 0, b.free() > 0
+  require 0 <= a.idle < size, 0 <= b.idle < size, a.free() > 0, b.free() > 0
 
   spec is_a_broken = a.to_huge_page(size).is_broken()
   spec is_b_broken = b.to_huge_page(size).is_broken()

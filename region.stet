@@ -83,13 +83,7 @@ internal spec fn Region.pinned_by_run(self, index: Int, start: Int, pages: Int) 
     @pages.get(page) == :released and not start <= page < start + pages
   }
 
-  if @states[index].released == 0 {
-    0
-  } else if stays_broken {
-    pages
-  } else {
-    @states[index].unused
-  }
+  if @states[index].released == 0 { 0 } else if stays_broken { pages } else { @states[index].idle }
 }
 
 // Whether the page before this one is a used page of this huge page.
@@ -160,10 +154,10 @@ internal proof fn a_state_is_true(region: Region, index: Int) {
   spec from = region.start(index)
   spec to = from + region.size
   claim 0 <= from < to <= region.pages.size and state.is_sound(region.size)
-  claim region.size - state.unused == count(region.pages, from, to, :used)
+  claim region.size - state.idle == count(region.pages, from, to, :used)
   claim state.released == count(region.pages, from, to, :released)
-  claim state.unused - state.released == count(region.pages, from, to, :free)
-  claim (state.unused == region.size) == are_idle(region.pages, from, to)
+  claim state.idle - state.released == count(region.pages, from, to, :free)
+  claim (state.idle == region.size) == are_idle(region.pages, from, to)
   claim has_room(region.pages, from, to, state.longest_run)
     and not has_room(region.pages, from, to, state.longest_run + 1)
 
@@ -185,7 +179,7 @@ internal fn Region.new(layout: Layout, total: Size) -> Region {
   }
 
   size = layout.pages_per_huge_page
-  state = State { unused: size, released: size, longest_run: size }
+  state = State { idle: size, released: size, longest_run: size }
   region = Region {
     bytes: List.filled(total * layout.bytes_per_page, u8(0)),
     bytes_per_page: layout.bytes_per_page,
@@ -244,7 +238,7 @@ internal fn Region.page_state(self, page: Int) -> PageState {
 // Returns the first page that `fill` would give a run.
 internal fn Region.place_for(self, index: Int, pages: Size) -> Size {
   proved require 0 <= index < @states.size
-  proved require 1 <= pages <= @states[index].longest_run, @states[index].unused < @size
+  proved require 1 <= pages <= @states[index].longest_run, @states[index].idle < @size
   claim @start(index) <= result <= @start(index) + @size - pages
   claim never panics
   claim terminates
@@ -258,7 +252,7 @@ internal fn Region.place_for(self, index: Int, pages: Size) -> Size {
 }
 
 // Whether a run that ends at `start`, in this huge page, has room to grow by this many pages.
-internal fn Region.has_room_at(self, index: Int, start: Size, pages: Positive) -> Bool {
+internal fn Region.has_room_to_grow(self, index: Int, start: Size, pages: Positive) -> Bool {
   proved require @follows_a_run(index, start)
   claim result == @is_idle_from(index, start, pages)
   claim never panics
@@ -276,7 +270,7 @@ internal fn Region.has_room_at(self, index: Int, start: Size, pages: Positive) -
 // here.
 internal simd fn Region.pinned_by_filling(self, index: Int, pages: Size) -> Size {
   proved require 0 <= index < @states.size
-  proved require 1 <= pages <= @states[index].longest_run, @states[index].unused < @size
+  proved require 1 <= pages <= @states[index].longest_run, @states[index].idle < @size
   claim result == @pinned_by_run(index, @place_for(index, pages), pages)
   claim never panics
 
@@ -287,7 +281,7 @@ internal simd fn Region.pinned_by_filling(self, index: Int, pages: Size) -> Size
 // The same, for the pages from `start`. Taking a broken huge page's last released pages makes it
 // intact, and so pins all of it.
 internal inline fn Region.pinned_by_filling_at(self, index: Int, start: Size, pages: Size) -> Size {
-  proved require 0 <= index < @states.size, @states[index].unused < @size
+  proved require 0 <= index < @states.size, @states[index].idle < @size
   proved require @start(index) <= start <= @start(index) + @size - pages
   claim result == @pinned_by_run(index, start, pages)
   claim never panics
@@ -299,14 +293,14 @@ internal inline fn Region.pinned_by_filling_at(self, index: Int, start: Size, pa
   (from, to) = (index * @size, index * @size + @size)
   stays_broken =
     @released.next_set(from, start) < start or @released.next_set(start + pages, to) < to
-  if stays_broken { pages } else { state.unused }
+  if stays_broken { pages } else { state.idle }
 }
 
 // Puts a run in the tightest gap of a partly used huge page, and returns its first page and how
 // many released pages it had to back.
 internal inline fn Region.fill(edit self, index: Int, pages: Size) -> (Size, Size) {
   proved require 0 <= index < @states.size
-  proved require 1 <= pages <= @states[index].longest_run, @states[index].unused < @size
+  proved require 1 <= pages <= @states[index].longest_run, @states[index].idle < @size
   claim never panics
   claim @differs_only_at(old self, index)
   claim result.0 == (old self).place_for(index, pages)
@@ -314,7 +308,7 @@ internal inline fn Region.fill(edit self, index: Int, pages: Size) -> (Size, Siz
     and are_idle(old @pages, result.0, result.0 + pages)
   claim result.0 == @start(index) or (old self).follows_a_run(index, result.0)
   claim @pages == with_range(old @pages, result.0, result.0 + pages, :used) and @bytes == old @bytes
-  claim @states[index].unused == (old @states)[index].unused - pages
+  claim @states[index].idle == (old @states)[index].idle - pages
   claim @states[index].released <= (old @states)[index].released
   claim @states[index].is_lent == (old @states)[index].is_lent
   claim @count_of(:used) == (old self).count_of(:used) + pages
@@ -367,13 +361,13 @@ internal inline fn Region.fill(edit self, index: Int, pages: Size) -> (Size, Siz
   (first_page, backed)
 }
 
-// Takes pages that `has_room_at` has found, and returns how many released ones it had to back.
+// Takes pages that `has_room_to_grow` has found, and returns how many released ones it had to back.
 internal fn Region.fill_at(edit self, index: Int, start: Size, pages: Size) -> Size {
   proved require pages >= 1, @follows_a_run(index, start), @is_idle_from(index, start, pages)
   claim never panics
   claim @differs_only_at(old self, index)
   claim @pages == with_range(old @pages, start, start + pages, :used) and @bytes == old @bytes
-  claim @states[index].unused == (old @states)[index].unused - pages
+  claim @states[index].idle == (old @states)[index].idle - pages
   claim @states[index].released <= (old @states)[index].released
   claim @states[index].is_lent == (old @states)[index].is_lent
   claim @count_of(:used) == (old self).count_of(:used) + pages
@@ -419,10 +413,10 @@ inline fn count_as_used(
   var backed: Size = 0
   if state.released > 0 {
     backed = back(edit state, edit released, first_page, pages)
-    if state.released == 0 { summary.mend(used: size - state.unused) }
+    if state.released == 0 { summary.mend(used: size - state.idle) }
   }
 
-  state.unused -= pages
+  state.idle -= pages
   summary.occupy(state, pages)
   backed
 }
@@ -447,7 +441,7 @@ internal inline fn Region.open(
   edit counts: Counts,
 ) {
   proved require 0 <= index < @states.size, @has_counts(counts)
-  proved require 1 <= taken <= @size, @states[index].unused == @size
+  proved require 1 <= taken <= @size, @states[index].idle == @size
   proved require @states[index].released == 0 or @states[index].released == @size
   claim never panics
   claim @has_counts(counts) and @differs_only_at(old self, index)
@@ -458,7 +452,7 @@ internal inline fn Region.open(
     :used,
   )
   claim @bytes == old @bytes
-  claim @states[index].unused == @size - taken and counts.used == old counts.used + taken
+  claim @states[index].idle == @size - taken and counts.used == old counts.used + taken
   claim @states[index].released == 0 and @states[index].is_lent == is_lent
 
   proof {
@@ -483,7 +477,7 @@ internal inline fn Region.open(
     gaps: if is_listed { Gaps.only(taken, rest) } else { Gaps() },
     is_listed,
     is_lent,
-    unused: rest,
+    idle: rest,
     released: 0,
     longest_run: rest,
   }
@@ -508,7 +502,7 @@ internal inline fn Region.open(
 internal fn Region.stop_lending(edit self, index: Size) {
   proved require index < @states.size
   claim @differs_only_at(old self, index) and @pages == old @pages and @bytes == old @bytes
-  claim @states[index].unused == (old @states)[index].unused
+  claim @states[index].idle == (old @states)[index].idle
   claim @states[index].released == (old @states)[index].released
   claim not @states[index].is_lent
 
@@ -535,7 +529,7 @@ internal inline fn Region.vacate(edit self, index: Int, first_page: Size, pages:
   claim @differs_only_at(old self, index)
   claim @pages == with_range(old @pages, first_page, first_page + pages, :free)
     and @bytes == old @bytes
-  claim @states[index].unused == (old @states)[index].unused + pages
+  claim @states[index].idle == (old @states)[index].idle + pages
   claim @states[index].released == (old @states)[index].released
   claim @states[index].is_lent == (old @states)[index].is_lent
   claim @count_of(:used) == (old self).count_of(:used) - pages
@@ -563,7 +557,7 @@ internal inline fn Region.vacate(edit self, index: Int, first_page: Size, pages:
     unlisted.add(edit state, edit @used, from, from + @size, first_page, pages)
   }
 
-  state.unused += pages
+  state.idle += pages
   @summary.vacate(state, @size, pages)
   @pages = proof_only(with_range(@pages, first_page, first_page + pages, :free))
   proof after_a_change(old self, index, @states[index], @marks(), @summary)
@@ -573,7 +567,7 @@ internal inline fn Region.vacate(edit self, index: Int, first_page: Size, pages:
 // lost, as they would be to an operating system.
 internal fn Region.release_whole(edit self, index: Size, edit counts: Counts) -> Size {
   proved require 0 <= index < @states.size, @has_counts(counts)
-  proved require @states[index].unused == @size
+  proved require @states[index].idle == @size
   claim never panics
   claim before wipe_pages(_, _, start, end) {
     every page in start..end { (old self).is_dirty(page) }
@@ -582,8 +576,8 @@ internal fn Region.release_whole(edit self, index: Size, edit counts: Counts) ->
   claim @has_counts(counts) and @differs_only_at(old self, index)
   claim @pages == with_release(old @pages, @start(index), @start(index) + @size)
     and @keeps_backed_bytes(old self)
-  claim @states[index].unused == (old @states)[index].unused
-    and @states[index].released == @states[index].unused
+  claim @states[index].idle == (old @states)[index].idle
+    and @states[index].released == @states[index].idle
   claim @states[index].is_lent == (old @states)[index].is_lent
   claim @states[index].longest_run == (old @states)[index].longest_run
   claim result == @states[index].released - (old @states)[index].released
@@ -611,7 +605,7 @@ internal fn Region.release_whole(edit self, index: Size, edit counts: Counts) ->
 // Does the same for a partly used huge page, which is then broken.
 internal fn Region.release_around_runs(edit self, index: Size, edit counts: Counts) -> Size {
   proved require 0 <= index < @states.size, @has_counts(counts)
-  proved require @states[index].unused < @size
+  proved require @states[index].idle < @size
   claim never panics
   claim before wipe_pages(_, _, start, end) {
     every page in start..end { (old self).is_dirty(page) }
@@ -620,8 +614,8 @@ internal fn Region.release_around_runs(edit self, index: Size, edit counts: Coun
   claim @has_counts(counts) and @differs_only_at(old self, index)
   claim @pages == with_release(old @pages, @start(index), @start(index) + @size)
     and @keeps_backed_bytes(old self)
-  claim @states[index].unused == (old @states)[index].unused
-    and @states[index].released == @states[index].unused
+  claim @states[index].idle == (old @states)[index].idle
+    and @states[index].released == @states[index].idle
   claim @states[index].is_lent == (old @states)[index].is_lent
   claim @states[index].longest_run == (old @states)[index].longest_run
   claim result == @states[index].released - (old @states)[index].released

@@ -6,8 +6,8 @@
 import ./policy { State }
 import ./runs { Runs }
 
-internal spec fn free_in(state: State) -> Int { state.unused - state.released }
-internal spec fn is_empty(state: State, size: Int) -> Bool { state.unused == size }
+internal spec fn free_in(state: State) -> Int { state.idle - state.released }
+internal spec fn is_empty(state: State, size: Int) -> Bool { state.idle == size }
 internal spec fn is_broken(state: State, size: Int) -> Bool { 0 < state.released < size }
 
 // It's in use, and none of it is released.
@@ -16,7 +16,7 @@ internal spec fn is_intact(state: State, size: Int) -> Bool {
 }
 
 // It's empty, and still has its memory.
-internal spec fn is_cached(state: State, size: Int) -> Bool {
+internal spec fn is_empty_backed(state: State, size: Int) -> Bool {
   is_empty(state, size) and free_in(state) > 0
 }
 
@@ -32,11 +32,11 @@ internal spec fn can_give(state: State, size: Int) -> Bool {
 
 // The backed pages that it keeps through any release that breaks up no huge page.
 internal spec fn pinned_in(state: State, size: Int) -> Int {
-  if is_intact(state, size) { size } else { size - state.unused }
+  if is_intact(state, size) { size } else { size - state.idle }
 }
 
-internal spec fn none_is_cached(states: [State], size: Int) -> Bool {
-  every state in states { not is_cached(state, size) }
+internal spec fn none_is_empty_backed(states: [State], size: Int) -> Bool {
+  every state in states { not is_empty_backed(state, size) }
 }
 
 // Whether a run begins before this huge page, and ends partway through it.
@@ -58,7 +58,7 @@ internal spec fn lends_just_tails(states: [State], size: Int, runs: Runs) -> Boo
 
 // Whether the same runs fit in both, on the same terms.
 internal spec fn has_same_room(was: State, now: State) -> Bool {
-  now.unused == was.unused and now.longest_run == was.longest_run and now.is_lent == was.is_lent
+  now.idle == was.idle and now.longest_run == was.longest_run and now.is_lent == was.is_lent
 }
 
 // Whether each huge page that has changed was empty, and is now full or a lent tail. If there was a
@@ -121,7 +121,7 @@ internal spec fn gave_all(was: State, now: State) -> Bool {
 // some or all of its free pages.
 internal spec fn is_a_release(was: [State], now: [State]) -> Bool {
   now.size == was.size and every index in 0..was.size {
-    now[index].unused == was[index].unused and 0 <= free_in(now[index]) <= free_in(was[index])
+    now[index].idle == was[index].idle and 0 <= free_in(now[index]) <= free_in(was[index])
   }
 }
 

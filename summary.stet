@@ -25,7 +25,7 @@ internal spec fn Summary.is_true(self, states: [State], size: Int) -> Bool {
 }
 
 internal spec fn used_if_intact(state: State, size: Int) -> Int {
-  if is_intact(state, size) { size - state.unused } else { 0 }
+  if is_intact(state, size) { size - state.idle } else { 0 }
 }
 
 // A huge page is taken out of the summary before it's opened or released, and added afterward.
@@ -33,9 +33,9 @@ internal inline fn Summary.remove(edit self, state: State, size: Pages) { @count
 internal inline fn Summary.add(edit self, state: State, size: Pages) { @count(state, size, 1) }
 
 inline fn Summary.count(edit self, state: State, size: Pages, times: Int) {
-  if state.released == 0 and state.unused < size {
+  if state.released == 0 and state.idle < size {
     @intact += times
-    @used_in_intact += times * (size - state.unused)
+    @used_in_intact += times * (size - state.idle)
   } else if state.released == 0 {
     @empty_backed += times
   } else if state.released < size {
@@ -61,7 +61,7 @@ internal inline fn Summary.occupy(edit self, state: State, pages: Size) {
 
 internal inline fn Summary.vacate(edit self, state: State, size: Pages, pages: Size) {
   @used_in_intact -= if state.released == 0 { pages } else { 0 }
-  if state.unused == size and state.released == 0 {
+  if state.idle == size and state.released == 0 {
     @intact -= 1
     @empty_backed += 1
   }

@@ -33,7 +33,7 @@ internal simd fn take_tightest(
   }
 
   claim used.differs_only_in(old used, from, to)
-  claim state.unused == old state.unused and state.released == old state.released
+  claim state.idle == old state.idle and state.released == old state.released
 
   gap = tightest(used, from, to, pages)
   take_from(edit state, edit used, from, to, gap, pages)
@@ -59,7 +59,7 @@ internal simd fn take_at(
   }
 
   claim used.differs_only_in(old used, from, to)
-  claim state.unused == old state.unused and state.released == old state.released
+  claim state.idle == old state.idle and state.released == old state.released
   claim state.is_lent == old state.is_lent
 
   gap = Gap { start, size: used.next_set(start, to) - start }
@@ -84,7 +84,7 @@ inline fn take_from(
   }
 
   claim used.differs_only_in(old used, from, to)
-  claim state.unused == old state.unused and state.released == old state.released
+  claim state.idle == old state.idle and state.released == old state.released
   claim state.is_lent == old state.is_lent
 
   used.set_range(gap.start, gap.start + pages)
@@ -117,7 +117,7 @@ internal fn add(
   }
 
   claim used.differs_only_in(old used, from, to)
-  claim state.unused == old state.unused and state.released == old state.released
+  claim state.idle == old state.idle and state.released == old state.released
 
   if state.is_listed {
     state.is_listed = false

@@ -60,10 +60,10 @@ internal proof fn filling_pins_as_foreseen(
   start: Int,
   pages: Int,
 ) {
-  require now.differs_only_at(was, index), was.states[index].unused < was.size
+  require now.differs_only_at(was, index), was.states[index].idle < was.size
   require was.start(index) <= start < start + pages <= was.start(index) + was.size
   require now.pages == with_range(was.pages, start, start + pages, :used)
-  require now.states[index].unused == was.states[index].unused - pages
+  require now.states[index].idle == was.states[index].idle - pages
   claim now.pinned() == was.pinned() + was.pinned_by_run(index, start, pages)
 
   (from, to) = (was.start(index), was.start(index) + was.size)

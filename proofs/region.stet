@@ -17,7 +17,7 @@ spec fn Marks.bear_out(self, state: State, from: Int, to: Int) -> Bool {
   0 <= from < to <= @pages.size
     and to <= @used.size()
     and to <= @released.size()
-    and state.unused == to - from - count(@pages, from, to, :used)
+    and state.idle == to - from - count(@pages, from, to, :used)
     and state.released == count(@pages, from, to, :released)
     and state.knows_gaps(@used, from, to)
     and (every page in from..to {
@@ -33,7 +33,7 @@ proof fn a_new_state_is_true(marks: Marks, state: State, from: Int, to: Int) {
   require marks.used.is_clear(from, to), marks.released.is_clear(from, to)
   require every page in from..to { marks.pages[page] == :released }
   require not state.is_listed,
-    state.unused == to - from,
+    state.idle == to - from,
     state.released == to - from,
     state.longest_run == to - from
   claim marks.bear_out(state, from, to)
@@ -63,7 +63,7 @@ proof fn a_true_state_is_sound(marks: Marks, state: State, from: Int, to: Int) {
   claim state.is_sound(to - from)
 
   the_longest_run_is_true(marks, state, from, to)
-  picture.room_is_unused(marks.pages, from, to, state.longest_run)
+  picture.room_is_idle(marks.pages, from, to, state.longest_run)
 }
 
 proof fn a_change_elsewhere_is_harmless(
@@ -113,8 +113,8 @@ proof fn the_counts_include_it(region: Region, index: Int, counts: Counts) {
   require 0 <= index < region.states.size, region.has_counts(counts)
 
   spec state = region.states[index]
-  claim counts.used >= region.size - state.unused and counts.released >= state.released
-  claim counts.free >= state.unused - state.released
+  claim counts.used >= region.size - state.idle and counts.released >= state.released
+  claim counts.free >= state.idle - state.released
 
   (from, to, total) = (region.start(index), region.start(index) + region.size, region.pages.size)
   a_state_is_true(region, index)
@@ -152,8 +152,8 @@ proof fn after_a_change(region: Region, index: Int, state: State, after: Marks, 
   }
 
   claim state.is_sound(region.size)
-  claim count(after.pages, 0, total, :used) + state.unused
-    == count(region.pages, 0, total, :used) + region.states[index].unused
+  claim count(after.pages, 0, total, :used) + state.idle
+    == count(region.pages, 0, total, :used) + region.states[index].idle
   claim count(after.pages, 0, total, :released) - state.released
     == count(region.pages, 0, total, :released) - region.states[index].released
 
@@ -196,7 +196,7 @@ proof fn backing_is_enough(marks: Marks, state: State, from: Int, start: Int, en
   require from <= start < end <= to, are_idle(marks.pages, start, end)
 
   spec backed = marks.released.count(start, end)
-  claim backed <= state.released and end - start <= backed + state.unused - state.released
+  claim backed <= state.released and end - start <= backed + state.idle - state.released
 
   released_bits_are_counted(marks.pages, marks.released, start, end)
   picture.counts_add_up(marks.pages, start, end)
@@ -214,7 +214,7 @@ proof fn a_run_is_placed(
   end: Int,
   to: Int,
 ) {
-  require before.bear_out(was, from, to), was.unused < to - from, from <= start < end <= to
+  require before.bear_out(was, from, to), was.idle < to - from, from <= start < end <= to
   require are_idle(before.pages, start, end),
     after.pages == with_range(before.pages, start, end, :used)
   require to <= after.used.size(), to <= after.released.size(), now.knows_gaps(after.used, from, to)
@@ -228,7 +228,7 @@ proof fn a_run_is_placed(
       == (before.released.is_set(page) and not (was.released > 0 and start <= page < end))
   }
 
-  require now.unused == was.unused - (end - start)
+  require now.idle == was.idle - (end - start)
   require now.released
     == if was.released > 0 { was.released - before.released.count(start, end) } else { 0 }
   claim after.bear_out(now, from, to)

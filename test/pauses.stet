@@ -17,7 +17,7 @@ const max_slowdown = 10
 
 type Kind =
   | open_released
-  | open_cached
+  | open_empty_backed
   | fill
   | oversized
   | borrow
@@ -111,7 +111,7 @@ fn Trial.run_under_limits(edit self) {
   _ = @allocator.set_limit(half * size)
   @ask_too_much(half * size, may_break: true)
   @free(kept)
-  last = @allocate(:open_cached, size, 1)
+  last = @allocate(:open_empty_backed, size, 1)
   _ = @allocator.set_limit(half * size, may_break: false)
   @ask_too_much(half * size, may_break: false)
   @free(last)
@@ -163,7 +163,7 @@ fn Trial.run_round(edit self) {
   tenants = @allocate(:borrow, 4, all / 2)  // Each leaves a tail that's too short for the next.
   @free(owners)
   @free(tenants)
-  @free(@allocate(:open_cached, size, all))
+  @free(@allocate(:open_empty_backed, size, all))
   @release_one_by_one()
   @run_growth()
   @run_under_limits()

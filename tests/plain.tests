@@ -15,7 +15,7 @@ type Row { pages: List<PageState>, bytes: List<u8>, is_lent: Bool = false, chang
 fn Row.count(self, state: PageState) -> Int { @pages.count(page => page == state) }
 fn Row.is_empty(self) -> Bool { not @pages.has(:used) }
 fn Row.is_broken(self) -> Bool { 0 < @count(:released) < @pages.size }
-fn Row.is_cached(self) -> Bool { @pages.all(page => page == :free) }
+fn Row.is_empty_backed(self) -> Bool { @pages.all(page => page == :free) }
 fn Row.longest_run(self) -> Int { @gaps().map(gap => gap.size).max() else 0 }
 
 fn Row.gaps(self) -> List<Gap> {
@@ -76,8 +76,8 @@ fn Plain.place(edit self, pages: Int) -> Int? {
   }
 
   needed = pages.ceil_div(@size)
-  cached = @best_empty(needed, row => row.is_cached())
-  first = try (cached else @best_empty(needed, row => row.is_empty()))
+  empty_backed = @best_empty(needed, row => row.is_empty_backed())
+  first = try (empty_backed else @best_empty(needed, row => row.is_empty()))
   for edit row in @rows[first..first + needed] { row.pages.fill(:free) }
   @rows[first + needed - 1].is_lent = needed > 1 and pages % @size != 0
   first * @size
@@ -150,7 +150,7 @@ fn Plain.release(edit self, pages: Int, max_broken: Int) -> Released {
   var released = Released {}
   while released.pages < pages {
     partly_used = @indexes_where(row => not row.is_empty() and row.pages.has(:free))
-    index = @indexes_where(row => row.is_cached()).last()
+    index = @indexes_where(row => row.is_empty_backed()).last()
       else partly_used.min_by(index => {
         row = @rows[index]
         (not row.is_broken(), -row.count(:free), -row.changed_at)
@@ -271,7 +271,7 @@ fn Pair.compare(self) {
   expect @real.summary() == Summary {
     intact: intact.size,
     broken: @plain.rows.count(row => row.is_broken()),
-    empty_backed: @plain.rows.count(row => row.is_cached()),
+    empty_backed: @plain.rows.count(row => row.is_empty_backed()),
     released: @plain.rows.count(row => row.count(:released) == @plain.size),
     used_in_intact: intact.sum(row => row.count(:used)),
   }
