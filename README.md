@@ -314,7 +314,7 @@ it matches a run here exactly, can read, change, grow or free that run.
 - Those, `holds`, `summary`, `huge_page` and `page_state` panic only for a bad argument, as listed
   below, or once limits have released 2^63 pages in all.
 
-The claims are in hugepages.stet, limit.stet, region.stet and laws.stet, in words that picture.stet,
+The claims are in hugepages.stet, limit.stet, region.stet and laws.stet, in words that page_list.stet,
 rules.stet and summary.stet define. To read a file without its proofs, run `stet doc FILE --code`.
 
 ## What's only tested

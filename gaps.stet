@@ -8,7 +8,7 @@ pub const capacity = 8
 
 // A gap's start and size have 16 bits each, so a larger huge page can't have its gaps listed.
 pub const max_pages = 0xffff
-pub type Pages = Int where 0 <= it <= max_pages
+pub type GapPages = Int where 0 <= it <= max_pages
 
 // The entries go from the highest down, and zeros follow them.
 pub type Gaps { entries: [u32; capacity] = [0; capacity] }
@@ -18,17 +18,17 @@ pub type Gaps { entries: [u32; capacity] = [0; capacity] }
 // An entry has a gap's size and then its place, which counts down from the top. So of two gaps of
 // one size, the first has the higher entry. A zero reads as an empty gap at the very top, and
 // joining that changes nothing.
-fn place_of(page: Pages) -> u16 { u16(max_pages - page) }
+fn place_of(page: GapPages) -> u16 { u16(max_pages - page) }
 
-fn entry_for(start: Pages, size: Pages) -> u32 {
+fn entry_for(start: GapPages, size: GapPages) -> u32 {
   claim result == size * 0x1_0000 + max_pages - start
   claim start_of(result) == start and size_of(result) == size
 
   u32(size << 16) | place_of(start)
 }
 
-fn size_of(entry: u32) -> Pages { entry >> 16 }
-fn start_of(entry: u32) -> Pages { max_pages - (entry & 0xffff) }
+fn size_of(entry: u32) -> GapPages { entry >> 16 }
+fn start_of(entry: u32) -> GapPages { max_pages - (entry & 0xffff) }
 
 // Whether a page is in one of the gaps.
 pub spec fn Gaps.has(self, page: Int) -> Bool {
@@ -69,7 +69,7 @@ pub fn Gaps.new() -> Gaps {
 }
 
 // Returns a list of one gap, or of none if it has no pages.
-pub fn Gaps.only(start: Pages, size: Pages) -> Gaps {
+pub fn Gaps.only(start: GapPages, size: GapPages) -> Gaps {
   proved require start + size <= max_pages
   claim result.longest() == size
   claim every page: Int { result.has(page) == (start <= page < start + size) }
@@ -79,7 +79,7 @@ pub fn Gaps.only(start: Pages, size: Pages) -> Gaps {
   gaps
 }
 
-pub fn Gaps.longest(self) -> Pages { size_of(@entries[0]) }
+pub fn Gaps.longest(self) -> GapPages { size_of(@entries[0]) }
 
 pub fn Gaps.is_full(self) -> Bool {
   claim result == (@count() >= capacity)
@@ -88,7 +88,7 @@ pub fn Gaps.is_full(self) -> Bool {
 }
 
 // Visits each gap's start and size, from the longest down.
-pub inline fn Gaps.each(self, visit: fn(Pages, Pages)) {
+pub inline fn Gaps.each(self, visit: fn(GapPages, GapPages)) {
   for entry in @entries {
     if entry == 0 { return }
     visit(start_of(entry), size_of(entry))
@@ -102,7 +102,7 @@ pub fn Gaps.covers(self, page: Int) -> Bool {
 }
 
 // Returns where `take_tightest` would take these pages from.
-pub fn Gaps.tightest(self, pages: Pages) -> Pages {
+pub fn Gaps.tightest(self, pages: GapPages) -> GapPages {
   proved require 1 <= pages <= @longest()
   claim @has(result + pages - 1)
 
@@ -111,7 +111,7 @@ pub fn Gaps.tightest(self, pages: Pages) -> Pages {
 
 // Takes pages from the start of the tightest gap that fits, which has to exist, and the first if
 // several do. Returns where they start, and the size of the longest gap that's left.
-pub inline fn Gaps.take_tightest(edit self, pages: Pages) -> (Pages, Pages) {
+pub inline fn Gaps.take_tightest(edit self, pages: GapPages) -> (GapPages, GapPages) {
   proved require 1 <= pages <= @longest()
   claim every page in result.0..result.0 + pages { (old self).has(page) }
   claim not (old self).has(result.0 - 1)
@@ -134,7 +134,7 @@ pub inline fn Gaps.take_tightest(edit self, pages: Pages) -> (Pages, Pages) {
 }
 
 // Returns the size of the gap that starts at a page, or 0 if none does.
-pub fn Gaps.size_from(self, start: Pages) -> Pages {
+pub fn Gaps.size_from(self, start: GapPages) -> GapPages {
   claim every page in start..start + result { @has(page) }
   claim if not @has(start - 1) { not @has(start + result) }
 
@@ -142,7 +142,7 @@ pub fn Gaps.size_from(self, start: Pages) -> Pages {
 }
 
 // Takes pages from the gap that starts at a page, which has to have enough.
-pub fn Gaps.take_at(edit self, start: Pages, pages: Pages) {
+pub fn Gaps.take_at(edit self, start: GapPages, pages: GapPages) {
   proved require 1 <= pages <= @size_from(start)
   claim every page: Int {
     @has(page) == ((old self).has(page) and not start <= page < start + pages)
@@ -153,7 +153,7 @@ pub fn Gaps.take_at(edit self, start: Pages, pages: Pages) {
 }
 
 // Takes pages from the start of an entry's gap, which has this size.
-inline fn Gaps.take_from(edit self, entry: u32, size: Pages, pages: Pages) {
+inline fn Gaps.take_from(edit self, entry: u32, size: GapPages, pages: GapPages) {
   proved require lists(@entries, entry), size == size_of(entry), 1 <= pages <= size
   claim every page: Int {
     @has(page) == ((old self).has(page) and not start_of(entry) <= page < start_of(entry) + pages)
@@ -173,7 +173,7 @@ inline fn Gaps.take_from(edit self, entry: u32, size: Pages, pages: Pages) {
 }
 
 // Returns the entry of the tightest gap that fits, and its size.
-inline fn Gaps.tightest_entry(self, pages: Pages) -> (u32, Pages) {
+inline fn Gaps.tightest_entry(self, pages: GapPages) -> (u32, GapPages) {
   size = size_of(@entries[@count_from(u32(pages << 16)) - 1])
   (@entries[@count_above(u32(size << 16) | 0xffff)], size)
 }
@@ -197,7 +197,7 @@ inline fn Gaps.count_above(self, limit: u32) -> Int {
 }
 
 // Adds a gap, joins it to any that it touches, and returns its size then. The row mustn't be full.
-pub inline fn Gaps.add(edit self, start: Pages, size: Pages) -> Pages {
+pub inline fn Gaps.add(edit self, start: GapPages, size: GapPages) -> GapPages {
   proved require @count() < capacity, size >= 1, start + size <= max_pages
   proved require every page in start..start + size { not @has(page) }
   claim every page: Int {

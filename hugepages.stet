@@ -7,7 +7,7 @@ part laws, limit, proofs/hugepages, proofs/release
 
 import ./indexes { Indexes }
 import ./layout as layouts
-import ./picture { are_idle, count, has_room }
+import ./page_list { are_idle, count, has_room }
 import ./policy { State }
 import ./region {
   Region, a_state_is_true, filling_pins_as_foreseen, page_of, the_pinned_pages_add_up,
@@ -144,8 +144,8 @@ pub fn Allocator.new(layout: Layout, id: Int = 0) -> Allocator fails TooLarge {
   region = Region(layout, total)
   indexes = Indexes(region.states, region.size)
   proof {
-    picture.all_or_none(region.pages, 0, total, :used)
-    picture.all_or_none(region.pages, 0, total, :released)
+    page_list.all_or_none(region.pages, 0, total, :used)
+    page_list.all_or_none(region.pages, 0, total, :released)
   }
 
   Allocator { id, layout, counts: Counts.all_released(total), region, runs: Runs(total), indexes }
@@ -543,11 +543,11 @@ inline fn Allocator.fill(edit self, index: Int, pages: Size) -> Size {
     rules.fits(@region.states[index], @region.size, pages)
   claim @has_new_run(old self, result, pages)
   claim result / @region.size == index and result + pages <= @region.start(index) + @region.size
-  claim picture.differ_only_in(@region.pages, old @region.pages, result, result + pages)
+  claim page_list.differ_only_in(@region.pages, old @region.pages, result, result + pages)
   claim @region.pinned() == (old @region).pinned() + (old @region).pinned_by_filling(index, pages)
 
   (first_page, backed) = @region.fill(index, pages)
-  proof picture.counts_add_up(@region.pages, 0, @counts.total)
+  proof page_list.counts_add_up(@region.pages, 0, @counts.total)
   proof filling_pins_as_foreseen(old @region, @region, index, first_page, pages)
   if backed > 0 { @counts.back(backed) }
   @counts.occupy(pages)
@@ -564,7 +564,7 @@ fn Allocator.grow_run(edit self, index: Size, first_page: Size, end: Size, pages
   proved require @region.follows_a_run(index, end), @region.is_idle_from(index, end, pages)
   claim @run_at(first_page) == end + pages - first_page and @has_runs_of(was, except_at: first_page)
   claim @counts.used == was.counts.used + pages and @region.bytes == was.region.bytes
-  claim picture.differ_only_in(@region.pages, was.region.pages, end, end + pages)
+  claim page_list.differ_only_in(@region.pages, was.region.pages, end, end + pages)
   claim rules.breaks_none(was.region.states, @region.states, @region.size)
   claim @region.pinned() == was.region.pinned() + was.region.pinned_by_run(index, end, pages)
   claim never panics
@@ -573,7 +573,7 @@ fn Allocator.grow_run(edit self, index: Size, first_page: Size, end: Size, pages
   proof a_state_is_true(@region, index)
   proof growing_keeps_its_place(index, first_page, end, pages, size)
   backed = @region.fill_at(index, end, pages)
-  proof picture.counts_add_up(@region.pages, 0, @counts.total)
+  proof page_list.counts_add_up(@region.pages, 0, @counts.total)
   @counts.back(backed)
   @counts.occupy(pages)
 
@@ -734,7 +734,7 @@ spec fn Allocator.has_released(self, was: Allocator, index: Int, pages: Int) -> 
       or @region.pinned() == was.region.pinned())
     and @counts.used == was.counts.used
     and @counts.released == was.counts.released + pages
-    and @region.pages == picture.with_release(was.region.pages, from, from + was.region.size)
+    and @region.pages == page_list.with_release(was.region.pages, from, from + was.region.size)
     and @region.keeps_backed_bytes(was.region)
 }
 

@@ -7,7 +7,7 @@ part proofs/pinned, proofs/region, proofs/zeros
 import ./bitmap { Bitmap }
 import ./gaps { Gaps }
 import ./layout { Counts, Divisor, Layout, Positive, PageState, max_bytes }
-import ./picture { are_idle, count, has_room, with_range, with_release }
+import ./page_list { are_idle, count, has_room, with_range, with_release }
 import ./policy { Pages, State }
 import ./rules
 import ./summary as summaries { Summary }
@@ -163,7 +163,7 @@ internal proof fn a_state_is_true(region: Region, index: Int) {
 
   before_a_change(region, index)
   the_longest_run_is_true(region.marks(), state, from, to)
-  picture.counts_add_up(region.pages, from, to)
+  page_list.counts_add_up(region.pages, from, to)
 }
 
 // Every page starts out released.
@@ -221,7 +221,7 @@ internal fn Region.page_state(self, page: Int) -> PageState {
 
   index = @index_of(page)
   proof {
-    picture.all_or_none(@pages, @start(index), @start(index) + @size, :released)
+    page_list.all_or_none(@pages, @start(index), @start(index) + @size, :released)
   }
 
   state = @states[index]
@@ -458,7 +458,7 @@ internal inline fn Region.open(
   proof {
     the_counts_include_it(self, index, counts)
     before_a_change(self, index)
-    picture.all_or_none(@pages, @start(index), @start(index) + @size, :used)
+    page_list.all_or_none(@pages, @start(index), @start(index) + @size, :used)
   }
 
   from = index * @size
@@ -488,8 +488,8 @@ internal inline fn Region.open(
   proof {
     counts_with_range(old @pages, from, from, from + @size, from + @size, :free)
     counts_with_range(backed, from, from, from + taken, from + @size, :used)
-    picture.all_or_none(old @pages, from, from + @size, :released)
-    picture.all_or_none(backed, from, from + taken, :used)
+    page_list.all_or_none(old @pages, from, from + @size, :released)
+    page_list.all_or_none(backed, from, from + taken, :used)
     prove is_listed or @used.is_clear(from + taken, from + @size)
     prove is_listed or every start in from..from + taken {
       @used.is_set(start) and not @used.is_clear(start, start + rest + 1)
@@ -537,7 +537,7 @@ internal inline fn Region.vacate(edit self, index: Int, first_page: Size, pages:
 
   proof {
     before_a_change(self, index)
-    picture.all_or_none(@pages, first_page, first_page + pages, :used)
+    page_list.all_or_none(@pages, first_page, first_page + pages, :used)
     counts_with_range(
       @pages,
       @start(index),
@@ -586,8 +586,8 @@ internal fn Region.release_whole(edit self, index: Size, edit counts: Counts) ->
   proof {
     the_counts_include_it(self, index, counts)
     before_a_change(self, index)
-    picture.all_or_none(@pages, @start(index), @start(index) + @size, :used)
-    picture.all_or_none(@pages, @start(index), @start(index) + @size, :released)
+    page_list.all_or_none(@pages, @start(index), @start(index) + @size, :used)
+    page_list.all_or_none(@pages, @start(index), @start(index) + @size, :released)
   }
 
   from = index * @size

@@ -1,15 +1,15 @@
 // A set of numbers that finds a stretch of consecutive members in logarithmic time.
 //
-// Members are bits in words, and the words are the leaves of a binary tree. Each node summarizes
+// Members are bits in words, and the words are the leaves of a binary tree. Each node describes
 // the bits below it.
 
 part proofs/stretches
 
 // How many consecutive members a node has at its low end, at its high end, and at most.
-type Summary { low: Size = 0, high: Size = 0, longest: Size = 0 }
+type Lengths { low: Size = 0, high: Size = 0, longest: Size = 0 }
 
 // The root is nodes[1], the children of n are 2n and 2n + 1, and word w is node words.size + w.
-pub type Stretches { words: List<u64>, nodes: List<Summary> }
+pub type Stretches { words: List<u64>, nodes: List<Lengths> }
   claim 1 <= @words.size <= 1 << 32 and is_balanced(@words.size) and @nodes.size == 2 * @words.size
   claim every node in 1..@nodes.size { is_settled(@words, @nodes, node) }
 
@@ -29,7 +29,7 @@ pub fn Stretches.new(limit: Size) -> Stretches {
     leaves *= 2
   }
 
-  Stretches { words: List.filled(leaves, u64(0)), nodes: List.filled(2 * leaves, Summary {}) }
+  Stretches { words: List.filled(leaves, u64(0)), nodes: List.filled(2 * leaves, Lengths {}) }
 }
 
 pub fn Stretches.add(edit self, number: Size) {
@@ -154,30 +154,30 @@ fn Stretches.set_word(edit self, word: Size, bits: u64) {
   claim @words == (old @words).with_item_at(word, bits)
 
   @words[word] = bits
-  var node: Size = @words.size + word, width: Size = 64, summary = summarize(bits)
+  var node: Size = @words.size + word, width: Size = 64, lengths = lengths_in(bits)
 
   prove every other in 1..@nodes.size { other == node or is_settled(@words, @nodes, other) }
 
   // If a node stays the same, so does everything above it.
-  while @nodes[node] != summary {
-    invariant width == width_of(@words.size, node) and summary.suits(@words, @nodes, node)
+  while @nodes[node] != lengths {
+    invariant width == width_of(@words.size, node) and lengths.suits(@words, @nodes, node)
 
     proof {
       balanced_at(@words.size, node / 2)
-      only_the_parent_is_unsettled(@words, @nodes, node, summary)
+      only_the_parent_is_unsettled(@words, @nodes, node, lengths)
     }
 
-    @nodes[node] = summary
+    @nodes[node] = lengths
     if node == 1 { return }
     node /= 2
     proof a_node_is_in_range(@words.size, node)
 
-    summary = join(@nodes[2 * node], @nodes[2 * node + 1], width)
+    lengths = join(@nodes[2 * node], @nodes[2 * node + 1], width)
     width *= 2
   }
 }
 
-fn summarize(bits: u64) -> Summary {
+fn lengths_in(bits: u64) -> Lengths {
   claim result.is_of_word(bits)
 
   var longest: Size = 0, rest = bits
@@ -206,12 +206,12 @@ fn summarize(bits: u64) -> Summary {
   }
 
   prove every k in 0..64 { not are_set(bits, k, k + longest + 1) }
-  Summary { low: (~bits).trailing_zeros(), high: (~bits).leading_zeros(), longest }
+  Lengths { low: (~bits).trailing_zeros(), high: (~bits).leading_zeros(), longest }
 }
 
 // Combines two neighbors, each of which covers `width` numbers.
-fn join(left: Summary, right: Summary, width: Size) -> Summary {
-  Summary {
+fn join(left: Lengths, right: Lengths, width: Size) -> Lengths {
+  Lengths {
     low: if left.low == width { width + right.low } else { left.low },
     high: if right.high == width { width + left.high } else { right.high },
     longest: max(max(left.longest, right.longest), left.high + right.low),

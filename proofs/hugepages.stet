@@ -68,9 +68,9 @@ proof fn fitting_is_having_room(allocator: Allocator, pages: Int) {
     // Any run up to the longest fits, and if one page more doesn't, then no longer run does.
     from = region.start(index)
     if pages <= state.longest_run {
-      picture.less_fits_too(region.pages, from, from + region.size, state.longest_run, pages)
+      page_list.less_fits_too(region.pages, from, from + region.size, state.longest_run, pages)
     } else {
-      picture.less_fits_too(region.pages, from, from + region.size, pages, state.longest_run + 1)
+      page_list.less_fits_too(region.pages, from, from + region.size, pages, state.longest_run + 1)
     }
   }
 }

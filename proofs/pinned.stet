@@ -26,8 +26,8 @@ proof fn the_first_few_add_up(region: Region, end: Int) {
   if end > 0 {
     the_first_few_add_up(region, end - 1)
     a_state_is_true(region, end - 1)
-    picture.count_splits(region.pages, 0, (end - 1) * size, end * size, :used)
-    picture.count_splits(region.pages, 0, (end - 1) * size, end * size, :free)
+    page_list.count_splits(region.pages, 0, (end - 1) * size, end * size, :used)
+    page_list.count_splits(region.pages, 0, (end - 1) * size, end * size, :free)
   }
 }
 
@@ -44,7 +44,7 @@ internal proof fn the_pinned_pages_add_up(region: Region, counts: Counts) {
   }
 
   the_first_few_add_up(region, region.states.size)
-  picture.counts_add_up(region.pages, 0, region.pages.size)
+  page_list.counts_add_up(region.pages, 0, region.pages.size)
 }
 
 internal proof fn the_pinned_pages_follow(was: Region, now: Region, index: Int) {
@@ -68,6 +68,6 @@ internal proof fn filling_pins_as_foreseen(
 
   (from, to) = (was.start(index), was.start(index) + was.size)
   the_pinned_pages_follow(was, now, index)
-  picture.all_or_none(was.pages, from, to, :released)
-  picture.all_or_none(now.pages, from, to, :released)
+  page_list.all_or_none(was.pages, from, to, :released)
+  page_list.all_or_none(now.pages, from, to, :released)
 }

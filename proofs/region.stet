@@ -6,7 +6,7 @@ part of region
 spec data Marks { pages: List<PageState>, used: Bitmap, released: Bitmap }
 
 spec fn Marks.differs_only_in(self, other: Marks, from: Int, to: Int) -> Bool {
-  picture.differ_only_in(@pages, other.pages, from, to)
+  page_list.differ_only_in(@pages, other.pages, from, to)
     and @used.differs_only_in(other.used, from, to)
     and @released.differs_only_in(other.released, from, to)
 }
@@ -63,7 +63,7 @@ proof fn a_true_state_is_sound(marks: Marks, state: State, from: Int, to: Int) {
   claim state.is_sound(to - from)
 
   the_longest_run_is_true(marks, state, from, to)
-  picture.room_is_idle(marks.pages, from, to, state.longest_run)
+  page_list.room_is_idle(marks.pages, from, to, state.longest_run)
 }
 
 proof fn a_change_elsewhere_is_harmless(
@@ -118,7 +118,7 @@ proof fn the_counts_include_it(region: Region, index: Int, counts: Counts) {
 
   (from, to, total) = (region.start(index), region.start(index) + region.size, region.pages.size)
   a_state_is_true(region, index)
-  picture.counts_add_up(region.pages, 0, total)
+  page_list.counts_add_up(region.pages, 0, total)
 }
 
 // And what follows once it has made that huge page's new state true.
@@ -163,8 +163,8 @@ proof fn after_a_change(region: Region, index: Int, state: State, after: Marks, 
   summaries.a_change_is_counted(region.summary, summary, region.states, region.size, index, state)
 
   // The region's counts change by as much as this huge page's do.
-  picture.count_follows(region.pages, after.pages, 0, from, to, total, :used)
-  picture.count_follows(region.pages, after.pages, 0, from, to, total, :released)
+  page_list.count_follows(region.pages, after.pages, 0, from, to, total, :used)
+  page_list.count_follows(region.pages, after.pages, 0, from, to, total, :released)
 }
 
 // How the counts of from..to change when start..end is put in one state.
@@ -185,8 +185,8 @@ proof fn counts_with_range(
         - count(pages, start, end, counted)
         + if counted == state { end - start } else { 0 }
   } by {
-    picture.count_follows(pages, after, from, start, end, to, counted)
-    picture.all_or_none(after, start, end, counted)
+    page_list.count_follows(pages, after, from, start, end, to, counted)
+    page_list.all_or_none(after, start, end, counted)
   }
 }
 
@@ -199,9 +199,9 @@ proof fn backing_is_enough(marks: Marks, state: State, from: Int, start: Int, en
   claim backed <= state.released and end - start <= backed + state.idle - state.released
 
   released_bits_are_counted(marks.pages, marks.released, start, end)
-  picture.counts_add_up(marks.pages, start, end)
-  picture.counts_add_up(marks.pages, from, to)
-  picture.a_part_has_no_more(marks.pages, from, start, end, to)
+  page_list.counts_add_up(marks.pages, start, end)
+  page_list.counts_add_up(marks.pages, from, to)
+  page_list.a_part_has_no_more(marks.pages, from, start, end, to)
 }
 
 proof fn a_run_is_placed(
@@ -234,8 +234,8 @@ proof fn a_run_is_placed(
   claim after.bear_out(now, from, to)
 
   a_true_state_is_sound(before, was, from, to)
-  picture.all_or_none(before.pages, from, to, :released)
-  picture.all_or_none(before.pages, start, end, :used)
+  page_list.all_or_none(before.pages, from, to, :released)
+  page_list.all_or_none(before.pages, start, end, :used)
   released_bits_are_counted(before.pages, before.released, start, end)
   counts_with_range(before.pages, from, start, end, to, :used)
 }

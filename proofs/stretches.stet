@@ -1,4 +1,4 @@
-// Where each node of the tree lies, and why its summary is true of the members there.
+// Where each node of the tree lies, and why its lengths are true of the members there.
 
 part of stretches
 
@@ -84,7 +84,7 @@ spec fn are_set(bits: u64, from: Int, to: Int) -> Bool {
   every k in from..to { has_bit(bits, k) }
 }
 
-spec fn Summary.is_of_word(self, bits: u64) -> Bool {
+spec fn Lengths.is_of_word(self, bits: u64) -> Bool {
   opaque
   @low <= 64
     and are_set(bits, 0, @low)
@@ -96,14 +96,14 @@ spec fn Summary.is_of_word(self, bits: u64) -> Bool {
     and every k in 0..64 { not are_set(bits, k, k + @longest + 1) }
 }
 
-spec fn Summary.is_join_of(self, left: Summary, right: Summary, width: Int) -> Bool {
+spec fn Lengths.is_join_of(self, left: Lengths, right: Lengths, width: Int) -> Bool {
   @low == left.low + (if left.low == width { right.low } else { 0 })
     and @high == right.high + (if right.high == width { left.high } else { 0 })
     and @longest == max(max(left.longest, right.longest), left.high + right.low)
 }
 
 // Whether it agrees with what's just below the node. A change only has to restore this.
-spec fn Summary.suits(self, words: [u64], nodes: [Summary], node: Int) -> Bool {
+spec fn Lengths.suits(self, words: [u64], nodes: [Lengths], node: Int) -> Bool {
   require 1 <= node < nodes.size, nodes.size == 2 * words.size
 
   if max(@low, @high) > width_of(words.size, node) { return false }
@@ -111,21 +111,21 @@ spec fn Summary.suits(self, words: [u64], nodes: [Summary], node: Int) -> Bool {
   @is_join_of(nodes[2 * node], nodes[2 * node + 1], width_of(words.size, 2 * node))
 }
 
-spec fn is_settled(words: [u64], nodes: [Summary], node: Int) -> Bool {
+spec fn is_settled(words: [u64], nodes: [Lengths], node: Int) -> Bool {
   opaque
   1 <= node < nodes.size and nodes.size == 2 * words.size and nodes[node].suits(words, nodes, node)
 }
 
-proof fn only_the_parent_is_unsettled(words: [u64], nodes: [Summary], node: Int, summary: Summary) {
-  require nodes.size == 2 * words.size, 1 <= node < nodes.size, summary.suits(words, nodes, node)
+proof fn only_the_parent_is_unsettled(words: [u64], nodes: [Lengths], node: Int, lengths: Lengths) {
+  require nodes.size == 2 * words.size, 1 <= node < nodes.size, lengths.suits(words, nodes, node)
   require every other in 1..nodes.size { other == node or is_settled(words, nodes, other) }
   claim every other in 1..nodes.size {
-    other == node / 2 or is_settled(words, nodes.with_item_at(node, summary), other)
+    other == node / 2 or is_settled(words, nodes.with_item_at(node, lengths), other)
   }
 }
 
 // Whether it's true of the members in a range, which is what a search relies on.
-spec fn Summary.describes(self, words: [u64], from: Int, to: Int) -> Bool {
+spec fn Lengths.describes(self, words: [u64], from: Int, to: Int) -> Bool {
   @low <= to - from
     and are_members(words, from, from + @low)
     and (from + @low == to or not is_member(words, from + @low))
@@ -143,17 +143,17 @@ spec fn none_is_longer(words: [u64], from: Int, to: Int, longest: Int) -> Bool {
   }
 }
 
-proof fn a_word_is_described(words: [u64], word: Int, summary: Summary) {
-  require 0 <= word < words.size, summary.is_of_word(words[word])
-  claim summary.describes(words, word * 64, word * 64 + 64)
+proof fn a_word_is_described(words: [u64], word: Int, lengths: Lengths) {
+  require 0 <= word < words.size, lengths.is_of_word(words[word])
+  claim lengths.describes(words, word * 64, word * 64 + 64)
 
   from = word * 64
   prove every start in from..from + 64 {
     every end in start..from + 65 {
-      if are_members(words, start, end) { end - start <= summary.longest }
+      if are_members(words, start, end) { end - start <= lengths.longest }
     }
   } by {
-    prove not are_set(words[word], start - from, start - from + summary.longest + 1)
+    prove not are_set(words[word], start - from, start - from + lengths.longest + 1)
   }
 }
 
@@ -190,7 +190,7 @@ spec fn from_bit(bits: u64, at: Int) -> u64 {
   if 0 <= at < 64 { bits >> at } else { 0 }
 }
 
-// One pass of `summarize` goes over some clear bits and then a whole run of set ones.
+// One pass of `lengths_in` goes over some clear bits and then a whole run of set ones.
 proof fn next_run(bits: u64, at: Int) {
   require 0 <= at < 64, bits >> at != 0
 
@@ -226,8 +226,8 @@ proof fn a_bare_node_has_no_members(set: Stretches, node: Int) {
   }
 }
 
-proof fn a_leaf_has_a_run(summary: Summary, bits: u64, length: Int) {
-  require summary.is_of_word(bits), 1 <= length <= summary.longest
+proof fn a_leaf_has_a_run(lengths: Lengths, bits: u64, length: Int) {
+  require lengths.is_of_word(bits), 1 <= length <= lengths.longest
   claim any k in 0..64 { has_bit(bits, k) and are_set(bits, k, k + length) }
 }
 
