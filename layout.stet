@@ -1,6 +1,6 @@
 // The shape of a region, and the counts of its pages.
 
-// The indexes number huge pages in 32 bits.
+// The set of empty huge pages, in stretches.stet, is only proved for numbers below 2^32.
 const max_huge_pages = 0xffff_ffff
 
 // A list can hold no more than this, so there can't be more pages either.
@@ -15,7 +15,7 @@ pub data Layout {
   bytes_per_page: Positive = 64,
 }
 
-// The layout has more huge pages than can be numbered, or more bytes than a list can hold.
+// The layout has more huge pages than can be indexed, or more bytes than a list can hold.
 pub data TooLarge {}
 
 TooLarge is Shown {
