@@ -261,7 +261,7 @@ it matches a run here exactly, can read, change, grow or free that run.
 **Counts**
 - The used, free and released counts total the region. Each is the number of pages that
   `page_state` puts in that state, lent tails included. The counts and the longest run that
-  `huge_page` gives are true of its pages too.
+  `huge_page` gives are true of its pages too, and so is its `is_broken`.
 - `allocate` and `grow` add just the pages asked for to the used count, and `free` takes just the
   run's pages off.
 
@@ -327,7 +327,7 @@ rules.stet and summary.stet define. To read a file without its proofs, run `stet
   filled, and which huge pages are opened or released.
 - **What becomes of idle pages in `allocate` and `free`:** that opening a huge page backs all of it,
   and that freed pages keep their memory unless a broken huge page drains.
-- A huge page's `is_empty`, `is_partly_used` and `is_broken`.
+- A huge page's `is_empty` and `is_partly_used`.
 - That an id has no effect on placing or releasing.
 - That a limit has no effect on those open choices, that its release matches the caller's own down
   to ties, and that `set_limit` releases only for an excess.

@@ -507,6 +507,7 @@ pub fn Allocator.huge_page(self, index: Int) -> HugePage {
   claim has_room(pages, from, to, result.longest_run)
     and not has_room(pages, from, to, result.longest_run + 1)
   claim result.is_lent == @region.states[index].is_lent
+  claim result.is_broken() == rules.is_broken(@region.states[index], @region.size)
   claim never panics
 
   proof a_state_is_true(@region, index)

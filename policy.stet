@@ -97,36 +97,3 @@ internal inline fn State.release_key(self, size: Pages) -> Int {
 
 // How many release keys there are, for huge pages of this size.
 internal fn release_keys(pages_per_huge_page: Size) -> Size { 2 * pages_per_huge_page }
-
-// These laws say what the keys mean.
-
-pub proof fn a_search_sees_exactly_those_that_fit(state: State, size: Pages, pages: Pages) {
-  require 0 <= state.idle < size
-  claim (state.placement_key(Divisor(size)) >= lowest_placement_key(pages, state.is_lent, size))
-    == (state.longest_run >= pages)
-}
-
-pub proof fn a_tail_is_filled_last(a: State, b: State, size: Pages) {
-  require 0 <= a.idle < size, 0 <= b.idle < size, a.is_sound(size)
-  claim if not a.is_lent and b.is_lent {
-    a.placement_key(Divisor(size)) < b.placement_key(Divisor(size))
-  }
-}
-
-pub proof fn a_shorter_run_is_filled_first(a: State, b: State, size: Pages) {
-  require 0 <= a.idle < size, 0 <= b.idle < size
-  claim if a.is_lent == b.is_lent and a.longest_run < b.longest_run {
-    a.placement_key(Divisor(size)) < b.placement_key(Divisor(size))
-  }
-}
-
-pub proof fn the_cheapest_break_comes_first(a: State, b: State, size: Pages) {
-  require 0 <= a.idle < size, 0 <= b.idle < size, a.free() > 0, b.free() > 0
-
-  spec is_a_broken = a.to_huge_page(size).is_broken()
-  spec is_b_broken = b.to_huge_page(size).is_broken()
-  claim if is_a_broken and not is_b_broken { a.release_key(size) < b.release_key(size) }
-  claim if is_a_broken == is_b_broken and a.free() > b.free() {
-    a.release_key(size) < b.release_key(size)
-  }
-}

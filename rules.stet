@@ -93,15 +93,17 @@ internal spec fn are_empty(states: [State], size: Int, from: Int, to: Int) -> Bo
   0 <= from and to <= states.size and every index in from..to { is_empty(states[index], size) }
 }
 
-// It's broken already, or else no broken one has anything to give, and no other has more.
+// It's intact only if all that can give are, and none of its own kind has more free pages.
 internal spec fn is_cheapest(states: [State], size: Int, index: Int) -> Bool {
-  0 <= index < states.size
-    and can_give(states[index], size)
-    and (is_broken(states[index], size) or every other in states {
-      if can_give(other, size) {
-        not is_broken(other, size) and free_in(other) <= free_in(states[index])
+  0 <= index < states.size and can_give(states[index], size) and every other in states {
+    if can_give(other, size) {
+      if is_broken(other, size) == is_broken(states[index], size) {
+        free_in(other) <= free_in(states[index])
+      } else {
+        not is_broken(other, size)
       }
-    })
+    }
+  }
 }
 
 // Whether each huge page that's broken now was broken already.
