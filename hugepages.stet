@@ -265,7 +265,10 @@ pub fn Allocator.allocate(edit self, pages: Positive) -> Span fails NoRoom | Ove
   }
 
   first_page = if @indexes.best_partly_used(pages, @region.states) is some(index) {
-    if not @may_fill(index, pages) { fail OverLimit { pages } }
+    if not @may_take(pages, () => @region.pinned_by_filling(index, pages)) {
+      fail OverLimit { pages }
+    }
+
     @fill(index, pages)
   } else {
     @open(pages)
@@ -334,7 +337,10 @@ pub inline fn Allocator.grow(edit self, edit span: Span, pages: Positive)
   end = span.first_page + span.pages
   index = @region.index_of(end - 1)
   if not @region.has_room_to_grow(index, end, pages) { fail NoRoomToGrow { pages } }
-  if not @may_grow(index, end, pages) { fail OverLimit { pages: span.pages + pages } }
+  proof a_state_is_true(@region, index)
+  if not @may_take(pages, () => @region.pinned_by_taking(index, end, pages)) {
+    fail OverLimit { pages: span.pages + pages }
+  }
 
   @grow_run(index, span.first_page, end, pages)
   span.pages += pages
@@ -609,7 +615,7 @@ simd fn Allocator.open(edit self, pages: Positive) -> Size fails NoRoom | OverLi
   size = @region.size
   needed = pages.ceil_div(size)
   first = @indexes.best_empty(needed) else fail NoRoom { pages }
-  if not @may_open(needed, pages) { fail OverLimit { pages } }
+  if not @may_take(pages, () => needed * size) { fail OverLimit { pages } }
   proof being_empty_is_being_idle(@region, first, first + needed)
   proof a_tail_is_last(first, needed, pages, size)
 

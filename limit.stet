@@ -75,7 +75,7 @@ pub fn Allocator.set_limit(edit self, pages: NonNegative, may_break: Bool = true
   claim terminates
   claim never panics except [Totals.add]
 
-  lowest = if may_break { @counts.used } else { @pinned() }
+  lowest = @lowest_limit(may_break, more_used: 0, more_pinned: () => 0)
   if pages < lowest { fail LimitTooLow { lowest } }
   limit = Limit { pages, may_break }
   @limit = limit
@@ -96,29 +96,21 @@ fn Allocator.pinned(self) -> Size {
   summary.intact * @region.size + @counts.used - summary.used_in_intact
 }
 
-// Whether the limit could be kept with a new run in this partly used huge page.
-inline fn Allocator.may_fill(self, index: Int, pages: Size) -> Bool {
-  limit = @limit else return true
-  if limit.may_break { return @counts.used + pages <= limit.pages }
-  @pinned() + @region.pinned_by_filling(index, pages) <= limit.pages
+// The lowest limit that could be kept, with this many more pages used and `more_pinned` more
+// pinned. That's only worked out if it matters, since it may search a huge page.
+inline fn Allocator.lowest_limit(
+  self,
+  may_break: Bool,
+  more_used: Size,
+  more_pinned: fn() -> Size,
+) -> Int {
+  if may_break { @counts.used + more_used } else { @pinned() + more_pinned() }
 }
 
-// The same, for a new run that opens this many huge pages.
-inline fn Allocator.may_open(self, huge_pages: Size, pages: Size) -> Bool {
+// Whether any limit could be kept if a run took this many more pages.
+inline fn Allocator.may_take(self, pages: Size, more_pinned: fn() -> Size) -> Bool {
   limit = @limit else return true
-  if limit.may_break { return @counts.used + pages <= limit.pages }
-  @pinned() + huge_pages * @region.size <= limit.pages
-}
-
-// The same, for a run that ends at this page and grows by this many.
-fn Allocator.may_grow(self, index: Int, end: Size, pages: Size) -> Bool {
-  proved require @region.follows_a_run(index, end), @region.is_idle_from(index, end, pages)
-  claim result == @has_limit_for(pages, @region.pinned_by_run(index, end, pages))
-
-  proof a_state_is_true(@region, index)
-  limit = @limit else return true
-  if limit.may_break { return @counts.used + pages <= limit.pages }
-  @pinned() + @region.pinned_by_filling_at(index, end, pages) <= limit.pages
+  @lowest_limit(limit.may_break, pages, more_pinned) <= limit.pages
 }
 
 simd fn Allocator.release_excess(edit self, limit: Limit) -> Released {
