@@ -96,13 +96,17 @@ pub unique type Allocator {
     rules.breaks_none(old @region.states, @region.states, @region.size)
       or @totals.broken > old @totals.broken
   }
+  // A new allocator knows its dirty pages too, so after every call the released ones hold zeros.
+  claim every method except [bytes] {
+    if (old @region).knows_dirty_pages() { @region.knows_dirty_pages() }
+  }
   // A new allocator has no limit, so after every call no more pages are backed than the limit.
   claim every pub method except [bytes] {
     if (old self).is_within_limit() { @is_within_limit() }
   }
-  // A new allocator knows its dirty pages too, so after every call the released ones hold zeros.
-  claim every method except [bytes] {
-    if (old @region).knows_dirty_pages() { @region.knows_dirty_pages() }
+  claim every pub method except [bytes] { @ends_with_any_excess_released(old self) }
+  claim every pub method except [bytes] {
+    if @limit is some(limit) and not limit.may_break { @totals.broken == old @totals.broken }
   }
   claim every pub method except [set_limit, remove_limit, bytes] { @limit == old @limit }
   claim every pub method except [allocate, grow, set_limit, bytes] { @totals == old @totals }
@@ -232,19 +236,6 @@ pub fn Allocator.allocate(edit self, pages: Positive) -> Span fails NoRoom | Ove
     every Region.pinned_by_filling(_, foreseen, _) returned _ { foreseen == index }
   }
 
-  // It releases once at most, with the run in place, and nothing else changes the totals.
-  claim before Allocator.release_excess(placed, limit) {
-    was.limit == limit and placed.counts.used == was.counts.used + pages
-  }
-
-  claim Allocator.release_excess.calls.size <= 1
-  claim every Allocator.release_excess(_, _) returned released {
-    @totals.is_sum_of(was.totals, released)
-  }
-
-  claim if was.limit is some(limit) and not limit.may_break { @totals.broken == was.totals.broken }
-  claim Allocator.release_excess called or @totals == was.totals
-
   // A refusal only drops hints of lists that have no items, which no later answer depends on.
   claim if fails {
     identical(self, Allocator { ..old self, indexes: @indexes })
@@ -316,19 +307,6 @@ pub inline fn Allocator.grow(edit self, edit span: Span, pages: Positive)
   }
 
   claim if fails { identical(self, was) and identical(span, old span) }
-
-  // It releases once at most, with the run grown, and nothing else changes the totals.
-  claim before Allocator.release_excess(grown, limit) {
-    was.limit == limit and grown.counts.used == was.counts.used + pages
-  }
-
-  claim Allocator.release_excess.calls.size <= 1
-  claim every Allocator.release_excess(_, _) returned released {
-    @totals.is_sum_of(was.totals, released)
-  }
-
-  claim if was.limit is some(limit) and not limit.may_break { @totals.broken == was.totals.broken }
-  claim Allocator.release_excess called or @totals == was.totals
   claim never allocates
   claim terminates
   claim never panics except [Allocator.check_holds, Totals.add]

@@ -46,6 +46,16 @@ spec fn Allocator.has_limit_for(self, used: Int, pinned: Int) -> Bool {
   limit.pages >= if limit.may_break { @counts.used + used } else { @region.pinned() + pinned }
 }
 
+// How a call keeps the limit. It releases the excess once at most, after its other changes, so with
+// the run placed or grown. Nothing else changes the totals.
+spec fn Allocator.ends_with_any_excess_released(self, was: Allocator) -> Bool {
+  Allocator.release_excess.calls.size <= 1
+    and (Allocator.release_excess called or @totals == was.totals)
+    and every Allocator.release_excess(afterward, limit) returned released {
+      identical(afterward, self) and @limit == limit and @totals.is_sum_of(was.totals, released)
+    }
+}
+
 spec fn Totals.is_sum_of(self, earlier: Totals, released: Released) -> Bool {
   @pages == earlier.pages + released.pages
     and @whole == earlier.whole + released.whole
