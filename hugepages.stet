@@ -382,8 +382,9 @@ pub fn Allocator.release(edit self, pages: Size, max_broken: Size = Size.largest
   claim result.is_true(was.states, @region.states, size)
 
   // It doesn't touch a partly used huge page while an empty one still has its memory.
-  claim before Allocator.release_around_runs(allocator, _) {
-    rules.none_is_empty_backed(allocator.region.states, size)
+  claim before Allocator.release_from(allocator, index) {
+    rules.are_empty(allocator.region.states, size, index, index + 1)
+      or rules.none_is_empty_backed(allocator.region.states, size)
   }
 
   claim rules.none_is_empty_backed(@region.states, size)
@@ -422,7 +423,7 @@ pub fn Allocator.release(edit self, pages: Size, max_broken: Size = Size.largest
     invariant released.whole <= released.pages
 
     spec (before, earlier) = (@region.states, released)
-    released.pages += @release_whole(index)
+    released.pages += @release_from(index)
     released.whole += 1
     proof a_release_goes_on(
       was.states, before, @region.states, size, price, index, earlier, released,
@@ -443,7 +444,7 @@ pub fn Allocator.release(edit self, pages: Size, max_broken: Size = Size.largest
       released.broken += 1
     }
 
-    released.pages += @release_around_runs(index)
+    released.pages += @release_from(index)
     proof a_release_goes_on(
       was.states, before, @region.states, size, price, index, earlier, released,
     )
@@ -706,7 +707,12 @@ fn retire(edit region: Region, edit indexes: Indexes, edit counts: Counts, index
   claim rules.breaks_none(old region.states, region.states, region.size)
   claim every other, state in region.states { state.is_lent == (old region).states[other].is_lent }
 
-  if region.states[index].released > 0 { _ = region.release_whole(index, edit counts) }
+  if region.states[index].released > 0 {
+    pages = region.release(index)
+    proof page_list.counts_add_up(region.pages, 0, counts.total)
+    counts.release(pages)
+  }
+
   indexes.file_drained(index, region.states)
 }
 
@@ -723,24 +729,20 @@ spec fn Allocator.has_released(self, was: Allocator, index: Int, pages: Int) -> 
     and @region.keeps_backed_bytes(was.region)
 }
 
-// These two give back the free pages of one huge page, and return how many there were.
-fn Allocator.release_whole(edit self, index: Size) -> Size {
-  proved require index < @region.states.size, rules.is_empty(@region.states[index], @region.size)
+// Gives back the free pages of one huge page, and returns how many there were.
+fn Allocator.release_from(edit self, index: Size) -> Size {
+  proved require index < @region.states.size
   claim @has_released(old self, index, result)
 
-  pages = @region.release_whole(index, edit @counts)
+  pages = @region.release(index)
+  proof page_list.counts_add_up(@region.pages, 0, @counts.total)
   proof the_pinned_pages_follow(old @region, @region, index)
-  @indexes.file_released(index, @region.states)
-  pages
-}
+  @counts.release(pages)
+  if @region.states[index].idle == @region.size {
+    @indexes.file_released(index, @region.states)
+  } else {
+    @indexes.file(index, @region.states)
+  }
 
-fn Allocator.release_around_runs(edit self, index: Size) -> Size {
-  proved require index < @region.states.size,
-    not rules.is_empty(@region.states[index], @region.size)
-  claim @has_released(old self, index, result)
-
-  pages = @region.release_around_runs(index, edit @counts)
-  proof the_pinned_pages_follow(old @region, @region, index)
-  @indexes.file(index, @region.states)
   pages
 }

@@ -1,6 +1,6 @@
 // The region's bytes, and the state of each of its pages. This carries out what's been chosen, one
-// huge page at a time. `fill`, `fill_at` and `vacate` leave the counts to their caller, since
-// passing those in and out is slower.
+// huge page at a time. All but `open` leave the counts to their caller, since passing those in and
+// out is slower.
 
 part proofs/pinned, proofs/region, proofs/zeros
 
@@ -563,17 +563,16 @@ internal inline fn Region.vacate(edit self, index: Int, first_page: Size, pages:
   proof after_a_change(old self, index, @states[index], @marks(), @summary)
 }
 
-// Gives back the free pages of an empty huge page, and returns how many there were. Their bytes are
-// lost, as they would be to an operating system.
-internal fn Region.release_whole(edit self, index: Size, edit counts: Counts) -> Size {
-  proved require 0 <= index < @states.size, @has_counts(counts)
-  proved require @states[index].idle == @size
+// Gives back a huge page's free pages, and returns how many there were. Their bytes are lost, as
+// they would be to an operating system.
+internal inline fn Region.release(edit self, index: Size) -> Size {
+  proved require 0 <= index < @states.size
   claim never panics
   claim before wipe_pages(_, _, start, end) {
     every page in start..end { (old self).is_dirty(page) }
   }
 
-  claim @has_counts(counts) and @differs_only_at(old self, index)
+  claim @differs_only_at(old self, index)
   claim @pages == with_release(old @pages, @start(index), @start(index) + @size)
     and @keeps_backed_bytes(old self)
   claim @states[index].idle == (old @states)[index].idle
@@ -581,63 +580,35 @@ internal fn Region.release_whole(edit self, index: Size, edit counts: Counts) ->
   claim @states[index].is_lent == (old @states)[index].is_lent
   claim @states[index].longest_run == (old @states)[index].longest_run
   claim result == @states[index].released - (old @states)[index].released
-  claim counts.used == old counts.used and counts.released == old counts.released + result
+  claim @count_of(:used) == (old self).count_of(:used)
+  claim @count_of(:released) == (old self).count_of(:released) + result
 
   proof {
-    the_counts_include_it(self, index, counts)
     before_a_change(self, index)
     page_list.all_or_none(@pages, @start(index), @start(index) + @size, :used)
     page_list.all_or_none(@pages, @start(index), @start(index) + @size, :released)
   }
 
   from = index * @size
-  wipe_idle(edit @bytes, @bytes_per_page, @released, @reach[index], from, from + @size)
-  if @states[index].released > 0 { _ = @released.clear_range(from, from + @size) }
-  @reach[index] = 0
-  pages = count_as_released(edit @states[index], @size, edit @summary, edit counts)
-  proof counts_with_release(@pages, from, from + @size)
-  @pages = proof_only(with_release(@pages, from, from + @size))
-  proof after_a_change(old self, index, @states[index], @marks(), @summary)
-
-  pages
-}
-
-// Does the same for a partly used huge page, which is then broken.
-internal fn Region.release_around_runs(edit self, index: Size, edit counts: Counts) -> Size {
-  proved require 0 <= index < @states.size, @has_counts(counts)
-  proved require @states[index].idle < @size
-  claim never panics
-  claim before wipe_pages(_, _, start, end) {
-    every page in start..end { (old self).is_dirty(page) }
+  if @states[index].idle == @size {
+    wipe_idle(edit @bytes, @bytes_per_page, @released, @reach[index], from, from + @size)
+    if @states[index].released > 0 { _ = @released.clear_range(from, from + @size) }
+    @reach[index] = 0
+  } else {
+    prove every page in from..from + @size { @released.is_set(page) == (@pages[page] == :released) }
+    release_gaps(
+      @states[index],
+      @used,
+      @reach[index],
+      from,
+      from + @size,
+      edit @released,
+      edit @bytes,
+      @bytes_per_page,
+    )
   }
 
-  claim @has_counts(counts) and @differs_only_at(old self, index)
-  claim @pages == with_release(old @pages, @start(index), @start(index) + @size)
-    and @keeps_backed_bytes(old self)
-  claim @states[index].idle == (old @states)[index].idle
-    and @states[index].released == @states[index].idle
-  claim @states[index].is_lent == (old @states)[index].is_lent
-  claim @states[index].longest_run == (old @states)[index].longest_run
-  claim result == @states[index].released - (old @states)[index].released
-  claim counts.used == old counts.used and counts.released == old counts.released + result
-
-  proof {
-    the_counts_include_it(self, index, counts)
-    before_a_change(self, index)
-  }
-
-  from = index * @size
-  release_gaps(
-    @states[index],
-    @used,
-    @reach[index],
-    from,
-    from + @size,
-    edit @released,
-    edit @bytes,
-    @bytes_per_page,
-  )
-  pages = count_as_released(edit @states[index], @size, edit @summary, edit counts)
+  pages = count_as_released(edit @states[index], @size, edit @summary)
   proof counts_with_release(@pages, from, from + @size)
   @pages = proof_only(with_release(@pages, from, from + @size))
   proof after_a_change(old self, index, @states[index], @marks(), @summary)
@@ -663,6 +634,12 @@ inline fn release_gaps(
   claim released.differs_only_in(old released, from, to)
   claim every page in from..to {
     released.is_set(page) == ((old released).is_set(page) or state.has_in_gap(used, from, page))
+  }
+
+  claim before wipe_pages(_, _, start, end) {
+    every page in start..end {
+      from <= page < min(to, reach) and not (old released).is_set(page)
+    }
   }
 
   claim only_gaps_differ(bytes, old bytes, bytes_per_page, state, used, from, to)
@@ -710,17 +687,11 @@ inline fn release_gaps(
   }
 }
 
-fn count_as_released(
-  edit state: State,
-  size: Pages,
-  edit summary: Summary,
-  edit counts: Counts,
-) -> Size {
+fn count_as_released(edit state: State, size: Pages, edit summary: Summary) -> Size {
   pages = state.free()
   summary.remove(state, size)
   state.released += pages
   summary.add(state, size)
-  counts.release(pages)
   pages
 }
 
