@@ -352,13 +352,10 @@ pub fn Allocator.free(edit self, take span: Span) {
     a_small_run_has_no_tail(index, span.first_page, span.pages, @region.size)
   }
 
-  @region.vacate(index, span.first_page, span.pages)
+  proof used_pages_are_counted(@region, span.first_page, span.pages)
   @counts.vacate(span.pages)
-  if @region.states[index].idle == @region.size {
-    retire(edit @region, edit @indexes, edit @counts, index)
-  } else {
-    @indexes.file(index, @region.states)
-  }
+  has_drained = vacate_and_file(edit @region, edit @indexes, index, span.first_page, span.pages)
+  if has_drained { retire(edit @region, edit @indexes, edit @counts, index) }
 }
 
 // Gives back the memory of at least this many free pages, or as many as it can without breaking up
@@ -682,14 +679,29 @@ simd fn Allocator.free_oversized(edit self, first_page: Size, pages: Size) {
     index = first + position
     @region.stop_lending(index)
     taken = min(size, pages - position * size)
-    @region.vacate(index, index * size, taken)
+    proof used_pages_are_counted(@region, index * size, taken)
     @counts.vacate(taken)
-    if @region.states[index].idle == @region.size {
-      retire(edit @region, edit @indexes, edit @counts, index)
-    } else {
-      @indexes.file(index, @region.states)
-    }
+    has_drained = vacate_and_file(edit @region, edit @indexes, index, index * size, taken)
+    if has_drained { retire(edit @region, edit @indexes, edit @counts, index) }
   }
+}
+
+// Frees the pages that a run had in one huge page. It files the huge page if that's still in use,
+// and otherwise returns true, for the caller to retire it.
+//
+// Each caller changes the counts and calls `retire` itself, since doing that here makes every
+// `free` slower.
+inline fn vacate_and_file(
+  edit region: Region,
+  edit indexes: Indexes,
+  index: Int,
+  first_page: Size,
+  pages: Size,
+) -> Bool {
+  region.vacate(index, first_page, pages)
+  if region.states[index].idle == region.size { return true }
+  indexes.file(index, region.states)
+  false
 }
 
 // Puts a huge page that has just drained among the empty ones. If it was broken, the rest of it is
