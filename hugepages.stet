@@ -529,7 +529,7 @@ inline fn Allocator.fill(edit self, index: Int, pages: Size) -> Size {
   claim page_list.differ_only_in(@region.pages, old @region.pages, result, result + pages)
   claim @region.pinned() == (old @region).pinned() + (old @region).pinned_by_filling(index, pages)
 
-  (first_page, backed) = @region.fill(index, pages)
+  (first_page, backed) = @region.fill(index, :tightest_gap, pages)
   proof page_list.counts_add_up(@region.pages, 0, @counts.total)
   proof filling_pins_as_foreseen(old @region, @region, index, first_page, pages)
   if backed > 0 { @counts.back(backed) }
@@ -555,7 +555,7 @@ fn Allocator.grow_run(edit self, index: Size, first_page: Size, end: Size, pages
   size = @region.size
   proof a_state_is_true(@region, index)
   proof growing_keeps_its_place(index, first_page, end, pages, size)
-  backed = @region.fill_at(index, end, pages)
+  (_, backed) = @region.fill(index, :after_run(end), pages)
   proof page_list.counts_add_up(@region.pages, 0, @counts.total)
   @counts.back(backed)
   @counts.occupy(pages)

@@ -235,7 +235,7 @@ internal fn Region.page_state(self, page: Int) -> PageState {
   if is_used { :used } else { :free }
 }
 
-// Returns the first page that `fill` would give a run.
+// Returns the first page that `fill` would give a new run.
 internal fn Region.place_for(self, index: Int, pages: Size) -> Size {
   proved require 0 <= index < @states.size
   proved require 1 <= pages <= @states[index].longest_run, @states[index].idle < @size
@@ -266,7 +266,7 @@ internal fn Region.has_room_to_grow(self, index: Int, start: Size, pages: Positi
   @used.next_set(start, start + pages) == start + pages
 }
 
-// How many more pages could only be released by a break, or not at all, if `fill` placed a run
+// How many more pages could only be released by a break, or not at all, if `fill` placed a new run
 // here.
 internal simd fn Region.pinned_by_filling(self, index: Int, pages: Size) -> Size {
   proved require 0 <= index < @states.size
@@ -296,14 +296,26 @@ internal inline fn Region.pinned_by_taking(self, index: Int, start: Size, pages:
   if stays_broken { pages } else { state.idle }
 }
 
-// Puts a run in the tightest gap of a partly used huge page, and returns its first page and how
-// many released pages it had to back.
-internal inline fn Region.fill(edit self, index: Int, pages: Size) -> (Size, Size) {
-  proved require 0 <= index < @states.size
-  proved require 1 <= pages <= @states[index].longest_run, @states[index].idle < @size
+// Where in a huge page a run takes its pages. A new run has the tightest gap, and one that grows
+// has the page at its end.
+internal type Place = tightest_gap | after_run(Size)
+
+// Takes pages of a partly used huge page for a run. Returns the first, and how many released pages
+// it had to back. It's inline, so each caller gets only the code for its own kind of place.
+internal inline fn Region.fill(edit self, index: Int, place: Place, pages: Size) -> (Size, Size) {
+  proved require 0 <= index < @states.size, @states[index].idle < @size, pages >= 1
+  proved require match place {
+    :tightest_gap => pages <= @states[index].longest_run
+    :after_run(start) => @follows_a_run(index, start) and @is_idle_from(index, start, pages)
+  }
+
   claim never panics
   claim @differs_only_at(old self, index)
-  claim result.0 == (old self).place_for(index, pages)
+  claim match place {
+    :tightest_gap => result.0 == (old self).place_for(index, pages)
+    :after_run(start) => result.0 == start
+  }
+
   claim @start(index) <= result.0 <= @start(index) + @size - pages
     and are_idle(old @pages, result.0, result.0 + pages)
   claim result.0 == @start(index) or (old self).follows_a_run(index, result.0)
@@ -318,16 +330,26 @@ internal inline fn Region.fill(edit self, index: Int, pages: Size) -> (Size, Siz
 
   from = index * @size
   edit state = @states[index]
-  first_page = if state.is_listed {
-    (start, longest) = state.gaps.take_tightest(pages)
-    page = from + start
+  first_page = match place {
+    :tightest_gap if state.is_listed => {
+      (start, longest) = state.gaps.take_tightest(pages)
+      page = from + start
 
-    // The rest of a gap that's been split is probably the next run, and its bytes are cold.
-    if state.longest_run != pages { @bytes.prefetch((page + pages) * @bytes_per_page) }
-    state.longest_run = longest
-    page
-  } else {
-    unlisted.take_tightest(edit state, edit @used, from, from + @size, pages)
+      // The rest of a gap that's been split is probably the next run, and its bytes are cold.
+      if state.longest_run != pages { @bytes.prefetch((page + pages) * @bytes_per_page) }
+      state.longest_run = longest
+      page
+    }
+    :tightest_gap => unlisted.take_tightest(edit state, edit @used, from, from + @size, pages)
+    :after_run(start) if state.is_listed => {
+      state.gaps.take_at(start - from, pages)
+      state.longest_run = state.gaps.longest()
+      start
+    }
+    :after_run(start) => {
+      unlisted.take_at(edit state, edit @used, from, from + @size, start, pages)
+      start
+    }
   }
 
   spec end = first_page + pages
@@ -359,46 +381,6 @@ internal inline fn Region.fill(edit self, index: Int, pages: Size) -> (Size, Siz
   }
 
   (first_page, backed)
-}
-
-// Takes pages that `has_room_to_grow` has found, and returns how many released ones it had to back.
-internal fn Region.fill_at(edit self, index: Int, start: Size, pages: Size) -> Size {
-  proved require pages >= 1, @follows_a_run(index, start), @is_idle_from(index, start, pages)
-  claim never panics
-  claim @differs_only_at(old self, index)
-  claim @pages == with_range(old @pages, start, start + pages, :used) and @bytes == old @bytes
-  claim @states[index].idle == (old @states)[index].idle - pages
-  claim @states[index].released <= (old @states)[index].released
-  claim @states[index].is_lent == (old @states)[index].is_lent
-  claim @count_of(:used) == (old self).count_of(:used) + pages
-  claim @count_of(:released) == (old self).count_of(:released) - result
-
-  spec (marks, was, end) = (@marks(), @states[index], start + pages)
-  proof {
-    before_a_change(self, index)
-    a_state_is_true(self, index)
-    backing_is_enough(marks, was, @start(index), start, end, @start(index) + @size)
-  }
-
-  from = index * @size
-  edit state = @states[index]
-  if state.is_listed {
-    state.gaps.take_at(start - from, pages)
-    state.longest_run = state.gaps.longest()
-  } else {
-    unlisted.take_at(edit state, edit @used, from, from + @size, start, pages)
-  }
-
-  backed = count_as_used(edit state, @size, edit @released, edit @summary, start, pages)
-  @reach[index] = max(@reach[index], start + pages)
-  proof the_pages_of(index, @size)
-  @pages = proof_only(with_range(@pages, start, start + pages, :used))
-  proof {
-    a_run_is_placed(marks, @marks(), was, @states[index], from, start, end, from + @size)
-    after_a_change(old self, index, @states[index], @marks(), @summary)
-  }
-
-  backed
 }
 
 // Counts pages that have just been taken from a gap, and returns how many had to be backed.
