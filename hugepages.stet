@@ -7,10 +7,11 @@ part laws, limit, proofs/hugepages, proofs/release
 
 import ./indexes { Indexes }
 import ./layout as layouts
+import ./memory { page_of }
 import ./page_list { are_idle, count, has_room }
 import ./policy { State }
 import ./region {
-  Region, a_state_is_true, filling_pins_as_foreseen, page_of, the_pinned_pages_add_up,
+  Region, a_state_is_true, filling_pins_as_foreseen, the_pinned_pages_add_up,
   the_pinned_pages_follow,
 }
 import ./rules { Measure }
@@ -88,7 +89,7 @@ pub unique type Allocator {
   // No change is missing from the indexes.
   claim @indexes.filed == @region.states and @indexes.size == @region.size
   claim @region.states.size == @layout.huge_pages and @region.size == @layout.pages_per_huge_page
-  claim @region.bytes_per_page == @layout.bytes_per_page
+  claim @region.memory.bytes_per_page == @layout.bytes_per_page
   claim every pub method except [bytes] { @id == old @id }
   // Only a release breaks up a huge page, so no other call gets around its rules. One for the limit
   // shows in the totals.
@@ -188,7 +189,7 @@ pub fn Allocator.allocate(edit self, pages: Positive) -> Span fails NoRoom | Ove
   }
 
   claim @region.keeps_backed_bytes(was.region) and @layout == was.layout
-  claim if @totals == was.totals { @region.bytes == was.region.bytes }
+  claim if @totals == was.totals { @region.memory.bytes == was.region.memory.bytes }
 
   // If a partly used huge page fits, the run lies in the one whose longest free run is the
   // shortest, except that lent tails come last.
@@ -291,7 +292,7 @@ pub inline fn Allocator.grow(edit self, edit span: Span, pages: Positive)
   // pages in a release.
   claim @run_at(span.first_page) == span.pages and @has_runs_of(was, except_at: span.first_page)
   claim @region.keeps_backed_bytes(was.region) and @layout == was.layout
-  claim if @totals == was.totals { @region.bytes == was.region.bytes }
+  claim if @totals == was.totals { @region.memory.bytes == was.region.memory.bytes }
 
   // No huge page is opened, since no other page changes, but for a release.
   claim @region.pages.size == was.region.pages.size and every page, state in @region.pages {
@@ -515,7 +516,7 @@ spec fn Allocator.has_new_run(self, was: Allocator, first_page: Int, pages: Int)
     and @run_at(first_page) == pages
     and @has_runs_of(was, except_at: first_page)
     and @counts.used == was.counts.used + pages
-    and @region.bytes == was.region.bytes
+    and @region.memory.bytes == was.region.memory.bytes
     and rules.breaks_none(was.region.states, @region.states, @region.size)
 }
 
@@ -546,7 +547,7 @@ fn Allocator.grow_run(edit self, index: Size, first_page: Size, end: Size, pages
   proved require first_page < end, @run_at(first_page) == end - first_page, pages >= 1
   proved require @region.follows_a_run(index, end), @region.is_idle_from(index, end, pages)
   claim @run_at(first_page) == end + pages - first_page and @has_runs_of(was, except_at: first_page)
-  claim @counts.used == was.counts.used + pages and @region.bytes == was.region.bytes
+  claim @counts.used == was.counts.used + pages and @region.memory.bytes == was.region.memory.bytes
   claim page_list.differ_only_in(@region.pages, was.region.pages, end, end + pages)
   claim rules.breaks_none(was.region.states, @region.states, @region.size)
   claim @region.pinned() == was.region.pinned() + was.region.pinned_by_run(index, end, pages)

@@ -9,7 +9,7 @@ internal fn bytes_are_the_runs_own(allocator: Allocator, span: Span) -> List<u8>
   spec start = span.first_page * allocator.layout.bytes_per_page
   spec end = (span.first_page + span.pages) * allocator.layout.bytes_per_page
   claim span.allocator_id == allocator.id and allocator.run_at(span.first_page) == span.pages
-  claim result == allocator.region.bytes[start..end]
+  claim result == allocator.region.memory.bytes[start..end]
 
   copy allocator.bytes(span)
 }
@@ -165,8 +165,8 @@ internal fn a_held_span_may_ask_to_grow(
 // Whatever is written to a run, no idle page changes, and no page becomes dirty unnoticed.
 internal fn writing_leaves_idle_pages_alone(edit allocator: Allocator, span: Span, contents: [u8]) {
   spec was = old allocator.region
-  claim every at, byte in allocator.region.bytes {
-    byte == was.bytes[at] or was.pages.get(page_of(at, was.bytes_per_page)) == :used
+  claim every at, byte in allocator.region.memory.bytes {
+    byte == was.memory.bytes[at] or was.pages.get(page_of(at, was.memory.bytes_per_page)) == :used
   }
 
   claim if was.knows_dirty_pages() { allocator.region.knows_dirty_pages() }
@@ -186,9 +186,9 @@ internal fn a_run_finds_zeros_or_what_was_left(
   spec was = old allocator.region
   proved require allocator.region.knows_dirty_pages()  // Every allocator does, after any calls.
   claim if succeeds {
-    place = span.first_page * was.bytes_per_page + at
-    is_released = was.pages.get(page_of(place, was.bytes_per_page)) == :released
-    result == if is_released { 0 } else { was.bytes[place] }
+    place = span.first_page * was.memory.bytes_per_page + at
+    is_released = was.pages.get(page_of(place, was.memory.bytes_per_page)) == :released
+    result == if is_released { 0 } else { was.memory.bytes[place] }
   }
 
   if is_growth { allocator.grow(edit span, pages) } else { span = allocator.allocate(pages) }

@@ -1,47 +1,40 @@
-// The region's bytes, and the state of each of its pages. This carries out what's been chosen, one
-// huge page at a time. All but `open` leave the counts to their caller, since passing those in and
-// out is slower.
+// The state of each of the region's pages. This carries out what's been chosen, one huge page at a
+// time. All but `open` leave the counts to their caller, since passing those in and out is slower.
 
-part proofs/pinned, proofs/region, proofs/zeros
+part proofs/pinned, proofs/region
 
 import ./bitmap { Bitmap }
 import ./gaps { Gaps }
 import ./layout { Counts, Divisor, Layout, Positive, PageState, max_bytes }
+import ./memory as memories { Memory, page_of }
 import ./page_list { are_idle, count, has_room, with_range, with_release }
 import ./policy { Pages, State }
 import ./rules
 import ./summary as summaries { Summary }
 import ./unlisted
 
-// How many bytes `wipe` reads before it decides whether to write them.
-const wipe_step = 256
-
 internal type Region {
-  internal readonly bytes: List<u8>,
-  internal readonly bytes_per_page: Positive,
+  internal readonly memory: Memory,
   internal readonly size: Pages,  // Of a huge page.
   by_size: Divisor,
   internal readonly states: List<State>,
   internal readonly summary: Summary,
 
-  // These have a bit for each page, but few huge pages need theirs, so they take little memory.
-  used: Bitmap,      // It's only kept up for huge pages whose gaps aren't listed.
-  released: Bitmap,  // It's clear for all but broken huge pages.
-
-  // For each huge page, the page after the highest that a run has had since all of it was last
-  // released, or 0 if there's none. Runs take pages only from the start of a gap, so they've had
-  // all of the lower ones too.
-  reach: List<Size>,
+  // This is only kept up for the few huge pages whose gaps aren't listed, so it takes little
+  // memory.
+  used: Bitmap,
 
   internal readonly pages: ProofOnly<List<PageState>>,
 }
-  claim @by_size.by == @size and @pages.size == @states.size * @size and @reach.size == @states.size
-  claim @bytes.size == @pages.size * @bytes_per_page and @pages.size <= max_bytes
+  claim @by_size.by == @size
+    and @pages.size == @states.size * @size
+    and @memory.reach.size == @states.size
+  claim @memory.bytes.size == @pages.size * @memory.bytes_per_page and @pages.size <= max_bytes
   claim every index in 0..@states.size {
     @marks().bear_out(@states[index], @start(index), @start(index) + @size)
   }
   claim @summary.is_true(@states, @size)
-  claim every index, state in @states { state.released < @size or @reach[index] == 0 }
+  claim every index, state in @states { state.released < @size or @memory.reach[index] == 0 }
   claim every method except [bytes_of] {
     if (old self).knows_dirty_pages() { @knows_dirty_pages() }
   }
@@ -54,7 +47,9 @@ internal type Region {
     }
   }
 
-spec fn Region.marks(self) -> Marks { Marks { pages: @pages, used: @used, released: @released } }
+spec fn Region.marks(self) -> Marks {
+  Marks { pages: @pages, used: @used, released: @memory.released }
+}
 
 // A huge page's first page.
 internal spec fn Region.start(self, index: Int) -> Int { index * @size }
@@ -100,7 +95,7 @@ internal spec fn Region.is_idle_from(self, index: Int, start: Int, pages: Int) -
 
 internal spec fn Region.has_shape_of(self, other: Region) -> Bool {
   @size == other.size
-    and @bytes_per_page == other.bytes_per_page
+    and @memory.bytes_per_page == other.memory.bytes_per_page
     and @pages.size == other.pages.size
     and @states.size == other.states.size
 }
@@ -113,22 +108,18 @@ internal spec fn Region.differs_only_at(self, other: Region, index: Int) -> Bool
     and @states[index].is_sound(@size)
 }
 
-// The page that a byte is in.
-internal spec fn page_of(at: Int, bytes_per_page: Positive) -> Int {
-  opaque
-  at / bytes_per_page
-}
-
 // Whether each page that is used or free has the same bytes as it had then.
 internal spec fn Region.keeps_backed_bytes(self, then: Region) -> Bool {
-  @bytes.size == then.bytes.size and every at in 0..@bytes.size {
-    if @pages.get(page_of(at, @bytes_per_page)) != :released { @bytes[at] == then.bytes[at] }
+  @memory.bytes.size == then.memory.bytes.size and every at in 0..@memory.bytes.size {
+    if @pages.get(page_of(at, @memory.bytes_per_page)) != :released {
+      @memory.bytes[at] == then.memory.bytes[at]
+    }
   }
 }
 
 // Whether a page is backed and below its huge page's reach, so that a release would wipe it.
 internal spec fn Region.is_dirty(self, page: Int) -> Bool {
-  @pages.get(page) != :released and page < (@reach.get(huge_page_of(page, @size)) else 0)
+  @pages.get(page) != :released and page < (@memory.reach.get(huge_page_of(page, @size)) else 0)
 }
 
 // Whether every page that a run has is dirty, and every page that isn't dirty holds zeros. It isn't
@@ -136,7 +127,9 @@ internal spec fn Region.is_dirty(self, page: Int) -> Bool {
 internal spec fn Region.knows_dirty_pages(self) -> Bool {
   opaque
   (every page, state in @pages { state != :used or @is_dirty(page) })
-    and every at, byte in @bytes { byte == 0 or @is_dirty(page_of(at, @bytes_per_page)) }
+    and every at, byte in @memory.bytes {
+      byte == 0 or @is_dirty(page_of(at, @memory.bytes_per_page))
+    }
 }
 
 // Whether free pages have been released since then, and no page has changed in any other way.
@@ -170,7 +163,8 @@ internal proof fn a_state_is_true(region: Region, index: Int) {
 internal fn Region.new(layout: Layout, total: Size) -> Region {
   proved require total == layout.huge_pages * layout.pages_per_huge_page,
     total * layout.bytes_per_page <= max_bytes
-  claim result.size == layout.pages_per_huge_page and result.bytes_per_page == layout.bytes_per_page
+  claim result.size == layout.pages_per_huge_page
+    and result.memory.bytes_per_page == layout.bytes_per_page
   claim result.states.size == layout.huge_pages and result.pages.size == total
   claim every page in result.pages { page == :released }
   claim result.knows_dirty_pages()
@@ -181,15 +175,12 @@ internal fn Region.new(layout: Layout, total: Size) -> Region {
   size = layout.pages_per_huge_page
   state = State { idle: size, released: size, longest_run: size }
   region = Region {
-    bytes: List.filled(total * layout.bytes_per_page, u8(0)),
-    bytes_per_page: layout.bytes_per_page,
+    memory: Memory(layout, total),
     size,
     by_size: Divisor(size),
     states: List.filled(layout.huge_pages, state),
     summary: Summary { released: layout.huge_pages },
     used: Bitmap(total),
-    released: Bitmap(total),
-    reach: List.filled(layout.huge_pages, 0),
     pages: proof_only(range_list(0, total).map(_ => PageState.released)),
   }
 
@@ -211,8 +202,7 @@ internal inline fn Region.index_of(self, page: Int) -> Int {
 }
 
 internal fn Region.bytes_of(self, first_page: Size, pages: Size) -> edit [u8] {
-  start = first_page * @bytes_per_page
-  @bytes[start..start + pages * @bytes_per_page]
+  @memory.bytes_of(first_page, pages)
 }
 
 internal fn Region.page_state(self, page: Int) -> PageState {
@@ -225,7 +215,7 @@ internal fn Region.page_state(self, page: Int) -> PageState {
   }
 
   state = @states[index]
-  if state.released == @size or @released.has(page) { return :released }
+  if state.released == @size or @memory.released.has(page) { return :released }
   is_used = if state.is_listed {
     not state.gaps.covers(page - index * @size)
   } else {
@@ -291,8 +281,8 @@ internal inline fn Region.pinned_by_taking(self, index: Int, start: Size, pages:
   state = @states[index]
   if state.released == 0 { return 0 }
   (from, to) = (index * @size, index * @size + @size)
-  stays_broken =
-    @released.next_set(from, start) < start or @released.next_set(start + pages, to) < to
+  stays_broken = @memory.released.next_set(from, start) < start
+    or @memory.released.next_set(start + pages, to) < to
   if stays_broken { pages } else { state.idle }
 }
 
@@ -319,7 +309,8 @@ internal inline fn Region.fill(edit self, index: Int, place: Place, pages: Size)
   claim @start(index) <= result.0 <= @start(index) + @size - pages
     and are_idle(old @pages, result.0, result.0 + pages)
   claim result.0 == @start(index) or (old self).follows_a_run(index, result.0)
-  claim @pages == with_range(old @pages, result.0, result.0 + pages, :used) and @bytes == old @bytes
+  claim @pages == with_range(old @pages, result.0, result.0 + pages, :used)
+    and @memory.bytes == old @memory.bytes
   claim @states[index].idle == (old @states)[index].idle - pages
   claim @states[index].released <= (old @states)[index].released
   claim @states[index].is_lent == (old @states)[index].is_lent
@@ -336,7 +327,10 @@ internal inline fn Region.fill(edit self, index: Int, place: Place, pages: Size)
       page = from + start
 
       // The rest of a gap that's been split is probably the next run, and its bytes are cold.
-      if state.longest_run != pages { @bytes.prefetch((page + pages) * @bytes_per_page) }
+      if state.longest_run != pages {
+        @memory.bytes.prefetch((page + pages) * @memory.bytes_per_page)
+      }
+
       state.longest_run = longest
       page
     }
@@ -362,8 +356,8 @@ internal inline fn Region.fill(edit self, index: Int, place: Place, pages: Size)
     from + @size,
   )
 
-  backed = count_as_used(edit state, @size, edit @released, edit @summary, first_page, pages)
-  @reach[index] = max(@reach[index], first_page + pages)
+  backed = count_as_used(edit state, @size, edit @memory, edit @summary, first_page, pages)
+  @memory.mark_dirty(index, first_page + pages)
   proof the_pages_of(index, @size)
   @pages = proof_only(with_range(@pages, first_page, end, :used))
   proof {
@@ -387,30 +381,20 @@ internal inline fn Region.fill(edit self, index: Int, place: Place, pages: Size)
 inline fn count_as_used(
   edit state: State,
   size: Pages,
-  edit released: Bitmap,
+  edit memory: Memory,
   edit summary: Summary,
   first_page: Size,
   pages: Size,
 ) -> Size {
   var backed: Size = 0
   if state.released > 0 {
-    backed = back(edit state, edit released, first_page, pages)
+    backed = memory.back(first_page, pages)
+    state.released -= backed
     if state.released == 0 { summary.mend(used: size - state.idle) }
   }
 
   state.idle -= pages
   summary.occupy(state, pages)
-  backed
-}
-
-// Gives memory to any released pages in a range within one huge page, and returns how many.
-// `simd` keeps it out of line, since it's seldom needed and would crowd the registers in `fill`.
-simd fn back(edit state: State, edit released: Bitmap, first_page: Size, pages: Size) -> Size {
-  proved require pages >= 1, first_page + pages <= released.size()
-  proved require released.count(first_page, first_page + pages) <= state.released
-
-  backed = released.clear_range(first_page, first_page + pages)
-  state.released -= backed
   backed
 }
 
@@ -433,7 +417,7 @@ internal inline fn Region.open(
     @start(index) + taken,
     :used,
   )
-  claim @bytes == old @bytes
+  claim @memory.bytes == old @memory.bytes
   claim @states[index].idle == @size - taken and counts.used == old counts.used + taken
   claim @states[index].released == 0 and @states[index].is_lent == is_lent
 
@@ -448,7 +432,7 @@ internal inline fn Region.open(
   // All of it is backed at once, or it wouldn't be a huge page.
   counts.back(@states[index].released)
   counts.occupy(taken)
-  @reach[index] = max(@reach[index], from + taken)
+  @memory.mark_dirty(index, from + taken)
   proof the_pages_of(index, @size)
 
   rest = @size - taken
@@ -483,7 +467,9 @@ internal inline fn Region.open(
 
 internal fn Region.stop_lending(edit self, index: Size) {
   proved require index < @states.size
-  claim @differs_only_at(old self, index) and @pages == old @pages and @bytes == old @bytes
+  claim @differs_only_at(old self, index)
+    and @pages == old @pages
+    and @memory.bytes == old @memory.bytes
   claim @states[index].idle == (old @states)[index].idle
   claim @states[index].released == (old @states)[index].released
   claim not @states[index].is_lent
@@ -510,7 +496,7 @@ internal inline fn Region.vacate(edit self, index: Int, first_page: Size, pages:
   claim never panics
   claim @differs_only_at(old self, index)
   claim @pages == with_range(old @pages, first_page, first_page + pages, :free)
-    and @bytes == old @bytes
+    and @memory.bytes == old @memory.bytes
   claim @states[index].idle == (old @states)[index].idle + pages
   claim @states[index].released == (old @states)[index].released
   claim @states[index].is_lent == (old @states)[index].is_lent
@@ -550,7 +536,7 @@ internal inline fn Region.vacate(edit self, index: Int, first_page: Size, pages:
 internal inline fn Region.release(edit self, index: Size) -> Size {
   proved require 0 <= index < @states.size
   claim never panics
-  claim before wipe_pages(_, _, start, end) {
+  claim before memories.wipe_pages(_, _, start, end) {
     every page in start..end { (old self).is_dirty(page) }
   }
 
@@ -573,21 +559,13 @@ internal inline fn Region.release(edit self, index: Size) -> Size {
 
   from = index * @size
   if @states[index].idle == @size {
-    wipe_idle(edit @bytes, @bytes_per_page, @released, @reach[index], from, from + @size)
-    if @states[index].released > 0 { _ = @released.clear_range(from, from + @size) }
-    @reach[index] = 0
+    @memory.release_whole(index, @size, is_broken: @states[index].released > 0)
   } else {
-    prove every page in from..from + @size { @released.is_set(page) == (@pages[page] == :released) }
-    release_gaps(
-      @states[index],
-      @used,
-      @reach[index],
-      from,
-      from + @size,
-      edit @released,
-      edit @bytes,
-      @bytes_per_page,
-    )
+    prove every page in from..from + @size {
+      @memory.released.is_set(page) == (@pages[page] == :released)
+    }
+
+    @memory.release_gaps(index, @size, @states[index], @used)
   }
 
   pages = count_as_released(edit @states[index], @size, edit @summary)
@@ -598,127 +576,10 @@ internal inline fn Region.release(edit self, index: Size) -> Size {
   pages
 }
 
-// Marks and wipes the pages in the gaps of the huge page that lies in from..to.
-inline fn release_gaps(
-  state: State,
-  used: Bitmap,
-  reach: Size,
-  from: Size,
-  to: Size,
-  edit released: Bitmap,
-  edit bytes: [u8],
-  bytes_per_page: Positive,
-) {
-  proved require from < to <= used.size(),
-    to <= released.size(),
-    to * bytes_per_page <= bytes.size,
-    state.knows_gaps(used, from, to)
-  claim released.differs_only_in(old released, from, to)
-  claim every page in from..to {
-    released.is_set(page) == ((old released).is_set(page) or state.has_in_gap(used, from, page))
-  }
-
-  claim before wipe_pages(_, _, start, end) {
-    every page in start..end {
-      from <= page < min(to, reach) and not (old released).is_set(page)
-    }
-  }
-
-  claim only_gaps_differ(bytes, old bytes, bytes_per_page, state, used, from, to)
-  claim newly_released_are_wiped(bytes, old bytes, bytes_per_page, released, old released, reach)
-
-  if state.is_listed {
-    spec var done = 0
-    state.gaps.each((start, size) => {
-      invariant every page in from..to { released.is_set(page) or not (old released).is_set(page) }
-      invariant newly_released_are_wiped(
-        bytes,
-        old bytes,
-        bytes_per_page,
-        released,
-        old released,
-        reach,
-      )
-
-      prove state.gaps.has(start + size - 1)
-
-      spec done += 1
-      wipe_idle(edit bytes, bytes_per_page, released, reach, from + start, from + start + size)
-      released.set_range(from + start, from + start + size)
-    })
-  } else {
-    var at = from
-    while used.next_gap(at, to) is some(gap) {
-      invariant from <= at <= to and released.differs_only_in(old released, from, at)
-      invariant newly_released_are_wiped(
-        bytes,
-        old bytes,
-        bytes_per_page,
-        released,
-        old released,
-        reach,
-      )
-      invariant every page in from..at {
-        released.is_set(page) == ((old released).is_set(page) or not used.is_set(page))
-      }
-
-      at = gap.start + gap.size
-      wipe_idle(edit bytes, bytes_per_page, released, reach, gap.start, at)
-      released.set_range(gap.start, at)
-    }
-  }
-}
-
-fn count_as_released(edit state: State, size: Pages, edit summary: Summary) -> Size {
+inline fn count_as_released(edit state: State, size: Pages, edit summary: Summary) -> Size {
   pages = state.free()
   summary.remove(state, size)
   state.released += pages
   summary.add(state, size)
   pages
-}
-
-// Wipes those of the idle pages in from..to that a run has had since they were last released. The
-// others hold zeros already, and aren't even read.
-fn wipe_idle(
-  edit bytes: [u8],
-  bytes_per_page: Positive,
-  released: Bitmap,
-  reach: Size,
-  from: Size,
-  to: Size,
-) {
-  proved require from <= to <= released.size(), to * bytes_per_page <= bytes.size
-  claim are_wiped(bytes, old bytes, bytes_per_page, released, from, min(to, reach))
-
-  if reach <= from { return }
-  var done = from
-  while released.next_gap(done, min(to, reach)) is some(backed) {
-    invariant from <= done <= min(to, reach)
-    invariant are_wiped(bytes, old bytes, bytes_per_page, released, from, done)
-
-    done = backed.start + backed.size
-    wipe_pages(edit bytes, bytes_per_page, backed.start, done)
-  }
-}
-
-fn wipe_pages(edit bytes: [u8], bytes_per_page: Positive, from: Size, to: Size) {
-  proved require from <= to, to * bytes_per_page <= bytes.size
-  claim every at in 0..bytes.size {
-    bytes[at] == if from <= page_of(at, bytes_per_page) < to { 0 } else { (old bytes)[at] }
-  }
-
-  wipe(edit bytes[from * bytes_per_page..to * bytes_per_page])
-}
-
-// Zeroes some bytes. Those that are zeros already aren't written, since the operating system gives
-// the region real memory only where it's been written.
-simd fn wipe(edit bytes: [u8]) {
-  claim every byte in bytes { byte == 0 }
-
-  for at in 0..bytes.size by wipe_step {
-    edit part = bytes[at..min(at + wipe_step, bytes.size)]
-    var bits: u8 = 0
-    for byte in part { bits |= byte }
-    if bits != 0 { part.fill(0) }
-  }
 }
