@@ -3,7 +3,7 @@
 
 pub module
 
-part laws, limit, steps, proofs/hugepages, proofs/release
+part laws, limit, promises, steps, proofs/hugepages, proofs/release
 
 import ./indexes { Indexes }
 import ./layout as layouts
@@ -59,13 +59,6 @@ pub data Released {
   broken: Size = 0,  // Intact huge pages that were broken up.
 }
 
-// Whether it's a true report of how the huge pages' states changed.
-spec fn Released.is_true(self, was: [State], now: [State], size: Int) -> Bool {
-  @pages == rules.total(:pages_given, was, now, size)
-    and @whole == rules.total(:given_whole, was, now, size)
-    and @broken == rules.total(:broken_up, was, now, size)
-}
-
 pub unique type Allocator {
   pub readonly id: Int,
   pub readonly layout: Layout,
@@ -112,25 +105,6 @@ pub unique type Allocator {
   claim every pub method except [set_limit, remove_limit, bytes] { @limit == old @limit }
   claim every pub method except [allocate, grow, set_limit, bytes] { @totals == old @totals }
 
-// The size of the run that begins at a page, or 0 if none does.
-spec fn Allocator.run_at(self, first_page: Int) -> Int { @runs.size_at(first_page) }
-
-spec fn Allocator.has_runs_of(self, other: Allocator, except_at: Int) -> Bool {
-  every first in 0..@counts.total { first == except_at or @run_at(first) == other.run_at(first) }
-}
-
-// Whether a huge page has a used page, and also this many in a row that aren't.
-spec fn Allocator.fits_among_runs(self, index: Int, pages: Int) -> Bool {
-  (from, to) = (@region.start(index), @region.start(index) + @region.size)
-  not are_idle(@region.pages, from, to) and has_room(@region.pages, from, to, pages)
-}
-
-// Whether enough huge pages for the run, from this one up, have no used page.
-spec fn Allocator.fits_in_empty(self, index: Int, pages: Int) -> Bool {
-  end = index + pages.ceil_div(@layout.pages_per_huge_page)
-  are_idle(@region.pages, @region.start(index), @region.start(end))
-}
-
 // Every page starts out released, as in address space that's been reserved but never touched.
 //
 // Give each of several allocators its own id, or one may take another's span for a run of its own.
@@ -164,83 +138,26 @@ pub fn Allocator.new(layout: Layout, id: Int = 0) -> Allocator fails TooLarge {
 // Where that wouldn't be enough, it fails without trying another place. A failure changes nothing.
 pub fn Allocator.allocate(edit self, pages: Positive) -> Span fails NoRoom | OverLimit {
   spec was = old self
-  spec size = was.region.size
-  spec has_partly_used_fit = any index in 0..was.layout.huge_pages {
-    was.fits_among_runs(index, pages)
-  }
 
-  spec has_fit = has_partly_used_fit
-    or any index in 0..was.layout.huge_pages { was.fits_in_empty(index, pages) }
-
-  claim if succeeds {
-    result.pages == pages
-      and result.first_page + pages <= @counts.total
-      and result.allocator_id == @id
-      and @counts.used == old @counts.used + pages
-  }
-
-  // The new run has no page of any other, and no other run changes. Nor does any byte, but for
-  // those of idle pages in a release.
-  claim if succeeds {
-    are_idle(was.region.pages, result.first_page, result.first_page + pages)
-      and was.run_at(result.first_page) == 0
-      and @run_at(result.first_page) == pages
-      and @has_runs_of(was, except_at: result.first_page)
-  }
-
-  claim @region.keeps_backed_bytes(was.region) and @layout == was.layout
-  claim if @totals == was.totals { @region.memory.bytes == was.region.memory.bytes }
-
-  // If a partly used huge page fits, the run lies in the one whose longest free run is the
-  // shortest, except that lent tails come last.
-  claim if has_partly_used_fit and succeeds {
-    rules.is_best_fit(was.region.states, size, pages, result.first_page / size)
-      and result.first_page + pages <= was.region.start(result.first_page / size) + size
-  }
-
-  // And then no empty one is opened, since no page outside the run changes, but for a release.
-  claim if has_partly_used_fit and succeeds {
-    @region.pages.size == was.region.pages.size and every page, state in @region.pages {
-      result.first_page <= page < result.first_page + pages
-        or state == was.region.pages[page]
-        or (state == :released and @totals != was.totals)
-    }
-  }
-
-  // An oversized run takes only empty huge pages, and any room that it leaves in them is lent.
-  claim if succeeds and pages > size {
-    was.fits_in_empty(result.first_page / size, pages)
-      and rules.fills_or_lends_empty(was.region.states, @region.states, size, @totals != was.totals)
-  }
+  claim if succeeds { result.pages == pages and result.allocator_id == @id }
+  claim if succeeds { @has_new_run(was, result.first_page, pages) }
+  claim if succeeds { @has_placed_by_the_rules(was, result.first_page, pages) }
+  claim @keeps_bytes_of(was)
 
   // A request is refused for lack of room just when nothing fits, and only a limit refuses others.
-  claim (fails NoRoom) == not has_fit
-  claim if was.limit is none { succeeds == has_fit and @totals == was.totals }
-
-  // A limit refuses it just when a release would have to leave too many pages backed.
-  claim if has_fit and was.limit is some(limit) {
-    if limit.may_break {
-      succeeds == (was.counts.used + pages <= limit.pages)
-    } else if has_partly_used_fit {
-      any Region.pinned_by_filling(_, index, asked) returned more {
-        asked == pages
-          and rules.is_best_fit(was.region.states, size, pages, index)
-          and succeeds == (was.region.pinned() + more <= limit.pages)
-      }
-    } else {
-      succeeds == (was.region.pinned() + pages.ceil_div(size) * size <= limit.pages)
-    }
-  }
-
-  // The huge page that it asks about is the one that it fills.
-  claim before Allocator.fill(_, index, _) {
-    every Region.pinned_by_filling(_, foreseen, _) returned _ { foreseen == index }
-  }
+  claim (fails NoRoom) == not was.has_fit(pages)
+  claim if was.has_fit(pages) { was.is_limits_answer(pages, is_allowed: succeeds) }
+  claim if was.limit is none { succeeds == was.has_fit(pages) and @totals == was.totals }
 
   // A refusal only drops hints of lists that have no items, which no later answer depends on.
   claim if fails {
     identical(self, Allocator { ..old self, indexes: @indexes })
       and @indexes.differs_only_in_hints(old @indexes)
+  }
+
+  // The huge page that it asks the limit about is the one that it fills.
+  claim before Allocator.fill(_, index, _) {
+    every Region.pinned_by_filling(_, foreseen, _) returned _ { foreseen == index }
   }
 
   claim before Allocator.open(_, _) { last Indexes.best_partly_used(_, _, _) returned none }
@@ -249,12 +166,7 @@ pub fn Allocator.allocate(edit self, pages: Positive) -> Span fails NoRoom | Ove
   claim never panics except [Totals.add]
 
   proof fitting_is_having_room(self, pages)
-  prove every index in 0..@layout.huge_pages {
-    @fits_in_empty(index, pages)
-      == rules.are_empty(@region.states, size, index, index + pages.ceil_div(size))
-  } by {
-    being_empty_is_being_idle(@region, index, index + pages.ceil_div(size))
-  }
+  proof fitting_in_empty_is_being_empty(self, pages)
 
   first_page = if @indexes.best_partly_used(pages, @region.states) is some(index) {
     if not @may_take(pages, () => @region.pinned_by_filling(index, pages)) {
@@ -288,18 +200,9 @@ pub inline fn Allocator.grow(edit self, edit span: Span, pages: Positive)
     span.pages == old span.pages + pages and @counts.used == was.counts.used + pages
   }
 
-  // The span is still its run's, and no other run changes. Nor does any byte, but for those of idle
-  // pages in a release.
+  // The span is still its run's, no other run changes, and no huge page is opened.
   claim @run_at(span.first_page) == span.pages and @has_runs_of(was, except_at: span.first_page)
-  claim @region.keeps_backed_bytes(was.region) and @layout == was.layout
-  claim if @totals == was.totals { @region.memory.bytes == was.region.memory.bytes }
-
-  // No huge page is opened, since no other page changes, but for a release.
-  claim @region.pages.size == was.region.pages.size and every page, state in @region.pages {
-    from <= page < from + pages
-      or state == was.region.pages[page]
-      or (state == :released and @totals != was.totals)
-  }
+  claim @keeps_bytes_of(was) and @keeps_other_pages_of(was, from, pages)
 
   // It's refused just when there's no room, or a release would have to leave too many pages backed.
   claim (fails NoRoomToGrow) == not has_room_after

@@ -46,6 +46,21 @@ spec fn Allocator.has_limit_for(self, used: Int, pinned: Int) -> Bool {
   limit.pages >= if limit.may_break { @counts.used + used } else { @region.pinned() + pinned }
 }
 
+// Whether it's the limit's answer to a new run that has room. That's a refusal just when a release
+// would have to leave too many pages backed, with the run in its chosen place.
+spec fn Allocator.is_limits_answer(self, pages: Int, is_allowed: Bool) -> Bool {
+  size = @region.size
+  if @limit is some(limit) and not limit.may_break and @has_partly_used_fit(pages) {
+    any Region.pinned_by_filling(_, index, asked) returned more {
+      asked == pages
+        and rules.is_best_fit(@region.states, size, pages, index)
+        and is_allowed == @has_limit_for(pages, more)
+    }
+  } else {
+    is_allowed == @has_limit_for(pages, pages.ceil_div(size) * size)
+  }
+}
+
 // How a call keeps the limit. It releases the excess once at most, after its other changes, so with
 // the run placed or grown. Nothing else changes the totals.
 spec fn Allocator.ends_with_any_excess_released(self, was: Allocator) -> Bool {

@@ -7,12 +7,8 @@ inline fn Allocator.check_holds(self, span: Span) {
   if not @holds(span) { panic("the span is from another allocator") }
 }
 
-spec fn Allocator.has_new_run(self, was: Allocator, first_page: Int, pages: Int) -> Bool {
-  are_idle(was.region.pages, first_page, first_page + pages)
-    and was.run_at(first_page) == 0
-    and @run_at(first_page) == pages
-    and @has_runs_of(was, except_at: first_page)
-    and @counts.used == was.counts.used + pages
+spec fn Allocator.has_only_placed(self, was: Allocator, first_page: Int, pages: Int) -> Bool {
+  @has_new_run(was, first_page, pages)
     and @region.memory.bytes == was.region.memory.bytes
     and rules.breaks_none(was.region.states, @region.states, @region.size)
 }
@@ -22,7 +18,7 @@ inline fn Allocator.fill(edit self, index: Int, pages: Size) -> Size {
   proved require pages >= 1,
     0 <= index < @region.states.size,
     rules.fits(@region.states[index], @region.size, pages)
-  claim @has_new_run(old self, result, pages)
+  claim @has_only_placed(old self, result, pages)
   claim result / @region.size == index and result + pages <= @region.start(index) + @region.size
   claim page_list.differ_only_in(@region.pages, old @region.pages, result, result + pages)
   claim @region.pinned() == (old @region).pinned() + (old @region).pinned_by_filling(index, pages)
@@ -70,7 +66,7 @@ fn Allocator.grow_run(edit self, index: Size, first_page: Size, end: Size, pages
 // page.
 simd fn Allocator.open(edit self, pages: Positive) -> Size fails NoRoom | OverLimit {
   spec was = old @region
-  claim if succeeds { @has_new_run(old self, result, pages) } else { identical(self, old self) }
+  claim if succeeds { @has_only_placed(old self, result, pages) } else { identical(self, old self) }
   claim (not fails NoRoom) == any index in 0..was.states.size {
     rules.are_empty(was.states, was.size, index, index + pages.ceil_div(was.size))
   }

@@ -84,6 +84,20 @@ proof fn fitting_is_having_room(allocator: Allocator, pages: Int) {
   }
 }
 
+proof fn fitting_in_empty_is_being_empty(allocator: Allocator, pages: Int) {
+  spec region = allocator.region
+  spec needed = pages.ceil_div(region.size)
+
+  require pages >= 1
+
+  claim every index in 0..region.states.size {
+    allocator.fits_in_empty(index, pages)
+      == rules.are_empty(region.states, region.size, index, index + needed)
+  } by {
+    being_empty_is_being_idle(region, index, index + needed)
+  }
+}
+
 proof fn being_empty_is_being_idle(region: Region, first: Int, end: Int) {
   require 0 <= first <= end
   decreases end - first
