@@ -124,6 +124,7 @@ internal inline fn Memory.release_gaps(
   } else {
     var at = from
     while used.next_gap(at, to) is some(gap) {
+      decreases to - at  // An importer's proof needs this, although the package's own doesn't.
       invariant from <= at <= to and @released.differs_only_in(old @released, from, at)
       invariant @has_wiped_newly_released(old self, reach)
       invariant every page in from..at {
