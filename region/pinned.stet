@@ -33,7 +33,7 @@ internal simd fn Region.pinned_by_filling(self, index: Int, pages: Size) -> Size
 
 // The same, for the pages from `start`. Taking a broken huge page's last released pages makes it
 // intact, and so pins all of it.
-internal inline fn Region.pinned_by_taking(self, index: Int, start: Size, pages: Size) -> Size {
+internal fn Region.pinned_by_taking(self, index: Int, start: Size, pages: Size) -> Size {
   proved require 0 <= index < @states.size, @states[index].idle < @size
   proved require @start(index) <= start <= @start(index) + @size - pages
   claim result == @pinned_by_run(index, start, pages)
