@@ -138,6 +138,8 @@ inline fn Allocator.may_take(self, pages: Size, more_pinned: fn() -> Size) -> Bo
   @lowest_limit(limit.may_break, pages, more_pinned) <= limit.pages
 }
 
+// `simd` keeps it out of line, so that `allocate` and `grow` don't each hold a whole release, which
+// slows them even with no limit.
 simd fn Allocator.release_excess(edit self, limit: Limit) -> Released {
   spec was = old self
   spec excess = was.counts.used + was.counts.free - limit.pages

@@ -63,7 +63,7 @@ fn Allocator.grow_run(edit self, index: Size, first_page: Size, end: Size, pages
 }
 
 // Puts a run at the start of as many adjacent empty huge pages as it needs, and returns its first
-// page.
+// page. `simd` keeps it out of line, since few requests need it and `allocate` should stay small.
 simd fn Allocator.open(edit self, pages: Positive) -> Size fails NoRoom | OverLimit {
   spec was = old @region
   claim if succeeds { @has_only_placed(old self, result, pages) } else { identical(self, old self) }
@@ -122,6 +122,7 @@ simd fn Allocator.open(edit self, pages: Positive) -> Size fails NoRoom | OverLi
   first * size
 }
 
+// `simd` keeps it out of line, since few runs are oversized and `free` should stay small.
 simd fn Allocator.free_oversized(edit self, first_page: Size, pages: Size) {
   spec was = old @region
   proved require pages > @region.size, @run_at(first_page) == pages

@@ -20,7 +20,7 @@ internal spec fn Region.pinned_by_run(self, index: Int, start: Int, pages: Int) 
 }
 
 // How many more pages could only be released by a break, or not at all, if `fill` placed a new run
-// here.
+// here. `simd` keeps it out of line in `allocate`, since only a limit that forbids breaking asks.
 internal simd fn Region.pinned_by_filling(self, index: Int, pages: Size) -> Size {
   proved require 0 <= index < @states.size
   proved require 1 <= pages <= @states[index].longest_run, @states[index].idle < @size
