@@ -118,6 +118,12 @@ internal inline fn Region.fill(edit self, index: Int, place: Place, pages: Size)
   backed = count_as_used(edit state, @size, edit @memory, edit @summary, first_page, pages)
   @memory.mark_dirty(index, first_page + pages)
   proof the_pages_of(index, @size)
+
+  // The run starts at the start of a gap, so the reach passes over no page that's still clean.
+  prove if (old self).knows_dirty_pages() and first_page > from {
+    (old self).is_dirty(first_page - 1) and first_page <= (old @memory).reach[index]
+  }
+
   @pages = proof_only(with_range(@pages, first_page, end, :used))
   proof {
     a_run_is_placed(
