@@ -113,7 +113,7 @@ internal inline fn Memory.release_gaps(
         @released.is_set(page) or not (old @released).is_set(page)
       }
 
-      invariant @has_wiped_newly_released(old self, reach)
+      invariant @has_wiped_newly_released(old self, reach)  // A gap is wiped as it's marked.
 
       prove state.gaps.has(start + pages - 1)
 
@@ -126,7 +126,7 @@ internal inline fn Memory.release_gaps(
     while used.next_gap(at, to) is some(gap) {
       decreases to - at  // An importer's proof needs this, although the package's own doesn't.
       invariant from <= at <= to and @released.differs_only_in(old @released, from, at)
-      invariant @has_wiped_newly_released(old self, reach)
+      invariant @has_wiped_newly_released(old self, reach)  // A gap is wiped as it's marked.
       invariant every page in from..at {
         @released.is_set(page) == ((old @released).is_set(page) or not used.is_set(page))
       }

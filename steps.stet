@@ -150,7 +150,7 @@ simd fn Allocator.free_oversized(edit self, first_page: Size, pages: Size) {
     }
   } by {
     prove first_page <= index * size < first_page + pages
-    prove not @runs.covers(index * size)
+    prove not @runs.covers(index * size)  // The run has just been removed.
   }
 
   for position in 0..spanned {
@@ -243,7 +243,7 @@ fn Allocator.release_from(edit self, index: Size) -> Size {
 
   pages = @region.release(index)
   proof page_list.counts_add_up(@region.pages, 0, @counts.total)
-  proof the_pinned_pages_follow(old @region, @region, index)
+  proof the_pinned_pages_follow(old @region, @region, index)  // Only this huge page's have changed.
   @counts.release(pages)
   if @region.states[index].idle == @region.size {
     @indexes.file_released(index, @region.states)

@@ -54,7 +54,6 @@ proof fn used_pages_are_counted(region: Region, first_page: Int, pages: Int) {
   claim region.count_of(:used) >= pages
 
   page_list.all_or_none(region.pages, first_page, first_page + pages, :used)
-  page_list.a_part_has_no_more(region.pages, 0, first_page, first_page + pages, region.pages.size)
 }
 
 proof fn an_empty_one_is_not_lent(allocator: Allocator, index: Int) {

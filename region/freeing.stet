@@ -83,10 +83,6 @@ internal inline fn Region.release(edit self, index: Size) -> Size {
   if @states[index].idle == @size {
     @memory.release_whole(index, @size, is_broken: @states[index].released > 0)
   } else {
-    prove every page in from..from + @size {
-      @memory.released.is_set(page) == (@pages[page] == :released)
-    }
-
     @memory.release_gaps(index, @size, @states[index], @used)
   }
 
