@@ -65,7 +65,7 @@ internal simd fn Memory.back(edit self, first_page: Size, pages: Size) -> Size {
 }
 
 // Wipes an empty huge page, and clears any marks that it had.
-internal fn Memory.release_whole(edit self, index: Size, size: Pages, is_broken: Bool) {
+internal inline fn Memory.release_whole(edit self, index: Size, size: Pages, is_broken: Bool) {
   proved require index < @reach.size, size >= 1, @has_pages_up_to(index * size + size)
 
   from = index * size
@@ -105,7 +105,10 @@ internal inline fn Memory.release_gaps(
     }
   }
 
-  (from, to, reach) = (index * size, index * size + size, @reach[index])
+  // As Sizes, these are checked once, and not for each gap.
+  from: Size = index * size
+  to: Size = from + size
+  reach = @reach[index]
   if state.is_listed {
     spec var done = 0
     state.gaps.each((start, pages) => {
